@@ -1,0 +1,99 @@
+// A lamb: its record, its smell and its belly.
+import ./scent { Percent, Scent }
+import ./udder
+
+pub const full_belly = 240
+pub const bedding_minutes = 80
+
+const belly_at_birth = 120
+const peckish_belly = 190
+const hungry_belly = 60
+const appetite_under_lamp = 2
+
+// Bedding hides a lamb's own smell completely at first, and fades over this many of its minutes.
+const fading_minutes = 50
+
+pub type Belly = Int where 0 <= it <= full_belly
+
+// Ewes and lambs are known by their positions in the shed's lists.
+pub type EweId = Size
+pub type LambId = Size
+
+pub type Place = beside(EweId) | lamp
+pub type Activity = resting | waiting | licked | sucking | rooting | nudged
+
+pub data Bedding { scent: Scent, minutes_left: Int } where 0 < minutes_left <= bedding_minutes
+
+pub type Lamb {
+  pub readonly name: Text,
+  pub readonly birth_mother: EweId,
+  pub readonly born_at: Int,
+  pub readonly place: Place,
+  pub readonly activity: Activity = :waiting,
+
+  // Its own smell, which is all that's left once any bedding has worn off.
+  pub readonly coat: Scent,
+  pub readonly bedding: Bedding? = none,
+
+  pub readonly belly: Belly = belly_at_birth,
+  pub readonly suckled: Int = 0,
+  pub readonly empty_minutes: Int = 0,
+}
+  claim every method { @birth_mother == old @birth_mother }
+
+pub fn Lamb.new(name: Str, birth_mother: EweId, born_at: Int, coat: Scent) -> Lamb {
+  Lamb { name, birth_mother, born_at, coat, place: :beside(birth_mother) }
+}
+
+// What a ewe would smell on it now.
+pub fn Lamb.scent(self) -> Scent {
+  claim if @bedding is none { result == @coat }
+
+  bedding = @bedding else return @coat
+  @coat.toward(bedding.scent, min(bedding.minutes_left * 100 / fading_minutes, 100))
+}
+
+pub fn Lamb.is_hungry(self) -> Bool { @belly <= hungry_belly }
+
+// Once it has begun a feed, it goes on until it's nearly full.
+pub fn Lamb.wants_milk(self) -> Bool {
+  @belly <= peckish_belly or (@activity == :sucking and @belly < full_belly - 2 * udder.appetite)
+}
+
+pub fn Lamb.go_to(edit self, place: Place) {
+  @place = place
+  @activity = :resting
+}
+
+pub fn Lamb.set_activity(edit self, activity: Activity) { @activity = activity }
+
+pub fn Lamb.rub_with(edit self, scent: Scent) {
+  claim @scent() == scent and @coat == old @coat
+
+  @bedding = Bedding { scent, minutes_left: bedding_minutes }
+}
+
+pub fn Lamb.take_on(edit self, scent: Scent, share: Percent) { @coat = @coat.toward(scent, share) }
+
+pub fn Lamb.suck(edit self, milk: Size) {
+  require milk <= full_belly - @belly
+
+  @belly += milk
+  @suckled += milk
+}
+
+// A bottle fills it up, and does nothing for its smell.
+pub fn Lamb.drink_bottle(edit self) { @belly = full_belly }
+
+pub fn Lamb.live_a_minute(edit self) {
+  used = if @place == :lamp { appetite_under_lamp } else { udder.appetite }
+  if @belly < used { @empty_minutes += 1 }
+  @belly = max(@belly - used, 0)
+
+  bedding = @bedding else return
+  @bedding = if bedding.minutes_left > 1 {
+    Bedding { ..bedding, minutes_left: bedding.minutes_left - 1 }
+  } else {
+    none
+  }
+}
