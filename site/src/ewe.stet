@@ -1,0 +1,107 @@
+// A ewe, and what she does with the lambs beside her.
+import ./lamb { Lamb, LambId, full_belly }
+import ./nose { Nose, Temper }
+import ./scent { Scent }
+import ./udder { Feeds, Udder }
+
+pub const licking_minutes = 6
+
+// Licking a lamb moves its smell this many percent of the way to hers.
+const licking_share = 66
+
+// A lamb sucks up to this much in a minute, and every 3 ml moves its smell one percent toward hers.
+const mouthful = 12
+const milk_per_percent = 3
+
+pub type Face = white | black | brown | speckled
+
+pub data Licking { lamb: LambId, minutes: Int }
+
+pub data Ewe {
+  name: Text,
+  face: Face,
+  scent: Scent,
+  nose: Nose,
+  udder: Udder,
+  licking: Licking? = none,
+
+  // The lambs that she has finished licking.
+  licked: List<LambId> = [],
+}
+
+pub fn Ewe.new(name: Str, face: Face, scent: Scent, temper: Temper, feeds: Feeds) -> Ewe {
+  Ewe { name, face, scent, nose: Nose(temper), udder: Udder(feeds) }
+}
+
+pub fn Ewe.has_lambed(self) -> Bool { @nose.opened_at is not none }
+
+pub fn Ewe.accepts(self, lamb: Lamb) -> Bool { @nose.accepts(lamb.scent()) }
+
+// Whether she'd still accept it with no bedding on it.
+pub fn Ewe.would_keep(self, lamb: Lamb) -> Bool { @nose.accepts(lamb.coat) }
+
+// The first thing that she learns is the smell of the birth itself, which is her own. That's why
+// her bedding works.
+pub fn Ewe.give_birth(edit self, minute: Int) {
+  claim if not old @has_lambed() { @nose.accepts(@scent) }
+
+  if @has_lambed() { return }
+  @nose.open(minute)
+  @nose.learn(@scent, minute)
+  @udder.come_into_milk()
+}
+
+// Spends a minute licking a lamb. Returns true if that finishes it, and she has learned its smell.
+pub fn Ewe.lick(edit self, id: LambId, edit lamb: Lamb, minute: Int) -> Bool {
+  require @nose.is_learning(minute)
+  claim if result { @accepts(lamb) } else { @nose == old @nose }
+
+  lamb.set_activity(:licked)
+  minutes = if @licking is some(begun) and begun.lamb == id { begun.minutes + 1 } else { 1 }
+  if minutes < licking_minutes {
+    @licking = Licking { lamb: id, minutes }
+    return false
+  }
+
+  lamb.take_on(@scent, licking_share)
+  @nose.learn(lamb.scent(), minute)
+  @licking = none
+  @licked.push(id)
+  true
+}
+
+// A lamb comes to her side for a minute. She sniffs it, and either lets it stay or nudges it away.
+pub fn Ewe.meet(edit self, edit lamb: Lamb) {
+  spec is_welcome = (old @nose).accepts((old lamb).scent())
+
+  // Its scent decides, and nothing else does.
+  claim (lamb.activity == :nudged) == not is_welcome
+  claim if not is_welcome {
+    lamb.suckled == old lamb.suckled and lamb.coat == old lamb.coat
+  }
+
+  // What the lamb gains is what she gives, and a hungry lamb that she accepts gets some if she can.
+  claim lamb.suckled - old lamb.suckled == @udder.given - old @udder.given
+  claim lamb.belly - old lamb.belly == @udder.given - old @udder.given
+  claim if is_welcome and (old lamb).is_hungry() and old @udder.stock() > 0 {
+    lamb.belly > old lamb.belly
+  }
+
+  // Nursing never takes a lamb's own smell further from hers.
+  claim lamb.coat.gap_squared(@scent) <= (old lamb).coat.gap_squared(@scent)
+
+  if not @accepts(lamb) {
+    lamb.set_activity(:nudged)
+    return
+  }
+
+  if not lamb.wants_milk() {
+    lamb.set_activity(:resting)
+    return
+  }
+
+  amount = @udder.give(min(mouthful, full_belly - lamb.belly))
+  lamb.suck(amount)
+  lamb.take_on(@scent, amount / milk_per_percent)
+  lamb.set_activity(if amount > 1 { :sucking } else { :rooting })
+}

@@ -1,0 +1,61 @@
+const heather = Scent { x: 600, y: 0 }
+
+fn new_mother(feeds: Feeds) -> Ewe {
+  var ewe = Ewe("Maud", :white, heather, :steady, feeds)
+  ewe.give_birth(0)
+  ewe
+}
+
+fn lamb_smelling(x: scent.Strength, mother: Size = 1) -> Lamb {
+  Lamb("Pip", mother, 0, Scent { x, y: 0 })
+}
+
+fn spend_together(edit ewe: Ewe, edit lamb: Lamb, minutes: Int) {
+  for _ in 0..minutes {
+    ewe.udder.make_for_a_minute()
+    lamb.live_a_minute()
+    ewe.meet(edit lamb)
+  }
+}
+
+test "she nudges away her own lamb if it smells wrong, and feeds a stranger that smells right" {
+  var ewe = new_mother(2), own = lamb_smelling(200, mother: 0), stranger = lamb_smelling(400)
+  ewe.meet(edit own)
+  ewe.meet(edit stranger)
+  expect (own.activity, own.belly, own.coat.x) == (:nudged, 120, 200)
+  expect (stranger.activity, stranger.belly, stranger.coat.x) == (:sucking, 132, 408)
+  expect ewe.udder.stock() == 108
+}
+
+test "a dry ewe lets a lamb root about, and it gets nothing" {
+  var ewe = new_mother(0), lamb = lamb_smelling(600)
+  ewe.meet(edit lamb)
+  expect (lamb.activity, lamb.belly) == (:rooting, 120)
+}
+
+test "six minutes of licking teach her a stranger" {
+  var ewe = new_mother(2), lamb = lamb_smelling(-400)
+  for minute in 0..5 { expect not ewe.lick(7, edit lamb, minute) }
+  expect not ewe.accepts(lamb)
+  expect ewe.lick(7, edit lamb, 5)
+  expect lamb.coat.x == 260 and ewe.would_keep(lamb)
+}
+
+test "she starts over when she turns to another lamb" {
+  var ewe = new_mother(2), first = lamb_smelling(0), second = lamb_smelling(0)
+  for minute in 0..5 { _ = ewe.lick(1, edit first, minute) }
+  expect not ewe.lick(2, edit second, 5)
+}
+
+test "one rub is enough for a near scent, and a far one needs two" {
+  for (x, rubs) in [(0, 1), (-650, 2)] {
+    var ewe = new_mother(2), lamb = lamb_smelling(x)
+    for _ in 0..rubs {
+      expect not ewe.accepts(lamb)
+      lamb.rub_with(heather)
+      spend_together(edit ewe, edit lamb, 80)
+    }
+
+    expect lamb.bedding is none and ewe.accepts(lamb)
+  }
+}
