@@ -1,0 +1,30 @@
+// A small shed for tests, whose numbers are easy to work with by hand.
+import ./ewe { Ewe }
+import ./scent { Scent }
+import ./shed { Birth, Shed }
+
+pub const maud = 0
+pub const nell = 1
+pub const pip = 0
+pub const dot = 1
+pub const fig = 2
+
+// Maud has twins, Pip and Dot, and milk for one. Nell has Fig an hour in, and milk for two.
+pub fn two_ewes() -> Shed {
+  ewes: List<Ewe> = [
+    Ewe("Maud", :white, Scent { x: -400, y: 0 }, :steady, 1),
+    Ewe("Nell", :black, Scent { x: 400, y: 0 }, :steady, 2),
+  ]
+
+  births: List<Birth> = [
+    Birth { name: "Pip", mother: maud, minute: 1, coat: Scent { x: -400, y: 400 } },
+    Birth { name: "Dot", mother: maud, minute: 3, coat: Scent { x: -400, y: -400 } },
+    Birth { name: "Fig", mother: nell, minute: 60, coat: Scent { x: 800, y: 0 } },
+  ]
+
+  Shed(ewes, births, 400)
+}
+
+pub fn run_until(edit shed: Shed, minute: Int) {
+  while shed.minute < minute and not shed.is_dawn() { shed.tick() }
+}

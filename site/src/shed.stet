@@ -1,0 +1,113 @@
+// The lambing shed through one night, a minute at a time.
+import ./ewe { Ewe }
+import ./lamb { EweId, Lamb, LambId }
+import ./scent { Scent }
+
+// A lamb that is to be born tonight.
+pub data Birth { name: Text, mother: EweId, minute: Int, coat: Scent }
+
+pub type Event =
+  | born(LambId)
+  | learned(EweId, LambId)
+  | refused(EweId, LambId)
+  | adopted(EweId, LambId)
+  | hungry(LambId)
+
+pub data Entry { minute: Int, event: Event }
+
+pub type Shed {
+  pub readonly minute: Int = 0,
+  pub readonly dawn: Int,
+  pub readonly ewes: List<Ewe>,
+  pub readonly births: List<Birth>,
+  pub readonly lambs: List<Lamb> = [],
+  pub readonly diary: List<Entry> = [],
+}
+  // Each lamb's record names the ewe that bore it. Births are never rewritten, and no lamb is lost.
+  claim @lambs.size <= @births.size
+  claim every id, lamb in @lambs { lamb.birth_mother == @births[id].mother }
+  claim every method { @births == old @births and @lambs.size >= old @lambs.size }
+
+  // All the milk that the lambs have sucked was given by the ewes.
+  claim @lambs.sum(lamb => lamb.suckled) == @ewes.sum(ewe => ewe.udder.given)
+
+// The births have to be in the order of their minutes.
+pub fn Shed.new(take ewes: List<Ewe>, take births: List<Birth>, dawn: Int) -> Shed {
+  require ewes.sum(ewe => ewe.udder.given) == 0
+  require births.all(birth => birth.mother < ewes.size)
+
+  Shed { ewes, births, dawn }
+}
+
+pub fn Shed.is_dawn(self) -> Bool { @minute >= @dawn }
+
+pub fn Shed.lambs_beside(self, ewe: EweId) -> List<LambId> {
+  var found = List<LambId>()
+  for id, lamb in @lambs {
+    if lamb.place == :beside(ewe) { found.push(id) }
+  }
+
+  found
+}
+
+pub fn Shed.tick(edit self) {
+  if @is_dawn() { return }
+  @minute += 1
+  for id in 0..@lambs.size { @age(id) }
+  @deliver()
+  for id in 0..@ewes.size { @tend(id) }
+}
+
+fn Shed.note(edit self, event: Event) { @diary.push(Entry { minute: @minute, event }) }
+
+fn Shed.age(edit self, id: LambId) {
+  was_hungry = @lambs[id].is_hungry()
+  @lambs[id].live_a_minute()
+  if @lambs[id].is_hungry() and not was_hungry { @note(:hungry(id)) }
+}
+
+// At most one lamb arrives each minute, so one that's due with another comes just after it.
+fn Shed.deliver(edit self) {
+  id = @lambs.size
+  birth = @births.get(id) else return
+  if birth.minute > @minute { return }
+  @lambs.push(Lamb(birth.name, birth.mother, @minute, birth.coat))
+  @ewes[birth.mother].give_birth(@minute)
+  @note(:born(id))
+}
+
+// A ewe's minute with the lambs that are beside her. While her window is open, she licks the new
+// ones in turn, and turns none away.
+fn Shed.tend(edit self, ewe: EweId) {
+  if @ewes[ewe].has_lambed() { @ewes[ewe].udder.make_for_a_minute() }
+  is_learning = @ewes[ewe].nose.is_learning(@minute)
+  next = if is_learning { @next_to_lick(ewe) } else { none }
+  for id in @lambs_beside(ewe) {
+    if next == id {
+      @lick(ewe, id)
+    } else if is_learning and not @ewes[ewe].accepts(@lambs[id]) {
+      @lambs[id].set_activity(:waiting)
+    } else {
+      @meet(ewe, id)
+    }
+  }
+}
+
+// She finishes the lamb that she has begun, and then takes the youngest, which is the wettest.
+fn Shed.next_to_lick(self, ewe: EweId) -> LambId? {
+  unlicked = @lambs_beside(ewe).filter(id => not @ewes[ewe].licked.has(id))
+  if @ewes[ewe].licking is some(begun) and unlicked.has(begun.lamb) { return begun.lamb }
+  unlicked.last()
+}
+
+fn Shed.lick(edit self, ewe: EweId, id: LambId) {
+  if @ewes[ewe].lick(id, edit @lambs[id], @minute) { @note(:learned(ewe, id)) }
+}
+
+fn Shed.meet(edit self, ewe: EweId, id: LambId) {
+  was_nudged = @lambs[id].activity == :nudged
+  was_kept = @ewes[ewe].would_keep(@lambs[id])
+  @ewes[ewe].meet(edit @lambs[id])
+  if @lambs[id].activity == :nudged and not was_nudged { @note(:refused(ewe, id)) }
+  if @ewes[ewe].would_keep(@lambs[id]) and not was_kept { @note(:adopted(ewe, id)) }
+}

@@ -1,0 +1,35 @@
+import ./samples { dot, fig, maud, nell, pip, run_until, two_ewes }
+
+test "lambs are born on time, beside their mothers" {
+  var shed = two_ewes()
+  run_until(edit shed, 59)
+  expect shed.lambs_beside(maud) == [pip, dot] and shed.lambs_beside(nell).is_empty()
+  expect shed.ewes[nell].udder.made == 0
+  shed.tick()
+  expect shed.lambs_beside(nell) == [fig] and shed.lambs[fig].birth_mother == nell
+}
+
+test "a ewe licks her twins one at a time, and then feeds both" {
+  var shed = two_ewes()
+  run_until(edit shed, 5)
+  expect shed.lambs.map(lamb => lamb.activity) == [:licked, :waiting]
+  run_until(edit shed, 13)
+  expect shed.lambs[pip].suckled > 0 and shed.lambs[dot].suckled > 0
+  expect shed.diary.map(entry => (entry.minute, entry.event))
+    == [(1, :born(pip)), (3, :born(dot)), (6, :learned(maud, pip)), (12, :learned(maud, dot))]
+}
+
+test "with milk for one, the younger twin goes hungry" {
+  var shed = two_ewes()
+  run_until(edit shed, 400)
+  expect shed.lambs[pip].empty_minutes == 0 and shed.lambs[fig].empty_minutes == 0
+  expect shed.lambs[dot].empty_minutes > 200
+}
+
+test "nothing happens after dawn" {
+  var shed = two_ewes()
+  run_until(edit shed, 400)
+  at_dawn = shed
+  shed.tick()
+  expect shed == at_dawn
+}
