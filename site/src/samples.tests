@@ -22,7 +22,7 @@ pub fn two_ewes() -> Shed {
     Birth { name: "Fig", mother: nell, minute: 60, coat: Scent { x: 800, y: 0 } },
   ]
 
-  Shed(ewes, births, 400)
+  Shed(ewes, births, 400, 2)
 }
 
 pub fn run_until(edit shed: Shed, minute: Int) {

@@ -1,6 +1,8 @@
 // The lambing shed through one night, a minute at a time.
+import ./chores { Chore, Snag }
 import ./ewe { Ewe }
 import ./lamb { EweId, Lamb, LambId }
+import ./pens { Pens }
 import ./scent { Scent }
 
 // A lamb that is to be born tonight.
@@ -21,6 +23,8 @@ pub type Shed {
   pub readonly ewes: List<Ewe>,
   pub readonly births: List<Birth>,
   pub readonly lambs: List<Lamb> = [],
+  pub readonly pens: Pens = Pens(),
+  pub readonly bottles: Size,
   pub readonly diary: List<Entry> = [],
 }
   // Each lamb's record names the ewe that bore it. Births are never rewritten, and no lamb is lost.
@@ -32,11 +36,11 @@ pub type Shed {
   claim @lambs.sum(lamb => lamb.suckled) == @ewes.sum(ewe => ewe.udder.given)
 
 // The births have to be in the order of their minutes.
-pub fn Shed.new(take ewes: List<Ewe>, take births: List<Birth>, dawn: Int) -> Shed {
+pub fn Shed.new(take ewes: List<Ewe>, take births: List<Birth>, dawn: Int, bottles: Size) -> Shed {
   require ewes.sum(ewe => ewe.udder.given) == 0
   require births.all(birth => birth.mother < ewes.size)
 
-  Shed { ewes, births, dawn }
+  Shed { ewes, births, dawn, bottles }
 }
 
 pub fn Shed.is_dawn(self) -> Bool { @minute >= @dawn }
@@ -48,6 +52,32 @@ pub fn Shed.lambs_beside(self, ewe: EweId) -> List<LambId> {
   }
 
   found
+}
+
+// Does the chore, or else returns what's in the way.
+pub fn Shed.attempt(edit self, chore: Chore) -> Snag? {
+  claim if result is not none { identical(self, old self) }
+
+  // No chore teaches a ewe anything or takes her milk, and none changes a lamb's own smell.
+  claim @ewes == old @ewes and @lambs.size == old @lambs.size
+  claim every id, lamb in old @lambs { @lambs[id].coat == lamb.coat }
+
+  if chores.snag(self, chore) is some(snag) { return snag }
+  match chore {
+    :carry(lamb, place) => @lambs[lamb].go_to(place)
+    :rub(lamb, ewe) => {
+      @lambs[lamb].rub_with(@ewes[ewe].scent)
+      @pens.take_bedding(ewe, @minute)
+    }
+    :bottle(lamb) => {
+      @lambs[lamb].drink_bottle()
+      @bottles -= 1
+    }
+    :pen(ewe, pen) => @pens.bed_down(ewe, pen, @minute)
+    :turn_out(ewe) => @pens.turn_out(ewe)
+  }
+
+  none
 }
 
 pub fn Shed.tick(edit self) {
