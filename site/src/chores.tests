@@ -1,10 +1,8 @@
-import ./samples { dot, fig, maud, nell, pip, run_until, two_ewes }
+import ./samples { dot, fig, maud, nell, pip, run_until, two_ewes, two_penned_ewes }
 
 // Both ewes are in pens, and both windows have shut.
 fn settled() -> Shed {
-  var shed = two_ewes()
-  _ = shed.attempt(:pen(maud, 0))
-  _ = shed.attempt(:pen(nell, 1))
+  var shed = two_penned_ewes()
   run_until(edit shed, 100)
   shed
 }
@@ -30,8 +28,7 @@ test "bedding and nursing win a foster mother, and the record still names the bi
 }
 
 test "a stranger that's beside her in her window is learned with no bedding" {
-  var shed = two_ewes()
-  _ = shed.attempt(:pen(nell, 0))
+  var shed = two_penned_ewes()
   run_until(edit shed, 62)
   _ = shed.attempt(:carry(dot, :beside(nell)))
   run_until(edit shed, 71)
@@ -40,9 +37,7 @@ test "a stranger that's beside her in her window is learned with no bedding" {
 
 test "a lamb that's brought too late to be licked all over isn't learned" {
   for (arrival, is_learned) in [(83, true), (84, false)] {
-    var shed = two_ewes()
-    _ = shed.attempt(:pen(maud, 0))
-    _ = shed.attempt(:pen(nell, 1))
+    var shed = two_penned_ewes()
     run_until(edit shed, arrival)
     _ = shed.attempt(:carry(dot, :beside(nell)))
     run_until(edit shed, 95)

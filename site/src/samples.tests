@@ -10,7 +10,7 @@ pub const dot = 1
 pub const fig = 2
 
 // Maud has twins, Pip and Dot, and milk for one. Nell has Fig an hour in, and milk for two.
-pub fn two_ewes() -> Shed {
+pub fn two_ewes(seed: Int = 0) -> Shed {
   ewes: List<Ewe> = [
     Ewe("Maud", :white, Scent { x: -400, y: 0 }, :steady, 1),
     Ewe("Nell", :black, Scent { x: 400, y: 0 }, :steady, 2),
@@ -22,7 +22,15 @@ pub fn two_ewes() -> Shed {
     Birth { name: "Fig", mother: nell, minute: 60, coat: Scent { x: 800, y: 0 } },
   ]
 
-  Shed(ewes, births, 400, 2)
+  Shed(ewes, births, 400, 2, seed)
+}
+
+// With both ewes in pens, no lamb wanders.
+pub fn two_penned_ewes() -> Shed {
+  var shed = two_ewes()
+  _ = shed.attempt(:pen(maud, 0))
+  _ = shed.attempt(:pen(nell, 1))
+  shed
 }
 
 pub fn run_until(edit shed: Shed, minute: Int) {

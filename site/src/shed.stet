@@ -4,6 +4,7 @@ import ./ewe { Ewe }
 import ./lamb { EweId, Lamb, LambId }
 import ./pens { Pens }
 import ./scent { Scent }
+import ./wandering
 
 // A lamb that is to be born tonight.
 pub data Birth { name: Text, mother: EweId, minute: Int, coat: Scent }
@@ -13,12 +14,14 @@ pub type Event =
   | learned(EweId, LambId)
   | refused(EweId, LambId)
   | adopted(EweId, LambId)
+  | strayed(LambId, EweId)
   | hungry(LambId)
 
 pub data Entry { minute: Int, event: Event }
 
 pub type Shed {
   pub readonly minute: Int = 0,
+  pub readonly seed: Int,
   pub readonly dawn: Int,
   pub readonly ewes: List<Ewe>,
   pub readonly births: List<Birth>,
@@ -36,22 +39,27 @@ pub type Shed {
   claim @lambs.sum(lamb => lamb.suckled) == @ewes.sum(ewe => ewe.udder.given)
 
 // The births have to be in the order of their minutes.
-pub fn Shed.new(take ewes: List<Ewe>, take births: List<Birth>, dawn: Int, bottles: Size) -> Shed {
+pub fn Shed.new(
+  take ewes: List<Ewe>,
+  take births: List<Birth>,
+  dawn: Int,
+  bottles: Size,
+  seed: Int,
+) -> Shed {
   require ewes.sum(ewe => ewe.udder.given) == 0
   require births.all(birth => birth.mother < ewes.size)
 
-  Shed { ewes, births, dawn, bottles }
+  Shed { ewes, births, dawn, bottles, seed }
 }
 
 pub fn Shed.is_dawn(self) -> Bool { @minute >= @dawn }
 
-pub fn Shed.lambs_beside(self, ewe: EweId) -> List<LambId> {
-  var found = List<LambId>()
-  for id, lamb in @lambs {
-    if lamb.place == :beside(ewe) { found.push(id) }
-  }
+pub fn Shed.ewe_ids(self) -> List<EweId> { List.filled_by(@ewes.size, id => id) }
 
-  found
+pub fn Shed.lamb_ids(self) -> List<LambId> { List.filled_by(@lambs.size, id => id) }
+
+pub fn Shed.lambs_beside(self, ewe: EweId) -> List<LambId> {
+  @lamb_ids().filter(id => @lambs[id].place == :beside(ewe))
 }
 
 // Does the chore, or else returns what's in the way.
@@ -84,6 +92,7 @@ pub fn Shed.tick(edit self) {
   if @is_dawn() { return }
   @minute += 1
   for id in 0..@lambs.size { @age(id) }
+  for id in 0..@lambs.size { @wander(id) }
   @deliver()
   for id in 0..@ewes.size { @tend(id) }
 }
@@ -94,6 +103,12 @@ fn Shed.age(edit self, id: LambId) {
   was_hungry = @lambs[id].is_hungry()
   @lambs[id].live_a_minute()
   if @lambs[id].is_hungry() and not was_hungry { @note(:hungry(id)) }
+}
+
+fn Shed.wander(edit self, id: LambId) {
+  ewe = wandering.destination(self, id) else return
+  @lambs[id].go_to(:beside(ewe))
+  @note(:strayed(id, ewe))
 }
 
 // At most one lamb arrives each minute, so one that's due with another comes just after it.

@@ -1,7 +1,7 @@
-import ./samples { dot, fig, maud, nell, pip, run_until, two_ewes }
+import ./samples { dot, fig, maud, nell, pip, run_until, two_penned_ewes }
 
 test "lambs are born on time, beside their mothers" {
-  var shed = two_ewes()
+  var shed = two_penned_ewes()
   run_until(edit shed, 59)
   expect shed.lambs_beside(maud) == [pip, dot] and shed.lambs_beside(nell).is_empty()
   expect shed.ewes[nell].udder.made == 0
@@ -10,7 +10,7 @@ test "lambs are born on time, beside their mothers" {
 }
 
 test "a ewe licks her twins one at a time, and then feeds both" {
-  var shed = two_ewes()
+  var shed = two_penned_ewes()
   run_until(edit shed, 5)
   expect shed.lambs.map(lamb => lamb.activity) == [:licked, :waiting]
   run_until(edit shed, 13)
@@ -20,14 +20,14 @@ test "a ewe licks her twins one at a time, and then feeds both" {
 }
 
 test "with milk for one, the younger twin goes hungry" {
-  var shed = two_ewes()
+  var shed = two_penned_ewes()
   run_until(edit shed, 400)
   expect shed.lambs[pip].empty_minutes == 0 and shed.lambs[fig].empty_minutes == 0
   expect shed.lambs[dot].empty_minutes > 200
 }
 
 test "nothing happens after dawn" {
-  var shed = two_ewes()
+  var shed = two_penned_ewes()
   run_until(edit shed, 400)
   at_dawn = shed
   shed.tick()

@@ -1,0 +1,108 @@
+// The nights that can be played. Each has a fixed rota of births, and a seed deals out the rest:
+// who lies where, what each smells of, and how fussy she is.
+import math { tau }
+import random { Rng }
+import ./ewe { Ewe, Face }
+import ./nose { Temper }
+import ./scent { Scent }
+import ./shed { Birth, Shed }
+import ./udder { Feeds }
+
+pub table Night | title: Str      | hours: Int | bottles: Size {
+  quiet         | "A quiet start" | 5          | 3
+  rush          | "The rush"      | 6          | 4
+  moon          | "Full moon"     | 7          | 6
+}
+
+pub const dawn_hour = 5
+
+const minutes_between_twins = 2
+
+// The ewes' scents lie round a ring, and each lamb is born smelling a little way from its mother.
+const ring_radius = 640.0
+const newborn_distance = 340.0
+
+const ewe_names: List<Text> = [
+  "Maud", "Nell", "Agnes", "Bess", "Clara", "Dilys", "Edith", "Flora", "Greta", "Hattie", "Isla",
+  "Morag", "Olive", "Peggy", "Rhona", "Tilda",
+]
+
+const lamb_names: List<Text> = [
+  "Pip", "Dot", "Fig", "Bo", "Tuck", "Wren", "Moss", "Nib", "Kit", "Bean", "Bud", "Jet", "Oat",
+  "Sid", "Tam", "Una", "Zip", "Gus", "Ivy", "Lark", "Pod", "Rue", "Ash", "Midge",
+]
+
+// One ewe's part in a night: the minute she's due, her litter's size, and how many she can feed.
+data Slot { due: Int, litter: Size, feeds: Feeds }
+
+fn slot(due: Int, litter: Size, feeds: Feeds) -> Slot { Slot { due, litter, feeds } }
+
+// Every rota has exactly enough milk for its lambs, though not in the right udders.
+fn Night.rota(self) -> List<Slot> {
+  match self {
+    :quiet => [
+      slot(3, 1, 2), slot(30, 2, 1), slot(95, 2, 2), slot(130, 3, 2), slot(165, 1, 2),
+      slot(215, 1, 1),
+    ]
+    :rush => [
+      slot(3, 1, 3), slot(20, 3, 2), slot(28, 2, 2), slot(70, 2, 0), slot(115, 1, 2),
+      slot(122, 3, 2), slot(128, 2, 2), slot(200, 1, 2),
+    ]
+    :moon => [
+      slot(3, 1, 3), slot(9, 3, 2), slot(15, 2, 0), slot(85, 3, 1), slot(90, 1, 3), slot(96, 2, 2),
+      slot(102, 3, 2), slot(175, 1, 2), slot(182, 2, 2), slot(250, 1, 2),
+    ]
+  }
+}
+
+pub fn Night.ewe_count(self) -> Int { @rota().size }
+
+pub fn Night.lamb_count(self) -> Int { @rota().sum(slot => slot.litter) }
+
+pub fn Night.begin(self, seed: Int) -> Shed {
+  var dice = random.new(seed)
+  var rota = @rota()
+  dice.shuffle(edit rota)
+  ewes = deal_ewes(edit dice, rota)
+  births = deal_births(edit dice, rota, ewes)
+  Shed(ewes, births, @hours * 60, @bottles, seed)
+}
+
+fn deal_ewes(edit dice: Rng, rota: [Slot]) -> List<Ewe> {
+  names = dice.sample(ewe_names, rota.size)
+  var turns = List.filled_by(rota.size, i => F64(i) / F64(rota.size))
+  dice.shuffle(edit turns)
+
+  var ewes = List<Ewe>()
+  for id, slot in rota {
+    scent = step_from(Scent { x: 0, y: 0 }, ring_radius, turns[id] + dice.float() * 0.02)
+    face = Face.all[id * 3 % Face.all.size]
+    ewes.push(Ewe(names[id], face, scent, Temper.all[dice.below(Temper.all.size)], slot.feeds))
+  }
+
+  ewes
+}
+
+fn deal_births(edit dice: Rng, rota: [Slot], ewes: [Ewe]) -> List<Birth> {
+  names = dice.sample(lamb_names, rota.sum(slot => slot.litter))
+  var births = List<Birth>()
+  for mother, slot in rota {
+    first_turn = dice.float()
+    for order in 0..slot.litter {
+      coat = step_from(ewes[mother].scent, newborn_distance, first_turn + F64(order) / 3.0)
+      minute = slot.due + order * minutes_between_twins
+      births.push(Birth { name: names[births.size], mother, minute, coat })
+    }
+  }
+
+  births.sorted_by(birth => birth.minute)
+}
+
+fn step_from(start: Scent, distance: F64, turn: F64) -> Scent {
+  along = F64(start.x) + distance * (turn * tau).cos()
+  down = F64(start.y) + distance * (turn * tau).sin()
+  Scent {
+    x: along.to_int_clamped(-scent.strongest, scent.strongest),
+    y: down.to_int_clamped(-scent.strongest, scent.strongest),
+  }
+}

@@ -1,0 +1,60 @@
+import ./chores { Chore }
+import ./samples { run_until }
+
+test "every night has just enough milk, and all its lambs come well before dawn" (
+  night: Night,
+  seed: u32,
+) {
+  var shed = night.begin(seed)
+  expect shed.ewes.sum(ewe => ewe.udder.feeds) == night.lamb_count()
+  run_until(edit shed, shed.dawn - 80)
+  expect shed.lambs.size == night.lamb_count()
+  expect Set.of(shed.lambs.map(lamb => lamb.name)).size == shed.lambs.size
+}
+
+test "a seed always deals the same night, and another seed deals another" {
+  expect Night.rush.begin(5) == Night.rush.begin(5)
+  expect Night.rush.begin(5).ewes != Night.rush.begin(6).ewes
+}
+
+fn any_chore(edit dice: Rng, shed: Shed) -> Chore {
+  ewe = dice.below(shed.ewes.size)
+  lamb = dice.choice(shed.lamb_ids()) else return :turn_out(ewe)
+  match dice.below(8) {
+    0 | 1 => :carry(lamb, :beside(ewe))
+    2 => :carry(lamb, :lamp)
+    3 | 4 => :rub(lamb, ewe)
+    5 => :bottle(lamb)
+    6 => :pen(ewe, dice.below(3))
+    else => :turn_out(ewe)
+  }
+}
+
+// This watches from outside, so it also covers the code that brings a ewe and a lamb together.
+test "whatever the shepherd does, milk only goes from a ewe to a lamb beside her that she accepts" (
+  night: Night,
+  seed: u32,
+) {
+  var shed = night.begin(seed), dice = random.new(seed)
+  while not shed.is_dawn() {
+    _ = shed.attempt(any_chore(edit dice, shed))
+    before = shed
+    shed.tick()
+    var drunk = List.filled(shed.ewes.size, 0)
+    for id, lamb in shed.lambs {
+      milk = lamb.suckled - (before.lambs.get(id)?.suckled else 0)
+      if milk == 0 { continue }
+      :beside(ewe) = lamb.place else panic("it sucked under the lamp")
+      drunk[ewe] += milk
+
+      // Nursing has changed its coat since she sniffed it, so this goes by the coat that it had.
+      var sniffed = copy before.lambs.get(id) else continue
+      sniffed.live_a_minute()
+      expect shed.ewes[ewe].accepts(sniffed)
+    }
+
+    for id, ewe in shed.ewes {
+      expect ewe.udder.given - before.ewes[id].udder.given == drunk[id]
+    }
+  }
+}
