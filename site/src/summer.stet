@@ -1,0 +1,112 @@
+// What the night comes to by summer, when the bedding is long gone and the flock is out at grass.
+import ./lamb { EweId, LambId }
+import ./shed { Shed }
+
+// A lamb wants this many liters over the season. A ewe makes that for each lamb that she can feed.
+pub const season_liters = 80
+
+// A lamb whose belly was empty for this long in the night never quite catches up.
+pub const setback_minutes = 45
+
+const kilos_from_grass = 12
+const liters_per_kilo = 4
+const kilos_on_bottle = 21
+const kilos_lost_to_setback = 5
+
+pub type Outcome = thriving | set_back | thin | bottle_fed
+
+pub data Grown { birth_mother: EweId, raised_by: EweId?, liters: Int, outcome: Outcome, kilos: Int }
+
+// Every lamb as it is in summer, in the order of their ids.
+pub fn flock(shed: Shed) -> List<Grown> {
+  claim result.size == shed.lambs.size
+  claim every id, grown in result { grown.birth_mother == shed.births[id].mother }
+
+  // No ewe raises a lamb whose own smell she'd refuse, or gives more milk than she makes.
+  claim every id, grown in result {
+    if grown.raised_by is some(ewe) { shed.ewes[ewe].nose.accepts(shed.lambs[id].coat) }
+  }
+
+  claim every id, ewe in shed.ewes { liters_given(result, id) <= ewe.udder.feeds * season_liters }
+
+  mothers = List.filled_by(shed.lambs.size, id => summer_mother(shed, id))
+  shares = List.filled_by(shed.ewes.size, ewe => {
+    share(shed.ewes[ewe].udder.feeds, mothers.count(mother => mother == ewe))
+  })
+
+  var grown = List<Grown>()
+  for id, mother in mothers {
+    invariant every ewe, liters in shares {
+      liters_given(grown, ewe) == liters * mothers[..id].count(other => other == ewe)
+    }
+
+    grown.push(grow(shed, id, mother, if mother is some(ewe) { shares[ewe] } else { 0 }))
+  }
+
+  grown
+}
+
+spec fn liters_given(flock: [Grown], ewe: Int) -> Int {
+  flock.sum(grown => if grown.raised_by == ewe { grown.liters } else { 0 })
+}
+
+// A lamb tries the ewe that it was left with, then its birth mother, and then all the rest.
+pub fn summer_mother(shed: Shed, id: LambId) -> EweId? {
+  claim if result is some(ewe) { ewe < shed.ewes.size and would_raise(shed, ewe, id) }
+
+  // It's only left to the bottle if no ewe in milk will have it.
+  claim if result is none {
+    every ewe in 0..shed.ewes.size { not would_raise(shed, ewe, id) }
+  }
+
+  lamb = shed.lambs[id]
+  if lamb.place is :beside(ewe) and would_raise(shed, ewe, id) { return ewe }
+  if would_raise(shed, lamb.birth_mother, id) { return lamb.birth_mother }
+  for ewe in 0..shed.ewes.size {
+    if would_raise(shed, ewe, id) { return ewe }
+  }
+
+  none
+}
+
+fn would_raise(shed: Shed, ewe: EweId, id: LambId) -> Bool {
+  shed.ewes[ewe].udder.feeds > 0 and shed.ewes[ewe].would_keep(shed.lambs[id])
+}
+
+// Her lambs share her milk evenly, and none takes more than it wants.
+fn share(feeds: Size, mouths: Size) -> Size {
+  claim result * mouths <= feeds * season_liters
+  claim (result == season_liters) == (mouths <= feeds)
+
+  if mouths <= feeds { season_liters } else { feeds * season_liters / mouths }
+}
+
+fn grow(shed: Shed, id: LambId, raised_by: EweId?, liters: Int) -> Grown {
+  lamb = shed.lambs[id]
+  was_set_back = lamb.empty_minutes >= setback_minutes
+  outcome = outcome_of(raised_by is not none, liters == season_liters, was_set_back)
+  fed = if raised_by is none {
+    kilos_on_bottle
+  } else {
+    kilos_from_grass + liters / liters_per_kilo
+  }
+
+  kilos = if was_set_back { fed - kilos_lost_to_setback } else { fed }
+  Grown { birth_mother: lamb.birth_mother, raised_by, liters, outcome, kilos }
+}
+
+table outcome_of(has_mother: Bool, has_enough: Bool, was_set_back: Bool) -> Outcome {
+  false | _     | _     => :bottle_fed
+  true  | false | _     => :thin
+  true  | true  | true  => :set_back
+  true  | true  | false => :thriving
+}
+
+pub fn thriving_count(flock: [Grown]) -> Int { flock.count(grown => grown.outcome == :thriving) }
+
+pub fn Grown.is_fostered(self) -> Bool { @raised_by is some(ewe) and ewe != @birth_mother }
+
+// One star is for half the lambs thriving, two for three quarters, and three for all.
+pub fn stars(thriving: Int, lambs: Int) -> Int {
+  [2, 3, 4].count(quarters => thriving * 4 >= lambs * quarters)
+}
