@@ -10,8 +10,8 @@ import ./udder { Feeds }
 
 pub table Night | title: Str      | hours: Int | bottles: Size {
   quiet         | "A quiet start" | 5          | 3
-  rush          | "The rush"      | 6          | 4
-  moon          | "Full moon"     | 7          | 6
+  rush          | "The rush"      | 6          | 3
+  moon          | "Full moon"     | 7          | 4
 }
 
 pub const dawn_hour = 5

@@ -36,6 +36,13 @@ pub fn Nose.is_learning(self, minute: Int) -> Bool {
   @opened_at is some(start) and start <= minute < start + window_minutes
 }
 
+pub fn Nose.minutes_left(self, minute: Int) -> Int {
+  claim (result > 0) == @is_learning(minute)
+
+  start = @opened_at else return 0
+  if @is_learning(minute) { start + window_minutes - minute } else { 0 }
+}
+
 // Does nothing unless the window is open.
 pub fn Nose.learn(edit self, scent: Scent, minute: Int) {
   claim if old @is_learning(minute) {

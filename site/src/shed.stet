@@ -62,6 +62,11 @@ pub fn Shed.lambs_beside(self, ewe: EweId) -> List<LambId> {
   @lamb_ids().filter(id => @lambs[id].place == :beside(ewe))
 }
 
+// How many lambs she has yet to bear.
+pub fn Shed.unborn(self, ewe: EweId) -> Int {
+  @births[@lambs.size..].count(birth => birth.mother == ewe)
+}
+
 // Does the chore, or else returns what's in the way.
 pub fn Shed.attempt(edit self, chore: Chore) -> Snag? {
   claim if result is not none { identical(self, old self) }

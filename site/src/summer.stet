@@ -106,7 +106,7 @@ pub fn thriving_count(flock: [Grown]) -> Int { flock.count(grown => grown.outcom
 
 pub fn Grown.is_fostered(self) -> Bool { @raised_by is some(ewe) and ewe != @birth_mother }
 
-// One star is for half the lambs thriving, two for three quarters, and three for all.
+// About half the lambs thrive with no help at all, so the first star asks for a good deal more.
 pub fn stars(thriving: Int, lambs: Int) -> Int {
-  [2, 3, 4].count(quarters => thriving * 4 >= lambs * quarters)
+  [70, 85, 100].count(percent => thriving * 100 >= lambs * percent)
 }

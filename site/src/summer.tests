@@ -44,4 +44,4 @@ test "a lamb that no ewe learned is raised on the bottle" {
   expect summary(shed) == [(maud, :thriving, 32), (none, :bottle_fed, 16), (nell, :thriving, 32)]
 }
 
-expect [4, 5, 7, 8, 9, 10].map(thriving => stars(thriving, 10)) == [0, 1, 1, 2, 2, 3]
+expect [0, 6, 7, 8, 9, 10].map(thriving => stars(thriving, 10)) == [0, 0, 1, 1, 2, 3]

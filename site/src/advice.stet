@@ -1,0 +1,92 @@
+// What an old hand would do next.
+import ./chores { Chore }
+import ./lamb { EweId, LambId }
+import ./matching
+import ./shed { Shed }
+
+pub type Tip =
+  | introduce(LambId, EweId)
+  | guard(EweId)
+  | reunite(LambId, EweId)
+  | rub(LambId, EweId)
+  | pen_for_bedding(LambId, EweId)
+  | free_pen(EweId)
+  | bottle(LambId)
+  | await_straw(LambId, EweId)
+
+const nearly_empty = 10
+
+// The most pressing thing, or none if all's well for now.
+pub fn tip(shed: Shed) -> Tip? {
+  homes = matching.homes(shed)
+  var tips = shed.lamb_ids().filter_map(id => next_step(shed, id, try homes[id]))
+  if shed.bottles > 0 {
+    tips.append(
+      shed.lamb_ids().filter(id => shed.lambs[id].belly < nearly_empty).map(id => Tip.bottle(id))
+    )
+  }
+
+  // With the pens full, a ewe can only go in if another who has no need of hers comes out.
+  if shed.pens.free_pen() is none and tips.any(needs_pen) {
+    tips.retain(tip => not needs_pen(tip))
+    if idle_ewe(shed, homes) is some(ewe) { tips.push(:free_pen(ewe)) }
+  }
+
+  tips.min_by(urgency)
+}
+
+// The chore that follows a tip, if there's more to do than wait.
+pub fn Tip.chore(self, shed: Shed) -> Chore? {
+  match self {
+    :introduce(lamb, ewe) | :reunite(lamb, ewe) => :carry(lamb, :beside(ewe))
+    :guard(ewe) | :pen_for_bedding(_, ewe) => :pen(ewe, try shed.pens.free_pen())
+    :rub(lamb, ewe) => :rub(lamb, ewe)
+    :free_pen(ewe) => :turn_out(ewe)
+    :bottle(lamb) => :bottle(lamb)
+    :await_straw(_, _) => none
+  }
+}
+
+// Plays on to this minute, and follows every tip as it comes.
+pub fn follow_until(edit shed: Shed, minute: Int) {
+  while shed.minute < min(minute, shed.dawn) {
+    if tip(shed)?.chore(shed) is some(chore) { _ = shed.attempt(chore) }
+    shed.tick()
+  }
+}
+
+fn next_step(shed: Shed, id: LambId, home: EweId) -> Tip? {
+  (lamb, ewe) = (shed.lambs[id], shed.ewes[home])
+  is_together = lamb.place == :beside(home)
+  if ewe.accepts(lamb) {
+    return if is_together { none } else { :reunite(id, home) }
+  }
+
+  if matching.can_learn(shed, ewe, id, is_together) {
+    if not is_together { return :introduce(id, home) }
+    return if lamb.activity == :waiting and not shed.pens.holds(home) { :guard(home) } else { none }
+  }
+
+  wait = shed.pens.wait_for_bedding(home, shed.minute) else return :pen_for_bedding(id, home)
+  if wait == 0 { :rub(id, home) } else { :await_straw(id, home) }
+}
+
+// A penned ewe who already keeps every lamb that's meant for her.
+fn idle_ewe(shed: Shed, homes: [EweId?]) -> EweId? {
+  shed.ewe_ids().first_where(ewe => {
+    shed.pens.holds(ewe)
+      and shed.lamb_ids().all(id => homes[id] != ewe or shed.ewes[ewe].would_keep(shed.lambs[id]))
+  })
+}
+
+fn needs_pen(tip: Tip) -> Bool { tip is :guard(_) | :pen_for_bedding(_, _) }
+
+fn urgency(tip: Tip) -> Int {
+  match tip {
+    :introduce(_, _) | :reunite(_, _) => 0
+    :rub(_, _) => 1
+    :guard(_) | :pen_for_bedding(_, _) | :free_pen(_) => 2
+    :bottle(_) => 3
+    :await_straw(_, _) => 4
+  }
+}

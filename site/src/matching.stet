@@ -1,0 +1,55 @@
+// Pairs each lamb with a ewe who has the milk for it. It's only used for advice, so it needn't find
+// the best pairs, but it shouldn't change its mind halfway through an adoption.
+import ./ewe { Ewe, licking_minutes }
+import ./lamb { EweId, LambId }
+import ./shed { Shed }
+
+// How far along a pair already is. Those that come first are matched first.
+type Bond = settled | rubbed | known | in_window | stranger
+
+data Pair { lamb: LambId, ewe: EweId, bond: Bond, is_together: Bool, gap: Int }
+
+// The ewe that each lamb should end up with, or none if no ewe has room for it yet.
+pub fn homes(shed: Shed) -> List<EweId?> {
+  var room = shed.ewe_ids().map(ewe => shed.ewes[ewe].udder.feeds - shed.unborn(ewe))
+  var found: List<EweId?> = List.filled(shed.lambs.size, none)
+  for pair in pairs(shed).sorted_by(pair => (Int(pair.bond), not pair.is_together, pair.gap)) {
+    if found[pair.lamb] is none and room[pair.ewe] > 0 {
+      found[pair.lamb] = pair.ewe
+      room[pair.ewe] -= 1
+    }
+  }
+
+  found
+}
+
+fn pairs(shed: Shed) -> List<Pair> {
+  var found = List<Pair>()
+  for id, lamb in shed.lambs {
+    for ewe in shed.ewe_ids().filter(ewe => shed.ewes[ewe].has_lambed()) {
+      bond = bond_between(shed, id, ewe)
+
+      // Among the lambs that she already keeps, the oldest stay, since they get her milk first.
+      gap = if bond == :settled { 0 } else { lamb.coat.gap_squared(shed.ewes[ewe].scent) }
+      found.push(Pair { lamb: id, ewe, bond, is_together: lamb.place == :beside(ewe), gap })
+    }
+  }
+
+  found
+}
+
+fn bond_between(shed: Shed, id: LambId, ewe_id: EweId) -> Bond {
+  (lamb, ewe) = (shed.lambs[id], shed.ewes[ewe_id])
+  is_together = lamb.place == :beside(ewe_id)
+  if is_together and ewe.would_keep(lamb) and ewe.accepts(lamb) { return :settled }
+  if lamb.bedding?.scent == ewe.scent { return :rubbed }
+  if ewe.would_keep(lamb) { return :known }
+  if can_learn(shed, ewe, id, is_together) { :in_window } else { :stranger }
+}
+
+// Whether there's time for her to lick this lamb, counting the one that she may have to finish
+// first.
+pub fn can_learn(shed: Shed, ewe: Ewe, lamb: LambId, is_together: Bool) -> Bool {
+  needed = if is_together { 1 } else { 2 * licking_minutes }
+  ewe.nose.minutes_left(shed.minute) > needed and not ewe.licked.has(lamb)
+}
