@@ -1,0 +1,75 @@
+// Where everything stands in the picture of the shed.
+import ./lamb { EweId, LambId, Place }
+import ./pens { PenId, pen_count }
+import ./shed { Shed }
+
+pub const wall_height = 84.0
+pub const bay_height = 192.0
+
+const bay_width = 212.0
+const ewe_depth = 118.0
+const lamb_depth = 160.0
+const lamb_spacing = 60.0
+
+pub data Point { x: F64, y: F64 }
+
+pub fn Point.distance(self, other: Point) -> F64 { (@x - other.x).hypot(@y - other.y) }
+
+// A patch of floor with room for a ewe and her lambs.
+pub data Bay { left: F64, top: F64, width: F64 }
+
+pub fn Bay.middle(self) -> F64 { @left + @width / 2.0 }
+
+// A tall floor is for a phone. It has three bays to a row, and the lamp is out among the ewes.
+pub data Floor { ewes: Int, is_tall: Bool }
+
+fn Floor.columns(self) -> Int {
+  if @is_tall { 3 } else { max(@ewes.ceil_div(2), pen_count + 1) }
+}
+
+pub fn Floor.width(self) -> F64 { F64(@columns()) * bay_width }
+
+pub fn Floor.height(self) -> F64 {
+  rows = if @is_tall { 1 + (@ewes + 1).ceil_div(3) } else { 3 }
+  wall_height + F64(rows) * bay_height + 8.0
+}
+
+fn Floor.bay(self, row: Int, column: Int, columns: Int) -> Bay {
+  width = @width() / F64(columns)
+  Bay { left: F64(column) * width, top: wall_height + F64(row) * bay_height, width }
+}
+
+pub fn Floor.pen(self, pen: PenId) -> Bay {
+  @bay(0, pen, if @is_tall { 3 } else { pen_count + 1 })
+}
+
+pub fn Floor.lamp(self) -> Bay {
+  if @is_tall { @bay(1, 0, 3) } else { @bay(0, pen_count, pen_count + 1) }
+}
+
+// A ewe's own place in the open straw.
+pub fn Floor.straw(self, ewe: EweId) -> Bay {
+  if @is_tall { return @bay(1 + (ewe + 1) / 3, (ewe + 1) % 3, 3) }
+  @bay(1 + ewe % 2, ewe / 2, @ewes.ceil_div(2))
+}
+
+pub fn Floor.bay_of(self, shed: Shed, place: Place) -> Bay {
+  :beside(ewe) = place else return @lamp()
+  if shed.pens.pen_of(ewe) is some(pen) { @pen(pen) } else { @straw(ewe) }
+}
+
+// An animal's spot is the ground between its feet.
+pub fn Floor.ewe_spot(self, shed: Shed, ewe: EweId) -> Point {
+  bay = @bay_of(shed, :beside(ewe))
+  Point { x: bay.middle() - 6.0, y: bay.top + ewe_depth }
+}
+
+// Lambs stand in a row, oldest first, and close up if it's crowded.
+pub fn Floor.lamb_spot(self, shed: Shed, id: LambId) -> Point {
+  place = shed.lambs[id].place
+  bay = @bay_of(shed, place)
+  row = F64(shed.lambs.count(lamb => lamb.place == place))
+  ahead = F64(shed.lambs[..id].count(lamb => lamb.place == place))
+  spacing = min(lamb_spacing, (bay.width - 16.0) / row)
+  Point { x: bay.middle() + (ahead - (row - 1.0) / 2.0) * spacing, y: bay.top + lamb_depth }
+}

@@ -1,0 +1,26 @@
+// The night that's being played, and its clock.
+import ./nights { Night }
+
+pub table Pace | label: Str | minute: Duration {
+  paused       | "Pause"    | 0s
+  steady       | "Play"     | 700ms
+  hurried      | "Hurry"    | 140ms
+}
+
+pub var night = Night.quiet
+pub var shed = Night.quiet.begin(1)
+pub var pace = Pace.steady
+
+pub fn set_pace(chosen: Pace) { @pace = chosen }
+
+task keep_time {
+  run while @pace != :paused and not @shed.is_dawn()
+  restart on @pace
+
+  loop {
+    await sleep(@pace.minute)
+
+    // The night waits for someone who has gone to another tab.
+    if Window.is_visible() { @shed.tick() }
+  }
+}
