@@ -67,6 +67,15 @@ pub fn Shed.unborn(self, ewe: EweId) -> Int {
   @births[@lambs.size..].count(birth => birth.mother == ewe)
 }
 
+// How many more lambs she could feed, which is negative if she has too many. One that she's nudging
+// away drinks nothing, so it isn't counted.
+pub fn Shed.spare_milk(self, id: EweId) -> Int {
+  ewe = @ewes[id]
+  mouths =
+    @lambs_beside(id).count(lamb => ewe.nose.is_learning(@minute) or ewe.accepts(@lambs[lamb]))
+  ewe.udder.feeds - mouths - @unborn(id)
+}
+
 // Does the chore, or else returns what's in the way.
 pub fn Shed.attempt(edit self, chore: Chore) -> Snag? {
   claim if result is not none { identical(self, old self) }

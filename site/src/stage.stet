@@ -5,6 +5,7 @@ import ./game
 import ./lamb { EweId, Lamb, LambId }
 import ./scenery { Scenery }
 import ./shed { Shed }
+import ./tags { EweTag, LambTag }
 
 const sunrise_minutes = 70.0
 
@@ -32,6 +33,7 @@ view StandingEwe(shed: Shed, id: EweId) {
 
   <g class="piece ewe" aria-label={ewe.name} style.translate="{spot.x}px {spot.y}px">
     <EweFigure face={ewe.face} scent={ewe.scent} pose={ewe_pose(shed, id)} fullness={fullness}/>
+    <EweTag shed={shed} id={id}/>
   </g>
 }
 
@@ -47,6 +49,7 @@ view StandingLamb(shed: Shed, id: LambId) {
       pose={lamb_pose(lamb)}
       wears_straw={lamb.bedding is not none}
     />
+    <LambTag lamb={lamb}/>
   </g>
 }
 

@@ -1,0 +1,73 @@
+// The labels that go with each animal in the shed, which show at a glance who needs help.
+import icons { Icon }
+import ./lamb { EweId, Lamb, full_belly }
+import ./nose { window_minutes }
+import ./shed { Shed }
+import ./words
+
+const belly_bar_width = 34.0
+
+pub view EweTag(shed: Shed, id: EweId) {
+  ewe = shed.ewes.get(id) else return
+  status = words.milk_status(shed, id)
+  spare = if ewe.has_lambed() { shed.spare_milk(id) } else { 0 }
+  width = F64(ewe.name.size) * 8.6 + F64(status.size) * 6.6 + 26.0
+  window = ewe.nose.minutes_left(shed.minute)
+
+  <g class="ewe-tag" class.spare={spare > 0} class.short={spare < 0} transform="translate(6 -98)">
+    <rect x={-width / 2.0} y="-12" width={width} height="24" rx="12"/>
+    <text y="5"><tspan class="name">{ewe.name}</tspan>" "<tspan dx="3">{status}</tspan></text>
+  </g>
+  if window > 0 { <WindowTimer minutes={window}/> }
+}
+
+view WindowTimer(minutes: Int) {
+  <g class="window" transform="translate(-70 -62)">
+    <circle class="dial" r="18"/>
+    <circle
+      class="time-left"
+      r="15"
+      pathLength={window_minutes}
+      stroke-dasharray="{minutes} {window_minutes}"
+      transform="rotate(-90)"
+    />
+    <text y="5">"{minutes}"</text>
+  </g>
+}
+
+pub view LambTag(lamb: Lamb) {
+  <g class="lamb-tag" class.hungry={lamb.is_hungry()}>
+    <text y="15">{lamb.name}</text>
+    <rect
+      class="track"
+      x={-belly_bar_width / 2.0}
+      y="19"
+      width={belly_bar_width}
+      height="4"
+      rx="2"
+    />
+    <rect
+      class="belly"
+      x={-belly_bar_width / 2.0}
+      y="19"
+      width={belly_bar_width * F64(lamb.belly) / F64(full_belly)}
+      height="4"
+      rx="2"
+    />
+  </g>
+  match lamb.activity {
+    :nudged => <Bubble kind="refused" icon={icons.x}/>
+    :licked => <Bubble kind="licked" icon={icons.heart}/>
+    :waiting => <Bubble kind="waiting" icon={icons.hourglass}/>
+    _ if lamb.is_hungry() => <Bubble kind="hungry" icon={icons.milk}/>
+    :sucking => <Bubble kind="sucking" icon={icons.droplet}/>
+    else => {}
+  }
+}
+
+view Bubble(kind: Literal, icon: icons.Drawing) {
+  <g class="bubble {kind}" transform="translate(-9 -47)">
+    <circle r="10"/>
+    <Icon name={icon} x="-7" y="-7" width="14" height="14"/>
+  </g>
+}

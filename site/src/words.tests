@@ -1,0 +1,19 @@
+import ./nights { Night }
+import ./samples { dot, maud, nell, run_until, two_penned_ewes }
+
+test "the clock goes through midnight" {
+  shed = Night.moon.begin(1)
+  expect [0, 119, 120, 185, 420].map(minute => clock(shed, minute))
+    == ["10:00 pm", "11:59 pm", "12:00 am", "1:05 am", "5:00 am"]
+}
+
+test "a ewe's tag counts a twin that's on its way, and not a lamb that she refuses" {
+  var shed = two_penned_ewes()
+  shed.tick()
+  expect (milk_status(shed, maud), milk_status(shed, nell)) == ("1 too many", "due 11:20 pm")
+  run_until(edit shed, 100)
+  _ = shed.attempt(:carry(dot, :beside(nell)))
+  expect (milk_status(shed, maud), milk_status(shed, nell)) == ("just enough", "room for 1")
+  _ = shed.attempt(:rub(dot, nell))
+  expect milk_status(shed, nell) == "just enough"
+}
