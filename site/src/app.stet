@@ -1,9 +1,11 @@
+import widgets/toasts
 import ./game { Pace }
+import ./hand
 import ./stage { Stage }
 import ./words
 
 view Page() {
-  <main class="night dark">
+  <main class="night dark" on.keydown.escape={hand.cancel()}>
     <header>
       <h1>"Whose Lamb Is This"</h1>
       <p class="clock">{words.clock(game.shed, game.shed.minute)}</p>
@@ -16,5 +18,6 @@ view Page() {
       </div>
     </header>
     <div class="stage"><Stage/></div>
+    <toasts.ToastList/>
   </main>
 }

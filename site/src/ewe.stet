@@ -103,5 +103,5 @@ pub fn Ewe.meet(edit self, edit lamb: Lamb) {
   amount = @udder.give(min(mouthful, full_belly - lamb.belly))
   lamb.suck(amount)
   lamb.take_on(@scent, amount / milk_per_percent)
-  lamb.set_activity(if amount > 1 { :sucking } else { :rooting })
+  lamb.set_activity(if amount >= mouthful / 2 { :sucking } else { :rooting })
 }

@@ -20,6 +20,10 @@ pub data Bay { left: F64, top: F64, width: F64 }
 
 pub fn Bay.middle(self) -> F64 { @left + @width / 2.0 }
 
+pub fn Bay.has(self, point: Point) -> Bool {
+  @left <= point.x < @left + @width and @top <= point.y < @top + bay_height
+}
+
 // A tall floor is for a phone. It has three bays to a row, and the lamp is out among the ewes.
 pub data Floor { ewes: Int, is_tall: Bool }
 
@@ -32,6 +36,19 @@ pub fn Floor.width(self) -> F64 { F64(@columns()) * bay_width }
 pub fn Floor.height(self) -> F64 {
   rows = if @is_tall { 1 + (@ewes + 1).ceil_div(3) } else { 3 }
   wall_height + F64(rows) * bay_height + 8.0
+}
+
+pub fn Floor.has(self, point: Point) -> Bool {
+  0.0 <= point.x <= @width() and 0.0 <= point.y <= @height()
+}
+
+// Turns pixels into the floor's units. The floor is as large as will fit its box, and is centered.
+pub fn Floor.point_under(self, pixel: Point, box_width: F64, box_height: F64) -> Point {
+  scale = min(box_width / @width(), box_height / @height())
+  Point {
+    x: (pixel.x - box_width / 2.0) / scale + @width() / 2.0,
+    y: (pixel.y - box_height / 2.0) / scale + @height() / 2.0,
+  }
 }
 
 fn Floor.bay(self, row: Int, column: Int, columns: Int) -> Bay {

@@ -1,5 +1,8 @@
 // The night that's being played, and its clock.
+import widgets/toasts
+import ./chores { Chore }
 import ./nights { Night }
+import ./words
 
 pub table Pace | label: Str | minute: Duration {
   paused       | "Pause"    | 0s
@@ -8,10 +11,15 @@ pub table Pace | label: Str | minute: Duration {
 }
 
 pub var night = Night.quiet
-pub var shed = Night.quiet.begin(1)
+pub var shed = Night.quiet.begin(2)
 pub var pace = Pace.steady
 
 pub fn set_pace(chosen: Pace) { @pace = chosen }
+
+pub fn attempt(chore: Chore) {
+  snag = @shed.attempt(chore) else return
+  if snag != :already_there { toasts.show(words.snag(@shed, snag)) }
+}
 
 task keep_time {
   run while @pace != :paused and not @shed.is_dawn()

@@ -60,7 +60,7 @@ pub view Scenery(floor: Floor, daylight: F64) {
   />
   for pen in 0..pen_count {
     <Casement x={floor.pen(pen).middle()} daylight={daylight} has_moon={pen == 1}/>
-    <Hurdles bay={floor.pen(pen)}/>
+    <Hurdles bay={floor.pen(pen)} label="Pen {pen + 1}"/>
     if pen > 0 { <Lantern x={floor.pen(pen).left}/> }
   }
   <HeatLamp bay={floor.lamp()}/>
@@ -85,10 +85,10 @@ view Lantern(x: F64) {
   </g>
 }
 
-view Hurdles(bay: Bay) {
+view Hurdles(bay: Bay, label: Str) {
   live (width, depth) = (bay.width - 14.0, bay_height - 6.0)
 
-  <g transform="translate({bay.left + 7.0} {bay.top})">
+  <g role="img" aria-label={label} transform="translate({bay.left + 7.0} {bay.top})">
     <rect y="30" width={@width} height={@depth - 30.0} fill="#d9ae55" opacity="0.3"/>
     <path class="rails" d="M 0 12 h {@width} M 0 26 h {@width} M 0 12 V {@depth} H {@width} V 12"/>
     <path
@@ -99,7 +99,7 @@ view Hurdles(bay: Bay) {
 }
 
 view HeatLamp(bay: Bay) {
-  <g transform="translate({bay.middle()} {bay.top})">
+  <g role="img" aria-label="Heat lamp" transform="translate({bay.middle()} {bay.top})">
     <rect class="crate" x="-96" y="112" width="192" height="74" rx="8"/>
     <ellipse cy="128" rx="110" ry="78" fill="url(#lamp-light)"/>
     <path class="iron" d="M 88 114 V 44 Q 88 34 78 34 H 54 v 18"/>

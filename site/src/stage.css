@@ -1,7 +1,10 @@
 svg { display: block; width: 100%; height: 100%; user-select: none; touch-action: none }
+.piece { cursor: grab }
+.held { cursor: grabbing; scale: 1.15 }
+.target { fill: rgb(255 240 200 / 0.2); stroke: #ffefc4; stroke-width: 2.5; stroke-dasharray: 9 7 }
 
 @media (prefers-reduced-motion: no-preference) {
-  .piece { transition: translate 0.9s ease-in-out }
+  .piece:not(.held) { transition: translate 0.9s ease-in-out }
   .lamb { animation: arrive 0.7s ease-out }
 }
 

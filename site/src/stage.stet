@@ -1,48 +1,113 @@
 // The picture of the shed, with everyone in it.
 import ./animals { EweFigure, EwePose, LambFigure, LambPose }
-import ./floor { Floor }
+import ./chores { Chore }
+import ./floor { Bay, Point, bay_height }
 import ./game
+import ./hand
 import ./lamb { EweId, Lamb, LambId }
+import ./pens { pen_count }
+import ./pieces { Piece }
 import ./scenery { Scenery }
 import ./shed { Shed }
-import ./tags { EweTag, LambTag }
+import ./supplies { Bottles, Carried, PenBedding }
+import ./tags { EweTag, LambTag, Verdict }
 
 const sunrise_minutes = 70.0
-
-live floor = Floor { ewes: game.shed.ewes.size, is_tall: false }
 
 pub view Stage() {
   live daylight = max(1.0 - F64(game.shed.dawn - game.shed.minute) / sunrise_minutes, 0.0)
 
   <svg
     id="shed"
-    viewBox="0 0 {@floor.width()} {@floor.height()}"
+    viewBox="0 0 {hand.floor.width()} {hand.floor.height()}"
     role="group"
     aria-label="The shed"
+    on.pointerdown={hand.move(event)}
+    on.pointermove={hand.move(event)}
+    on.pointerup={hand.release(event)}
+    on.pointercancel={hand.cancel()}
   >
-    <Scenery floor={@floor} daylight={@daylight}/>
+    <Scenery floor={hand.floor} daylight={@daylight}/>
+    if hand.chore is some(chore) { <Target shed={game.shed} chore={chore}/> }
     for id in game.shed.ewe_ids() { <StandingEwe shed={game.shed} id={id}/> }
     for id in game.shed.lamb_ids() { <StandingLamb shed={game.shed} id={id}/> }
+    for pen in 0..pen_count { <PenBedding shed={game.shed} pen={pen}/> }
+    <Bottles count={game.shed.bottles}/>
+    if hand.point is some(point) { <Carried shed={game.shed} at={point}/> }
   </svg>
+}
+
+// Lights up the place or the lamb that a drag would end on.
+view Target(shed: Shed, chore: Chore) {
+  match chore {
+    :carry(_, place) => <LitBay bay={hand.floor.bay_of(shed, place)}/>
+    :pen(_, pen) => <LitBay bay={hand.floor.pen(pen)}/>
+    :turn_out(ewe) => <LitBay bay={hand.floor.straw(ewe)}/>
+    :rub(lamb, _) | :bottle(lamb) => {
+      spot = hand.floor.lamb_spot(shed, lamb)
+      <circle class="target" cx={spot.x + 3.0} cy={spot.y - 14.0} r="40"/>
+    }
+  }
+}
+
+view LitBay(bay: Bay) {
+  <rect
+    class="target"
+    x={bay.left + 4.0}
+    y={bay.top + 2.0}
+    width={bay.width - 8.0}
+    height={bay_height - 4.0}
+    rx="18"
+  />
+}
+
+// An animal that stands on its spot, or hangs from the pointer by `grip` while it's carried.
+view Animal(piece: Piece, spot: Point, grip: F64, children: view(), ...g) {
+  live carried_at = if hand.piece == piece { hand.point } else { none }
+  live at = @carried_at.map(point => Point { ..point, y: point.y + grip }) else spot
+
+  <g
+    class="piece"
+    role="button"
+    class.held={@carried_at is not none}
+    style.translate="{@at.x}px {@at.y}px"
+    on.pointerdown={hand.grab(piece, event)}
+    on.pointermove={}
+    ...
+  >
+    children()
+  </g>
 }
 
 view StandingEwe(shed: Shed, id: EweId) {
   ewe = shed.ewes.get(id) else return
-  spot = @floor.ewe_spot(shed, id)
   fullness = F64(ewe.udder.stock()) / F64(max(ewe.udder.room(), 1))
 
-  <g class="piece ewe" aria-label={ewe.name} style.translate="{spot.x}px {spot.y}px">
+  <Animal
+    piece={:ewe(id)}
+    spot={hand.floor.ewe_spot(shed, id)}
+    grip={45.0}
+    class="ewe"
+    aria-label={ewe.name}
+  >
     <EweFigure face={ewe.face} scent={ewe.scent} pose={ewe_pose(shed, id)} fullness={fullness}/>
     <EweTag shed={shed} id={id}/>
-  </g>
+    if hand.piece is some(:lamb(lamb)) { <Verdict shed={shed} ewe={id} lamb={lamb}/> }
+  </Animal>
 }
 
 // A lamb has its birth mother's face, whoever it's with.
 view StandingLamb(shed: Shed, id: LambId) {
   lamb = shed.lambs.get(id) else return
-  spot = @floor.lamb_spot(shed, id)
 
-  <g class="piece lamb" aria-label={lamb.name} style.translate="{spot.x}px {spot.y}px">
+  <Animal
+    piece={:lamb(id)}
+    spot={hand.floor.lamb_spot(shed, id)}
+    grip={20.0}
+    class="lamb"
+    aria-label={lamb.name}
+  >
+    <rect x="-26" y="-46" width="56" height="72" fill="transparent"/>
     <LambFigure
       face={shed.ewes[lamb.birth_mother].face}
       scent={lamb.scent()}
@@ -50,7 +115,7 @@ view StandingLamb(shed: Shed, id: LambId) {
       wears_straw={lamb.bedding is not none}
     />
     <LambTag lamb={lamb}/>
-  </g>
+  </Animal>
 }
 
 fn ewe_pose(shed: Shed, id: EweId) -> EwePose {

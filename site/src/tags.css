@@ -8,6 +8,12 @@ text { fill: #fff6e4; font-size: 13px; text-anchor: middle }
 .short rect { fill: #7a2418 }
 .short text { fill: #ffd5cb }
 
+.verdict rect { fill: #2f7a37; stroke: #fff6e4; stroke-width: 1.5 }
+.verdict text { font-weight: 700 }
+.is-refuses rect { fill: #b02e1b }
+.is-can_learn rect { fill: #b23f72 }
+.is-for_now rect { fill: #9a6400 }
+
 .dial { fill: #2a1e15 }
 .time-left { fill: none; stroke: #ffd166; stroke-width: 4 }
 .window text { font-weight: 700 }

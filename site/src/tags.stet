@@ -1,7 +1,8 @@
 // The labels that go with each animal in the shed, which show at a glance who needs help.
 import icons { Icon }
-import ./lamb { EweId, Lamb, full_belly }
+import ./lamb { EweId, Lamb, LambId, full_belly }
 import ./nose { window_minutes }
+import ./reception
 import ./shed { Shed }
 import ./words
 
@@ -19,6 +20,18 @@ pub view EweTag(shed: Shed, id: EweId) {
     <text y="5"><tspan class="name">{ewe.name}</tspan>" "<tspan dx="3">{status}</tspan></text>
   </g>
   if window > 0 { <WindowTimer minutes={window}/> }
+}
+
+// What this ewe would make of the lamb that's being carried.
+pub view Verdict(shed: Shed, ewe: EweId, lamb: LambId) {
+  live verdict = reception.of(shed, ewe, lamb)
+
+  if shed.ewes[ewe].has_lambed() {
+    <g class="verdict is-{@verdict.name}" transform="translate(-10 -27)">
+      <rect x="-42" y="-11" width="84" height="22" rx="11"/>
+      <text y="4.5">{@verdict.label}</text>
+    </g>
+  }
 }
 
 view WindowTimer(minutes: Int) {
@@ -59,8 +72,8 @@ pub view LambTag(lamb: Lamb) {
     :nudged => <Bubble kind="refused" icon={icons.x}/>
     :licked => <Bubble kind="licked" icon={icons.heart}/>
     :waiting => <Bubble kind="waiting" icon={icons.hourglass}/>
-    _ if lamb.is_hungry() => <Bubble kind="hungry" icon={icons.milk}/>
     :sucking => <Bubble kind="sucking" icon={icons.droplet}/>
+    _ if lamb.is_hungry() => <Bubble kind="hungry" icon={icons.milk}/>
     else => {}
   }
 }

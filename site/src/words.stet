@@ -1,6 +1,8 @@
 // The sentences that the page shows.
+import ./chores { Snag }
 import ./lamb { EweId }
 import ./nights { dawn_hour }
+import ./pieces { Piece }
 import ./shed { Shed }
 
 // The time on the shed's clock, such as "11:05 pm".
@@ -22,4 +24,27 @@ pub fn milk_status(shed: Shed, ewe: EweId) -> Text {
 fn due_time(shed: Shed, ewe: EweId) -> Text {
   birth = shed.births.first_where(birth => birth.mother == ewe) else panic("every ewe is in lamb")
   clock(shed, birth.minute)
+}
+
+pub fn snag(shed: Shed, snag: Snag) -> Text {
+  match snag {
+    :night_is_over => "The night is over."
+    :already_there => "That's done already."
+    :not_lambed(ewe) => "{shed.ewes[ewe].name} hasn't lambed yet."
+    :not_penned(ewe) => "Pen {shed.ewes[ewe].name} to get bedding that smells of her."
+    :straw_too_fresh(ewe, minutes) => {
+      "{shed.ewes[ewe].name}'s bedding needs {minutes.with_noun("more minute", "more minutes")}."
+    }
+    :no_bottles => "There are no bottles left."
+    :not_hungry(lamb) => "{shed.lambs[lamb].name} is too full for a bottle."
+    :pen_taken(ewe) => "{shed.ewes[ewe].name} is in that pen. Turn her out first."
+  }
+}
+
+// For something that was put down where it does nothing.
+pub table missed(piece: Piece) -> Str {
+  :lamb(_)    => "Put a lamb down beside a ewe, or under the lamp."
+  :ewe(_)     => "Lead a ewe into a pen, or out onto the straw."
+  :bedding(_) => "Drop the bedding on a lamb to rub it in."
+  :bottle     => "Drop the bottle on a lamb to feed it."
 }

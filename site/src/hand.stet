@@ -1,0 +1,65 @@
+// What the player is holding, and the shape of the floor that it's held over.
+import widgets/toasts
+import ./floor { Floor, Point }
+import ./game
+import ./pieces { Piece }
+import ./words
+
+// A press that moves less than this, in the floor's units, is a click.
+const drag_threshold = 8.0
+
+data Grip { piece: Piece, pointer: Int, from: Point? = none, at: Point? = none }
+
+var grip: Grip? = none
+var is_tall = is_window_tall()
+
+pub live floor = Floor { ewes: game.shed.ewes.size, is_tall: @is_tall }
+
+// These are none until a press has turned into a drag.
+pub live point = @grip?.at
+pub live piece = if @point is none { none } else { @grip?.piece }
+
+// What letting go would do.
+pub live chore = if (@piece, @point) is (some(piece), some(point)) {
+  pieces.drop(game.shed, @floor, piece, point)
+} else {
+  none
+}
+
+fn is_window_tall() -> Bool {
+  (width, height) = Window.size()
+  width < height
+}
+
+task follow_window {
+  loop {
+    await Window.wait_for(["resize", "blur"])
+    @is_tall = is_window_tall()
+    cancel()
+  }
+}
+
+// The press goes on to bubble up to the shed, which calls `move` with where it was.
+pub fn grab(grabbed: Piece, event: PointerEvent) {
+  if event.button == 0 { @grip = Grip { piece: grabbed, pointer: event.id } }
+}
+
+pub fn move(event: PointerEvent) {
+  held = @grip else return
+  if held.pointer != event.id { return }
+  here = @floor.point_under(Point { x: event.x, y: event.y }, event.width, event.height)
+  from = held.from else here
+  is_drag = held.at is not none or from.distance(here) >= drag_threshold
+  @grip = Grip { ..held, from, at: if is_drag { here } else { none } }
+}
+
+pub fn release(event: PointerEvent) {
+  if @grip?.pointer != event.id { return }
+  if @piece is some(piece) {
+    if @chore is some(chore) { game.attempt(chore) } else { toasts.show(words.missed(piece)) }
+  }
+
+  cancel()
+}
+
+pub fn cancel() { @grip = none }

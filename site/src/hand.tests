@@ -1,0 +1,68 @@
+import test_tabs { BrowserTab, css }
+import ./playing { drawn, first_night, pass, tag }
+
+with test_tabs
+
+// Animals walk to their places, and can't be picked up there until they arrive.
+fn drag(tab: BrowserTab, from: Str, to: Str) {
+  tab.drag(drawn(from), drawn(to))
+  test_tabs.wait(1s)
+}
+
+fn lift(tab: BrowserTab, label: Str, over: Str) {
+  tab.hover(drawn(label))
+  tab.pointer_down()
+  tab.hover(drawn(over))
+}
+
+fn at_ten_past_one() -> BrowserTab {
+  tab = first_night()
+  drag(tab, "Peggy", "Pen 1")
+  drag(tab, "Isla", "Pen 2")
+  pass(tab, 70)
+  tab
+}
+
+test "a lamb is adopted by dragging, on a wide screen or a phone" {
+  set_time_limit(120s)
+  tab = at_ten_past_one()
+  if each("wide", "phone") == "phone" { tab.resize(390, 800) }
+  test_tabs.wait(1s)
+  expect (tag(tab, "Peggy"), tag(tab, "Isla")) == ("Peggy room for 1", "Isla 1 too many")
+  drag(tab, "Jet", "Peggy")
+  pass(tab, 1)
+  expect tab.count(drawn("Jet", ".refused")) == 1
+  drag(tab, "Peggy's bedding", "Jet")
+  pass(tab, 1)
+  expect tab.count(drawn("Jet", ".sucking")) == 1
+  expect (tag(tab, "Peggy"), tag(tab, "Isla")) == ("Peggy just enough", "Isla just enough")
+  expect tab.texts(drawn("Peggy's bedding")) == ["14"]
+}
+
+test "each mother says what she'd make of a carried lamb, and Escape puts it back" {
+  tab = at_ten_past_one()
+  lift(tab, "Jet", "Heat lamp")
+  expect tab.texts(css(".verdict")) == ["accepts", "refuses"]
+  tab.press("escape")
+  tab.pointer_up()
+  expect tab.count(css(".verdict")) == 0 and tag(tab, "Isla") == "Isla 1 too many"
+}
+
+test "a drop that does nothing says why, and costs nothing" {
+  tab = at_ten_past_one()
+  drag(tab, "Jet", "Pen 3")
+  expect tab.is_visible("Put a lamb down beside a ewe, or under the lamp.")
+  drag(tab, "Bess", "Pen 1")
+  expect tab.is_visible("Peggy is in that pen. Turn her out first.")
+  drag(tab, "Bottle 3", "Ivy")
+  expect tab.is_visible("Ivy is too full for a bottle.") and tab.count(css(".bottle")) == 3
+}
+
+test "a bottle fills a lamb under the lamp, and is used up" {
+  tab = at_ten_past_one()
+  drag(tab, "Jet", "Heat lamp")
+  pass(tab, 60)
+  expect tab.count(drawn("Jet", ".bubble.hungry")) == 1
+  drag(tab, "Bottle 1", "Jet")
+  expect tab.attribute(drawn("Jet", ".belly"), "width") == "34" and tab.count(css(".bottle")) == 2
+}
