@@ -1,11 +1,12 @@
 import widgets/toasts
+import ./cards { EweCard, LambCard }
 import ./game { Pace }
 import ./hand
 import ./stage { Stage }
 import ./words
 
 view Page() {
-  <main class="night dark" on.keydown.escape={hand.cancel()}>
+  <main class="night dark" on.keydown.escape={hand.escape()}>
     <header>
       <h1>"Whose Lamb Is This"</h1>
       <p class="clock">{words.clock(game.shed, game.shed.minute)}</p>
@@ -18,6 +19,13 @@ view Page() {
       </div>
     </header>
     <div class="stage"><Stage/></div>
+    <aside class.open={hand.picked is not none}>
+      match hand.picked {
+        some(:lamb(id)) => <LambCard shed={game.shed} id={id}/>
+        some(:ewe(id)) => <EweCard shed={game.shed} id={id}/>
+        else => <p class="muted">"Pick a ewe or a lamb to see its record."</p>
+      }
+    </aside>
     <toasts.ToastList/>
   </main>
 }

@@ -1,4 +1,5 @@
-// What the player is holding, and the shape of the floor that it's held over.
+// What the player is holding or has picked to look at, and the shape of the floor that it's held
+// over.
 import widgets/toasts
 import ./floor { Floor, Point }
 import ./game
@@ -11,8 +12,10 @@ const drag_threshold = 8.0
 data Grip { piece: Piece, pointer: Int, from: Point? = none, at: Point? = none }
 
 var grip: Grip? = none
+var was_dragged = false
 var is_tall = is_window_tall()
 
+pub var picked: Piece? = none
 pub live floor = Floor { ewes: game.shed.ewes.size, is_tall: @is_tall }
 
 // These are none until a press has turned into a drag.
@@ -41,7 +44,9 @@ task follow_window {
 
 // The press goes on to bubble up to the shed, which calls `move` with where it was.
 pub fn grab(grabbed: Piece, event: PointerEvent) {
-  if event.button == 0 { @grip = Grip { piece: grabbed, pointer: event.id } }
+  if event.button != 0 { return }
+  @grip = Grip { piece: grabbed, pointer: event.id }
+  @was_dragged = false
 }
 
 pub fn move(event: PointerEvent) {
@@ -50,6 +55,7 @@ pub fn move(event: PointerEvent) {
   here = @floor.point_under(Point { x: event.x, y: event.y }, event.width, event.height)
   from = held.from else here
   is_drag = held.at is not none or from.distance(here) >= drag_threshold
+  @was_dragged = is_drag
   @grip = Grip { ..held, from, at: if is_drag { here } else { none } }
 }
 
@@ -63,3 +69,27 @@ pub fn release(event: PointerEvent) {
 }
 
 pub fn cancel() { @grip = none }
+
+// The browser sends a click at the end of a drag too, which shouldn't open a card.
+pub fn click(clicked: Piece) {
+  if not @was_dragged {
+    @picked = if @picked == clicked { none } else { clicked }
+  }
+
+  @was_dragged = false
+}
+
+// Picking by the keyboard takes the focus to the card, and putting that away brings it back.
+pub fn pick_by_key(chosen: Piece) {
+  @picked = chosen
+  Window.focus("card")
+}
+
+pub fn put_away() {
+  if @picked is some(animal) { Window.focus(animal.id()) }
+  @picked = none
+}
+
+pub fn escape() {
+  if @grip is none { put_away() } else { cancel() }
+}

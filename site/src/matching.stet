@@ -26,7 +26,7 @@ pub fn homes(shed: Shed) -> List<EweId?> {
 fn pairs(shed: Shed) -> List<Pair> {
   var found = List<Pair>()
   for id, lamb in shed.lambs {
-    for ewe in shed.ewe_ids().filter(ewe => shed.ewes[ewe].has_lambed()) {
+    for ewe in shed.mothers() {
       bond = bond_between(shed, id, ewe)
 
       // Among the lambs that she already keeps, the oldest stay, since they get her milk first.

@@ -21,3 +21,13 @@ pub fn drawn(label: Str, part: Str = "") -> Text {
 }
 
 pub fn tag(tab: BrowserTab, ewe: Str) -> Text { tab.texts(drawn(ewe, ".ewe-tag")).join("") }
+
+// Opens an animal's card, as someone at a keyboard would.
+pub fn pick(tab: BrowserTab, name: Str) { tab.press_in(drawn(name), "enter") }
+
+pub fn pen(tab: BrowserTab, ewe: Str) {
+  pick(tab, ewe)
+  tab.click("Put her in a pen")
+}
+
+pub fn record(tab: BrowserTab) -> List<Text> { tab.texts(css("#card dd")) }

@@ -62,6 +62,11 @@ pub fn Shed.lambs_beside(self, ewe: EweId) -> List<LambId> {
   @lamb_ids().filter(id => @lambs[id].place == :beside(ewe))
 }
 
+// The ewes who have lambed, in the order that they did.
+pub fn Shed.mothers(self) -> List<EweId> {
+  @ewe_ids().filter(id => @ewes[id].has_lambed()).sorted_by(id => @ewes[id].nose.opened_at else 0)
+}
+
 // How many lambs she has yet to bear.
 pub fn Shed.unborn(self, ewe: EweId) -> Int {
   @births[@lambs.size..].count(birth => birth.mother == ewe)

@@ -1,5 +1,8 @@
 svg { display: block; width: 100%; height: 100%; user-select: none; touch-action: none }
-.piece { cursor: grab }
+.piece { cursor: grab; outline: none; -webkit-tap-highlight-color: transparent }
+.ring { fill: none; stroke: transparent; stroke-width: 3 }
+.piece:is(:hover, :focus-visible) > .ring { stroke: #ffefc4; stroke-dasharray: 6 5 }
+.piece[aria-pressed="true"] > .ring { fill: rgb(255 240 200 / 0.35); stroke: #fff6e4; stroke-dasharray: none }
 .held { cursor: grabbing; scale: 1.15 }
 .target { fill: rgb(255 240 200 / 0.2); stroke: #ffefc4; stroke-width: 2.5; stroke-dasharray: 9 7 }
 

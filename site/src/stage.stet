@@ -69,12 +69,17 @@ view Animal(piece: Piece, spot: Point, grip: F64, children: view(), ...g) {
   <g
     class="piece"
     role="button"
+    tabindex="0"
+    aria-pressed={hand.picked == piece}
     class.held={@carried_at is not none}
     style.translate="{@at.x}px {@at.y}px"
     on.pointerdown={hand.grab(piece, event)}
     on.pointermove={}
+    on.click={hand.click(piece)}
+    on.keydown.enter={hand.pick_by_key(piece)}
     ...
   >
+    <ellipse class="ring" cy="-2" rx={grip * 1.55} ry={grip * 0.4}/>
     children()
   </g>
 }
@@ -87,6 +92,7 @@ view StandingEwe(shed: Shed, id: EweId) {
     piece={:ewe(id)}
     spot={hand.floor.ewe_spot(shed, id)}
     grip={45.0}
+    id="ewe-{id}"
     class="ewe"
     aria-label={ewe.name}
   >
@@ -104,6 +110,7 @@ view StandingLamb(shed: Shed, id: LambId) {
     piece={:lamb(id)}
     spot={hand.floor.lamb_spot(shed, id)}
     grip={20.0}
+    id="lamb-{id}"
     class="lamb"
     aria-label={lamb.name}
   >

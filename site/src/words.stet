@@ -1,6 +1,6 @@
 // The sentences that the page shows.
 import ./chores { Snag }
-import ./lamb { EweId }
+import ./lamb { EweId, LambId }
 import ./nights { dawn_hour }
 import ./pieces { Piece }
 import ./shed { Shed }
@@ -21,9 +21,13 @@ pub fn milk_status(shed: Shed, ewe: EweId) -> Text {
   if spare < 0 { "{-spare} too many" } else { "just enough" }
 }
 
-fn due_time(shed: Shed, ewe: EweId) -> Text {
+pub fn due_time(shed: Shed, ewe: EweId) -> Text {
   birth = shed.births.first_where(birth => birth.mother == ewe) else panic("every ewe is in lamb")
   clock(shed, birth.minute)
+}
+
+pub fn lamb_names(shed: Shed, lambs: [LambId]) -> Text {
+  if lambs.is_empty() { "none" } else { lambs.map(id => shed.lambs[id].name).join(", ") }
 }
 
 pub fn snag(shed: Shed, snag: Snag) -> Text {

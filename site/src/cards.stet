@@ -1,0 +1,126 @@
+// The card for the animal that's been picked. It has its record, and a button for each chore, so
+// that the game can be played without dragging.
+import icons { Icon }
+import ./chores { Chore }
+import ./descriptions
+import ./game
+import ./hand
+import ./lamb { EweId, LambId }
+import ./notes
+import ./reception
+import ./scent { Scent }
+import ./shed { Shed }
+import ./words
+
+pub view LambCard(shed: Shed, id: LambId) {
+  lamb = shed.lambs.get(id) else return
+
+  <Card name={lamb.name} scent={lamb.scent()} doing={descriptions.lamb_doing(shed, id)}>
+    <dl>
+      <dt>"Born"</dt>
+      <dd>"to {shed.ewes[lamb.birth_mother].name}, {words.clock(shed, lamb.born_at)}"</dd>
+      <dt>"Smells of"</dt>
+      <dd>{descriptions.smell(lamb)}</dd>
+      <dt>"Belly"</dt>
+      <dd>{descriptions.belly(lamb)}</dd>
+    </dl>
+    <div class="row">
+      <ChoreButton shed={shed} chore={:bottle(id)}>
+        "Give a bottle ({shed.bottles} left)"
+      </ChoreButton>
+      <ChoreButton shed={shed} chore={:carry(id, :lamp)}>"Put under the lamp"</ChoreButton>
+    </div>
+    <ul class="mothers" aria-label="Ewes who have lambed">
+      for ewe in shed.mothers() { <MotherRow shed={shed} lamb={id} ewe={ewe}/> }
+    </ul>
+  </Card>
+}
+
+view MotherRow(shed: Shed, lamb: LambId, ewe: EweId) {
+  live name = shed.ewes[ewe].name
+  live verdict = reception.of(shed, ewe, lamb)
+
+  <li>
+    <Swatch scent={shed.ewes[ewe].scent}/>
+    <div><b>{@name}</b>" "<small>{words.milk_status(shed, ewe)}</small></div>
+    <span class="verdict is-{@verdict.name}">{@verdict.label}</span>
+    <ChoreButton shed={shed} chore={:rub(lamb, ewe)} aria-label="Rub with {@name}'s bedding">
+      "Rub"
+    </ChoreButton>
+    <ChoreButton shed={shed} chore={:carry(lamb, :beside(ewe))} aria-label="Carry to {@name}">
+      "Carry"
+    </ChoreButton>
+  </li>
+}
+
+pub view EweCard(shed: Shed, id: EweId) {
+  ewe = shed.ewes.get(id) else return
+
+  <Card name={ewe.name} scent={ewe.scent} doing={descriptions.ewe_doing(shed, id)}>
+    <dl>
+      <dt>"Smells of"</dt>
+      <dd>{notes.name(ewe.scent)}</dd>
+      <dt>"Temper"</dt>
+      <dd>{ewe.nose.temper.label}</dd>
+      <dt>"Milk for"</dt>
+      <dd>{Int(ewe.udder.feeds).with_noun("lamb", "lambs")}</dd>
+      if ewe.has_lambed() {
+        <dt>"Tonight"</dt>
+        <dd>"made {ewe.udder.made.with_commas()} ml, gave {ewe.udder.given.with_commas()} ml"</dd>
+        <dt>"Gave birth to"</dt>
+        <dd>
+          {words.lamb_names(
+            shed,
+            shed.lamb_ids().filter(lamb => shed.lambs[lamb].birth_mother == id),
+          )}
+        </dd>
+        <dt>"Licked"</dt>
+        <dd>{words.lamb_names(shed, ewe.licked)}</dd>
+      }
+    </dl>
+    <div class="row">
+      // With every pen taken, trying the first one explains what's in the way.
+      <ChoreButton
+        shed={shed}
+        chore={
+          if shed.pens.holds(id) { :turn_out(id) } else { :pen(id, shed.pens.free_pen() else 0) }
+        }
+      >
+        if shed.pens.holds(id) { "Turn her out" } else { "Put her in a pen" }
+      </ChoreButton>
+    </div>
+  </Card>
+}
+
+view Card(name: Str, scent: Scent, doing: Str, children: view()) {
+  <section id="card" class="record" tabindex="-1" aria-label="{name}'s record">
+    <header>
+      <Swatch scent={scent}/>
+      <h2>{name}</h2>
+      <button class="ghost icon small" aria-label="Close the record" on.click={hand.put_away()}>
+        <Icon name={icons.x}/>
+      </button>
+    </header>
+    <p class="doing">{doing}</p>
+    children()
+  </section>
+}
+
+// A chore that can't be done is dimmed, but can still be pressed to hear why not.
+view ChoreButton(shed: Shed, chore: Chore, children: view(), ...button) {
+  <button
+    class="small"
+    class.blocked={chores.snag(shed, chore) is not none}
+    on.click={game.attempt(chore)}
+    ...
+  >
+    children()
+  </button>
+}
+
+view Swatch(scent: Scent) {
+  <span
+    class="swatch"
+    style.background-color="oklch(0.74 {notes.chroma(scent)} {notes.hue(scent)})"
+  ></span>
+}

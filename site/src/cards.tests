@@ -1,0 +1,80 @@
+import test_tabs { css }
+import ./playing { drawn, first_night, pass, pen, pick, record }
+
+with test_tabs
+
+test "a ewe's card follows her from the scan to the end of her window" {
+  tab = first_night()
+  pen(tab, "Isla")
+  pen(tab, "Peggy")
+  expect tab.is_visible("Due at 12:03 am, with a single lamb.")
+  expect record(tab)[1..] == ["fussy", "2 lambs"]
+
+  // She begins with 120 ml and makes 7 a minute. Ivy has been licked, and has had two mouthfuls.
+  pass(tab, 10)
+  expect tab.is_visible("She has 23 minutes left to learn any lamb that she can lick.")
+  expect tab.texts(drawn("Peggy", ".window")) == ["23"]
+  expect record(tab)[3..] == ["made 176 ml, gave 24 ml", "Ivy", "Ivy"]
+  pass(tab, 23)
+  expect tab.is_visible("Her window has shut. She takes only the smells that she learned.")
+  expect tab.count(drawn("Peggy", ".window")) == 0
+}
+
+test "a lamb is fostered from its card, which goes on naming its birth mother" {
+  tab = first_night()
+  pen(tab, "Peggy")
+  pen(tab, "Isla")
+  pass(tab, 60)
+  pick(tab, "Jet")
+  expect tab.texts(css(".mothers li div")) == ["Peggy room for 1", "Isla 1 too many"]
+  expect tab.texts(css(".mothers .verdict")) == ["refuses", "accepts"]
+  tab.click("Carry to Peggy")
+  pass(tab, 1)
+  expect tab.is_visible("Peggy doesn't know this smell, and nudges it away.")
+  tab.click("Rub with Peggy's bedding")
+  expect tab.texts(css(".mothers .verdict")) == ["for now", "refuses"]
+  tab.click("Rub with Peggy's bedding")
+  expect tab.is_visible("Peggy's bedding needs 15 more minutes.")
+  pass(tab, 40)
+  expect record(tab)[1].ends_with(", with 40 min of bedding left")
+  tab.click("Rub with Peggy's bedding")
+  pass(tab, 90)
+  expect tab.texts(css(".mothers .verdict"))[..2] == ["accepts", "refuses"]
+  expect record(tab)[0] == "to Isla, 12:32 am"
+}
+
+test "a card counts a lamb's hunger, and a double click spends one bottle" {
+  tab = first_night()
+  pass(tab, 3)
+  pick(tab, "Ivy")
+  tab.click("Put under the lamp")
+  pass(tab, 30)
+  expect record(tab)[2] == "25% full"
+  pass(tab, 35)
+  expect record(tab)[2] == "0% full, 5 min empty tonight"
+  tab.click("Give a bottle (3 left)")
+  tab.click("Give a bottle (2 left)")
+  expect tab.is_visible("Give a bottle (2 left)") and record(tab)[2].starts_with("100% full")
+}
+
+test "a fourth ewe has to wait for a pen" {
+  tab = first_night()
+  for ewe in ["Peggy", "Isla", "Bess", "Nell"] { pen(tab, ewe) }
+  expect tab.is_visible("Peggy is in that pen. Turn her out first.")
+  pick(tab, "Isla")
+  tab.click("Turn her out")
+  pen(tab, "Nell")
+  expect tab.is_visible("Turn her out")
+}
+
+test "the focus goes to a card and comes back, and a second click puts a card away" {
+  tab = first_night()
+  pick(tab, "Bess")
+  expect tab.is_focused(css("#card"))
+  tab.press("escape")
+  expect tab.is_focused("Bess") and tab.count(css("#card")) == 0
+  tab.click("Bess")
+  expect tab.count(css("#card")) == 1
+  tab.click("Bess")
+  expect tab.count(css("#card")) == 0
+}
