@@ -2,6 +2,7 @@ import widgets/toasts
 import ./cards { EweCard, LambCard }
 import ./game { Pace }
 import ./hand
+import ./scent_map { ScentMap }
 import ./stage { Stage }
 import ./words
 
@@ -20,6 +21,10 @@ view Page() {
     </header>
     <div class="stage"><Stage/></div>
     <aside class.open={hand.picked is not none}>
+      <ScentMap
+        shed={game.shed}
+        focus={if hand.piece is some(:lamb(_)) { hand.piece } else { hand.picked }}
+      />
       match hand.picked {
         some(:lamb(id)) => <LambCard shed={game.shed} id={id}/>
         some(:ewe(id)) => <EweCard shed={game.shed} id={id}/>

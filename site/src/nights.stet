@@ -1,10 +1,9 @@
 // The nights that can be played. Each has a fixed rota of births, and a seed deals out the rest:
 // who lies where, what each smells of, and how fussy she is.
-import math { tau }
 import random { Rng }
 import ./ewe { Ewe, Face }
 import ./nose { Temper }
-import ./scent { Scent }
+import ./scent
 import ./shed { Birth, Shed }
 import ./udder { Feeds }
 
@@ -75,9 +74,9 @@ fn deal_ewes(edit dice: Rng, rota: [Slot]) -> List<Ewe> {
 
   var ewes = List<Ewe>()
   for id, slot in rota {
-    scent = step_from(Scent { x: 0, y: 0 }, ring_radius, turns[id] + dice.float() * 0.02)
+    smell = scent.plain.step(ring_radius, turns[id] + dice.float() * 0.02)
     face = Face.all[id * 3 % Face.all.size]
-    ewes.push(Ewe(names[id], face, scent, Temper.all[dice.below(Temper.all.size)], slot.feeds))
+    ewes.push(Ewe(names[id], face, smell, Temper.all[dice.below(Temper.all.size)], slot.feeds))
   }
 
   ewes
@@ -89,20 +88,11 @@ fn deal_births(edit dice: Rng, rota: [Slot], ewes: [Ewe]) -> List<Birth> {
   for mother, slot in rota {
     first_turn = dice.float()
     for order in 0..slot.litter {
-      coat = step_from(ewes[mother].scent, newborn_distance, first_turn + F64(order) / 3.0)
+      coat = ewes[mother].scent.step(newborn_distance, first_turn + F64(order) / 3.0)
       minute = slot.due + order * minutes_between_twins
       births.push(Birth { name: names[births.size], mother, minute, coat })
     }
   }
 
   births.sorted_by(birth => birth.minute)
-}
-
-fn step_from(start: Scent, distance: F64, turn: F64) -> Scent {
-  along = F64(start.x) + distance * (turn * tau).cos()
-  down = F64(start.y) + distance * (turn * tau).sin()
-  Scent {
-    x: along.to_int_clamped(-scent.strongest, scent.strongest),
-    y: down.to_int_clamped(-scent.strongest, scent.strongest),
-  }
 }

@@ -1,6 +1,6 @@
 // How a scent is shown: as a color, and by the name of something that it's like.
 import math { tau }
-import ./scent { Scent }
+import ./scent { Scent, plain }
 
 // These go round the map an eighth of a turn apart, each at the hue of its own color.
 pub const names: List<Text> = [
@@ -23,7 +23,7 @@ pub fn chroma(scent: Scent) -> F64 {
 }
 
 pub fn name(scent: Scent) -> Text {
-  if scent.is_within(faint_reach, Scent { x: 0, y: 0 }) { return "plain wool" }
+  if scent.is_within(faint_reach, plain) { return "plain wool" }
   names[(hue(scent) + 22) / 45 % names.size]
 }
 
