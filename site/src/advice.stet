@@ -47,6 +47,22 @@ pub fn Tip.chore(self, shed: Shed) -> Chore? {
   }
 }
 
+pub fn Tip.lamb(self) -> LambId? {
+  match self {
+    :introduce(lamb, _) | :reunite(lamb, _) | :rub(lamb, _) | :bottle(lamb) => lamb
+    :pen_for_bedding(lamb, _) | :await_straw(lamb, _) => lamb
+    :guard(_) | :free_pen(_) => none
+  }
+}
+
+pub fn Tip.ewe(self) -> EweId? {
+  match self {
+    :introduce(_, ewe) | :reunite(_, ewe) | :rub(_, ewe) | :guard(ewe) | :free_pen(ewe) => ewe
+    :pen_for_bedding(_, ewe) | :await_straw(_, ewe) => ewe
+    :bottle(_) => none
+  }
+}
+
 // Plays on to this minute, and follows every tip as it comes.
 pub fn follow_until(edit shed: Shed, minute: Int) {
   while shed.minute < min(minute, shed.dawn) {

@@ -5,7 +5,7 @@ h2 { flex: 1; margin: 0; font-size: 1.5rem }
 header .swatch { width: 20px; height: 20px }
 .doing { min-height: 2lh; margin: -4px 0 0; line-height: 1.35 }
 
-dl { display: grid; grid-template-columns: auto 1fr; gap: 2px 14px; margin: 0 }
+dl { display: grid; align-items: baseline; grid-template-columns: auto 1fr; gap: 2px 14px; margin: 0 }
 dt { color: var(--muted-foreground); font-weight: 400 }
 dt, dd { margin: 0 }
 

@@ -33,6 +33,7 @@ test "a lamb is fostered from its card, which goes on naming its birth mother" {
   expect tab.is_visible("Peggy doesn't know this smell, and nudges it away.")
   tab.click("Rub with Peggy's bedding")
   expect tab.texts(css(".mothers .verdict")) == ["for now", "refuses"]
+  expect tab.is_visible("Standing beside Peggy.")
   tab.click("Rub with Peggy's bedding")
   expect tab.is_visible("Peggy's bedding needs 15 more minutes.")
   pass(tab, 40)

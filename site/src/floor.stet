@@ -75,6 +75,16 @@ pub fn Floor.bay_of(self, shed: Shed, place: Place) -> Bay {
   if shed.pens.pen_of(ewe) is some(pen) { @pen(pen) } else { @straw(ewe) }
 }
 
+pub fn Bay.center(self) -> Point { Point { x: @middle(), y: @top + bay_height / 2.0 } }
+
+pub fn Floor.bedding_spot(self, pen: PenId) -> Point {
+  Point { ..@pen(pen).center(), x: @pen(pen).middle() + 82.0 }
+}
+
+pub fn Floor.bottle_spot(self, bottle: Int) -> Point {
+  Point { x: @lamp().middle() - 80.0 + F64(bottle) * 27.0, y: @lamp().top + 78.0 }
+}
+
 // An animal's spot is the ground between its feet.
 pub fn Floor.ewe_spot(self, shed: Shed, ewe: EweId) -> Point {
   bay = @bay_of(shed, :beside(ewe))

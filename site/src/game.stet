@@ -1,5 +1,6 @@
 // The night that's being played, and its clock.
 import widgets/toasts
+import ./advice
 import ./chores { Chore }
 import ./nights { Night }
 import ./words
@@ -13,6 +14,12 @@ pub table Pace | label: Str | minute: Duration {
 pub var night = Night.quiet
 pub var shed = Night.quiet.begin(2)
 pub var pace = Pace.steady
+
+pub var wants_advice = true
+
+pub live tip = if @wants_advice and not @shed.is_dawn() { advice.tip(@shed) } else { none }
+
+pub fn set_advice(is_wanted: Bool) { @wants_advice = is_wanted }
 
 pub fn set_pace(chosen: Pace) { @pace = chosen }
 

@@ -71,6 +71,7 @@ pub fn Lamb.rub_with(edit self, scent: Scent) {
   claim @scent() == scent and @coat == old @coat
 
   @bedding = Bedding { scent, minutes_left: bedding_minutes }
+  @activity = :resting
 }
 
 pub fn Lamb.take_on(edit self, scent: Scent, share: Percent) { @coat = @coat.toward(scent, share) }

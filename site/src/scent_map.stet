@@ -29,7 +29,7 @@ pub view ScentMap(shed: Shed, focus: Piece?) {
         <Spotlight lamb={lamb} key={id}/>
       }
     </svg>
-    <figcaption>"Each dot is a lamb. A ewe accepts those inside her circles."</figcaption>
+    <figcaption>"Dots are lambs. A ewe accepts any in her circles."</figcaption>
   </figure>
 }
 

@@ -1,5 +1,6 @@
 // The picture of the shed, with everyone in it.
 import ./animals { EweFigure, EwePose, LambFigure, LambPose }
+import ./arrow { Arrow }
 import ./chores { Chore }
 import ./floor { Bay, Point, bay_height }
 import ./game
@@ -33,6 +34,9 @@ pub view Stage() {
     for id in game.shed.lamb_ids() { <StandingLamb shed={game.shed} id={id}/> }
     for pen in 0..pen_count { <PenBedding shed={game.shed} pen={pen}/> }
     <Bottles count={game.shed.bottles}/>
+    if hand.piece is none and game.tip?.chore(game.shed) is some(chore) {
+      <Arrow shed={game.shed} floor={hand.floor} chore={chore}/>
+    }
     if hand.point is some(point) { <Carried shed={game.shed} at={point}/> }
   </svg>
 }

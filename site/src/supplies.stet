@@ -9,7 +9,7 @@ import ./shed { Shed }
 pub view PenBedding(shed: Shed, pen: PenId) {
   ewe = shed.pens.occupant(pen) else return
   wait = shed.pens.wait_for_bedding(ewe, shed.minute) else return
-  bay = hand.floor.pen(pen)
+  spot = hand.floor.bedding_spot(pen)
 
   if shed.ewes[ewe].has_lambed() {
     <g
@@ -17,7 +17,7 @@ pub view PenBedding(shed: Shed, pen: PenId) {
       class.fresh={wait > 0}
       role="img"
       aria-label="{shed.ewes[ewe].name}'s bedding"
-      transform="translate({bay.middle() + 82.0} {bay.top + 96.0})"
+      transform="translate({spot.x} {spot.y})"
       on.pointerdown={hand.grab(:bedding(ewe), event)}
       on.pointermove={}
     >
@@ -28,14 +28,13 @@ pub view PenBedding(shed: Shed, pen: PenId) {
 }
 
 pub view Bottles(count: Int) {
-  live bay = hand.floor.lamp()
-
   for i in 0..count {
+    spot = hand.floor.bottle_spot(i)
     <g
       class="bottle"
       role="img"
       aria-label="Bottle {i + 1}"
-      transform="translate({@bay.middle() - 80.0 + F64(i) * 27.0} {@bay.top + 78.0})"
+      transform="translate({spot.x} {spot.y})"
       on.pointerdown={hand.grab(:bottle, event)}
       on.pointermove={}
     >

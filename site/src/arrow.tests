@@ -1,0 +1,23 @@
+import ./advice
+import ./nights { Night }
+import ./pieces { Piece }
+
+test "dragging along the arrow does what the advice says" (night: Night, seed: u32, is_tall: Bool) {
+  var shed = night.begin(seed)
+  floor = Floor { ewes: shed.ewes.size, is_tall }
+  while shed.minute < 140 {
+    if advice.tip(shed)?.chore(shed) is some(chore) {
+      piece: Piece = match chore {
+        :carry(lamb, _) => :lamb(lamb)
+        :rub(_, ewe) => :bedding(ewe)
+        :bottle(_) => :bottle
+        :pen(ewe, _) | :turn_out(ewe) => :ewe(ewe)
+      }
+
+      expect pieces.drop(shed, floor, piece, ends(shed, floor, chore).1) == chore
+      expect shed.attempt(chore) is none
+    }
+
+    shed.tick()
+  }
+}

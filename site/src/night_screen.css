@@ -1,0 +1,51 @@
+.night {
+  position: relative;
+  display: grid;
+  grid-template:
+    "bar side" auto
+    "stage side" minmax(0, 1fr)
+    "advice side" auto / minmax(0, 1fr) clamp(290px, 27vw, 390px);
+  height: 100dvh;
+  background: #1e1712;
+}
+
+header { grid-area: bar; display: flex; flex-wrap: nowrap; align-items: center; gap: 14px; margin: 0; padding: 8px 12px; white-space: nowrap }
+header :is(h1, p) { margin: 0 }
+h1 { font-size: 1.3rem }
+.clock { min-width: 4.4em; color: #ffd98a; font-size: 1.1rem; font-variant-numeric: tabular-nums; text-align: right }
+progress { flex: 1; min-width: 0 }
+.born { color: var(--muted-foreground) }
+.segmented { flex: none; flex-wrap: nowrap }
+
+.stage { grid-area: stage; position: relative; min-height: 0 }
+
+aside {
+  grid-area: side;
+  display: flex;
+  flex-direction: column;
+  gap: 14px;
+  padding: 12px 16px 16px;
+  overflow-y: auto;
+  background: #271e17;
+}
+
+@media (max-width: 1100px) {
+  h1, .segmented span { display: none }
+}
+
+/* On an upright screen the shed gets all the room, and a card slides up over it. */
+@media (orientation: portrait) {
+  .night { grid-template: "bar" auto "stage" minmax(0, 1fr) "advice" auto / minmax(0, 1fr) }
+  header { gap: 8px; padding: 6px 8px }
+  aside { display: none }
+  aside :global(figure) { order: 1 }
+  aside.open {
+    display: flex;
+    position: absolute;
+    grid-area: auto;
+    inset: auto 0 0;
+    max-height: 52dvh;
+    border-radius: 18px 18px 0 0;
+    box-shadow: 0 -8px 30px rgb(0 0 0 / 0.5);
+  }
+}
