@@ -11,6 +11,9 @@ pub table Pace | label: Str | minute: Duration {
   hurried      | "Hurry"    | 140ms
 }
 
+pub type Screen = night | summer
+
+pub var screen = Screen.night
 pub var night = Night.quiet
 pub var shed = Night.quiet.begin(2)
 pub var pace = Pace.steady
@@ -22,6 +25,10 @@ pub live tip = if @wants_advice and not @shed.is_dawn() { advice.tip(@shed) } el
 pub fn set_advice(is_wanted: Bool) { @wants_advice = is_wanted }
 
 pub fn set_pace(chosen: Pace) { @pace = chosen }
+
+pub fn see_summer() {
+  if @shed.is_dawn() { @screen = :summer }
+}
 
 pub fn attempt(chore: Chore) {
   snag = @shed.attempt(chore) else return

@@ -19,6 +19,24 @@ progress { flex: 1; min-width: 0 }
 
 .stage { grid-area: stage; position: relative; min-height: 0 }
 
+.dawn {
+  position: absolute;
+  top: 9%;
+  left: 50%;
+  display: grid;
+  justify-items: center;
+  gap: 12px;
+  width: min(24rem, 100% - 32px);
+  padding: 20px 24px 24px;
+  border-radius: 18px;
+  background: linear-gradient(#43263a, #2a1c16);
+  box-shadow: 0 0 120px 30px rgb(255 190 143 / 0.55);
+  text-align: center;
+  translate: -50%;
+}
+.dawn h2 { margin: 0; font-family: var(--font-heading); font-size: 2.4rem }
+.dawn p { max-width: 22em; margin: 0; font-size: 1.1rem }
+
 aside {
   grid-area: side;
   display: flex;

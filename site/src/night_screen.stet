@@ -11,9 +11,20 @@ import ./words
 pub view NightScreen() {
   <div class="night">
     <TopBar/>
-    <div class="stage"><Stage/></div>
+    <div class="stage">
+      <Stage/>
+      if game.shed.is_dawn() { <Dawn/> }
+    </div>
     <Counsel/>
     <SidePanel/>
+  </div>
+}
+
+view Dawn() {
+  <div class="dawn">
+    <h2>"Dawn"</h2>
+    <p>"The hurdles come down, and the bedding wears off. Now it's up to the ewes."</p>
+    <button class="primary" autofocus on.click={game.see_summer()}>"See them in summer"</button>
   </div>
 }
 
@@ -53,7 +64,7 @@ fn pace_icon(pace: Pace) -> icons.Drawing {
 view SidePanel() {
   live focus = if hand.piece is some(:lamb(_)) { hand.piece } else { hand.picked }
 
-  <aside class.open={hand.picked is not none and hand.piece is none}>
+  <aside class.open={hand.picked is not none and hand.piece is none and not game.shed.is_dawn()}>
     <ScentMap shed={game.shed} focus={@focus}/>
     match hand.picked {
       some(:lamb(id)) => <LambCard shed={game.shed} id={id}/>

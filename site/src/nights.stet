@@ -75,7 +75,7 @@ fn deal_ewes(edit dice: Rng, rota: [Slot]) -> List<Ewe> {
   var ewes = List<Ewe>()
   for id, slot in rota {
     smell = scent.plain.step(ring_radius, turns[id] + dice.float() * 0.02)
-    face = Face.all[id * 3 % Face.all.size]
+    face = Face.all[(id + id / 2) % Face.all.size]
     ewes.push(Ewe(names[id], face, smell, Temper.all[dice.below(Temper.all.size)], slot.feeds))
   }
 

@@ -31,3 +31,38 @@ pub fn pen(tab: BrowserTab, ewe: Str) {
 }
 
 pub fn record(tab: BrowserTab) -> List<Text> { tab.texts(css("#card dd")) }
+
+pub fn go_on_to_summer(tab: BrowserTab) {
+  tab.click("Hurry")
+  wait(1m)
+  tab.click("See them in summer")
+}
+
+// Fosters Jet onto Peggy with bedding, and has Bess lick the last of Olive's triplets.
+pub fn play_well(tab: BrowserTab) {
+  pen(tab, "Peggy")
+  pen(tab, "Isla")
+  pen(tab, "Dilys")
+  pass(tab, 50)
+  pick(tab, "Jet")
+  tab.click("Carry to Peggy")
+  for minutes in [65, 11] {
+    tab.click("Rub with Peggy's bedding")
+    pass(tab, minutes)
+  }
+
+  swap(tab, "Isla", "Olive")
+  pass(tab, 38)
+  swap(tab, "Dilys", "Bess")
+  pass(tab, 2)
+  pick(tab, "Oat")
+  tab.click("Carry to Bess")
+  pass(tab, 40)
+  swap(tab, "Olive", "Nell")
+}
+
+fn swap(tab: BrowserTab, leaving: Str, coming: Str) {
+  pick(tab, leaving)
+  tab.click("Turn her out")
+  pen(tab, coming)
+}

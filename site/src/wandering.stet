@@ -14,7 +14,7 @@ pub fn destination(shed: Shed, id: LambId) -> EweId? {
   :beside(from) = lamb.place else return none
   if shed.pens.holds(from) { return none }
 
-  var dice = random.stream(shed.seed, shed.minute * shed.births.size + id)
+  var dice = random.stream(shed.seed, shed.minute * 100 + id)
   if dice.below(100) >= restlessness(lamb, shed.minute) { return none }
 
   // A lamb that has been turned away may find its way back to a ewe that calls to it.

@@ -1,0 +1,47 @@
+// The flock book, which has a line for each lamb on how things turned out.
+import fields
+import ./lamb { LambId }
+import ./shed { Shed }
+import ./summer { Grown }
+
+pub data Line { lamb: Text, born_to: Text, raised_by: Text, kilos: Int, story: Text }
+pub Line is fields.Fields
+
+pub fn lines(shed: Shed, flock: [Grown]) -> List<Line> {
+  List.filled_by(flock.size, id => {
+    grown = flock[id]
+    Line {
+      lamb: shed.lambs[id].name,
+      born_to: shed.ewes[grown.birth_mother].name,
+      raised_by: if grown.raised_by is some(ewe) { shed.ewes[ewe].name } else { "the bottle" },
+      kilos: grown.kilos,
+      story: parting(shed, id, grown) + growth(shed, id, flock),
+    }
+  })
+}
+
+// What became of the arrangement at dawn, if it didn't hold.
+fn parting(shed: Shed, id: LambId, grown: Grown) -> Text {
+  :beside(ewe) = shed.lambs[id].place else return ""
+  if grown.raised_by == ewe { return "" }
+  name = shed.ewes[ewe].name
+  if shed.ewes[ewe].udder.feeds == 0 { "{name} had no milk. " } else { "{name} wouldn't keep it. " }
+}
+
+fn growth(shed: Shed, id: LambId, flock: [Grown]) -> Text {
+  grown = flock[id]
+  ewe = grown.raised_by else return "No ewe in milk knew its smell."
+  mouths = flock.count(other => other.raised_by == ewe)
+  match grown.outcome {
+    :thin => "Thin, as one of {mouths} lambs on milk for {shed.ewes[ewe].udder.feeds}."
+    :set_back => "Set back by {shed.lambs[id].empty_minutes} minutes on an empty belly."
+    else => if grown.is_fostered() { "The adoption held, and it thrived." } else { "Thrived." }
+  }
+}
+
+pub fn summary(flock: [Grown]) -> Text {
+  fostered = flock.count(grown => grown.is_fostered())
+  bottled = flock.count(grown => grown.raised_by is none)
+  own = flock.size - fostered - bottled
+  "Raised by their own mothers: {own}. By foster mothers: {fostered}. On the bottle: {bottled}."
+}

@@ -1,0 +1,49 @@
+// The screen that shows how the night turned out.
+import icons { Icon }
+import extra/data_table
+import ./flock_book
+import ./game
+import ./meadow { Hills, Meadow }
+import ./summer
+
+pub view SummerScreen() {
+  live flock = summer.flock(game.shed)
+  live thriving = summer.thriving_count(@flock)
+
+  <div class="summer">
+    <header>
+      <p class="when">"The following July"</p>
+      <h1 tabindex="-1" autofocus>"{@thriving} of {@flock.size} lambs thrived"</h1>
+      <Stars count={summer.stars(@thriving, @flock.size)}/>
+      <p id="summary">{flock_book.summary(@flock)}</p>
+    </header>
+    <Hills/>
+    <Meadow shed={game.shed} flock={@flock}/>
+    <FlockBook lines={flock_book.lines(game.shed, @flock)}/>
+  </div>
+}
+
+pub view Stars(count: Int) {
+  <span class="stars" role="img" aria-label="{count} of 3 stars">
+    for star in 0..3 { <Icon name={icons.star} class.earned={star < count}/> }
+  </span>
+}
+
+view FlockBook(lines: List<flock_book.Line>) {
+  live columns = [
+    data_table.column("lamb", "Lamb"),
+    data_table.column("born_to", "Birth mother"),
+    data_table.column("raised_by", "Raised by"),
+    data_table.column("kilos", "Weight (kg)", numeric: true),
+    data_table.column("story", "How it went", sortable: false),
+  ]
+  live table = data_table.table(lines, line => line.lamb, @columns)
+
+  <section class="book">
+    <h2>"The flock book"</h2>
+    <p class="muted">
+      "A lamb has its birth mother's face, and the smell of whoever fed it. A ♥ in the meadow marks a foster lamb."
+    </p>
+    <data_table.Table table={@table} label="The flock book"/>
+  </section>
+}

@@ -1,0 +1,27 @@
+import test_tabs { css }
+import ./playing { first_night, go_on_to_summer, play_well }
+
+with test_tabs
+
+test "a night played well ends with every lamb thriving, and two in foster families" {
+  tab = first_night()
+  play_well(tab)
+  go_on_to_summer(tab)
+  expect tab.texts(css("h1")) == ["10 of 10 lambs thrived"]
+  expect tab.attribute(css(".stars"), "aria-label") == "3 of 3 stars"
+  expect tab.texts(css("#summary"))
+    == ["Raised by their own mothers: 8. By foster mothers: 2. On the bottle: 0."]
+  expect tab.texts(css("tbody tr:nth-child(3) td"))
+    == ["Jet", "Isla", "Peggy", "32", "The adoption held, and it thrived."]
+  expect tab.texts(css(".meadow li:nth-child(6) text")) == ["Peggy", "Ivy", "Jet ♥"]
+  expect tab.count(css(".meadow li")) == 6
+}
+
+test "a shepherd who sleeps through the first night earns no star" {
+  tab = first_night()
+  go_on_to_summer(tab)
+  expect tab.attribute(css(".stars"), "aria-label") == "0 of 3 stars"
+  thriving = tab.texts(css("tbody td:nth-child(4)")).count(kilos => kilos == "32")
+  expect tab.texts(css("h1")) == ["{thriving} of 10 lambs thrived"]
+  expect tab.count(css(".meadow .poorly")) == 10 - thriving
+}
