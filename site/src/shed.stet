@@ -6,6 +6,8 @@ import ./pens { Pens }
 import ./scent { Scent }
 import ./wandering
 
+const quiet_minutes = 60
+
 // A lamb that is to be born tonight.
 pub data Birth { name: Text, mother: EweId, minute: Int, coat: Scent }
 
@@ -118,10 +120,17 @@ pub fn Shed.tick(edit self) {
 
 fn Shed.note(edit self, event: Event) { @diary.push(Entry { minute: @minute, event }) }
 
+// A lamb on a trickle of milk can slip in and out of hunger every minute.
+fn Shed.note_unless_recent(edit self, event: Event) {
+  if not @diary.any(entry => entry.event == event and @minute - entry.minute < quiet_minutes) {
+    @note(event)
+  }
+}
+
 fn Shed.age(edit self, id: LambId) {
   was_hungry = @lambs[id].is_hungry()
   @lambs[id].live_a_minute()
-  if @lambs[id].is_hungry() and not was_hungry { @note(:hungry(id)) }
+  if @lambs[id].is_hungry() and not was_hungry { @note_unless_recent(:hungry(id)) }
 }
 
 fn Shed.wander(edit self, id: LambId) {

@@ -1,3 +1,4 @@
+import ./nights { Night }
 import ./samples { dot, fig, maud, nell, pip, run_until, two_penned_ewes }
 
 test "lambs are born on time, beside their mothers" {
@@ -32,4 +33,13 @@ test "nothing happens after dawn" {
   at_dawn = shed
   shed.tick()
   expect shed == at_dawn
+}
+
+test "the diary doesn't repeat a lamb's hunger within the hour" (seed: u16) {
+  var shed = Night.quiet.begin(seed)
+  run_until(edit shed, shed.dawn)
+  for id in shed.lamb_ids() {
+    minutes = shed.diary.filter(entry => entry.event == :hungry(id)).map(entry => entry.minute)
+    for i in 1..max(minutes.size, 1) { expect minutes[i] - minutes[i - 1] >= 60 }
+  }
 }
