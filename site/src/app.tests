@@ -4,6 +4,7 @@ with test_tabs
 
 test "the clock runs, pauses and hurries, and a lamb is born" {
   tab = open_tab("/")
+  tab.click("A quiet start")
   expect tab.texts(css(".clock")) == ["12:00 am"] and tab.count(css(".piece.lamb")) == 0
   wait(7050ms)
   expect tab.texts(css(".clock")) == ["12:10 am"] and tab.count(css(".piece.lamb")) == 1
@@ -17,6 +18,7 @@ test "the clock runs, pauses and hurries, and a lamb is born" {
 
 test "the night waits while the tab is hidden" {
   tab = open_tab("/")
+  tab.click("A quiet start")
   tab.hide()
   wait(1m)
   tab.show()

@@ -1,8 +1,9 @@
-// The night that's being played, and its clock.
+// The night that's being played.
 import widgets/toasts
 import ./advice
 import ./chores { Chore }
 import ./nights { Night }
+import ./shed { Shed }
 import ./words
 
 pub table Pace | label: Str | minute: Duration {
@@ -11,38 +12,46 @@ pub table Pace | label: Str | minute: Duration {
   hurried      | "Hurry"    | 140ms
 }
 
-pub type Screen = night | summer
-
-pub var screen = Screen.night
-pub var night = Night.quiet
-pub var shed = Night.quiet.begin(2)
+pub var night = Night.rush
+pub var shed = demonstration()
 pub var pace = Pace.steady
-
-pub var wants_advice = true
+pub var wants_advice = false
 
 pub live tip = if @wants_advice and not @shed.is_dawn() { advice.tip(@shed) } else { none }
 
-pub fn set_advice(is_wanted: Bool) { @wants_advice = is_wanted }
+pub fn begin(chosen: Night, seed: Int) {
+  @night = chosen
+  @shed = chosen.begin(seed)
+  @pace = :steady
+}
 
 pub fn set_pace(chosen: Pace) { @pace = chosen }
 
-pub fn see_summer() {
-  if @shed.is_dawn() { @screen = :summer }
-}
+pub fn set_advice(is_wanted: Bool) { @wants_advice = is_wanted }
 
 pub fn attempt(chore: Chore) {
   snag = @shed.attempt(chore) else return
   if snag != :already_there { toasts.show(words.snag(@shed, snag)) }
 }
 
-task keep_time {
-  run while @pace != :paused and not @shed.is_dawn()
-  restart on @pace
+// The night waits for someone who has gone to another tab.
+pub fn pass_a_minute() {
+  if Window.is_visible() { @shed.tick() }
+}
 
-  loop {
-    await sleep(@pace.minute)
+// Behind the title, the old shepherd works a night by herself, from its busiest hour.
+fn demonstration() -> Shed {
+  var shown = Night.rush.begin(7)
+  advice.follow_until(edit shown, 130)
+  shown
+}
 
-    // The night waits for someone who has gone to another tab.
-    if Window.is_visible() { @shed.tick() }
-  }
+pub fn begin_demonstration() {
+  @shed = demonstration()
+  @wants_advice = false
+}
+
+pub fn demonstrate_a_minute() {
+  next_minute = @shed.minute + 1
+  advice.follow_until(edit @shed, next_minute)
 }

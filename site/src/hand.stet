@@ -90,6 +90,11 @@ pub fn put_away() {
   @picked = none
 }
 
+pub fn empty() {
+  @grip = none
+  @picked = none
+}
+
 pub fn escape() {
   if @grip is none { put_away() } else { cancel() }
 }

@@ -1,14 +1,35 @@
 // The screen on which a night is played.
 import icons { Icon }
+import widgets/dialog
 import ./cards { EweCard, LambCard }
 import ./counsel { Counsel, Diary }
 import ./game { Pace }
 import ./hand
 import ./scent_map { ScentMap }
+import ./screens
 import ./stage { Stage }
 import ./words
 
+action leave() {
+  skip if running
+
+  detail = "This night will be lost."
+  if await dialog.confirm("Leave the shed?", detail: detail, accept: "Leave", decline: "Stay") {
+    screens.show_title()
+  }
+}
+
 pub view NightScreen() {
+  task keep_time {
+    run while game.pace != :paused and not game.shed.is_dawn() and not leave.running
+    restart on game.pace
+
+    loop {
+      await sleep(game.pace.minute)
+      game.pass_a_minute()
+    }
+  }
+
   <div class="night">
     <TopBar/>
     <div class="stage">
@@ -24,12 +45,15 @@ view Dawn() {
   <div class="dawn">
     <h2>"Dawn"</h2>
     <p>"The hurdles come down, and the bedding wears off. Now it's up to the ewes."</p>
-    <button class="primary" autofocus on.click={game.see_summer()}>"See them in summer"</button>
+    <button class="primary" autofocus on.click={screens.show_summer()}>"See them in summer"</button>
   </div>
 }
 
 view TopBar() {
   <header>
+    <button class="ghost icon" aria-label="Leave the shed" on.click={leave()}>
+      <Icon name={icons.arrow_left}/>
+    </button>
     <h1>{game.night.title}</h1>
     <p class="clock">{words.clock(game.shed, game.shed.minute)}</p>
     <progress

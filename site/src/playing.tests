@@ -5,6 +5,7 @@ import test_tabs { BrowserTab, css, open_tab, wait }
 // The first night at midnight, paused.
 pub fn first_night() -> BrowserTab {
   tab = open_tab("/")
+  tab.click("A quiet start")
   tab.click("Pause")
   tab
 }

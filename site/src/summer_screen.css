@@ -3,6 +3,7 @@
 header { display: grid; justify-items: center; gap: 8px; margin: 0; padding: 26px 16px 0; color: #1d2f38; text-align: center }
 header :is(h1, p) { margin: 0 }
 h1 { font-size: clamp(1.9rem, 5vw, 2.8rem); outline: none }
+.row { justify-content: center; margin-top: 6px }
 .when { font-family: var(--font-heading); font-size: 1.15rem; font-style: italic }
 
 .stars { display: inline-flex; gap: 0.15em }

@@ -4,6 +4,8 @@ import extra/data_table
 import ./flock_book
 import ./game
 import ./meadow { Hills, Meadow }
+import ./nights { Night }
+import ./screens
 import ./summer
 
 pub view SummerScreen() {
@@ -16,6 +18,15 @@ pub view SummerScreen() {
       <h1 tabindex="-1" autofocus>"{@thriving} of {@flock.size} lambs thrived"</h1>
       <Stars count={summer.stars(@thriving, @flock.size)}/>
       <p id="summary">{flock_book.summary(@flock)}</p>
+      <div class="row">
+        if Night.all.get(Int(game.night) + 1) is some(next) {
+          <button class="primary" on.click={screens.play(next)}>"Next: {next.title}"</button>
+        } else {
+          <button class="primary" on.click={screens.play(game.night)}>"Play a new flock"</button>
+        }
+        <button on.click={screens.play_again()}>"Try this flock again"</button>
+        <button on.click={screens.show_title()}>"Choose a night"</button>
+      </div>
     </header>
     <Hills/>
     <Meadow shed={game.shed} flock={@flock}/>

@@ -1,0 +1,49 @@
+// Which screen is showing, how the player gets from one to another, and their best results.
+import json { Json }
+import storage
+import ./game
+import ./hand
+import ./nights { Night }
+import ./summer
+
+pub type Screen = title | night | summer
+
+// The most lambs that have thrived on each night, by the night's name.
+data Records { thriving: Map<Text, Int> = Map() }
+Records is Json
+
+// The first night is a lesson, so it's always dealt the same way.
+const lesson_seed = 2
+
+pub var screen = Screen.title
+
+live records = storage.slot("records", Records {})
+
+pub fn best(night: Night) -> Int? { @records.value.thriving.get(night.name) }
+
+pub fn play(night: Night) {
+  begin(night, if night == :quiet { lesson_seed } else { Random.below(1_000_000) })
+  game.set_advice(night == :quiet)
+}
+
+pub fn play_again() { begin(game.night, game.shed.seed) }
+
+fn begin(night: Night, seed: Int) {
+  hand.empty()
+  game.begin(night, seed)
+  @screen = :night
+}
+
+pub fn show_summer() {
+  if not game.shed.is_dawn() { return }
+  name: Text = game.night.name
+  thriving = summer.thriving_count(summer.flock(game.shed))
+  @records.change(it => it.thriving[name] = max(thriving, it.thriving.get(name) else 0))
+  @screen = :summer
+}
+
+pub fn show_title() {
+  hand.empty()
+  game.begin_demonstration()
+  @screen = :title
+}

@@ -1,0 +1,61 @@
+import test_tabs { css, open_tab, wait }
+import ./playing { first_night, go_on_to_summer, pass, pick, play_well }
+
+with test_tabs
+
+test "the best result is kept through a worse night and a reload" {
+  tab = first_night()
+  play_well(tab)
+  go_on_to_summer(tab)
+  tab.click("Try this flock again")
+  expect tab.texts(css(".clock")) == ["12:00 am"] and tab.count(css("#card")) == 0
+  go_on_to_summer(tab)
+  tab.reload()
+  expect tab.texts(css(".menu small"))
+    == ["6 ewes, 10 lambs. Your best: 10 thrived.", "8 ewes, 15 lambs.", "10 ewes, 19 lambs."]
+  expect tab.count(css(".menu .earned")) == 3
+}
+
+test "the nights follow one another, and only the first begins with advice" {
+  tab = first_night()
+  expect tab.is_checked("Advice")
+  go_on_to_summer(tab)
+  tab.click("Next: The rush")
+  expect tab.texts(css(".clock")) == ["11:00 pm"] and not tab.is_checked("Advice")
+  go_on_to_summer(tab)
+  tab.click("Next: Full moon")
+  flock = tab.texts(css(".ewe-tag"))
+  go_on_to_summer(tab)
+  expect tab.count(css("tbody tr")) == 19
+  tab.click("Try this flock again")
+  expect tab.texts(css(".ewe-tag")) == flock
+  go_on_to_summer(tab)
+  tab.click("Play a new flock")
+  expect tab.texts(css(".ewe-tag")) != flock
+}
+
+test "the night stands still while the player decides whether to leave" {
+  tab = first_night()
+  pass(tab, 10)
+  pick(tab, "Ivy")
+  tab.click("Play")
+  tab.click("Leave the shed")
+  wait(1m)
+  tab.click("Stay")
+  expect tab.texts(css(".clock")) == ["12:10 am"]
+  wait(750ms)
+  expect tab.texts(css(".clock")) == ["12:11 am"]
+  tab.click("Leave the shed")
+  tab.click("Leave")
+  tab.click("Full moon")
+  expect tab.texts(css(".born")) == ["0 of 19 born"] and tab.count(css("#card")) == 0
+}
+
+test "neither the night behind the title nor unreadable records count as a result" {
+  tab = open_tab("/")
+  tab.store(:local, "records", "not records")
+  wait(5m)
+  tab.reload()
+  expect tab.texts(css(".menu small"))[..2]
+    == ["6 ewes, 10 lambs. Start here.", "8 ewes, 15 lambs."]
+}

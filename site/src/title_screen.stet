@@ -1,0 +1,54 @@
+// The first screen, where a night is chosen.
+import ./game { Pace }
+import ./nights { Night }
+import ./screens
+import ./stage { Stage }
+import ./summer
+import ./summer_screen { Stars }
+
+pub view TitleScreen() {
+  task demonstrate {
+    while not game.shed.is_dawn() {
+      await sleep(Pace.steady.minute)
+      game.demonstrate_a_minute()
+    }
+  }
+
+  <div class="title">
+    <div class="picture" inert><Stage/></div>
+    <div class="menu">
+      <h1>"Whose Lamb Is This"</h1>
+      <p>
+        "A ewe knows her lambs by smell, and nudges the rest away. Tonight some will have more lambs "
+        "than milk, and some will have milk to spare. You have three pens, a few bottles, and until dawn."
+      </p>
+      <ul>
+        for night in Night.all { <li><NightButton night={night}/></li> }
+      </ul>
+    </div>
+  </div>
+}
+
+view NightButton(night: Night) {
+  live best = screens.best(night)
+
+  <button
+    class="plain"
+    class.first={night == :quiet and @best is none}
+    aria-label={night.title}
+    on.click={screens.play(night)}
+  >
+    <span>
+      <b>{night.title}</b>
+      <small>
+        "{night.ewe_count()} ewes, {night.lamb_count()} lambs. "
+        if @best is some(thriving) {
+          "Your best: {thriving} thrived."
+        } else if night == :quiet {
+          "Start here."
+        }
+      </small>
+    </span>
+    <Stars count={summer.stars(@best else 0, night.lamb_count())}/>
+  </button>
+}
