@@ -2,6 +2,7 @@
 import widgets/dialog
 import widgets/toasts
 import ./hand
+import ./help { Help }
 import ./night_screen { NightScreen }
 import ./screens
 import ./summer_screen { SummerScreen }
@@ -11,12 +12,14 @@ view Page() {
   <main
     class={if screens.screen == :summer { "light" } else { "dark" }}
     on.keydown.escape={hand.escape()}
+    on.keydown={if screens.screen == :night { help.press(event) }}
   >
     match screens.screen {
       :title => <TitleScreen/>
       :night => <NightScreen/>
       :summer => <SummerScreen/>
     }
+    <Help/>
     <toasts.ToastList/>
     <dialog.ConfirmDialog/>
   </main>

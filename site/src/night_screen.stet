@@ -5,6 +5,7 @@ import ./cards { EweCard, LambCard }
 import ./counsel { Counsel, Diary }
 import ./game { Pace }
 import ./hand
+import ./help
 import ./scent_map { ScentMap }
 import ./screens
 import ./stage { Stage }
@@ -20,8 +21,10 @@ action leave() {
 }
 
 pub view NightScreen() {
+  live is_interrupted = leave.running or help.is_open
+
   task keep_time {
-    run while game.pace != :paused and not game.shed.is_dawn() and not leave.running
+    run while game.pace != :paused and not game.shed.is_dawn() and not @is_interrupted
     restart on game.pace
 
     loop {
@@ -74,6 +77,9 @@ view TopBar() {
         </button>
       }
     </div>
+    <button class="ghost icon" aria-label="How to play" on.click={help.open()}>
+      <Icon name={icons.circle_question_mark}/>
+    </button>
   </header>
 }
 

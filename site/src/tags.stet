@@ -8,6 +8,14 @@ import ./words
 
 const belly_bar_width = 34.0
 
+pub table Mood | icon: icons.Drawing | meaning: Str {
+  licked       | icons.heart         | "Being licked and learned"
+  waiting      | icons.hourglass     | "Waiting its turn"
+  sucking      | icons.droplet       | "Nursing"
+  refused      | icons.x             | "Nudged away"
+  hungry       | icons.milk          | "Hungry"
+}
+
 pub view EweTag(shed: Shed, id: EweId) {
   ewe = shed.ewes.get(id) else return
   status = words.milk_status(shed, id)
@@ -68,19 +76,22 @@ pub view LambTag(lamb: Lamb) {
       rx="2"
     />
   </g>
+  if mood_of(lamb) is some(mood) { <g transform="translate(-9 -47)"><Bubble mood={mood}/></g> }
+}
+
+fn mood_of(lamb: Lamb) -> Mood? {
   match lamb.activity {
-    :nudged => <Bubble kind="refused" icon={icons.x}/>
-    :licked => <Bubble kind="licked" icon={icons.heart}/>
-    :waiting => <Bubble kind="waiting" icon={icons.hourglass}/>
-    :sucking => <Bubble kind="sucking" icon={icons.droplet}/>
-    _ if lamb.is_hungry() => <Bubble kind="hungry" icon={icons.milk}/>
-    else => {}
+    :nudged => :refused
+    :licked => :licked
+    :waiting => :waiting
+    :sucking => :sucking
+    :resting | :rooting => if lamb.is_hungry() { :hungry } else { none }
   }
 }
 
-view Bubble(kind: Literal, icon: icons.Drawing) {
-  <g class="bubble {kind}" transform="translate(-9 -47)">
+pub view Bubble(mood: Mood) {
+  <g class="bubble {mood.name}">
     <circle r="10"/>
-    <Icon name={icon} x="-7" y="-7" width="14" height="14"/>
+    <Icon name={mood.icon} x="-7" y="-7" width="14" height="14"/>
   </g>
 }

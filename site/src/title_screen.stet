@@ -1,5 +1,6 @@
 // The first screen, where a night is chosen.
 import ./game { Pace }
+import ./help
 import ./nights { Night }
 import ./screens
 import ./stage { Stage }
@@ -25,6 +26,7 @@ pub view TitleScreen() {
       <ul>
         for night in Night.all { <li><NightButton night={night}/></li> }
       </ul>
+      <button class="link" on.click={help.open()}>"How to play"</button>
     </div>
   </div>
 }
