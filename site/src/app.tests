@@ -24,3 +24,28 @@ test "the night waits while the tab is hidden" {
   tab.show()
   expect tab.texts(css(".clock")) == ["12:00 am"]
 }
+
+test "every screen fits a small phone" {
+  set_time_limit(120s)
+  tab = open_tab("/")
+  tab.resize(340, 640)
+  expect not tab.overflows_horizontally(css("html"))
+  tab.click("Full moon")
+  tab.click("Hurry")
+  wait(5s)
+  tab.press_in(css("#lamb-0"), "enter")
+  expect not tab.overflows_horizontally(css("html"))
+    and not tab.overflows_horizontally(css("aside"))
+  wait(1m)
+  tab.click("See them in summer")
+  expect not tab.overflows_horizontally(css("html"))
+}
+
+test "clicking about at random breaks nothing" {
+  set_time_limit(120s)
+  tab = open_tab("/")
+  tab.click("The rush")
+  wait(90s)
+  expect tab.count(css(".piece.lamb")) > 10
+  tab.run_random_steps(60)
+}

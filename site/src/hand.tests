@@ -66,3 +66,29 @@ test "a bottle fills a lamb under the lamp, and is used up" {
   drag(tab, "Bottle 1", "Jet")
   expect tab.attribute(drawn("Jet", ".belly"), "width") == "34" and tab.count(css(".bottle")) == 2
 }
+
+test "a finger can pen a ewe, and a second finger doesn't drop her" {
+  tab = first_night()
+  tab.resize(390, 760)
+  test_tabs.wait(1s)
+  tab.finger_down("Peggy", 35.0, 40.0)
+  tab.finger_move(drawn("Pen 2"), 60.0, 60.0)
+  tab.finger_down(drawn("Pen 3"), 60.0, 60.0, finger: 2)
+  tab.finger_up(finger: 2)
+  expect tab.count(css(".held")) == 1
+  tab.finger_up()
+  test_tabs.wait(1s)
+  expect tab.bounding_box("Peggy").overlaps(tab.bounding_box(drawn("Pen 2")))
+  expect tab.count(css(".held")) == 0 and tab.count(css("#card")) == 0
+  tab.tap("Peggy")
+  expect tab.is_visible("Turn her out")
+}
+
+test "a lamb that's still in hand at dawn isn't moved" {
+  tab = at_ten_past_one()
+  lift(tab, "Jet", "Heat lamp")
+  tab.press("h")
+  test_tabs.wait(1m)
+  tab.pointer_up()
+  expect tab.is_visible("The night is over.") and tag(tab, "Isla") == "Isla 1 too many"
+}

@@ -10,7 +10,7 @@
 }
 
 header { grid-area: bar; display: flex; flex-wrap: nowrap; align-items: center; gap: 14px; margin: 0; padding: 8px 12px; white-space: nowrap }
-header :is(h1, p) { margin: 0 }
+header :is(h1, p) { margin: 0; white-space: nowrap }
 h1 { font-size: 1.3rem }
 .clock { min-width: 4.4em; color: #ffd98a; font-size: 1.1rem; font-variant-numeric: tabular-nums; text-align: right }
 progress { flex: 1; min-width: 0 }
@@ -49,6 +49,10 @@ aside {
 
 @media (max-width: 1100px) {
   h1, .segmented span { display: none }
+}
+
+@media (max-width: 560px) {
+  .born { display: none }
 }
 
 /* On an upright screen the shed gets all the room, and a card slides up over it. */

@@ -35,7 +35,7 @@ pub view Verdict(shed: Shed, ewe: EweId, lamb: LambId) {
   live verdict = reception.of(shed, ewe, lamb)
 
   if shed.ewes[ewe].has_lambed() {
-    <g class="verdict is-{@verdict.name}" transform="translate(-10 -27)">
+    <g class="verdict is-{@verdict.name}" transform="translate(-54 -26)">
       <rect x="-42" y="-11" width="84" height="22" rx="11"/>
       <text y="4.5">{@verdict.label}</text>
     </g>
