@@ -2,6 +2,7 @@
 import ./chores { Chore }
 import ./lamb { EweId, LambId }
 import ./matching
+import ./reception
 import ./shed { Shed }
 
 pub type Tip =
@@ -78,7 +79,7 @@ fn next_step(shed: Shed, id: LambId, home: EweId) -> Tip? {
     return if is_together { none } else { :reunite(id, home) }
   }
 
-  if matching.can_learn(shed, ewe, id, is_together) {
+  if reception.can_learn(shed, home, id) {
     if not is_together { return :introduce(id, home) }
     return if lamb.activity == :waiting and not shed.pens.holds(home) { :guard(home) } else { none }
   }

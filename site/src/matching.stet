@@ -1,7 +1,7 @@
 // Pairs each lamb with a ewe who has the milk for it. It's only used for advice, so it needn't find
 // the best pairs, but it shouldn't change its mind halfway through an adoption.
-import ./ewe { Ewe, licking_minutes }
 import ./lamb { EweId, LambId }
+import ./reception
 import ./shed { Shed }
 
 // How far along a pair already is. Those that come first are matched first.
@@ -44,12 +44,5 @@ fn bond_between(shed: Shed, id: LambId, ewe_id: EweId) -> Bond {
   if is_together and ewe.would_keep(lamb) and ewe.accepts(lamb) { return :settled }
   if lamb.bedding?.scent == ewe.scent { return :rubbed }
   if ewe.would_keep(lamb) { return :known }
-  if can_learn(shed, ewe, id, is_together) { :in_window } else { :stranger }
-}
-
-// Whether there's time for her to lick this lamb, counting the one that she may have to finish
-// first.
-pub fn can_learn(shed: Shed, ewe: Ewe, lamb: LambId, is_together: Bool) -> Bool {
-  needed = if is_together { 1 } else { 2 * licking_minutes }
-  ewe.nose.minutes_left(shed.minute) > needed and not ewe.licked.has(lamb)
+  if reception.can_learn(shed, ewe_id, id) { :in_window } else { :stranger }
 }

@@ -1,6 +1,6 @@
 // What a ewe would make of a lamb if it were put beside her now.
+import ./ewe { licking_minutes }
 import ./lamb { EweId, LambId }
-import ./matching
 import ./shed { Shed }
 
 pub table Reception | label: Str {
@@ -18,9 +18,15 @@ pub fn of(shed: Shed, ewe_id: EweId, lamb_id: LambId) -> Reception {
     return if ewe.would_keep(lamb) { :accepts } else { :for_now }
   }
 
-  if matching.can_learn(shed, ewe, lamb_id, lamb.place == :beside(ewe_id)) {
-    :can_learn
-  } else {
-    :refuses
-  }
+  if can_learn(shed, ewe_id, lamb_id) { :can_learn } else { :refuses }
+}
+
+// Whether her window has time left to lick this lamb, after those that are ahead of it.
+pub fn can_learn(shed: Shed, ewe_id: EweId, lamb: LambId) -> Bool {
+  ewe = shed.ewes[ewe_id]
+  if ewe.licked.has(lamb) { return false }
+  queue = shed.licking_queue(ewe_id, newcomer: lamb)
+  turns = (queue.find(lamb) else panic("a newcomer is always in the queue")) + 1
+  done = if ewe.licking is some(begun) and begun.lamb == queue[0] { begun.minutes } else { 0 }
+  turns * licking_minutes - done < ewe.nose.minutes_left(shed.minute)
 }

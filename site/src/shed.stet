@@ -154,7 +154,7 @@ fn Shed.deliver(edit self) {
 fn Shed.tend(edit self, ewe: EweId) {
   if @ewes[ewe].has_lambed() { @ewes[ewe].udder.make_for_a_minute() }
   is_learning = @ewes[ewe].nose.is_learning(@minute)
-  next = if is_learning { @next_to_lick(ewe) } else { none }
+  next = if is_learning { @licking_queue(ewe).first() } else { none }
   for id in @lambs_beside(ewe) {
     if next == id {
       @lick(ewe, id)
@@ -166,11 +166,13 @@ fn Shed.tend(edit self, ewe: EweId) {
   }
 }
 
-// She finishes the lamb that she has begun, and then takes the youngest, which is the wettest.
-fn Shed.next_to_lick(self, ewe: EweId) -> LambId? {
-  unlicked = @lambs_beside(ewe).filter(id => not @ewes[ewe].licked.has(id))
-  if @ewes[ewe].licking is some(begun) and unlicked.has(begun.lamb) { return begun.lamb }
-  unlicked.last()
+// The lambs that she has yet to lick, with `newcomer` counted as if it were beside her. She
+// finishes the one that she has begun, and then takes the youngest, which is the wettest.
+pub fn Shed.licking_queue(self, id: EweId, newcomer: LambId? = none) -> List<LambId> {
+  ewe = @ewes[id]
+  nearby = @lamb_ids().filter(lamb => @lambs[lamb].place == :beside(id) or lamb == newcomer)
+  unlicked = nearby.filter(lamb => not ewe.licked.has(lamb))
+  unlicked.sorted_by(lamb => (ewe.licking?.lamb != lamb, -lamb))
 }
 
 fn Shed.lick(edit self, ewe: EweId, id: LambId) {
