@@ -2,6 +2,7 @@
 import ./chores { Chore, Snag }
 import ./ewe { Ewe }
 import ./lamb { EweId, Lamb, LambId }
+import ./nose { window_minutes }
 import ./pens { Pens }
 import ./scent { Scent }
 import ./wandering
@@ -110,12 +111,23 @@ pub fn Shed.attempt(edit self, chore: Chore) -> Snag? {
 }
 
 pub fn Shed.tick(edit self) {
+  // Once a ewe's window has shut on the shed's own clock, nothing changes what she knows.
+  claim are_shut_windows_kept(old @ewes, @ewes, old @minute)
+
   if @is_dawn() { return }
   @minute += 1
   for id in 0..@lambs.size { @age(id) }
   for id in 0..@lambs.size { @wander(id) }
   @deliver()
   for id in 0..@ewes.size { @tend(id) }
+}
+
+spec fn are_shut_windows_kept(before: [Ewe], after: [Ewe], minute: Int) -> Bool {
+  after.size == before.size and every id, ewe in before {
+    if ewe.nose.opened_at is some(start) and minute >= start + window_minutes {
+      after[id].nose == ewe.nose
+    }
+  }
 }
 
 fn Shed.note(edit self, event: Event) { @diary.push(Entry { minute: @minute, event }) }
