@@ -10,4 +10,5 @@
   --milk: #fffaf0;
 }
 
-.toasts { --toasts-inset: auto auto 4.5rem 1rem }
+/* Toasts hang on the shed's back wall, where they cover no sheep. */
+.toasts { --toasts-inset: 3.4rem auto auto 1rem }

@@ -70,7 +70,7 @@ test "a fourth ewe has to wait for a pen" {
 
 test "the focus goes to a card and comes back, and a second click puts a card away" {
   tab = first_night()
-  pick(tab, "Bess")
+  tab.press_in("Bess", each("enter", "space"))
   expect tab.is_focused(css("#card"))
   tab.press("escape")
   expect tab.is_focused("Bess") and tab.count(css("#card")) == 0

@@ -86,7 +86,12 @@ pub fn pick_by_key(chosen: Piece) {
 }
 
 pub fn put_away() {
-  if @picked is some(animal) { Window.focus(animal.id()) }
+  match @picked {
+    some(:lamb(id)) => Window.focus("lamb-{id}")
+    some(:ewe(id)) => Window.focus("ewe-{id}")
+    else => {}
+  }
+
   @picked = none
 }
 

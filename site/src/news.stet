@@ -1,5 +1,6 @@
 // The diary's entries and the old shepherd's advice, in words.
 import ./advice { Tip }
+import ./matching
 import ./shed { Event, Shed }
 
 pub fn entry(shed: Shed, event: Event) -> Text {
@@ -37,6 +38,10 @@ pub fn lull(shed: Shed) -> Str {
   if shed.is_dawn() { return "That's the night done." }
   if shed.lambs.is_empty() {
     return "Any minute now. A ewe learns her lambs just after the birth."
+  }
+
+  if matching.homes(shed).has(none) {
+    return "There are more lambs than milk for now. Keep the extras going with the lamp and a bottle."
   }
 
   if shed.lambs.any(lamb => lamb.bedding is not none) {

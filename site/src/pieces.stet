@@ -7,16 +7,6 @@ import ./shed { Shed }
 
 pub type Piece = lamb(LambId) | ewe(EweId) | bedding(EweId) | bottle
 
-// The id of its element in the picture.
-pub fn Piece.id(self) -> Text {
-  match self {
-    :lamb(lamb) => "lamb-{lamb}"
-    :ewe(ewe) => "ewe-{ewe}"
-    :bedding(ewe) => "bedding-{ewe}"
-    :bottle => "bottle"
-  }
-}
-
 // Bedding or a bottle goes to the nearest lamb, if there's one this close.
 const arms_reach = 60.0
 const lamb_middle = 20.0

@@ -81,6 +81,7 @@ view Animal(piece: Piece, spot: Point, grip: F64, children: view(), ...g) {
     on.pointermove={}
     on.click={hand.click(piece)}
     on.keydown.enter={hand.pick_by_key(piece)}
+    on.keydown.space.prevent={hand.pick_by_key(piece)}
     ...
   >
     <ellipse class="ring" cy="-2" rx={grip * 1.55} ry={grip * 0.4}/>
