@@ -70,6 +70,7 @@ view GrownLamb(shed: Shed, id: LambId, grown: Grown) {
   live smell = if grown.raised_by is some(ewe) { shed.ewes[ewe].scent } else { shed.lambs[id].coat }
 
   <g
+    class="grown"
     transform="scale({F64(grown.kilos) / kilos_at_full_scale})"
     style.--delay="{id * 7 % 30 * 100}ms"
   >

@@ -15,6 +15,9 @@ test "a night played well ends with every lamb thriving, and two in foster famil
     == ["Jet", "Isla", "Peggy", "32", "The adoption held, and it thrived."]
   expect tab.texts(css(".meadow li:nth-child(6) text")) == ["Peggy", "Ivy", "Jet ♥"]
   expect tab.count(css(".meadow li")) == 6
+
+  // Peggy's face is speckled, and Jet has Isla's.
+  expect tab.count(css(".meadow li:nth-child(6) .lamb.face-black")) == 1
 }
 
 test "a shepherd who sleeps through the first night earns no star" {
@@ -24,4 +27,7 @@ test "a shepherd who sleeps through the first night earns no star" {
   thriving = tab.texts(css("tbody td:nth-child(4)")).count(kilos => kilos == "32")
   expect tab.texts(css("h1")) == ["{thriving} of 10 lambs thrived"]
   expect tab.count(css(".meadow .poorly")) == 10 - thriving
+
+  // Only a lamb that thrived is drawn at the size of 32 kg.
+  expect tab.count(css(`.grown[transform^="scale(1.39"]`)) == thriving
 }
