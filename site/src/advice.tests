@@ -39,3 +39,9 @@ test "it pens a ewe whose twin is waiting, and uses an open window before beddin
   _ = shed.attempt(:turn_out(nell))
   expect tip(shed) == :guard(nell)
 }
+
+test "it sticks with a foster lamb that has drifted between a fussy ewe's circles" {
+  var shed = Night.rush.begin(each(736467, 3935743, 6897449, 7404265))
+  follow_until(edit shed, shed.dawn)
+  expect thriving(shed) == 15
+}

@@ -5,7 +5,7 @@ import ./reception
 import ./shed { Shed }
 
 // How far along a pair already is. Those that come first are matched first.
-type Bond = settled | rubbed | known | in_window | stranger
+type Bond = settled | rubbed | known | drifted | in_window | stranger
 
 data Pair { lamb: LambId, ewe: EweId, bond: Bond, is_together: Bool, gap: Int }
 
@@ -44,5 +44,9 @@ fn bond_between(shed: Shed, id: LambId, ewe_id: EweId) -> Bond {
   if is_together and ewe.would_keep(lamb) and ewe.accepts(lamb) { return :settled }
   if lamb.bedding?.scent == ewe.scent { return :rubbed }
   if ewe.would_keep(lamb) { return :known }
+
+  // Her milk can take a licked stranger out of the circle that she learned before it reaches her
+  // own. One rub mends that, where starting again with another lamb could take until dawn.
+  if ewe.licked.has(id) { return :drifted }
   if reception.can_learn(shed, ewe_id, id) { :in_window } else { :stranger }
 }
