@@ -14,7 +14,7 @@ It's written in Stet, whose pages are experimental. It has only been tried in Ch
 ## How to play
 
 Begin with "A quiet start", where the old shepherd points out each move. The other two nights deal a
-new flock each time. A night takes four or five minutes, and you can work while it's paused.
+new flock each time. A night takes three to five minutes, and you can work while it's paused.
 
 - **Drag a ewe into a pen.** Lambs don't wander in or out, and her straw becomes bedding to lend.
 - **Drag a lamb to a ewe.** For 30 minutes after giving birth, she learns any lamb that she licks.

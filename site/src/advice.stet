@@ -88,11 +88,10 @@ fn next_step(shed: Shed, id: LambId, home: EweId) -> Tip? {
   if wait == 0 { :rub(id, home) } else { :await_straw(id, home) }
 }
 
-// A penned ewe who already keeps every lamb that's meant for her.
+// A penned ewe who already accepts every lamb that's meant for her, with its bedding and without.
 fn idle_ewe(shed: Shed, homes: [EweId?]) -> EweId? {
-  shed.ewe_ids().first_where(ewe => {
-    shed.pens.holds(ewe)
-      and shed.lamb_ids().all(id => homes[id] != ewe or shed.ewes[ewe].would_keep(shed.lambs[id]))
+  shed.ewe_ids().filter(ewe => shed.pens.holds(ewe)).first_where(ewe => {
+    shed.lamb_ids().all(id => homes[id] != ewe or reception.of(shed, ewe, id) == :accepts)
   })
 }
 

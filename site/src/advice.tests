@@ -40,8 +40,23 @@ test "it pens a ewe whose twin is waiting, and uses an open window before beddin
   expect tip(shed) == :guard(nell)
 }
 
-test "it sticks with a foster lamb that has drifted between a fussy ewe's circles" {
-  var shed = Night.rush.begin(each(736467, 3935743, 6897449, 7404265))
+// In the first four, a foster lamb drifts between a fussy ewe's circles. In the rest, the last
+// adoption has to cross the whole map.
+test "it wins the deals that it once lost" {
+  var shed = Night.rush.begin(each(736467, 3935743, 6897449, 7404265, 41479722, 53128571, 55044969))
   follow_until(edit shed, shed.dawn)
   expect thriving(shed) == 15
+}
+
+test "it doesn't turn a ewe out only to pen her again" {
+  var shed = Night.rush.begin(55044969)
+  while not shed.is_dawn() {
+    first = tip(shed)
+    if first?.chore(shed) is some(chore) { _ = shed.attempt(chore) }
+    if first is some(:free_pen(ewe)) {
+      expect tip(shed)?.chore(shed) != :pen(ewe, shed.pens.free_pen() else 0)
+    }
+
+    shed.tick()
+  }
 }

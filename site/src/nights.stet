@@ -45,11 +45,11 @@ fn Night.rota(self) -> List<Slot> {
     ]
     :rush => [
       slot(3, 1, 3), slot(20, 3, 2), slot(28, 2, 2), slot(70, 2, 0), slot(115, 1, 2),
-      slot(122, 3, 2), slot(128, 2, 2), slot(200, 1, 2),
+      slot(122, 3, 2), slot(128, 2, 2), slot(165, 1, 2),
     ]
     :moon => [
       slot(3, 1, 3), slot(9, 3, 2), slot(15, 2, 0), slot(85, 3, 1), slot(90, 1, 3), slot(96, 2, 2),
-      slot(102, 3, 2), slot(175, 1, 2), slot(182, 2, 2), slot(250, 1, 2),
+      slot(102, 3, 2), slot(175, 1, 2), slot(182, 2, 2), slot(225, 1, 2),
     ]
   }
 }
