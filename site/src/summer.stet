@@ -1,5 +1,6 @@
 // What the night comes to by summer, when the bedding is long gone and the flock is out at grass.
-import ./lamb { EweId, LambId }
+import ./ewe { Ewe }
+import ./lamb { EweId, Lamb, LambId }
 import ./shed { Shed }
 
 // A lamb wants this many liters over the season. A ewe makes that for each lamb that she can feed.
@@ -29,6 +30,11 @@ pub fn flock(shed: Shed) -> List<Grown> {
 
   claim every id, ewe in shed.ewes { liters_given(result, id) <= ewe.udder.feeds * season_liters }
 
+  // A dry ewe raises no lamb, so no lamb is left with a ewe who has nothing for it.
+  claim every grown in result {
+    if grown.raised_by is some(ewe) { shed.ewes[ewe].udder.feeds > 0 }
+  }
+
   mothers = List.filled_by(shed.lambs.size, id => summer_mother(shed, id))
   shares = List.filled_by(shed.ewes.size, ewe => {
     share(shed.ewes[ewe].udder.feeds, mothers.count(mother => mother == ewe))
@@ -52,11 +58,13 @@ spec fn liters_given(flock: [Grown], ewe: Int) -> Int {
 
 // A lamb tries the ewe that it was left with, then its birth mother, and then all the rest.
 pub fn summer_mother(shed: Shed, id: LambId) -> EweId? {
-  claim if result is some(ewe) { ewe < shed.ewes.size and would_raise(shed, ewe, id) }
+  claim if result is some(ewe) {
+    ewe < shed.ewes.size and will_have(shed.ewes[ewe], shed.lambs[id])
+  }
 
   // It's only left to the bottle if no ewe in milk will have it.
   claim if result is none {
-    every ewe in 0..shed.ewes.size { not would_raise(shed, ewe, id) }
+    every ewe in shed.ewes { not will_have(ewe, shed.lambs[id]) }
   }
 
   lamb = shed.lambs[id]
@@ -67,6 +75,11 @@ pub fn summer_mother(shed: Shed, id: LambId) -> EweId? {
   }
 
   none
+}
+
+// The claims use this and not `would_raise`, so that a slip there can't change them too.
+spec fn will_have(ewe: Ewe, lamb: Lamb) -> Bool {
+  ewe.udder.feeds > 0 and ewe.nose.accepts(lamb.coat)
 }
 
 fn would_raise(shed: Shed, ewe: EweId, id: LambId) -> Bool {

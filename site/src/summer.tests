@@ -1,4 +1,7 @@
+import ./lamb { Place }
 import ./samples { dot, maud, nell, run_until, two_penned_ewes }
+import ./scent { Scent }
+import ./shed { Birth }
 
 fn summary(shed: Shed) -> List<(EweId?, Outcome, Int)> {
   flock(shed).map(grown => (grown.raised_by, grown.outcome, grown.kilos))
@@ -42,6 +45,38 @@ test "a lamb that no ewe learned is raised on the bottle" {
   _ = shed.attempt(:carry(dot, :lamp))
   run_until(edit shed, 400)
   expect summary(shed) == [(maud, :thriving, 32), (none, :bottle_fed, 16), (nell, :thriving, 32)]
+}
+
+// How a ewe stands to Pip. A dry one accepts its smell, and a stranger has milk but refuses it.
+type Standing = willing | dry | stranger
+
+// Each ewe has a lamb that smells like her. Then Pip is born, just before dawn.
+fn pip_at_dawn(standings: [Standing], mother: EweId, place: Place) -> Shed {
+  var ewes = List<Ewe>(), births = List<Birth>()
+  for id, standing in standings {
+    smell = Scent { x: if standing == :stranger { 900 } else { 0 }, y: 0 }
+    ewes.push(Ewe("Ewe {id}", :white, smell, :steady, if standing == :dry { 0 } else { 2 }))
+    births.push(Birth { name: "Lamb {id}", mother: id, minute: 1, coat: smell })
+  }
+
+  births.push(Birth { name: "Pip", mother, minute: 50, coat: scent.plain })
+  var shed = Shed(ewes, births, 51, 0, 0)
+  run_until(edit shed, 50)
+  _ = shed.attempt(:carry(standings.size, place))
+  if place is :beside(ewe) { _ = shed.attempt(:pen(ewe, 0)) }
+  shed.tick()
+  shed
+}
+
+fn who_raises_pip(standings: [Standing], mother: EweId, place: Place) -> EweId? {
+  flock(pip_at_dawn(standings, mother, place))[standings.size].raised_by
+}
+
+test "a dry ewe raises no lamb, even her own that she accepts and has beside her" {
+  shed = pip_at_dawn([:dry], 0, :beside(0))
+  expect shed.lambs.all(lamb => shed.ewes[0].would_keep(lamb) and lamb.place == :beside(0))
+  expect summary(shed) == [(none, :bottle_fed, 21), (none, :bottle_fed, 21)]
+  expect who_raises_pip([:dry, :willing], 0, :beside(0)) == 1
 }
 
 expect [0, 6, 7, 8, 9, 10].map(thriving => stars(thriving, 10)) == [0, 0, 1, 1, 2, 3]
