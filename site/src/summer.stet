@@ -35,6 +35,9 @@ pub fn flock(shed: Shed) -> List<Grown> {
     if grown.raised_by is some(ewe) { shed.ewes[ewe].udder.feeds > 0 }
   }
 
+  // Each lamb is raised by the first ewe that it tries who will have it.
+  claim every id, grown in result { is_first_willing(shed.ewes, shed.lambs[id], grown.raised_by) }
+
   mothers = List.filled_by(shed.lambs.size, id => summer_mother(shed, id))
   shares = List.filled_by(shed.ewes.size, ewe => {
     share(shed.ewes[ewe].udder.feeds, mothers.count(mother => mother == ewe))
@@ -67,6 +70,8 @@ pub fn summer_mother(shed: Shed, id: LambId) -> EweId? {
     every ewe in shed.ewes { not will_have(ewe, shed.lambs[id]) }
   }
 
+  claim is_first_willing(shed.ewes, shed.lambs[id], result)
+
   lamb = shed.lambs[id]
   if lamb.place is :beside(ewe) and would_raise(shed, ewe, id) { return ewe }
   if would_raise(shed, lamb.birth_mother, id) { return lamb.birth_mother }
@@ -75,6 +80,18 @@ pub fn summer_mother(shed: Shed, id: LambId) -> EweId? {
   }
 
   none
+}
+
+spec fn is_first_willing(ewes: [Ewe], lamb: Lamb, choice: EweId?) -> Bool {
+  chosen = choice else return every ewe in ewes { not will_have(ewe, lamb) }
+  chosen < ewes.size and will_have(ewes[chosen], lamb) and every id, ewe in ewes {
+    if will_have(ewe, lamb) { turn(lamb, chosen) <= turn(lamb, id) }
+  }
+}
+
+// A lamb tries the ewes from the lowest turn to the highest.
+spec fn turn(lamb: Lamb, ewe: EweId) -> Int {
+  if lamb.place == :beside(ewe) { 0 } else if lamb.birth_mother == ewe { 1 } else { 2 + ewe }
 }
 
 // The claims use this and not `would_raise`, so that a slip there can't change them too.

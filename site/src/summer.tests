@@ -79,4 +79,16 @@ test "a dry ewe raises no lamb, even her own that she accepts and has beside her
   expect who_raises_pip([:dry, :willing], 0, :beside(0)) == 1
 }
 
+// The ewe beside Pip has the highest id, and its mother the next, so going by ids alone is wrong.
+test who_raises_pip {
+  [:willing, :willing, :willing], 1, :beside(2)   => 2
+  [:willing, :willing, :stranger], 1, :beside(2)  => 1
+  [:willing, :willing, :dry], 1, :beside(2)       => 1
+  [:willing, :willing, :willing], 1, :lamp        => 1
+  [:willing, :stranger, :stranger], 1, :beside(2) => 0
+  [:willing, :dry, :willing], 1, :lamp            => 0
+  [:dry, :stranger, :willing], 1, :beside(1)      => 2
+  [:dry, :stranger, :stranger], 1, :beside(2)     => none
+}
+
 expect [0, 6, 7, 8, 9, 10].map(thriving => stars(thriving, 10)) == [0, 0, 1, 1, 2, 3]
