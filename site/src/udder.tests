@@ -16,3 +16,13 @@ test "an udder stops filling when it's full, and a dry one never starts" {
     expect udder.stock() == full
   }
 }
+
+test "her first milk, and what she makes in a minute, go by how many lambs she can feed" {
+  for (feeds, first, each_minute) in [(0, 0, 0), (1, 60, 4), (2, 120, 7), (3, 180, 10)] {
+    var udder = Udder(feeds)
+    udder.come_into_milk()
+    expect udder.give(1000) == first
+    udder.make_for_a_minute()
+    expect udder.give(1000) == each_minute
+  }
+}
