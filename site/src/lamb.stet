@@ -1,5 +1,5 @@
 // A lamb: its record, its smell and its belly.
-import ./scent { Percent, Scent }
+import ./scent { Percent, Scent, a_weaker_mix_is_nearer, is_mix }
 import ./udder
 
 pub const full_belly = 240
@@ -49,9 +49,20 @@ pub fn Lamb.new(name: Str, birth_mother: EweId, born_at: Int, coat: Scent) -> La
 pub fn Lamb.scent(self) -> Scent {
   claim if @bedding is none { result == @coat }
 
+  // It smells only of the bedding until that has 50 minutes left, and then 2% less so each minute.
+  claim if @bedding is some(straw) {
+    if straw.minutes_left >= 50 {
+      result == straw.scent
+    } else {
+      is_mix(result, @coat, straw.scent, 2 * straw.minutes_left)
+    }
+  }
+
   bedding = @bedding else return @coat
-  @coat.toward(bedding.scent, min(bedding.minutes_left * 100 / fading_minutes, 100))
+  @coat.toward(bedding.scent, bedding.share())
 }
+
+fn Bedding.share(self) -> Percent { min(@minutes_left * 100 / fading_minutes, 100) }
 
 pub fn Lamb.is_hungry(self) -> Bool { @belly <= hungry_belly }
 
@@ -69,6 +80,7 @@ pub fn Lamb.set_activity(edit self, activity: Activity) { @activity = activity }
 
 pub fn Lamb.rub_with(edit self, scent: Scent) {
   claim @scent() == scent and @coat == old @coat
+  claim @bedding?.minutes_left == 80
 
   @bedding = Bedding { scent, minutes_left: bedding_minutes }
   @activity = :resting
@@ -87,6 +99,12 @@ pub fn Lamb.suck(edit self, milk: Size) {
 pub fn Lamb.drink_bottle(edit self) { @belly = full_belly }
 
 pub fn Lamb.live_a_minute(edit self) {
+  // Bedding wears off a minute at a time, and leaves nothing on the lamb's own smell.
+  claim has_faded(old @bedding, @bedding) and @coat == old @coat
+
+  // Fading never makes a lamb smell less like itself.
+  claim @scent().gap_squared(@coat) <= (old self).scent().gap_squared(@coat)
+
   used = if @place == :lamp { appetite_under_lamp } else { udder.appetite }
   if @belly < used { @empty_minutes += 1 }
   @belly = max(@belly - used, 0)
@@ -97,4 +115,13 @@ pub fn Lamb.live_a_minute(edit self) {
   } else {
     none
   }
+
+  proof a_weaker_mix_is_nearer(@coat, bedding.scent, @bedding?.share() else 0, bedding.share())
+}
+
+// Whether `after` is the same bedding, a minute older.
+pub spec fn has_faded(before: Bedding?, after: Bedding?) -> Bool {
+  was = before else return after is none
+  now = after else return was.minutes_left == 1
+  now.scent == was.scent and now.minutes_left == was.minutes_left - 1
 }

@@ -15,6 +15,19 @@ test "bedding hides a lamb's smell for half an hour, and then fades to nothing" 
   expect lamb.scent().x == 0 and lamb.bedding is none
 }
 
+test "bedding fades toward the smell that the lamb has now, and a second rub starts afresh" {
+  var lamb = newborn()
+  lamb.rub_with(Scent { x: 800, y: -400 })
+  lamb.live_for(31)
+  expect lamb.scent() == Scent { x: 784, y: -392 }
+  lamb.take_on(Scent { x: -400, y: 200 }, 50)
+  lamb.live_for(48)
+  expect lamb.scent() == Scent { x: -180, y: 90 }
+  lamb.rub_with(Scent { x: 0, y: 700 })
+  lamb.live_for(55)
+  expect lamb.scent() == Scent { x: -100, y: 400 }
+}
+
 test "only the minutes with nothing in its belly are counted as empty" {
   var lamb = newborn()
   lamb.live_for(40)

@@ -37,14 +37,42 @@ pub fn Scent.toward(self, target: Scent, share: Percent) -> Scent {
   claim if share == 0 { result == self }
   claim if share == 100 { result == target }
   claim result.gap_squared(target) <= @gap_squared(target)
+  claim is_mix(result, self, target, share)
 
   Scent { x: blend(@x, target.x, share), y: blend(@y, target.y, share) }
+}
+
+// Whether `mix` is this many percent of the way from one scent to another, rounded toward the first.
+pub spec fn is_mix(mix: Scent, from: Scent, to: Scent, percent: Int) -> Bool {
+  is_part(mix.x - from.x, to.x - from.x, percent) and is_part(mix.y - from.y, to.y - from.y, percent)
+}
+
+spec fn is_part(part: Int, whole: Int, percent: Int) -> Bool {
+  lost = whole * percent - part * 100
+  if whole >= 0 { 0 <= lost < 100 } else { -100 < lost <= 0 }
 }
 
 fn blend(from: Strength, to: Strength, share: Percent) -> Strength {
   claim min(from, to) <= result <= max(from, to)
   claim if share == 0 { result == from }
   claim if share == 100 { result == to }
+  claim is_part(result - from, to - from, share)
 
   from + (to - from) * share / 100
+}
+
+pub proof fn a_weaker_mix_is_nearer(from: Scent, to: Scent, less: Percent, more: Percent) {
+  require less <= more
+  claim from.toward(to, less).gap_squared(from) <= from.toward(to, more).gap_squared(from)
+
+  (weak, strong) = (from.toward(to, less), from.toward(to, more))
+  smaller_part(weak.x - from.x, strong.x - from.x, to.x - from.x, less, more)
+  smaller_part(weak.y - from.y, strong.y - from.y, to.y - from.y, less, more)
+}
+
+proof fn smaller_part(small: Int, large: Int, whole: Int, less: Percent, more: Percent) {
+  require less <= more and is_part(small, whole, less) and is_part(large, whole, more)
+  claim small * small <= large * large
+
+  prove if whole >= 0 { 0 <= small <= large } else { large <= small <= 0 }
 }
