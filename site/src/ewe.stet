@@ -1,7 +1,7 @@
 // A ewe, and what she does with the lambs beside her.
 import ./lamb { Lamb, LambId, full_belly }
 import ./nose { Nose, Temper }
-import ./scent { Scent }
+import ./scent { Scent, is_mix }
 import ./udder { Feeds, Udder }
 
 pub const licking_minutes = 6
@@ -73,6 +73,7 @@ pub fn Ewe.lick(edit self, id: LambId, edit lamb: Lamb, minute: Int) -> Bool {
 // A lamb comes to her side for a minute. She sniffs it, and either lets it stay or nudges it away.
 pub fn Ewe.meet(edit self, edit lamb: Lamb) {
   spec is_welcome = (old @nose).accepts((old lamb).scent())
+  spec was_apart = (old lamb).coat.gap_squared(old @scent)
 
   // Its scent decides, and nothing else does.
   claim (lamb.activity == :nudged) == not is_welcome
@@ -88,7 +89,17 @@ pub fn Ewe.meet(edit self, edit lamb: Lamb) {
   }
 
   // Nursing never takes a lamb's own smell further from hers.
-  claim lamb.coat.gap_squared(@scent) <= (old lamb).coat.gap_squared(@scent)
+  claim lamb.coat.gap_squared(@scent) <= was_apart
+
+  // It sucks at most 12 ml, and each whole 3 ml takes its own smell 1% of the way to hers.
+  claim 0 <= lamb.suckled - old lamb.suckled <= 12
+  claim is_mix(lamb.coat, old lamb.coat, @scent, (lamb.suckled - old lamb.suckled) / 3)
+
+  // Rounding never stalls an adoption while the lamb's smell is too far from hers for her temper.
+  claim if lamb.suckled >= old lamb.suckled + 3
+      and not (old lamb).coat.is_within(@nose.temper.tolerance, @scent) {
+    lamb.coat.gap_squared(@scent) < was_apart
+  }
 
   if not @accepts(lamb) {
     lamb.set_activity(:nudged)

@@ -33,6 +33,38 @@ test "a dry ewe lets a lamb root about, and it gets nothing" {
   expect (lamb.activity, lamb.belly) == (:rooting, 120)
 }
 
+// Where a feed leaves the smell of a rubbed lamb that began 1,000 from the ewe's, at -400.
+fn smell_after(milk_left: Size) -> Int {
+  var ewe = new_mother(1), lamb = lamb_smelling(-400)
+  _ = ewe.udder.give(60 - milk_left)
+  lamb.rub_with(heather)
+  ewe.meet(edit lamb)
+  lamb.coat.x
+}
+
+test smell_after {
+  0  => -400
+  2  => -400
+  3  => -390
+  11 => -370
+  12 => -360
+  60 => -360
+}
+
+// That takes about 265 steps of 1%, and a ewe with milk for one gives three every four minutes.
+test "a lamb from the far corner of the map is kept after six hours at a fussy ewe's udder" {
+  corner = Scent { x: 1000, y: -1000 }
+  var ewe = Ewe("Maud", :white, corner, :fussy, each(1, 2, 3))
+  var lamb = Lamb("Pip", 1, 0, Scent { x: -1000, y: 1000 })
+  ewe.give_birth(0)
+  for _ in 0..12 {
+    lamb.rub_with(corner)
+    spend_together(edit ewe, edit lamb, 30)
+  }
+
+  expect ewe.would_keep(lamb)
+}
+
 test "six minutes of licking teach her a stranger" {
   var ewe = new_mother(2), lamb = lamb_smelling(-400)
   for minute in 0..5 { expect not ewe.lick(7, edit lamb, minute) }

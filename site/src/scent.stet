@@ -39,6 +39,11 @@ pub fn Scent.toward(self, target: Scent, share: Percent) -> Scent {
   claim result.gap_squared(target) <= @gap_squared(target)
   claim is_mix(result, self, target, share)
 
+  // Rounding can only hold a scent still once it's within 100 of the target both across and down.
+  claim if share > 0 and @gap_squared(target) >= 2 * 100 * 100 {
+    result.gap_squared(target) < @gap_squared(target)
+  }
+
   Scent { x: blend(@x, target.x, share), y: blend(@y, target.y, share) }
 }
 
@@ -57,6 +62,10 @@ fn blend(from: Strength, to: Strength, share: Percent) -> Strength {
   claim if share == 0 { result == from }
   claim if share == 100 { result == to }
   claim is_part(result - from, to - from, share)
+  claim (result - to) * (result - to) <= (from - to) * (from - to)
+  claim if share > 0 and (from - to) * (from - to) >= 100 * 100 {
+    (result - to) * (result - to) < (from - to) * (from - to)
+  }
 
   from + (to - from) * share / 100
 }
