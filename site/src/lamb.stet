@@ -100,7 +100,7 @@ pub fn Lamb.drink_bottle(edit self) { @belly = full_belly }
 
 pub fn Lamb.live_a_minute(edit self) {
   // Bedding wears off a minute at a time, and leaves nothing on the lamb's own smell.
-  claim has_faded(old @bedding, @bedding) and @coat == old @coat
+  claim @bedding == (old self).faded().bedding and @coat == old @coat
 
   // Fading never makes a lamb smell less like itself.
   claim @scent().gap_squared(@coat) <= (old self).scent().gap_squared(@coat)
@@ -119,9 +119,9 @@ pub fn Lamb.live_a_minute(edit self) {
   proof a_weaker_mix_is_nearer(@coat, bedding.scent, @bedding?.share() else 0, bedding.share())
 }
 
-// Whether `after` is the same bedding, a minute older.
-pub spec fn has_faded(before: Bedding?, after: Bedding?) -> Bool {
-  was = before else return after is none
-  now = after else return was.minutes_left == 1
-  now.scent == was.scent and now.minutes_left == was.minutes_left - 1
+// The same lamb, with its bedding a minute older.
+pub spec fn Lamb.faded(self) -> Lamb {
+  straw = @bedding else return self
+  if straw.minutes_left == 1 { return Lamb { ..self, bedding: none } }
+  Lamb { ..self, bedding: Bedding { scent: straw.scent, minutes_left: straw.minutes_left - 1 } }
 }

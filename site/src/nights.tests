@@ -1,4 +1,5 @@
 import ./chores { Chore }
+import ./lamb { Lamb }
 import ./samples { run_until }
 
 test "every night has just enough milk, and all its lambs come well before dawn" (
@@ -48,7 +49,8 @@ test "whatever the shepherd does, milk only goes from a ewe to a lamb beside her
       drunk[ewe] += milk
 
       // Nursing has changed its coat since she sniffed it, so this goes by the coat that it had.
-      var sniffed = copy before.lambs.get(id) else continue
+      newborn = Lamb(lamb.name, lamb.birth_mother, shed.minute, shed.births[id].coat)
+      var sniffed = copy before.lambs.get(id) else newborn
       sniffed.live_a_minute()
       expect shed.ewes[ewe].accepts(sniffed)
     }

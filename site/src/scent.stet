@@ -47,9 +47,11 @@ pub fn Scent.toward(self, target: Scent, share: Percent) -> Scent {
   Scent { x: blend(@x, target.x, share), y: blend(@y, target.y, share) }
 }
 
-// Whether `mix` is this many percent of the way from one scent to another, rounded toward the first.
+// Whether `mix` is this many percent of the way from one scent to another, rounded toward the
+// first.
 pub spec fn is_mix(mix: Scent, from: Scent, to: Scent, percent: Int) -> Bool {
-  is_part(mix.x - from.x, to.x - from.x, percent) and is_part(mix.y - from.y, to.y - from.y, percent)
+  is_part(mix.x - from.x, to.x - from.x, percent)
+    and is_part(mix.y - from.y, to.y - from.y, percent)
 }
 
 spec fn is_part(part: Int, whole: Int, percent: Int) -> Bool {

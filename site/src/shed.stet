@@ -4,6 +4,7 @@ import ./ewe { Ewe }
 import ./lamb { EweId, Lamb, LambId }
 import ./nose { window_minutes }
 import ./pens { Pens }
+import ./promises { has_received, is_left_alone, is_received, is_same_but, is_steady, is_tended }
 import ./scent { Scent }
 import ./wandering
 
@@ -114,12 +115,28 @@ pub fn Shed.tick(edit self) {
   // Once a ewe's window has shut on the shed's own clock, nothing changes what she knows.
   claim are_shut_windows_kept(old @ewes, @ewes, old @minute)
 
+  // A lamb gets no milk unless it's beside a ewe who accepts what it smells of in this minute.
+  claim if not old @is_dawn() {
+    every id, lamb in @lambs { is_tended(@ewes, arrival(old self, id), lamb) }
+  }
+
+  claim if old @is_dawn() { identical(self, old self) } else { @minute == old @minute + 1 }
+
   if @is_dawn() { return }
   @minute += 1
-  for id in 0..@lambs.size { @age(id) }
-  for id in 0..@lambs.size { @wander(id) }
+  @age_lambs()
+  @let_lambs_wander()
   @deliver()
-  for id in 0..@ewes.size { @tend(id) }
+  @tend_lambs()
+}
+
+// A lamb as it comes to be sniffed in the next minute: with older bedding, or else just born.
+spec fn arrival(shed: Shed, id: LambId) -> Lamb {
+  require id < shed.births.size
+
+  if id < shed.lambs.size { return shed.lambs[id].faded() }
+  birth = shed.births[id]
+  Lamb(birth.name, birth.mother, birth.minute, birth.coat)
 }
 
 spec fn are_shut_windows_kept(before: [Ewe], after: [Ewe], minute: Int) -> Bool {
@@ -139,10 +156,24 @@ fn Shed.note_unless_recent(edit self, event: Event) {
   }
 }
 
+fn Shed.age_lambs(edit self) {
+  claim @lambs.size == old @lambs.size and @ewes == old @ewes and @minute == old @minute
+  claim every id, lamb in old @lambs { is_left_alone(lamb.faded(), @lambs[id]) }
+
+  for id in 0..@lambs.size { @age(id) }
+}
+
 fn Shed.age(edit self, id: LambId) {
   was_hungry = @lambs[id].is_hungry()
   @lambs[id].live_a_minute()
   if @lambs[id].is_hungry() and not was_hungry { @note_unless_recent(:hungry(id)) }
+}
+
+fn Shed.let_lambs_wander(edit self) {
+  claim @lambs.size == old @lambs.size and @ewes == old @ewes and @minute == old @minute
+  claim every id, lamb in old @lambs { is_left_alone(lamb, @lambs[id]) }
+
+  for id in 0..@lambs.size { @wander(id) }
 }
 
 fn Shed.wander(edit self, id: LambId) {
@@ -161,20 +192,60 @@ fn Shed.deliver(edit self) {
   @note(:born(id))
 }
 
+fn Shed.tend_lambs(edit self) {
+  claim @lambs.size == old @lambs.size and @minute == old @minute
+  claim are_shut_windows_kept(old @ewes, @ewes, @minute)
+  claim every id, lamb in old @lambs { is_tended(@ewes, lamb, @lambs[id]) }
+
+  for ewe in 0..@ewes.size {
+    invariant @lambs.size == old @lambs.size and @minute == old @minute
+    invariant are_shut_windows_kept(old @ewes, @ewes, @minute)
+    invariant every id, lamb in old @lambs {
+      @lambs[id].place == lamb.place
+        and if lamb.place is :beside(host) and host < ewe {
+          is_received(@ewes[host], lamb, @lambs[id])
+        } else {
+          @lambs[id] == lamb
+        }
+    }
+
+    @tend(ewe)
+  }
+}
+
 // A ewe's minute with the lambs that are beside her. While her window is open, she licks the new
 // ones in turn, and turns none away.
 fn Shed.tend(edit self, ewe: EweId) {
+  require ewe < @ewes.size
+  claim @minute == old @minute and is_same_but(old @ewes, @ewes, ewe)
+  claim is_steady(old @ewes[ewe], @ewes[ewe], @minute)
+  claim has_received(ewe, @ewes[ewe], old @lambs, @lambs, @lambs.size)
+
   if @ewes[ewe].has_lambed() { @ewes[ewe].udder.make_for_a_minute() }
   is_learning = @ewes[ewe].nose.is_learning(@minute)
   next = if is_learning { @licking_queue(ewe).first() } else { none }
-  for id in @lambs_beside(ewe) {
-    if next == id {
-      @lick(ewe, id)
-    } else if is_learning and not @ewes[ewe].accepts(@lambs[id]) {
-      @lambs[id].set_activity(:waiting)
-    } else {
-      @meet(ewe, id)
-    }
+  for id in 0..@lambs.size {
+    invariant @minute == old @minute and is_same_but(old @ewes, @ewes, ewe)
+    invariant is_steady(old @ewes[ewe], @ewes[ewe], @minute)
+    invariant has_received(ewe, @ewes[ewe], old @lambs, @lambs, id)
+
+    if @lambs[id].place == :beside(ewe) { @receive(ewe, id, next == id) }
+  }
+}
+
+fn Shed.receive(edit self, ewe: EweId, id: LambId, is_next_to_lick: Bool) {
+  require ewe < @ewes.size and id < @lambs.size
+  claim is_same_but(old @ewes, @ewes, ewe) and is_same_but(old @lambs, @lambs, id)
+  claim @minute == old @minute and @lambs[id].place == old @lambs[id].place
+  claim is_steady(old @ewes[ewe], @ewes[ewe], @minute)
+  claim is_received(@ewes[ewe], old @lambs[id], @lambs[id])
+
+  if is_next_to_lick {
+    @lick(ewe, id)
+  } else if @ewes[ewe].nose.is_learning(@minute) and not @ewes[ewe].accepts(@lambs[id]) {
+    @lambs[id].set_activity(:waiting)
+  } else {
+    @meet(ewe, id)
   }
 }
 

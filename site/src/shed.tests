@@ -1,3 +1,4 @@
+import ./lamb { Activity }
 import ./nights { Night }
 import ./samples { dot, fig, maud, nell, pip, run_until, two_penned_ewes }
 
@@ -25,6 +26,23 @@ test "with milk for one, the younger twin goes hungry" {
   run_until(edit shed, 400)
   expect shed.lambs[pip].empty_minutes == 0 and shed.lambs[fig].empty_minutes == 0
   expect shed.lambs[dot].empty_minutes > 200
+}
+
+// Dot's own smell is 808 from Nell's, who allows 250, so it takes 70% of bedding, or 35 minutes'
+// worth.
+test "a lamb is refused, and gets nothing, from the very minute that its bedding is too thin" {
+  for (sniffed_at, activity, milk) in [(145, Activity.sucking, 12), (146, Activity.nudged, 0)] {
+    var shed = two_penned_ewes()
+    run_until(edit shed, 100)
+    _ = shed.attempt(:carry(dot, :lamp))
+    _ = shed.attempt(:rub(dot, nell))
+    run_until(edit shed, sniffed_at - 1)
+    _ = shed.attempt(:carry(dot, :beside(nell)))
+    before = shed.lambs[dot].suckled
+    shed.tick()
+    lamb = shed.lambs[dot]
+    expect (lamb.activity, lamb.belly, lamb.suckled - before) == (activity, milk, milk)
+  }
 }
 
 test "nothing happens after dawn" {
