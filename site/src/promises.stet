@@ -2,19 +2,38 @@
 // it came to be sniffed, and `left` is the same lamb afterwards.
 import ./ewe { Ewe }
 import ./lamb { EweId, Lamb }
-import ./scent { Scent }
+import ./scent { Scent, is_mix }
 
 // The ewe is taken as she is at the minute's end, since she may finish learning a scent during it.
-pub spec fn is_tended(ewes: [Ewe], came: Lamb, left: Lamb) -> Bool {
+pub spec fn is_tended(ewes: [Ewe], came: Lamb, left: Lamb, minute: Int) -> Bool {
   if left.place is :beside(ewe) and ewe < ewes.size {
-    is_received(ewes[ewe], came, left)
+    is_received(ewes[ewe], came, left, minute)
   } else {
     is_left_alone(came, left)
   }
 }
 
-pub spec fn is_received(ewe: Ewe, came: Lamb, left: Lamb) -> Bool {
-  ewe.nose.accepts(came.scent()) or got_no_milk(came, left)
+pub spec fn is_received(ewe: Ewe, came: Lamb, left: Lamb, minute: Int) -> Bool {
+  is_learning = ewe.nose.is_learning(minute)
+  goes_by_scent(ewe, came, left, is_learning)
+    and left.bedding == came.bedding
+    and if left.activity == :licked { is_learning } else { smells_of_its_milk(ewe, came, left) }
+}
+
+// In her window a stranger waits and isn't nudged, and a hungry lamb may be licked before it's fed.
+spec fn goes_by_scent(ewe: Ewe, came: Lamb, left: Lamb, is_learning: Bool) -> Bool {
+  if not ewe.nose.accepts(came.scent()) {
+    return got_no_milk(came, left) and (left.activity == :nudged) == not is_learning
+  }
+
+  is_owed_milk = came.is_hungry() and not is_learning
+  left.activity != :nudged
+    and if is_owed_milk { left.suckled > came.suckled or ewe.udder.given == ewe.udder.made }
+}
+
+spec fn smells_of_its_milk(ewe: Ewe, came: Lamb, left: Lamb) -> Bool {
+  milk = left.suckled - came.suckled
+  0 <= milk <= 12 and is_mix(left.coat, came.coat, ewe.scent, milk / 3)
 }
 
 pub spec fn is_left_alone(came: Lamb, left: Lamb) -> Bool {
@@ -26,10 +45,10 @@ spec fn got_no_milk(came: Lamb, left: Lamb) -> Bool {
 }
 
 // She has received those of the first `count` lambs that are beside her, and touched no other.
-pub spec fn has_received(id: EweId, ewe: Ewe, came: [Lamb], left: [Lamb], count: Int) -> Bool {
+pub spec fn has_received(id: EweId, ewe: Ewe, came: [Lamb], left: [Lamb], count: Int, minute: Int) -> Bool {
   left.size == came.size and every at, lamb in came {
     if at < count and lamb.place == :beside(id) {
-      left[at].place == lamb.place and is_received(ewe, lamb, left[at])
+      left[at].place == lamb.place and is_received(ewe, lamb, left[at], minute)
     } else {
       left[at] == lamb
     }
@@ -38,6 +57,7 @@ pub spec fn has_received(id: EweId, ewe: Ewe, came: [Lamb], left: [Lamb], count:
 
 // What she does with one lamb can't undo her verdict on an earlier one.
 pub spec fn is_steady(before: Ewe, after: Ewe, minute: Int) -> Bool {
+  if after.scent != before.scent or after.nose.opened_at != before.nose.opened_at { return false }
   if not before.nose.is_learning(minute) { return after.nose == before.nose }
   every scent: Scent { if before.nose.accepts(scent) { after.nose.accepts(scent) } }
 }

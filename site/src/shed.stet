@@ -113,11 +113,12 @@ pub fn Shed.attempt(edit self, chore: Chore) -> Snag? {
 
 pub fn Shed.tick(edit self) {
   // Once a ewe's window has shut on the shed's own clock, nothing changes what she knows.
-  claim are_shut_windows_kept(old @ewes, @ewes, old @minute)
+  claim are_shut_windows_kept(old @ewes, @ewes, @minute)
 
   // A lamb gets no milk unless it's beside a ewe who accepts what it smells of in this minute.
+  // That alone decides whether it's nudged away, and only milk or licking changes its own smell.
   claim if not old @is_dawn() {
-    every id, lamb in @lambs { is_tended(@ewes, arrival(old self, id), lamb) }
+    every id, lamb in @lambs { is_tended(@ewes, arrival(old self, id), lamb, @minute) }
   }
 
   claim if old @is_dawn() { identical(self, old self) } else { @minute == old @minute + 1 }
@@ -195,7 +196,7 @@ fn Shed.deliver(edit self) {
 fn Shed.tend_lambs(edit self) {
   claim @lambs.size == old @lambs.size and @minute == old @minute
   claim are_shut_windows_kept(old @ewes, @ewes, @minute)
-  claim every id, lamb in old @lambs { is_tended(@ewes, lamb, @lambs[id]) }
+  claim every id, lamb in old @lambs { is_tended(@ewes, lamb, @lambs[id], @minute) }
 
   for ewe in 0..@ewes.size {
     invariant @lambs.size == old @lambs.size and @minute == old @minute
@@ -203,7 +204,7 @@ fn Shed.tend_lambs(edit self) {
     invariant every id, lamb in old @lambs {
       @lambs[id].place == lamb.place
         and if lamb.place is :beside(host) and host < ewe {
-          is_received(@ewes[host], lamb, @lambs[id])
+          is_received(@ewes[host], lamb, @lambs[id], @minute)
         } else {
           @lambs[id] == lamb
         }
@@ -219,7 +220,7 @@ fn Shed.tend(edit self, ewe: EweId) {
   require ewe < @ewes.size
   claim @minute == old @minute and is_same_but(old @ewes, @ewes, ewe)
   claim is_steady(old @ewes[ewe], @ewes[ewe], @minute)
-  claim has_received(ewe, @ewes[ewe], old @lambs, @lambs, @lambs.size)
+  claim has_received(ewe, @ewes[ewe], old @lambs, @lambs, @lambs.size, @minute)
 
   if @ewes[ewe].has_lambed() { @ewes[ewe].udder.make_for_a_minute() }
   is_learning = @ewes[ewe].nose.is_learning(@minute)
@@ -227,7 +228,7 @@ fn Shed.tend(edit self, ewe: EweId) {
   for id in 0..@lambs.size {
     invariant @minute == old @minute and is_same_but(old @ewes, @ewes, ewe)
     invariant is_steady(old @ewes[ewe], @ewes[ewe], @minute)
-    invariant has_received(ewe, @ewes[ewe], old @lambs, @lambs, id)
+    invariant has_received(ewe, @ewes[ewe], old @lambs, @lambs, id, @minute)
 
     if @lambs[id].place == :beside(ewe) { @receive(ewe, id, next == id) }
   }
@@ -238,7 +239,9 @@ fn Shed.receive(edit self, ewe: EweId, id: LambId, is_next_to_lick: Bool) {
   claim is_same_but(old @ewes, @ewes, ewe) and is_same_but(old @lambs, @lambs, id)
   claim @minute == old @minute and @lambs[id].place == old @lambs[id].place
   claim is_steady(old @ewes[ewe], @ewes[ewe], @minute)
-  claim is_received(@ewes[ewe], old @lambs[id], @lambs[id])
+  claim is_received(@ewes[ewe], old @lambs[id], @lambs[id], @minute)
+  claim @ewes[ewe].udder.made == old @ewes[ewe].udder.made
+  claim @ewes[ewe].udder.given >= old @ewes[ewe].udder.given
 
   if is_next_to_lick {
     @lick(ewe, id)
