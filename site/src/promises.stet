@@ -3,6 +3,7 @@
 import ./ewe { Ewe }
 import ./lamb { EweId, Lamb }
 import ./scent { Scent, is_mix }
+import ./udder { has_made }
 
 // The ewe is taken as she is at the minute's end, since she may finish learning a scent during it.
 pub spec fn is_tended(ewes: [Ewe], came: Lamb, left: Lamb, minute: Int) -> Bool {
@@ -14,10 +15,14 @@ pub spec fn is_tended(ewes: [Ewe], came: Lamb, left: Lamb, minute: Int) -> Bool 
 }
 
 pub spec fn is_received(ewe: Ewe, came: Lamb, left: Lamb, minute: Int) -> Bool {
-  is_learning = ewe.nose.is_learning(minute)
+  is_learning = is_in_window(ewe, minute)
   goes_by_scent(ewe, came, left, is_learning)
     and left.bedding == came.bedding
     and if left.activity == :licked { is_learning } else { smells_of_its_milk(ewe, came, left) }
+}
+
+spec fn is_in_window(ewe: Ewe, minute: Int) -> Bool {
+  ewe.nose.opened_at is some(start) and start <= minute < start + 30
 }
 
 // In her window a stranger waits and isn't nudged, and a hungry lamb may be licked before it's fed.
@@ -28,7 +33,9 @@ spec fn goes_by_scent(ewe: Ewe, came: Lamb, left: Lamb, is_learning: Bool) -> Bo
 
   is_owed_milk = came.is_hungry() and not is_learning
   left.activity != :nudged
-    and if is_owed_milk { left.suckled > came.suckled or ewe.udder.given == ewe.udder.made }
+    and if is_owed_milk {
+      left.suckled > came.suckled or ewe.udder.given == ewe.udder.made
+    }
 }
 
 spec fn smells_of_its_milk(ewe: Ewe, came: Lamb, left: Lamb) -> Bool {
@@ -45,7 +52,14 @@ spec fn got_no_milk(came: Lamb, left: Lamb) -> Bool {
 }
 
 // She has received those of the first `count` lambs that are beside her, and touched no other.
-pub spec fn has_received(id: EweId, ewe: Ewe, came: [Lamb], left: [Lamb], count: Int, minute: Int) -> Bool {
+pub spec fn has_received(
+  id: EweId,
+  ewe: Ewe,
+  came: [Lamb],
+  left: [Lamb],
+  count: Int,
+  minute: Int,
+) -> Bool {
   left.size == came.size and every at, lamb in came {
     if at < count and lamb.place == :beside(id) {
       left[at].place == lamb.place and is_received(ewe, lamb, left[at], minute)
@@ -58,8 +72,28 @@ pub spec fn has_received(id: EweId, ewe: Ewe, came: [Lamb], left: [Lamb], count:
 // What she does with one lamb can't undo her verdict on an earlier one.
 pub spec fn is_steady(before: Ewe, after: Ewe, minute: Int) -> Bool {
   if after.scent != before.scent or after.nose.opened_at != before.nose.opened_at { return false }
-  if not before.nose.is_learning(minute) { return after.nose == before.nose }
-  every scent: Scent { if before.nose.accepts(scent) { after.nose.accepts(scent) } }
+  if not is_in_window(before, minute) { return after.nose == before.nose }
+  every scent: Scent {
+    if before.nose.accepts(scent) { after.nose.accepts(scent) }
+  }
+}
+
+// She makes nothing until she lambs, and has her first milk just once, in the minute that she does.
+pub spec fn has_made_a_minutes_milk(before: Ewe, after: Ewe) -> Bool {
+  feeds = before.udder.feeds
+  first = if before.has_lambed() { 0 } else { 60 * feeds }
+  has_made(before.udder, after.udder, if after.has_lambed() { first + 3 * feeds + 1 } else { 0 })
+}
+
+// The first `count` ewes have had their minute, and the rest are as they were.
+pub spec fn have_made_milk(before: [Ewe], after: [Ewe], count: Int) -> Bool {
+  after.size == before.size and every id, ewe in before {
+    if id < count {
+      after[id].has_lambed() == ewe.has_lambed() and has_made_a_minutes_milk(ewe, after[id])
+    } else {
+      after[id] == ewe
+    }
+  }
 }
 
 pub spec fn is_same_but<T: Equal>(before: [T], after: [T], changed: Int) -> Bool {

@@ -4,7 +4,10 @@ import ./ewe { Ewe }
 import ./lamb { EweId, Lamb, LambId }
 import ./nose { window_minutes }
 import ./pens { Pens }
-import ./promises { has_received, is_left_alone, is_received, is_same_but, is_steady, is_tended }
+import ./promises {
+  has_made_a_minutes_milk, has_received, have_made_milk, is_left_alone, is_received, is_same_but,
+  is_steady, is_tended,
+}
 import ./scent { Scent }
 import ./wandering
 
@@ -121,6 +124,11 @@ pub fn Shed.tick(edit self) {
     every id, lamb in @lambs { is_tended(@ewes, arrival(old self, id), lamb, @minute) }
   }
 
+  // Each ewe makes one minute's milk, however many lambs are beside her.
+  claim if not old @is_dawn() {
+    every id, ewe in old @ewes { has_made_a_minutes_milk(ewe, @ewes[id]) }
+  }
+
   claim if old @is_dawn() { identical(self, old self) } else { @minute == old @minute + 1 }
 
   if @is_dawn() { return }
@@ -197,9 +205,11 @@ fn Shed.tend_lambs(edit self) {
   claim @lambs.size == old @lambs.size and @minute == old @minute
   claim are_shut_windows_kept(old @ewes, @ewes, @minute)
   claim every id, lamb in old @lambs { is_tended(@ewes, lamb, @lambs[id], @minute) }
+  claim have_made_milk(old @ewes, @ewes, @ewes.size)
 
   for ewe in 0..@ewes.size {
     invariant @lambs.size == old @lambs.size and @minute == old @minute
+    invariant have_made_milk(old @ewes, @ewes, ewe)
     invariant are_shut_windows_kept(old @ewes, @ewes, @minute)
     invariant every id, lamb in old @lambs {
       @lambs[id].place == lamb.place
@@ -220,6 +230,7 @@ fn Shed.tend(edit self, ewe: EweId) {
   require ewe < @ewes.size
   claim @minute == old @minute and is_same_but(old @ewes, @ewes, ewe)
   claim is_steady(old @ewes[ewe], @ewes[ewe], @minute)
+  claim has_made_a_minutes_milk(old @ewes[ewe], @ewes[ewe])
   claim has_received(ewe, @ewes[ewe], old @lambs, @lambs, @lambs.size, @minute)
 
   if @ewes[ewe].has_lambed() { @ewes[ewe].udder.make_for_a_minute() }

@@ -45,6 +45,14 @@ test "a lamb is refused, and gets nothing, from the very minute that its bedding
   }
 }
 
+test "a ewe's milk comes in once, and a twin doesn't make it come any faster" {
+  var shed = two_penned_ewes()
+  for (minute, made) in [(1, 64), (3, 72), (20, 140)] {
+    run_until(edit shed, minute)
+    expect shed.ewes[maud].udder.made == made
+  }
+}
+
 test "nothing happens after dawn" {
   var shed = two_penned_ewes()
   run_until(edit shed, 400)

@@ -26,14 +26,14 @@ pub fn Udder.room(self) -> Int { @feeds * room_per_lamb }
 
 // The milk that's ready for her lambs when they're born.
 pub fn Udder.come_into_milk(edit self) {
-  claim has_made(old self, self, 60 * @feeds)
+  claim has_made(old self, self, 60 * @feeds) and @given == old @given
 
   @make(@feeds * first_milk_per_lamb)
 }
 
 // She makes a little more than her lambs use, so that one who has gone short can catch up.
 pub fn Udder.make_for_a_minute(edit self) {
-  claim has_made(old self, self, 3 * @feeds + 1)
+  claim has_made(old self, self, 3 * @feeds + 1) and @given == old @given
 
   // However hard she has been sucked, a minute leaves her with what her lambs use in one.
   claim @stock() >= @feeds * appetite
@@ -41,10 +41,10 @@ pub fn Udder.make_for_a_minute(edit self) {
   @make(@feeds * appetite + 1)
 }
 
-// She has made this much, or as much of it as there was room for, and given none.
-spec fn has_made(before: Udder, after: Udder, amount: Int) -> Bool {
+// She has made this much, or as much of it as there was room for.
+pub spec fn has_made(before: Udder, after: Udder, amount: Int) -> Bool {
   after.made == min(before.made + amount, before.given + 150 * before.feeds)
-    and after.given == before.given
+    and after.feeds == before.feeds
 }
 
 // A full udder makes no more, and nor does a dry one, which has no room.
