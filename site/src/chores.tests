@@ -81,6 +81,14 @@ test "a full lamb takes no bottle, and the bottles run out" {
   expect shed.attempt(:bottle(dot)) == :no_bottles
 }
 
+test "a lamb keeps its borrowed smell when it's carried and given a bottle" {
+  var shed = settled()
+  for chore in [Chore.rub(dot, nell), :carry(dot, :lamp), :bottle(dot)] {
+    expect shed.attempt(chore) is none
+    expect shed.lambs[dot].scent() == shed.ewes[nell].scent
+  }
+}
+
 test "no chore is done after dawn" {
   var shed = settled()
   run_until(edit shed, 400)

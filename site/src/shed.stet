@@ -1,7 +1,7 @@
 // The lambing shed through one night, a minute at a time.
 import ./chores { Chore, Snag }
 import ./ewe { Ewe }
-import ./lamb { EweId, Lamb, LambId }
+import ./lamb { Bedding, EweId, Lamb, LambId }
 import ./nose { window_minutes }
 import ./pens { Pens }
 import ./promises {
@@ -95,6 +95,19 @@ pub fn Shed.attempt(edit self, chore: Chore) -> Snag? {
   // No chore teaches a ewe anything or takes her milk, and none changes a lamb's own smell.
   claim @ewes == old @ewes and @lambs.size == old @lambs.size
   claim every id, lamb in old @lambs { @lambs[id].coat == lamb.coat }
+
+  // Only a bottle feeds a lamb. Only a rub changes its bedding, which then smells of that ewe.
+  claim every id, lamb in old @lambs {
+    @lambs[id].suckled == lamb.suckled and (chore == :bottle(id) or @lambs[id].belly == lamb.belly)
+  }
+
+  claim every id, lamb in old @lambs {
+    if result is none and chore is :rub(rubbed, ewe) and rubbed == id {
+      @lambs[id].bedding == Bedding { scent: @ewes[ewe].scent, minutes_left: 80 }
+    } else {
+      @lambs[id].bedding == lamb.bedding
+    }
+  }
 
   if chores.snag(self, chore) is some(snag) { return snag }
   match chore {
