@@ -1,6 +1,6 @@
 // A ewe, and what she does with the lambs beside her.
 import ./lamb { Lamb, LambId, full_belly }
-import ./nose { Nose, Temper }
+import ./nose { Memory, Nose, Temper }
 import ./scent { Scent, is_mix }
 import ./udder { Feeds, Udder }
 
@@ -44,6 +44,11 @@ pub fn Ewe.would_keep(self, lamb: Lamb) -> Bool { @nose.accepts(lamb.coat) }
 // her bedding works.
 pub fn Ewe.give_birth(edit self, minute: Int) {
   claim if not old @has_lambed() { @nose.accepts(@scent) }
+  claim if old @has_lambed() {
+    identical(self, old self)
+  } else {
+    @nose.opened_at == minute and @nose.memories == [Memory { scent: @scent, minute }]
+  }
 
   if @has_lambed() { return }
   @nose.open(minute)
@@ -55,6 +60,7 @@ pub fn Ewe.give_birth(edit self, minute: Int) {
 pub fn Ewe.lick(edit self, id: LambId, edit lamb: Lamb, minute: Int) -> Bool {
   require @nose.is_learning(minute)
   claim if result { @accepts(lamb) } else { @nose == old @nose }
+  claim if result { @nose.memories == old @nose.memories + [Memory { scent: lamb.scent(), minute }] }
 
   lamb.set_activity(:licked)
   minutes = if @licking is some(begun) and begun.lamb == id { begun.minutes + 1 } else { 1 }
@@ -80,6 +86,9 @@ pub fn Ewe.meet(edit self, edit lamb: Lamb) {
   claim if not is_welcome {
     lamb.suckled == old lamb.suckled and lamb.coat == old lamb.coat
   }
+
+  // A sniff or a feed teaches her nothing.
+  claim @nose == old @nose
 
   // What the lamb gains is what she gives, and a hungry lamb that she accepts gets some if she can.
   claim lamb.suckled - old lamb.suckled == @udder.given - old @udder.given

@@ -60,3 +60,29 @@ test "whatever the shepherd does, milk only goes from a ewe to a lamb beside her
     }
   }
 }
+
+test "whatever the shepherd does, a ewe learns just her own smell and those of lambs she licks" (
+  night: Night,
+  seed: u32,
+) {
+  set_time_limit(120s)
+  var shed = night.begin(seed), dice = random.new(seed)
+  while not shed.is_dawn() {
+    _ = shed.attempt(any_chore(edit dice, shed))
+    before = shed.ewes
+    shed.tick()
+    for id, ewe in shed.ewes {
+      var known = before[id].nose.memories.map(memory => memory.scent)
+      if known.is_empty() and shed.lambs.any(lamb => lamb.birth_mother == id) {
+        known.push(ewe.scent)
+      }
+
+      for licked in ewe.licked[before[id].licked.size..] {
+        expect shed.lambs[licked].place == :beside(id)
+        known.push(shed.lambs[licked].scent())
+      }
+
+      expect ewe.nose.memories.map(memory => memory.scent) == known
+    }
+  }
+}
