@@ -38,6 +38,16 @@ pub fn flock(shed: Shed) -> List<Grown> {
   // Each lamb is raised by the first ewe that it tries who will have it.
   claim every id, grown in result { is_first_willing(shed.ewes, shed.lambs[id], grown.raised_by) }
 
+  // A ewe's lambs share her milk evenly, up to the 80 liters that each wants.
+  claim every grown in result {
+    grown.liters
+      == if grown.raised_by is some(ewe) {
+        even_share(shed.ewes[ewe].udder.feeds, result.count(other => other.raised_by == ewe))
+      } else {
+        0
+      }
+  }
+
   mothers = List.filled_by(shed.lambs.size, id => summer_mother(shed, id))
   shares = List.filled_by(shed.ewes.size, ewe => {
     share(shed.ewes[ewe].udder.feeds, mothers.count(mother => mother == ewe))
@@ -49,10 +59,18 @@ pub fn flock(shed: Shed) -> List<Grown> {
       liters_given(grown, ewe) == liters * mothers[..id].count(other => other == ewe)
     }
 
+    invariant every ewe in 0..shares.size {
+      grown.count(other => other.raised_by == ewe) == mothers[..id].count(other => other == ewe)
+    }
+
     grown.push(grow(shed, id, mother, if mother is some(ewe) { shares[ewe] } else { 0 }))
   }
 
   grown
+}
+
+spec fn even_share(feeds: Int, mouths: Int) -> Int {
+  if mouths == 0 { 80 } else { min(80 * feeds / mouths, 80) }
 }
 
 spec fn liters_given(flock: [Grown], ewe: Int) -> Int {
@@ -107,6 +125,7 @@ fn would_raise(shed: Shed, ewe: EweId, id: LambId) -> Bool {
 fn share(feeds: Size, mouths: Size) -> Size {
   claim result * mouths <= feeds * season_liters
   claim (result == season_liters) == (mouths <= feeds)
+  claim result == even_share(feeds, mouths)
 
   if mouths <= feeds { season_liters } else { feeds * season_liters / mouths }
 }

@@ -91,4 +91,12 @@ test who_raises_pip {
   [:dry, :stranger, :stranger], 1, :beside(2)     => none
 }
 
+test "three lambs on milk for two get a third each, and all are thin" {
+  grown = flock(pip_at_dawn([:dry, :willing], 0, :beside(0)))
+  expect grown.size == 3
+  for lamb in grown {
+    expect (lamb.raised_by, lamb.liters, lamb.outcome, lamb.kilos) == (1, 53, :thin, 25)
+  }
+}
+
 expect [0, 6, 7, 8, 9, 10].map(thriving => stars(thriving, 10)) == [0, 0, 1, 1, 2, 3]
