@@ -10,6 +10,11 @@ const curious_minutes = 45
 // The ewe that this lamb wanders to in this minute, if it does. The same night always goes the same
 // way until the shepherd steps in.
 pub fn destination(shed: Shed, id: LambId) -> EweId? {
+  // No lamb leaves the lamp, or gets into a pen or out of one, by itself.
+  claim if result is some(to) {
+    shed.lambs[id].place is :beside(ewe) and not shed.pens.holds(ewe) and not shed.pens.holds(to)
+  }
+
   lamb = shed.lambs[id]
   :beside(from) = lamb.place else return none
   if shed.pens.holds(from) { return none }

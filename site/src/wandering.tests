@@ -9,6 +9,15 @@ test "no lamb gets into a pen or out of one by itself" (seed: u16) {
   expect not has_strayed(shed)
 }
 
+test "a lamb that's shut out of its mother's pen can't answer her call" (seed: u16) {
+  var shed = two_ewes(seed)
+  _ = shed.attempt(:pen(maud, 0))
+  run_until(edit shed, 100)
+  _ = shed.attempt(:carry(dot, :beside(nell)))
+  run_until(edit shed, 400)
+  expect shed.ewes[maud].accepts(shed.lambs[dot]) and not has_strayed(shed)
+}
+
 test "in the open, a twin that's left waiting sometimes misses its mother's window" {
   var lost = 0
   for seed in 0..100 {
