@@ -8,6 +8,12 @@ pub data Line { lamb: Text, born_to: Text, raised_by: Text, kilos: Int, story: T
 pub Line is fields.Fields
 
 pub fn lines(shed: Shed, flock: [Grown]) -> List<Line> {
+  // The book names each lamb's birth mother, whoever raised it.
+  claim result.size == flock.size
+  claim every id, line in result {
+    line.lamb == shed.lambs[id].name and line.born_to == shed.ewes[flock[id].birth_mother].name
+  }
+
   List.filled_by(flock.size, id => {
     grown = flock[id]
     Line {
