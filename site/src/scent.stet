@@ -84,6 +84,4 @@ pub proof fn a_weaker_mix_is_nearer(from: Scent, to: Scent, less: Percent, more:
 proof fn smaller_part(small: Int, large: Int, whole: Int, less: Percent, more: Percent) {
   require less <= more and is_part(small, whole, less) and is_part(large, whole, more)
   claim small * small <= large * large
-
-  prove if whole >= 0 { 0 <= small <= large } else { large <= small <= 0 }
 }

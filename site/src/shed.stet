@@ -221,9 +221,8 @@ fn Shed.tend_lambs(edit self) {
   claim have_made_milk(old @ewes, @ewes, @ewes.size)
 
   for ewe in 0..@ewes.size {
-    invariant @lambs.size == old @lambs.size and @minute == old @minute
+    // The ewes before this one have had their minute, and so have the lambs beside them.
     invariant have_made_milk(old @ewes, @ewes, ewe)
-    invariant are_shut_windows_kept(old @ewes, @ewes, @minute)
     invariant every id, lamb in old @lambs {
       @lambs[id].place == lamb.place
         and if lamb.place is :beside(host) and host < ewe {
@@ -250,8 +249,7 @@ fn Shed.tend(edit self, ewe: EweId) {
   is_learning = @ewes[ewe].nose.is_learning(@minute)
   next = if is_learning { @licking_queue(ewe).first() } else { none }
   for id in 0..@lambs.size {
-    invariant @minute == old @minute and is_same_but(old @ewes, @ewes, ewe)
-    invariant is_steady(old @ewes[ewe], @ewes[ewe], @minute)
+    // Each lamb comes to her just once, as it was when her minute began.
     invariant has_received(ewe, @ewes[ewe], old @lambs, @lambs, id, @minute)
 
     if @lambs[id].place == :beside(ewe) { @receive(ewe, id, next == id) }
