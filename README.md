@@ -30,26 +30,52 @@ Your best results are kept in the browser. A night that's under way is lost on a
 ## The rules that it keeps
 
 **A ewe goes by a lamb's present scent.** It's proved that she accepts a scent just when it's within
-her tolerance of one that she learned. When she meets a lamb, she nudges it away just when its
-present scent fails that test, and then it gets no milk. She learns only during her window, and no
-move of yours changes what she knows or a lamb's own smell. That the shed brings the right ewe and
-lamb together, and how bedding fades, are only tested.
+her tolerance of one that she learned. These are proved for each minute of the whole shed:
 
-**She never gives more milk than she has made.** That's proved for every udder. So is that all the
-lambs together have sucked just what all the ewes have given, and that no ewe's lambs get more over
-the summer than she makes. How fast she makes milk is only tested.
+- A lamb gets no milk unless it's beside a ewe who accepts what it smells of in that minute. A scent
+  that she finishes learning in the same minute counts.
+- Outside her window, she nudges a lamb away just when she doesn't accept it, and a hungry one that
+  she accepts gets milk unless her udder runs empty. In her window she nudges none away.
+- Once her window has shut, nothing changes what she knows.
+
+It's proved that giving birth teaches her just her own smell, that licking teaches her just that
+lamb's, and that no move of yours changes what she knows or a lamb's own smell. Each temper's
+tolerance, when a lamb is hungry, and whom she licks, learns and feeds first in her window are only
+tested.
+
+**Bedding is only borrowed.** It's proved that a rub gives a lamb that ewe's smell, and that no other
+move touches its bedding. So is that it smells of nothing else for 30 minutes, and then 2% less of
+the bedding each minute until that's gone at 80, with nothing left on its own smell. When bedding is
+ready to lend is only tested.
+
+**Nursing changes a lamb's smell.** It's proved that each whole 3 ml that it sucks in a minute takes
+its own smell 1% of the way to that ewe's, up to 4%, and that only licking can change it otherwise.
+That's rounded down, so a sip of under 3 ml does nothing. But it's proved that a feed never takes the
+smell further from hers, and that 3 ml or more always brings it closer while it's outside her
+tolerance of her own. How far licking moves it, and how long an adoption takes, are only tested.
+
+**She never gives more milk than she has made.** That's proved for every udder, and so is how much
+she makes. For each lamb that she can feed, she gets 60 ml once, on lambing, and 3 ml a minute from
+then on, with 1 ml a minute over in all. That stops while her udder is full, at 150 ml a lamb, so a
+dry ewe makes none. It's proved that all the lambs together have sucked just what all the ewes have
+given. That the two also match ewe by ewe is proved for one meeting, and only tested for a night.
 
 **A lamb's birth mother stays on its record.** It's proved that each lamb's record names the ewe that
 the night's list of births gives it, that nothing changes that list or removes a lamb, and that the
-summer flock names the same ewe.
+summer flock and the flock book's lines name the same ewe.
 
-**Only real adoptions last.** It's proved that no ewe raises a lamb whose own smell, without bedding,
-she'd refuse at dawn. It's also proved that nursing never takes a lamb's smell further from the
-ewe's. That it brings it closer, and how fast, is only tested.
+**Only real adoptions last.** It's proved that a dry ewe raises no lamb, and that no ewe raises one
+whose own smell, without bedding, she'd refuse at dawn. So is that a lamb goes to the first ewe who'll
+have it, in the order given below, and to the bottle only if none will. It's also proved that a ewe's
+lambs share her summer milk evenly, up to 80 liters each, and never get more than she makes.
 
-Everything else is only tested: wandering, pens, bottles, weights, stars, the advice, and all that the
-page draws or says. Following the advice brings every lamb through on each night that the tests deal,
-but it isn't proved that every night can be won.
+**Pens hold.** It's proved that no lamb chooses to wander from the lamp, or to or from a ewe who's in
+a pen. Keeping track of who's in a pen, and moving a lamb only where it chose, are only tested.
+
+Everything else is only tested: how often lambs wander, bottles, weights, stars, the advice, and all
+that the page draws or says. Following the advice brings every lamb through on each night that the
+tests deal, but it isn't proved that every night can be won. Nor is it proved that the code never
+panics. Indexes, sums and `require` lines are checked at run time wherever they aren't proved.
 
 ## Choices that the brief left open
 
@@ -59,7 +85,8 @@ but it isn't proved that every night can be won.
 - During her window she turns no lamb away, but one that she doesn't know waits for milk until it's
   licked.
 - At dawn a lamb stays with the ewe that it's beside, if she has milk and accepts its own smell. If
-  not, it tries its birth mother, and then the other ewes. A ewe's lambs share her milk evenly.
+  not, it tries its birth mother, and then the other ewes in the order that they lay at midnight. A
+  ewe's lambs share her milk evenly.
 
 ## The code
 
@@ -68,6 +95,7 @@ It's all in site/src.
 | | |
 |-|-|
 | The rules | scent, nose, udder, lamb, ewe, pens, chores, wandering, shed, nights, summer |
+| What the shed's claims mean | promises |
 | The advice | matching, reception, advice |
 | Layout and wording | floor, pieces, notes, words, descriptions, news, flock_book |
 | The page's state | game, hand, screens |
