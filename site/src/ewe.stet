@@ -60,7 +60,9 @@ pub fn Ewe.give_birth(edit self, minute: Int) {
 pub fn Ewe.lick(edit self, id: LambId, edit lamb: Lamb, minute: Int) -> Bool {
   require @nose.is_learning(minute)
   claim if result { @accepts(lamb) } else { @nose == old @nose }
-  claim if result { @nose.memories == old @nose.memories + [Memory { scent: lamb.scent(), minute }] }
+  claim if result {
+    @nose.memories == old @nose.memories + [Memory { scent: lamb.scent(), minute }]
+  }
 
   lamb.set_activity(:licked)
   minutes = if @licking is some(begun) and begun.lamb == id { begun.minutes + 1 } else { 1 }
