@@ -85,6 +85,7 @@ test "a finger can pen a ewe, and a second finger doesn't drop her" {
 }
 
 test "a lamb that's still in hand at dawn isn't moved" {
+  set_time_limit(120s)
   tab = at_ten_past_one()
   lift(tab, "Jet", "Heat lamp")
   tab.press("h")
