@@ -33,6 +33,29 @@ pub fn two_penned_ewes() -> Shed {
   shed
 }
 
+// Dot has come from the far side of the map, and Nell, who is fussy, has just finished licking it.
+// That leaves it 551 from her own smell, so there's a gap between the two circles that she accepts.
+pub fn far_lamb_licked() -> Shed {
+  ewes: List<Ewe> = [
+    Ewe("Maud", :white, Scent { x: -640, y: 0 }, :steady, 1),
+    Ewe("Nell", :black, Scent { x: 640, y: 0 }, :fussy, 2),
+  ]
+
+  births: List<Birth> = [
+    Birth { name: "Pip", mother: maud, minute: 1, coat: Scent { x: -640, y: 340 } },
+    Birth { name: "Dot", mother: maud, minute: 2, coat: Scent { x: -980, y: 0 } },
+    Birth { name: "Fig", mother: nell, minute: 3, coat: Scent { x: 640, y: 340 } },
+  ]
+
+  var shed = Shed(ewes, births, 400, 2, 0)
+  _ = shed.attempt(:pen(maud, 0))
+  _ = shed.attempt(:pen(nell, 1))
+  run_until(edit shed, 3)
+  _ = shed.attempt(:carry(dot, :beside(nell)))
+  run_until(edit shed, 14)
+  shed
+}
+
 pub fn run_until(edit shed: Shed, minute: Int) {
   while shed.minute < minute and not shed.is_dawn() { shed.tick() }
 }
