@@ -1,6 +1,7 @@
 // What a ewe would make of a lamb if it were put beside her now.
-import ./ewe { licking_minutes }
-import ./lamb { EweId, LambId }
+import ./ewe { Ewe, licking_minutes }
+import ./lamb { EweId, Lamb, LambId }
+import ./scent { Scent }
 import ./shed { Shed }
 
 pub table Reception | label: Str {
@@ -13,12 +14,22 @@ pub table Reception | label: Str {
 pub fn of(shed: Shed, ewe_id: EweId, lamb_id: LambId) -> Reception {
   claim (result is :accepts | :for_now) == shed.ewes[ewe_id].accepts(shed.lambs[lamb_id])
 
+  // "Accepts" is a promise that her own milk will never turn her against it.
+  claim if result == :accepts { survives_nursing(shed.ewes[ewe_id], shed.lambs[lamb_id]) }
+
   (ewe, lamb) = (shed.ewes[ewe_id], shed.lambs[lamb_id])
   if ewe.accepts(lamb) {
     return if ewe.would_keep(lamb) { :accepts } else { :for_now }
   }
 
   if can_learn(shed, ewe_id, lamb_id) { :can_learn } else { :refuses }
+}
+
+// Nursing never takes a lamb's own smell further from hers, so this covers wherever it can get to.
+spec fn survives_nursing(ewe: Ewe, lamb: Lamb) -> Bool {
+  every later: Scent {
+    if later.gap_squared(ewe.scent) <= lamb.coat.gap_squared(ewe.scent) { ewe.nose.accepts(later) }
+  }
 }
 
 // Whether her window has time left to lick this lamb, after those that are ahead of it.
