@@ -91,7 +91,8 @@ fn next_step(shed: Shed, id: LambId, home: EweId) -> Tip? {
 // A penned ewe who already accepts every lamb that's meant for her, with its bedding and without.
 fn idle_ewe(shed: Shed, homes: [EweId?]) -> EweId? {
   shed.ewe_ids().filter(ewe => shed.pens.holds(ewe)).first_where(ewe => {
-    shed.lamb_ids().all(id => homes[id] != ewe or reception.of(shed, ewe, id) == :accepts)
+    meant = shed.lamb_ids().filter(id => homes[id] == ewe).map(id => shed.lambs[id])
+    meant.all(lamb => shed.ewes[ewe].accepts(lamb) and shed.ewes[ewe].would_keep(lamb))
   })
 }
 

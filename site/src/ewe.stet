@@ -40,6 +40,12 @@ pub fn Ewe.accepts(self, lamb: Lamb) -> Bool { @nose.accepts(lamb.scent()) }
 // Whether she'd still accept it with no bedding on it.
 pub fn Ewe.would_keep(self, lamb: Lamb) -> Bool { @nose.accepts(lamb.coat) }
 
+// Whether its own smell is near enough to hers. A scent that she learned from another lamb isn't
+// safe, since her milk can draw a smell out of that circle before it reaches her own.
+pub fn Ewe.keeps_for_good(self, lamb: Lamb) -> Bool {
+  @nose.memories.first()?.scent == @scent and @scent.is_within(@nose.temper.tolerance, lamb.coat)
+}
+
 // The first thing that she learns is the smell of the birth itself, which is her own. That's why
 // her bedding works.
 pub fn Ewe.give_birth(edit self, minute: Int) {

@@ -64,7 +64,8 @@ view Lessons() {
     <section>
       <h3>"Licking"</h3>
       "For {window_minutes} minutes after giving birth, a ewe learns any lamb that she licks, hers or "
-      "not. Each takes {licking_minutes} minutes. The color on a fleece shows its smell."
+      "not. Each takes {licking_minutes} minutes. The color on a fleece shows its smell. Watch a lamb "
+      "that she only takes “for now”, since it may need a rub as her milk changes that."
     </section>
     <section>
       <h3>"Pens"</h3>

@@ -19,7 +19,7 @@ pub fn of(shed: Shed, ewe_id: EweId, lamb_id: LambId) -> Reception {
 
   (ewe, lamb) = (shed.ewes[ewe_id], shed.lambs[lamb_id])
   if ewe.accepts(lamb) {
-    return if ewe.would_keep(lamb) { :accepts } else { :for_now }
+    return if ewe.keeps_for_good(lamb) { :accepts } else { :for_now }
   }
 
   if can_learn(shed, ewe_id, lamb_id) { :can_learn } else { :refuses }
