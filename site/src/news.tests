@@ -1,10 +1,43 @@
-import ./samples { dot, nell, pip, run_until, two_penned_ewes }
+import random
+import ./nights { Night }
+import ./samples {
+  dot, far_lamb_licked, muddle_through_a_minute, nell, pip, run_until, two_penned_ewes,
+}
 
 test "the old shepherd doesn't say that all's well while a lamb has nowhere to go" {
   var shed = two_penned_ewes()
   run_until(edit shed, 20)
   expect advice.tip(shed) is none
   expect lull(shed).starts_with("There are more lambs than milk for now.")
+}
+
+test "she doesn't say to hurry on to dawn while an adoption is about to come undone" {
+  var shed = far_lamb_licked()
+  expect advice.tip(shed) is none
+  expect lull(shed) == "That's all of them born, but keep an eye on them until they've settled."
+  advice.follow_until(edit shed, 200)
+  expect lull(shed) == "That's all of them born. You could hurry on to dawn."
+}
+
+test "she doesn't send for a bottle when there are none" {
+  var shed = two_penned_ewes()
+  run_until(edit shed, 3)
+  for lamb in [pip, dot] {
+    expect lull(shed).ends_with("with the lamp and a bottle.")
+    _ = shed.attempt(:bottle(lamb))
+  }
+
+  expect lull(shed) == "There are more lambs than milk for now. Keep the extras under the lamp."
+}
+
+test "she says so when a lamb has to wait for a pen" {
+  var shed = Night.quiet.begin(50), dice = random.new(50), said = List<Text>()
+  while not shed.is_dawn() {
+    muddle_through_a_minute(edit shed, edit dice, 140)
+    if advice.tip(shed) is some(advised) { said.push(tip(shed, advised)) }
+  }
+
+  expect said.any(line => line.ends_with("but every pen is needed just now."))
 }
 
 test "the diary names the right ewe and lamb" {

@@ -1,6 +1,5 @@
-import ./chores { Chore }
 import ./lamb { Lamb }
-import ./samples { run_until }
+import ./samples { any_chore, run_until }
 
 test "every night has just enough milk, and all its lambs come well before dawn" (
   night: Night,
@@ -16,19 +15,6 @@ test "every night has just enough milk, and all its lambs come well before dawn"
 test "a seed always deals the same night, and another seed deals another" {
   expect Night.rush.begin(5) == Night.rush.begin(5)
   expect Night.rush.begin(5).ewes != Night.rush.begin(6).ewes
-}
-
-fn any_chore(edit dice: Rng, shed: Shed) -> Chore {
-  ewe = dice.below(shed.ewes.size)
-  lamb = dice.choice(shed.lamb_ids()) else return :turn_out(ewe)
-  match dice.below(8) {
-    0 | 1 => :carry(lamb, :beside(ewe))
-    2 => :carry(lamb, :lamp)
-    3 | 4 => :rub(lamb, ewe)
-    5 => :bottle(lamb)
-    6 => :pen(ewe, dice.below(3))
-    else => :turn_out(ewe)
-  }
 }
 
 // This watches from outside, so it also covers the code that brings a ewe and a lamb together.

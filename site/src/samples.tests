@@ -1,4 +1,7 @@
-// A small shed for tests, whose numbers are easy to work with by hand.
+// Small sheds for tests, whose numbers are easy to work with by hand, and ways to play a night.
+import random { Rng }
+import ./advice
+import ./chores { Chore }
 import ./ewe { Ewe }
 import ./scent { Scent }
 import ./shed { Birth, Shed }
@@ -58,4 +61,28 @@ pub fn far_lamb_licked() -> Shed {
 
 pub fn run_until(edit shed: Shed, minute: Int) {
   while shed.minute < minute and not shed.is_dawn() { shed.tick() }
+}
+
+pub fn any_chore(edit dice: Rng, shed: Shed) -> Chore {
+  ewe = dice.below(shed.ewes.size)
+  lamb = dice.choice(shed.lamb_ids()) else return :turn_out(ewe)
+  match dice.below(8) {
+    0 | 1 => :carry(lamb, :beside(ewe))
+    2 => :carry(lamb, :lamp)
+    3 | 4 => :rub(lamb, ewe)
+    5 => :bottle(lamb)
+    6 => :pen(ewe, dice.below(3))
+    else => :turn_out(ewe)
+  }
+}
+
+// A minute with a shepherd who blunders about at random, and follows the advice from `wakes_at`.
+pub fn muddle_through_a_minute(edit shed: Shed, edit dice: Rng, wakes_at: Int) {
+  if shed.minute >= wakes_at {
+    advice.follow_until(edit shed, shed.minute + 1)
+    return
+  }
+
+  if dice.below(4) == 0 { _ = shed.attempt(any_chore(edit dice, shed)) }
+  shed.tick()
 }
