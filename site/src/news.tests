@@ -1,8 +1,11 @@
 import random
+import ./lamb { LambId }
 import ./nights { Night }
+import ./reception
 import ./samples {
   dot, far_lamb_licked, muddle_through_a_minute, nell, pip, run_until, two_penned_ewes,
 }
+import ./summer
 
 test "the old shepherd doesn't say that all's well while a lamb has nowhere to go" {
   var shed = two_penned_ewes()
@@ -38,6 +41,34 @@ test "she says so when a lamb has to wait for a pen" {
   }
 
   expect said.any(line => line.ends_with("but every pen is needed just now."))
+}
+
+fn is_looked_after(shed: Shed, lamb: LambId) -> Bool {
+  shed.lambs[lamb].place is :beside(ewe) and reception.of(shed, ewe, lamb) != :refuses
+}
+
+fn is_advice_still_needed(shed: Shed) -> Bool {
+  var alone = copy shed, advised = copy shed
+  run_until(edit alone, shed.dawn)
+  advice.follow_until(edit advised, shed.dawn)
+  summer.thriving_count(summer.flock(alone)) < summer.thriving_count(summer.flock(advised))
+}
+
+test "however the night has gone, what she says in a lull is true" (night: Night, seed: u32) {
+  set_time_limit(120s)
+  var shed = night.begin(seed), dice = random.new(seed), last_line = ""
+  wakes_at = dice.below(200)
+  while not shed.is_dawn() {
+    line: Text = if advice.tip(shed) is none { lull(shed) } else { "" }
+    if line.contains("bottle") { expect shed.bottles > 0 }
+    if line.contains("hurry") and line != last_line { expect not is_advice_still_needed(shed) }
+    if not line.is_empty() and not line.contains("more lambs than milk") {
+      expect shed.lamb_ids().all(lamb => is_looked_after(shed, lamb))
+    }
+
+    last_line = line
+    muddle_through_a_minute(edit shed, edit dice, wakes_at)
+  }
 }
 
 test "the diary names the right ewe and lamb" {
