@@ -4,6 +4,7 @@ import ./lamb { EweId, LambId }
 import ./matching
 import ./reception
 import ./shed { Shed }
+import ./summer { setback_minutes }
 
 pub type Tip =
   | introduce(LambId, EweId)
@@ -14,6 +15,7 @@ pub type Tip =
   | free_pen(EweId)
   | bottle(LambId)
   | await_straw(LambId, EweId)
+  | await_pen(LambId, EweId)
 
 const nearly_empty = 10
 
@@ -29,7 +31,7 @@ pub fn tip(shed: Shed) -> Tip? {
 
   // With the pens full, a ewe can only go in if another who has no need of hers comes out.
   if shed.pens.free_pen() is none and tips.any(needs_pen) {
-    tips.retain(tip => not needs_pen(tip))
+    tips = tips.filter_map(without_a_pen)
     if idle_ewe(shed, homes) is some(ewe) { tips.push(:free_pen(ewe)) }
   }
 
@@ -44,14 +46,14 @@ pub fn Tip.chore(self, shed: Shed) -> Chore? {
     :rub(lamb, ewe) => :rub(lamb, ewe)
     :free_pen(ewe) => :turn_out(ewe)
     :bottle(lamb) => :bottle(lamb)
-    :await_straw(_, _) => none
+    :await_straw(_, _) | :await_pen(_, _) => none
   }
 }
 
 pub fn Tip.lamb(self) -> LambId? {
   match self {
     :introduce(lamb, _) | :reunite(lamb, _) | :rub(lamb, _) | :bottle(lamb) => lamb
-    :pen_for_bedding(lamb, _) | :await_straw(lamb, _) => lamb
+    :pen_for_bedding(lamb, _) | :await_straw(lamb, _) | :await_pen(lamb, _) => lamb
     :guard(_) | :free_pen(_) => none
   }
 }
@@ -59,7 +61,7 @@ pub fn Tip.lamb(self) -> LambId? {
 pub fn Tip.ewe(self) -> EweId? {
   match self {
     :introduce(_, ewe) | :reunite(_, ewe) | :rub(_, ewe) | :guard(ewe) | :free_pen(ewe) => ewe
-    :pen_for_bedding(_, ewe) | :await_straw(_, ewe) => ewe
+    :pen_for_bedding(_, ewe) | :await_straw(_, ewe) | :await_pen(_, ewe) => ewe
     :bottle(_) => none
   }
 }
@@ -70,6 +72,18 @@ pub fn follow_until(edit shed: Shed, minute: Int) {
     if tip(shed)?.chore(shed) is some(chore) { _ = shed.attempt(chore) }
     shed.tick()
   }
+}
+
+// Whether every lamb that can still thrive will do so with no more help. A night that's left alone
+// always goes the same way, so this plays the rest of it to see.
+pub fn can_wait_for_dawn(shed: Shed) -> Bool {
+  var left_alone = copy shed
+  while not left_alone.is_dawn() { left_alone.tick() }
+  flock = summer.flock(left_alone)
+  shed.lamb_ids().all(id => {
+    is_set_back = shed.lambs[id].empty_minutes >= setback_minutes
+    flock[id].outcome == if is_set_back { :set_back } else { :thriving }
+  })
 }
 
 fn next_step(shed: Shed, id: LambId, home: EweId) -> Tip? {
@@ -98,12 +112,20 @@ fn idle_ewe(shed: Shed, homes: [EweId?]) -> EweId? {
 
 fn needs_pen(tip: Tip) -> Bool { tip is :guard(_) | :pen_for_bedding(_, _) }
 
+fn without_a_pen(tip: Tip) -> Tip? {
+  match tip {
+    :guard(_) => none
+    :pen_for_bedding(lamb, ewe) => :await_pen(lamb, ewe)
+    else => tip
+  }
+}
+
 fn urgency(tip: Tip) -> Int {
   match tip {
     :introduce(_, _) | :reunite(_, _) => 0
     :rub(_, _) => 1
     :guard(_) | :pen_for_bedding(_, _) | :free_pen(_) => 2
     :bottle(_) => 3
-    :await_straw(_, _) => 4
+    :await_straw(_, _) | :await_pen(_, _) => 4
   }
 }

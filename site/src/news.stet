@@ -30,6 +30,7 @@ pub fn tip(shed: Shed, tip: Tip) -> Text {
     :bottle(_) => "{lamb}'s belly is all but empty. Drag a bottle over."
     :await_straw(_, _) =>
       "{ewe}'s bedding is still taking on her smell. When it's ready, it's for {lamb}."
+    :await_pen(_, _) => "{lamb} needs {ewe}'s bedding, but every pen is needed just now."
   }
 }
 
@@ -41,7 +42,11 @@ pub fn lull(shed: Shed) -> Str {
   }
 
   if matching.homes(shed).has(none) {
-    return "There are more lambs than milk for now. Keep the extras going with the lamp and a bottle."
+    return if shed.bottles > 0 {
+      "There are more lambs than milk for now. Keep the extras going with the lamp and a bottle."
+    } else {
+      "There are more lambs than milk for now. Keep the extras under the lamp."
+    }
   }
 
   if shed.lambs.any(lamb => lamb.bedding is not none) {
@@ -49,7 +54,11 @@ pub fn lull(shed: Shed) -> Str {
   }
 
   if shed.lambs.size == shed.births.size {
-    return "That's all of them born. You could hurry on to dawn."
+    return if advice.can_wait_for_dawn(shed) {
+      "That's all of them born. You could hurry on to dawn."
+    } else {
+      "That's all of them born, but keep an eye on them until they've settled."
+    }
   }
 
   "Nothing to do just now. Click on a ewe or a lamb to get to know them."
