@@ -1,3 +1,4 @@
+import ./nights { Night }
 import ./samples { dot, far_lamb_licked, nell, pip, run_until, two_penned_ewes }
 
 // Nell's window is from minute 60 to 90. Pip is older than Dot, so Pip waits if both are there.
@@ -19,4 +20,16 @@ test "a licked lamb that her own milk will turn her against is only accepted for
   _ = shed.attempt(:rub(dot, nell))
   run_until(edit shed, 200)
   expect of(shed, nell, dot) == :accepts
+}
+
+// On this night Olive, who is ewe 4, has triplets at 130, 132 and 134. Her window has five turns.
+test "the turns of lambs that she has yet to bear are counted" {
+  var shed = Night.quiet.begin(2)
+  run_until(edit shed, 130)
+  _ = shed.attempt(:pen(4, 0))
+  for lamb in [4, 3] { _ = shed.attempt(:carry(lamb, :beside(4))) }
+  expect [3, 0].map(lamb => of(shed, 4, lamb)) == [:can_learn, :refuses]
+  _ = shed.attempt(:carry(0, :beside(4)))
+  run_until(edit shed, 160)
+  expect [3, 0].map(lamb => shed.ewes[4].licked.has(lamb)) == [true, false]
 }

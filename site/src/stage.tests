@@ -27,3 +27,16 @@ test "a rubbed lamb takes the ewe's color, and keeps its birth mother's face" {
   pick(tab, "Isla")
   expect record(tab)[4..] == ["Gus, Jet", "Gus, Jet"]
 }
+
+test "an hourglass shows only on a lamb whose turn to be licked will come" {
+  tab = first_night()
+  pen(tab, "Peggy")
+  pen(tab, "Isla")
+  pass(tab, 33)
+  expect tab.count(drawn("Jet", ".bubble.waiting")) == 1
+  pass(tab, 12)
+  pick(tab, "Jet")
+  tab.click("Rub with Peggy's bedding")
+  pass(tab, 1)
+  expect tab.count(drawn("Jet", ".bubble.waiting")) == 0
+}
