@@ -1,4 +1,7 @@
-import ./samples { dot, fig, maud, nell, pip, run_until, two_penned_ewes }
+import random
+import ./nights { Night }
+import ./reception
+import ./samples { dot, fig, maud, muddle_through_a_minute, nell, pip, run_until, two_penned_ewes }
 
 test "a lamb that its mother has licked already isn't said to be waiting for that" {
   var shed = two_penned_ewes()
@@ -29,4 +32,47 @@ test "a ewe is said to have too little milk only while she has too many lambs" {
   shed.tick()
   expect words.milk_status(shed, maud) == "just enough"
   expect lamb_doing(shed, pip) == "Maud has run low on milk, but makes enough to catch up."
+}
+
+test "of any crowd in a ewe's window, she licks just those that she's said to" (
+  night: Night,
+  seed: u32,
+) {
+  var shed = night.begin(seed), dice = random.new(seed)
+  birth = shed.births[dice.below(shed.births.size)]
+  (ewe, crowded_at) = (birth.mother, birth.minute + dice.below(each(2, 30)))
+  while shed.minute < crowded_at { muddle_through_a_minute(edit shed, edit dice, shed.dawn) }
+  if shed.pens.occupant(0) is some(other) { _ = shed.attempt(:turn_out(other)) }
+  _ = shed.attempt(:pen(ewe, 0))
+  for _ in 0..dice.below(6) {
+    _ = shed.attempt(:carry(dice.below(shed.lambs.size), :beside(ewe)))
+  }
+
+  shed.tick()
+
+  var later = copy shed
+  run_until(edit later, shed.minute + 30)
+  for lamb in shed.lambs_beside(ewe) {
+    if shed.ewes[ewe].accepts(shed.lambs[lamb]) { continue }
+    gets_licked = later.ewes[ewe].licked.has(lamb) and not shed.ewes[ewe].licked.has(lamb)
+    expect (reception.of(shed, ewe, lamb) == :can_learn) == gets_licked
+    if shed.lambs[lamb].activity == :waiting {
+      expect lamb_doing(shed, lamb).starts_with("Waiting") == gets_licked
+    }
+  }
+}
+
+test "a lamb's card never disagrees with the ewe's tag about her milk" (night: Night, seed: u32) {
+  set_time_limit(120s)
+  var shed = night.begin(seed), dice = random.new(seed)
+  while not shed.is_dawn() {
+    muddle_through_a_minute(edit shed, edit dice, 100)
+    for id, lamb in shed.lambs {
+      if lamb.activity == :rooting and lamb.place is :beside(ewe) {
+        tag = words.milk_status(shed, ewe)
+        is_short = tag.ends_with("too many") or tag == "has no milk"
+        expect lamb_doing(shed, id).ends_with("too little milk.") == is_short
+      }
+    }
+  }
 }
