@@ -1,6 +1,7 @@
 // The sentences on an animal's card.
 import ./lamb { EweId, Lamb, LambId, full_belly }
 import ./notes
+import ./reception
 import ./shed { Shed }
 import ./words
 
@@ -10,12 +11,19 @@ pub fn lamb_doing(shed: Shed, id: LambId) -> Text {
   name = shed.ewes[ewe].name
   match lamb.activity {
     :resting => "Standing beside {name}."
-    :waiting => "Waiting for {name} to lick it."
+    :waiting if reception.can_learn(shed, ewe, id) => "Waiting for {name} to lick it."
+    :waiting => "{name} doesn't know this smell, and has no lick left for it."
     :licked => "{name} is licking it, and learning its smell."
     :sucking => "Nursing from {name}, and taking on her smell."
+    :rooting if makes_enough(shed, ewe) =>
+      "{name} has run low on milk, but makes enough to catch up."
     :rooting => "{name} lets it suck, but has too little milk."
     :nudged => "{name} doesn't know this smell, and nudges it away."
   }
+}
+
+fn makes_enough(shed: Shed, ewe: EweId) -> Bool {
+  shed.ewes[ewe].udder.feeds > 0 and shed.spare_milk(ewe) >= 0
 }
 
 pub fn smell(lamb: Lamb) -> Text {

@@ -33,11 +33,13 @@ spec fn survives_nursing(ewe: Ewe, lamb: Lamb) -> Bool {
 }
 
 // Whether her window has time left to lick this lamb, after those that are ahead of it.
+// Those that she has yet to bear will be, since she takes the youngest first.
 pub fn can_learn(shed: Shed, ewe_id: EweId, lamb: LambId) -> Bool {
   ewe = shed.ewes[ewe_id]
   if ewe.licked.has(lamb) { return false }
   queue = shed.licking_queue(ewe_id, newcomer: lamb)
-  turns = (queue.find(lamb) else panic("a newcomer is always in the queue")) + 1
+  ahead = queue.find(lamb) else panic("a newcomer is always in the queue")
+  turns = ahead + shed.unborn(ewe_id) + 1
   done = if ewe.licking is some(begun) and begun.lamb == queue[0] { begun.minutes } else { 0 }
   turns * licking_minutes - done < ewe.nose.minutes_left(shed.minute)
 }

@@ -126,7 +126,7 @@ view StandingLamb(shed: Shed, id: LambId) {
       pose={lamb_pose(lamb)}
       wears_straw={lamb.bedding is not none}
     />
-    <LambTag lamb={lamb}/>
+    <LambTag shed={shed} id={id}/>
   </Animal>
 }
 

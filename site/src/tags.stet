@@ -1,6 +1,6 @@
 // The labels that go with each animal in the shed, which show at a glance who needs help.
 import icons { Icon }
-import ./lamb { EweId, Lamb, LambId, full_belly }
+import ./lamb { EweId, LambId, full_belly }
 import ./nose { window_minutes }
 import ./reception
 import ./shed { Shed }
@@ -56,7 +56,9 @@ view WindowTimer(minutes: Int) {
   </g>
 }
 
-pub view LambTag(lamb: Lamb) {
+pub view LambTag(shed: Shed, id: LambId) {
+  lamb = shed.lambs.get(id) else return
+
   <g class="lamb-tag" class.hungry={lamb.is_hungry()}>
     <text y="15">{lamb.name}</text>
     <rect
@@ -76,16 +78,17 @@ pub view LambTag(lamb: Lamb) {
       rx="2"
     />
   </g>
-  if mood_of(lamb) is some(mood) { <g transform="translate(-9 -47)"><Bubble mood={mood}/></g> }
+  if mood_of(shed, id) is some(mood) { <g transform="translate(-9 -47)"><Bubble mood={mood}/></g> }
 }
 
-fn mood_of(lamb: Lamb) -> Mood? {
+fn mood_of(shed: Shed, id: LambId) -> Mood? {
+  lamb = shed.lambs[id]
   match lamb.activity {
     :nudged => :refused
     :licked => :licked
-    :waiting => :waiting
+    :waiting if lamb.place is :beside(ewe) and reception.can_learn(shed, ewe, id) => :waiting
     :sucking => :sucking
-    :resting | :rooting => if lamb.is_hungry() { :hungry } else { none }
+    :waiting | :resting | :rooting => if lamb.is_hungry() { :hungry } else { none }
   }
 }
 
