@@ -1,4 +1,4 @@
-import ./samples { dot, nell, run_until, two_penned_ewes }
+import ./samples { dot, maud, nell, run_until, two_penned_ewes }
 
 fn book(take shed: Shed) -> List<Line> {
   run_until(edit shed, 400)
@@ -36,4 +36,14 @@ test "a setback is given in minutes" {
   _ = shed.attempt(:carry(dot, :beside(nell)))
   _ = shed.attempt(:rub(dot, nell))
   expect book(shed)[dot].story == "Set back by 50 minutes on an empty belly."
+}
+
+test "an adoption is only said to have held if the lamb was with that ewe at dawn" {
+  var shed = two_penned_ewes()
+  run_until(edit shed, 62)
+  _ = shed.attempt(:carry(dot, :beside(nell)))
+  run_until(edit shed, 399)
+  expect book(shed)[dot].story == "The adoption held, and it thrived."
+  _ = shed.attempt(:carry(dot, :beside(maud)))
+  expect book(shed)[dot].story == "Maud wouldn't keep it. Nell took it in at dawn, and it thrived."
 }
