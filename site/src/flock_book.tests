@@ -1,4 +1,6 @@
-import ./samples { dot, maud, nell, run_until, two_penned_ewes }
+import random
+import ./nights { Night }
+import ./samples { dot, maud, muddle_through_a_minute, nell, run_until, two_penned_ewes }
 
 fn book(take shed: Shed) -> List<Line> {
   run_until(edit shed, 400)
@@ -46,4 +48,19 @@ test "an adoption is only said to have held if the lamb was with that ewe at daw
   expect book(shed)[dot].story == "The adoption held, and it thrived."
   _ = shed.attempt(:carry(dot, :beside(maud)))
   expect book(shed)[dot].story == "Maud wouldn't keep it. Nell took it in at dawn, and it thrived."
+}
+
+test "every line agrees with where the lamb was left, and who raised it" (night: Night, seed: u32) {
+  var shed = night.begin(seed), dice = random.new(seed)
+  while not shed.is_dawn() { muddle_through_a_minute(edit shed, edit dice, shed.dawn) }
+  flock = summer.flock(shed)
+  for id, line in lines(shed, flock) {
+    left_with = if shed.lambs[id].place is :beside(ewe) { some(shed.ewes[ewe].name) } else { none }
+    has_stayed = left_with == line.raised_by
+    is_fostered = line.raised_by != line.born_to
+    expect line.raised_by == (flock[id].raised_by.map(ewe => shed.ewes[ewe].name) else "the bottle")
+    expect line.story.contains("held") == (has_stayed and is_fostered and line.kilos == 32)
+    has_parted = line.story.contains("wouldn't keep it") or line.story.contains("had no milk")
+    expect has_parted == (left_with is not none and not has_stayed)
+  }
 }
