@@ -41,7 +41,9 @@ fn growth(shed: Shed, id: LambId, flock: [Grown]) -> Text {
   match grown.outcome {
     :thin => "Thin, as one of {mouths} lambs on milk for {shed.ewes[ewe].udder.feeds}."
     :set_back => "Set back by {shed.lambs[id].empty_minutes} minutes on an empty belly."
-    else => if grown.is_fostered() { "The adoption held, and it thrived." } else { "Thrived." }
+    _ if not grown.is_fostered() => "Thrived."
+    _ if shed.lambs[id].place == :beside(ewe) => "The adoption held, and it thrived."
+    else => "{shed.ewes[ewe].name} took it in at dawn, and it thrived."
   }
 }
 
