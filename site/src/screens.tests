@@ -1,5 +1,5 @@
 import test_tabs { css, open_tab, wait }
-import ./playing { first_night, go_on_to_summer, pass, pick, play_well }
+import ./playing { first_night, go_on_to_summer, pass, pen, pick, play_well, record }
 
 with test_tabs
 
@@ -58,4 +58,32 @@ test "neither the night behind the title nor unreadable records count as a resul
   tab.reload()
   expect tab.texts(css(".menu small"))[..2]
     == ["6 ewes, 10 lambs. Start here.", "8 ewes, 15 lambs."]
+}
+
+test "a result is kept even if the player leaves at dawn without seeing the summer" {
+  tab = first_night()
+  play_well(tab)
+  tab.click("Hurry")
+  wait(1m)
+  tab.click("Leave the shed")
+  tab.click("Leave")
+  expect tab.texts(css(".menu small"))[0] == "6 ewes, 10 lambs. Your best: 10 thrived."
+}
+
+test "a night that's under way comes back after a reload, paused" {
+  tab = first_night()
+  pen(tab, "Peggy")
+  pen(tab, "Isla")
+  pass(tab, 50)
+  pick(tab, "Jet")
+  tab.click("Carry to Peggy")
+  tab.click("Rub with Peggy's bedding")
+  pass(tab, 10)
+  tab.click("Give a bottle (3 left)")
+  (shown, card) = (tab.texts(css("#shed text")), record(tab))
+  tab.reload()
+  wait(1m)
+  expect tab.texts(css(".clock")) == ["1:00 am"] and tab.texts(css("#shed text")) == shown
+  pick(tab, "Jet")
+  expect record(tab) == card
 }
