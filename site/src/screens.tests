@@ -1,4 +1,5 @@
-import test_tabs { css, open_tab, wait }
+import random
+import test_tabs { BrowserTab, css, open_tab, wait }
 import ./playing { first_night, go_on_to_summer, pass, pen, pick, play_well, record }
 
 with test_tabs
@@ -86,4 +87,55 @@ test "a night that's under way comes back after a reload, paused" {
   expect tab.texts(css(".clock")) == ["1:00 am"] and tab.texts(css("#shed text")) == shown
   pick(tab, "Jet")
   expect record(tab) == card
+}
+
+test "however the player leaves at dawn, the result is kept" {
+  tab = first_night()
+  tab.click("Hurry")
+  wait(1m)
+  match each("close", "reload", "leave", "summer") {
+    "reload" => tab.reload()
+    "leave" => for button in ["Leave the shed", "Leave"] { tab.click(button) }
+    "summer" => tab.click("See them in summer")
+    else => {}
+  }
+
+  tab.close()
+  expect open_tab("/").texts(css(".menu small"))[0] == "6 ewes, 10 lambs. Your best: 6 thrived."
+}
+
+// Opens some animal's card, and presses some button on it.
+fn do_any_chore(tab: BrowserTab, edit dice: random.Rng) {
+  kind = if dice.chance(0.4) { "ewe" } else { "lamb" }
+  tab.press_in(css("#{kind}-{dice.below(tab.count(css(".piece.{kind}")))}"), "enter")
+  buttons = if kind == "lamb" and dice.chance(0.7) {
+    ".mothers li:nth-child({1 + dice.below(tab.count(css(".mothers li")))}) button"
+  } else {
+    "#card .row button"
+  }
+
+  tab.click(css(buttons + if dice.chance(0.5) { ":first-of-type" } else { ":last-of-type" }))
+}
+
+// Plays the first night by these dice, and returns all that was to be seen along the way.
+fn play_at_random(seed: Int, reloads: Bool) -> List<List<Text>> {
+  tab = first_night()
+  var dice = random.new(seed), seen = List<List<Text>>()
+  for _ in 0..12 {
+    pass(tab, 3 + dice.below(20))
+    for _ in 0..dice.below(4) { do_any_chore(tab, edit dice) }
+    if reloads { tab.reload() } else { tab.press("escape") }
+    seen.push(tab.texts(css(".clock, #shed text, .diary li, #advice")))
+  }
+
+  go_on_to_summer(tab)
+  seen.push(tab.texts(css("tbody tr")))
+  tab.close()
+  seen
+}
+
+test "a night goes just the same however often the page is reloaded" {
+  set_time_limit(120s)
+  seed = each(0..4)
+  expect play_at_random(seed, true) == play_at_random(seed, false)
 }
