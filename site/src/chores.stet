@@ -1,4 +1,5 @@
 // What the shepherd can do, and what can stand in the way.
+import json { Json }
 import ./lamb { EweId, LambId, Place }
 import ./pens { PenId }
 import ./shed { Shed }
@@ -9,6 +10,7 @@ pub type Chore =
   | bottle(LambId)
   | pen(EweId, PenId)
   | turn_out(EweId)
+pub Chore is Json
 
 pub type Snag =
   | night_is_over

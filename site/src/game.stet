@@ -1,7 +1,9 @@
 // The night that's being played.
+import storage
 import widgets/toasts
 import ./advice
 import ./chores { Chore }
+import ./journal { Journal, Move }
 import ./nights { Night }
 import ./shed { Shed }
 import ./words
@@ -17,26 +19,54 @@ pub var shed = demonstration()
 pub var pace = Pace.steady
 pub var wants_advice = false
 
+var moves: List<Move> = []
+
+// Each tab has its own, so that two nights can be played side by side.
+live saved = storage.slot<Journal?>("night", none, area: :session)
+
 pub live tip = if @wants_advice and not @shed.is_dawn() { advice.tip(@shed) } else { none }
 
 pub fn begin(chosen: Night, seed: Int) {
   @night = chosen
   @shed = chosen.begin(seed)
   @pace = :steady
+  @moves = []
+  save()
 }
+
+// Brings back the night that a reload cut short, and returns false if there's none.
+pub fn resume() -> Bool {
+  found = @saved.value else return false
+  @shed = found.replay() else return false
+  @night = found.night
+  @pace = :paused
+  @moves = found.moves
+  true
+}
+
+pub fn end() { @saved.set(none) }
+
+fn save() { @saved.set(Journal { night: @night, seed: @shed.seed, minute: @shed.minute, moves: @moves }) }
 
 pub fn set_pace(chosen: Pace) { @pace = chosen }
 
 pub fn set_advice(is_wanted: Bool) { @wants_advice = is_wanted }
 
 pub fn attempt(chore: Chore) {
-  snag = @shed.attempt(chore) else return
-  if snag != :already_there { toasts.show(words.snag(@shed, snag)) }
+  if @shed.attempt(chore) is some(snag) {
+    if snag != :already_there { toasts.show(words.snag(@shed, snag)) }
+    return
+  }
+
+  @moves.push(Move { minute: @shed.minute, chore })
+  save()
 }
 
 // The night waits for someone who has gone to another tab.
 pub fn pass_a_minute() {
-  if Window.is_visible() { @shed.tick() }
+  if not Window.is_visible() { return }
+  @shed.tick()
+  save()
 }
 
 // Behind the title, the old shepherd works a night by herself, from its busiest hour.

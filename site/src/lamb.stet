@@ -1,4 +1,5 @@
 // A lamb: its record, its smell and its belly.
+import json { Json }
 import ./scent { Percent, Scent, a_weaker_mix_is_nearer, is_mix }
 import ./udder
 
@@ -20,6 +21,8 @@ pub type EweId = Size
 pub type LambId = Size
 
 pub type Place = beside(EweId) | lamp
+pub Place is Json
+
 pub type Activity = resting | waiting | licked | sucking | rooting | nudged
 
 pub data Bedding { scent: Scent, minutes_left: Int } where 0 < minutes_left <= bedding_minutes

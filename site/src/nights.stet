@@ -1,5 +1,6 @@
 // The nights that can be played. Each has a fixed rota of births, and a seed deals out the rest:
 // who lies where, what each smells of, and how fussy she is.
+import json { Json }
 import random { Rng }
 import ./ewe { Ewe, Face }
 import ./nose { Temper }
@@ -12,6 +13,7 @@ pub table Night | title: Str      | hours: Int | bottles: Size {
   rush          | "The rush"      | 6          | 3
   moon          | "Full moon"     | 7          | 4
 }
+pub Night is Json
 
 pub const dawn_hour = 5
 

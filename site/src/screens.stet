@@ -19,6 +19,22 @@ pub var screen = Screen.title
 
 live records = storage.slot("records", Records {})
 
+task resume {
+  if game.resume() {
+    game.set_advice(game.night == :quiet)
+    @screen = :night
+  }
+}
+
+// The result is settled at dawn, whether or not the player stays to see it.
+task record_result {
+  run while @screen == :night and game.shed.is_dawn()
+
+  name: Text = game.night.name
+  thriving = summer.thriving_count(summer.flock(game.shed))
+  @records.change(it => it.thriving[name] = max(thriving, it.thriving.get(name) else 0))
+}
+
 pub fn best(night: Night) -> Int? { @records.value.thriving.get(night.name) }
 
 pub fn play(night: Night) {
@@ -36,14 +52,13 @@ fn begin(night: Night, seed: Int) {
 
 pub fn show_summer() {
   if not game.shed.is_dawn() { return }
-  name: Text = game.night.name
-  thriving = summer.thriving_count(summer.flock(game.shed))
-  @records.change(it => it.thriving[name] = max(thriving, it.thriving.get(name) else 0))
+  game.end()
   @screen = :summer
 }
 
 pub fn show_title() {
   hand.empty()
+  game.end()
   game.begin_demonstration()
   @screen = :title
 }

@@ -139,3 +139,39 @@ test "a night goes just the same however often the page is reloaded" {
   seed = each(0..4)
   expect play_at_random(seed, true) == play_at_random(seed, false)
 }
+
+test "a night that was left, or that can't be read, doesn't come back" {
+  tab = first_night()
+  pass(tab, 10)
+  match each("left", "garbled", "impossible") {
+    "left" => for button in ["Leave the shed", "Leave"] { tab.click(button) }
+    "garbled" => tab.store(:session, "night", "not a night")
+    else => tab.store(
+      :session,
+      "night",
+      `{"night":"quiet","seed":2,"minute":9,"moves":[{"minute":5,"chore":{"bottle":40}}]}`,
+    )
+  }
+
+  tab.reload()
+  tab.click("The rush")
+  expect tab.texts(css(".born")) == ["0 of 15 born"]
+}
+
+test "two tabs each keep their own night" {
+  first = first_night()
+  pass(first, 10)
+  second = open_tab("/")
+  second.click("Full moon")
+  second.click("Pause")
+  for tab in [first, second] { tab.reload() }
+  expect first.texts(css(".clock, .born")) == ["12:10 am", "1 of 10 born"]
+  expect second.texts(css(".clock, .born")) == ["10:00 pm", "0 of 19 born"]
+}
+
+test "a night can be played to the end with no room to save it" {
+  tab = first_night()
+  tab.set_storage_full(true)
+  go_on_to_summer(tab)
+  expect tab.texts(css("h1")) == ["6 of 10 lambs thrived"]
+}

@@ -1,0 +1,35 @@
+// What's saved of a night that's under way. The same deal and the same moves always lead to the
+// same shed, so those are all that it takes to bring one back.
+import json { Json }
+import ./chores { Chore }
+import ./nights { Night }
+import ./shed { Shed }
+
+pub data Move is Json { minute: Int, chore: Chore }
+pub data Journal is Json { night: Night, seed: Int, minute: Int, moves: List<Move> }
+
+// None if the night can't have gone that way, as when the saved text was written by hand.
+pub fn Journal.replay(self) -> Shed? {
+  var shed = @night.begin(@seed)
+  for move in @moves {
+    if not run_to(edit shed, move.minute) or not names_animals_in(shed, move.chore) { return none }
+    if shed.attempt(move.chore) is not none { return none }
+  }
+
+  if run_to(edit shed, @minute) { shed } else { none }
+}
+
+// Returns false if that minute is already past, or is after dawn.
+fn run_to(edit shed: Shed, minute: Int) -> Bool {
+  while shed.minute < min(minute, shed.dawn) { shed.tick() }
+  shed.minute == minute
+}
+
+fn names_animals_in(shed: Shed, chore: Chore) -> Bool {
+  (lambs, ewes) = (shed.lambs.size, shed.ewes.size)
+  match chore {
+    :carry(lamb, :beside(ewe)) | :rub(lamb, ewe) => lamb < lambs and ewe < ewes
+    :carry(lamb, :lamp) | :bottle(lamb) => lamb < lambs
+    :pen(ewe, _) | :turn_out(ewe) => ewe < ewes
+  }
+}

@@ -1,0 +1,37 @@
+import random
+import ./samples { any_chore }
+
+test "any night comes back from its saved text just as it was" (night: Night, seed: u32) {
+  var shed = night.begin(seed), dice = random.new(seed), moves = List<Move>()
+  for _ in 0..dice.below(2 * shed.dawn + 100) {
+    chore = any_chore(edit dice, shed)
+    if shed.attempt(chore) is none { moves.push(Move { minute: shed.minute, chore }) }
+    if dice.chance(0.7) { shed.tick() }
+  }
+
+  saved = json.encode(Journal { night, seed, minute: shed.minute, moves })
+  expect json.decode<Journal>(saved).replay() == shed
+}
+
+test "whatever was saved, it gives that minute of the night or nothing" (journal: Journal) {
+  if journal.replay() is some(shed) { expect shed.minute == journal.minute }
+}
+
+// The first night has six ewes, and one lamb by minute 10.
+fn can_replay(moved_at: Int, chore: Chore, minute: Int) -> Bool {
+  moves: List<Move> = [Move { minute: moved_at, chore }]
+  Journal { night: :quiet, seed: 2, minute, moves }.replay() is not none
+}
+
+test can_replay {
+  10, :carry(0, :beside(1)), 300 => true
+  10, :carry(0, :beside(1)), 301 => false
+  10, :carry(0, :beside(1)), 9   => false
+  -1, :pen(0, 0), 10             => false
+  10, :carry(0, :beside(6)), 10  => false
+  10, :carry(1, :lamp), 10       => false
+  10, :bottle(1), 10             => false
+  10, :rub(0, 6), 10             => false
+  10, :pen(6, 0), 10             => false
+  10, :turn_out(0), 10           => false
+}
