@@ -175,3 +175,15 @@ test "a night can be played to the end with no room to save it" {
   go_on_to_summer(tab)
   expect tab.texts(css("h1")) == ["6 of 10 lambs thrived"]
 }
+
+test "a saved best that no night could give doesn't stop that night being played" {
+  tab = open_tab("/")
+  tab.store(:local, "records", `{"thriving":{"quiet":9000000000000000000,"rush":15}}`)
+  tab.reload()
+  expect tab.texts(css(".menu small"))[..2]
+    == ["6 ewes, 10 lambs. Start here.", "8 ewes, 15 lambs. Your best: 15 thrived."]
+  tab.click("A quiet start")
+  go_on_to_summer(tab)
+  tab.click("Choose a night")
+  expect tab.texts(css(".menu small"))[0] == "6 ewes, 10 lambs. Your best: 6 thrived."
+}
