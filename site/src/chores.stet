@@ -10,6 +10,7 @@ pub type Chore =
   | bottle(LambId)
   | pen(EweId, PenId)
   | turn_out(EweId)
+
 pub Chore is Json
 
 pub type Snag =

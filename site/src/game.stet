@@ -46,7 +46,9 @@ pub fn resume() -> Bool {
 
 pub fn end() { @saved.set(none) }
 
-fn save() { @saved.set(Journal { night: @night, seed: @shed.seed, minute: @shed.minute, moves: @moves }) }
+fn save() {
+  @saved.set(Journal { night: @night, seed: @shed.seed, minute: @shed.minute, moves: @moves })
+}
 
 pub fn set_pace(chosen: Pace) { @pace = chosen }
 

@@ -13,6 +13,7 @@ pub table Night | title: Str      | hours: Int | bottles: Size {
   rush          | "The rush"      | 6          | 3
   moon          | "Full moon"     | 7          | 4
 }
+
 pub Night is Json
 
 pub const dawn_hour = 5

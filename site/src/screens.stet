@@ -12,6 +12,13 @@ pub type Screen = title | night | summer
 data Records { thriving: Map<Text, Int> = Map() }
 Records is Json
 
+fn Records.best(self, night: Night) -> Int? {
+  // Whatever was saved, a best result is one that the night could have had.
+  claim if result is some(thriving) { 0 <= thriving <= night.lamb_count() }
+
+  @thriving.get(night.name)
+}
+
 // The first night is a lesson, so it's always dealt the same way.
 const lesson_seed = 2
 
@@ -35,7 +42,7 @@ task record_result {
   @records.change(it => it.thriving[name] = max(thriving, it.thriving.get(name) else 0))
 }
 
-pub fn best(night: Night) -> Int? { @records.value.thriving.get(night.name) }
+pub fn best(night: Night) -> Int? { @records.value.best(night) }
 
 pub fn play(night: Night) {
   begin(night, if night == :quiet { lesson_seed } else { Random.below(1_000_000) })
