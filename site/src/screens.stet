@@ -16,7 +16,8 @@ fn Records.best(self, night: Night) -> Int? {
   // Whatever was saved, a best result is one that the night could have had.
   claim if result is some(thriving) { 0 <= thriving <= night.lamb_count() }
 
-  @thriving.get(night.name)
+  saved = try @thriving.get(night.name)
+  if 0 <= saved <= night.lamb_count() { saved } else { none }
 }
 
 // The first night is a lesson, so it's always dealt the same way.
@@ -37,9 +38,9 @@ task resume {
 task record_result {
   run while @screen == :night and game.shed.is_dawn()
 
-  name: Text = game.night.name
+  night = game.night
   thriving = summer.thriving_count(summer.flock(game.shed))
-  @records.change(it => it.thriving[name] = max(thriving, it.thriving.get(name) else 0))
+  @records.change(it => it.thriving[night.name] = max(thriving, it.best(night) else 0))
 }
 
 pub fn best(night: Night) -> Int? { @records.value.best(night) }
