@@ -84,6 +84,19 @@ test "a finger can pen a ewe, and a second finger doesn't drop her" {
   expect tab.is_visible("Turn her out")
 }
 
+test "a second finger that lands on another ewe doesn't drop the first" {
+  tab = first_night()
+  tab.resize(390, 760)
+  test_tabs.wait(1s)
+  tab.finger_down("Peggy", 35.0, 40.0)
+  tab.finger_move(drawn("Pen 2"), 60.0, 60.0)
+  tab.finger_down("Isla", 35.0, 40.0, finger: 2)
+  tab.finger_up(finger: 2)
+  tab.finger_up()
+  test_tabs.wait(1s)
+  expect tab.bounding_box("Peggy").overlaps(tab.bounding_box(drawn("Pen 2")))
+}
+
 test "a lamb that's still in hand at dawn isn't moved" {
   set_time_limit(120s)
   tab = at_ten_past_one()
