@@ -15,6 +15,11 @@ fn lift(tab: BrowserTab, label: Str, over: Str) {
   tab.hover(drawn(over))
 }
 
+fn finger_on(tab: BrowserTab, label: Str, finger: Int) {
+  box = tab.bounding_box(drawn(label))
+  tab.finger_down(drawn(label), box.width / 2.0, box.height / 2.0, finger: finger)
+}
+
 fn at_ten_past_one() -> BrowserTab {
   tab = first_night()
   drag(tab, "Peggy", "Pen 1")
@@ -95,6 +100,26 @@ test "a second finger that lands on another ewe doesn't drop the first" {
   tab.finger_up()
   test_tabs.wait(1s)
   expect tab.bounding_box("Peggy").overlaps(tab.bounding_box(drawn("Pen 2")))
+}
+
+test "a drag belongs to the finger that began it, whatever another one touches" {
+  set_time_limit(120s)
+  tab = at_ten_past_one()
+  tab.resize(390, 760)
+  test_tabs.wait(1s)
+  for other in ["Ivy", "Bess", "Bottle 1", "Isla's bedding", "Pen 3"] {
+    for (over, status) in [("Heat lamp", "Isla just enough"), ("Pen 2", "Isla 1 too many")] {
+      finger_on(tab, "Jet", 1)
+      tab.finger_move(drawn(over), 60.0, 60.0)
+      finger_on(tab, other, 2)
+      if over == "Pen 2" { tab.finger_move(drawn("Pen 3"), 40.0, 40.0, finger: 2) }
+      tab.finger_up(finger: 2)
+      expect tab.count(css(".lamb.held")) == 1
+      tab.finger_up()
+      test_tabs.wait(1s)
+      expect tag(tab, "Isla") == status and tab.count(css(".held, .carried, #card")) == 0
+    }
+  }
 }
 
 test "a lamb that's still in hand at dawn isn't moved" {
