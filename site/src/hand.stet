@@ -42,9 +42,10 @@ task follow_window {
   }
 }
 
-// The press goes on to bubble up to the shed, which calls `move` with where it was.
+// The press goes on to bubble up to the shed, which calls `move` with where it was. Another
+// finger can't take over a drag that's under way.
 pub fn grab(grabbed: Piece, event: PointerEvent) {
-  if event.button != 0 { return }
+  if event.button != 0 or (@piece is not none and @grip?.pointer != event.id) { return }
   @grip = Grip { piece: grabbed, pointer: event.id }
   @was_dragged = false
 }
@@ -68,7 +69,11 @@ pub fn release(event: PointerEvent) {
   cancel()
 }
 
-pub fn cancel() { @grip = none }
+pub fn lose_pointer(event: PointerEvent) {
+  if @grip?.pointer == event.id { cancel() }
+}
+
+fn cancel() { @grip = none }
 
 // The browser sends a click at the end of a drag too, which shouldn't open a card.
 pub fn click(clicked: Piece) {

@@ -26,7 +26,7 @@ pub view Stage() {
     on.pointerdown={hand.move(event)}
     on.pointermove={hand.move(event)}
     on.pointerup={hand.release(event)}
-    on.pointercancel={hand.cancel()}
+    on.pointercancel={hand.lose_pointer(event)}
   >
     <Scenery floor={hand.floor} daylight={@daylight}/>
     if hand.chore is some(chore) { <Target shed={game.shed} chore={chore}/> }
