@@ -41,6 +41,15 @@ test "every screen fits a small phone" {
   expect not tab.overflows_horizontally(css("html"))
 }
 
+test "on a phone that's on its side, the map doesn't cover the top bar's buttons" {
+  tab = open_tab("/")
+  tab.resize(640, 360)
+  tab.click("A quiet start")
+  for button in ["Hurry", "How to play"] {
+    expect not tab.bounding_box(button).overlaps(tab.bounding_box(css("aside")))
+  }
+}
+
 test "clicking about at random breaks nothing" {
   set_time_limit(120s)
   tab = open_tab("/")
