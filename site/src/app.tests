@@ -1,6 +1,12 @@
 import test_tabs { css, open_tab, wait }
+import ./playing { pass }
 
 with test_tabs
+
+const window_sizes = [
+  (320, 568), (390, 844), (568, 320), (640, 360), (740, 360), (768, 1024), (844, 390), (900, 700),
+  (1101, 700), (1920, 1080),
+]
 
 test "the clock runs, pauses and hurries, and a lamb is born" {
   tab = open_tab("/")
@@ -47,6 +53,25 @@ test "on a phone that's on its side, the map doesn't cover the top bar's buttons
   tab.click("A quiet start")
   for button in ["Hurry", "How to play"] {
     expect not tab.bounding_box(button).overlaps(tab.bounding_box(css("aside")))
+  }
+}
+
+test "in a window of any shape, the top bar's buttons and the advice are in plain view" {
+  set_time_limit(120s)
+  tab = open_tab("/")
+  tab.click("A quiet start")
+  tab.click("Pause")
+  pass(tab, 70)
+
+  // This is one of her longest lines.
+  expect tab.has_text(css("#advice"), "into a pen to get her bedding")
+  for (width, height) in window_sizes {
+    tab.resize(width, height)
+    for target in ["Leave the shed", "Pause", "Play", "Hurry", "How to play", css("#advice")] {
+      box = tab.bounding_box(target)
+      expect box.x >= 0.0 and box.x + box.width <= F64(width) and box.y + box.height <= F64(height)
+      if width > height { expect not box.overlaps(tab.bounding_box(css("aside"))) }
+    }
   }
 }
 
