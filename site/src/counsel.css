@@ -15,3 +15,7 @@ time { color: var(--muted-foreground); font-variant-numeric: tabular-nums; white
   footer { gap: 12px; padding: 0 10px }
   footer p { font-size: 0.95rem; line-height: 1.15 }
 }
+
+@media (max-width: 400px) {
+  footer { height: 4.6rem }
+}

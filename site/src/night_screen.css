@@ -55,6 +55,14 @@ aside {
   .born { display: none }
 }
 
+/* On a phone that's on its side, the top bar and the advice need the whole width. */
+@media (max-width: 820px) {
+  .night {
+    grid-template-areas: "bar bar" "stage side" "advice advice";
+    grid-template-columns: minmax(0, 1fr) 290px;
+  }
+}
+
 /* On an upright screen the shed gets all the room, and a card slides up over it. */
 @media (orientation: portrait) {
   .night { grid-template: "bar" auto "stage" minmax(0, 1fr) "advice" auto / minmax(0, 1fr) }
