@@ -44,6 +44,17 @@ test "a lamb is fostered from its card, which goes on naming its birth mother" {
   expect record(tab)[0] == "to Isla, 12:32 am"
 }
 
+test "a lamb can be put by a ewe who's due from its card, as it can by dragging" {
+  tab = first_night()
+  pen(tab, "Dilys")
+  pass(tab, 60)
+  pick(tab, "Jet")
+  tab.click("Carry to Dilys")
+  expect tab.is_visible("Standing beside Dilys.")
+  expect tab.texts(css(".due li div"))
+    == ["Dilys due 1:35 am", "Olive due 2:10 am", "Bess due 2:45 am", "Nell due 3:35 am"]
+}
+
 test "a card counts a lamb's hunger, and a double click spends one bottle" {
   tab = first_night()
   pass(tab, 3)
