@@ -1,5 +1,9 @@
 import test_tabs { css }
+import ./floor { Floor, Point }
+import ./nights { Night }
+import ./pieces { Piece }
 import ./playing { drawn, first_night, pass, pen, pick, record }
+import ./samples { run_until }
 
 with test_tabs
 
@@ -53,6 +57,53 @@ test "a lamb can be put by a ewe who's due from its card, as it can by dragging"
   expect tab.is_visible("Standing beside Dilys.")
   expect tab.texts(css(".due li div"))
     == ["Dilys due 1:35 am", "Olive due 2:10 am", "Bess due 2:45 am", "Nell due 3:35 am"]
+}
+
+// The label of the button for a chore, on the card of the animal that it's done to.
+fn button_for(shed: Shed, chore: Chore) -> Text {
+  match chore {
+    :carry(_, :lamp) => "Put under the lamp"
+    :carry(_, :beside(ewe)) => "Carry to {shed.ewes[ewe].name}"
+    :rub(_, ewe) => "Rub with {shed.ewes[ewe].name}'s bedding"
+    :bottle(_) => "Give a bottle ({shed.bottles} left)"
+    :pen(ewe, _) if not shed.pens.holds(ewe) => "Put her in a pen"
+
+    // One pen is as good as another, and she can be turned out to change.
+    :pen(_, _) | :turn_out(_) => "Turn her out"
+  }
+}
+
+test "whatever a drag can do, a card has a button for" {
+  minute = each(3, 50, 250)
+  tab = first_night()
+  pen(tab, "Peggy")
+  pass(tab, minute)
+  var shed = Night.quiet.begin(2)
+  _ = shed.attempt(:pen(5, 0))
+  run_until(edit shed, minute)
+
+  floor = Floor { ewes: shed.ewes.size, is_tall: false }
+  for (name, held) in [
+    ("Ivy", Piece.lamb(0)),
+    ("Ivy", Piece.bedding(5)),
+    ("Ivy", Piece.bottle),
+    ("Peggy", Piece.ewe(5)),
+    ("Nell", Piece.ewe(3)),
+  ] {
+    var buttons = Set<Text>()
+    for spot in 0..400 {
+      at = Point {
+        x: F64(spot % 20) * floor.width() / 20.0,
+        y: F64(spot / 20) * floor.height() / 20.0,
+      }
+
+      chore = pieces.drop(shed, floor, held, at) else continue
+      if chores.snag(shed, chore) is none { buttons.add(button_for(shed, chore)) }
+    }
+
+    pick(tab, name)
+    for button in buttons { expect tab.is_visible(button) }
+  }
 }
 
 test "a card counts a lamb's hunger, and a double click spends one bottle" {
