@@ -12,7 +12,8 @@ dt, dd { margin: 0 }
 .row { --gap: 6px }
 .blocked { opacity: 0.45 }
 
-.mothers { display: grid; margin: 0; padding: 0; list-style: none }
+.mothers, .due { display: grid; margin: 0; padding: 0; list-style: none }
+.due { margin-top: -10px }
 li { display: flex; align-items: center; gap: 6px; margin: 0; padding: 4px 0; border-top: 1px solid var(--border) }
 li div { flex: 1; line-height: 1.15 }
 small { display: block; color: var(--muted-foreground) }

@@ -31,22 +31,29 @@ pub view LambCard(shed: Shed, id: LambId) {
       <ChoreButton shed={shed} chore={:carry(id, :lamp)}>"Put under the lamp"</ChoreButton>
     </div>
     <ul class="mothers" aria-label="Ewes who have lambed">
-      for ewe in shed.mothers() { <MotherRow shed={shed} lamb={id} ewe={ewe}/> }
+      for ewe in shed.mothers() { <EweRow shed={shed} lamb={id} ewe={ewe}/> }
     </ul>
+    if not shed.ewes_due().is_empty() {
+      <ul class="due" aria-label="Ewes who are due">
+        for ewe in shed.ewes_due() { <EweRow shed={shed} lamb={id} ewe={ewe}/> }
+      </ul>
+    }
   </Card>
 }
 
-view MotherRow(shed: Shed, lamb: LambId, ewe: EweId) {
+view EweRow(shed: Shed, lamb: LambId, ewe: EweId) {
   live name = shed.ewes[ewe].name
   live verdict = reception.of(shed, ewe, lamb)
 
   <li>
     <Swatch scent={shed.ewes[ewe].scent}/>
     <div><b>{@name}</b>" "<small>{words.milk_status(shed, ewe)}</small></div>
-    <span class="verdict is-{@verdict.name}">{@verdict.label}</span>
-    <ChoreButton shed={shed} chore={:rub(lamb, ewe)} aria-label="Rub with {@name}'s bedding">
-      "Rub"
-    </ChoreButton>
+    if shed.ewes[ewe].has_lambed() {
+      <span class="verdict is-{@verdict.name}">{@verdict.label}</span>
+      <ChoreButton shed={shed} chore={:rub(lamb, ewe)} aria-label="Rub with {@name}'s bedding">
+        "Rub"
+      </ChoreButton>
+    }
     <ChoreButton shed={shed} chore={:carry(lamb, :beside(ewe))} aria-label="Carry to {@name}">
       "Carry"
     </ChoreButton>

@@ -74,6 +74,12 @@ pub fn Shed.mothers(self) -> List<EweId> {
   @ewe_ids().filter(id => @ewes[id].has_lambed()).sorted_by(id => @ewes[id].nose.opened_at else 0)
 }
 
+// The rest, in the order that they will.
+pub fn Shed.ewes_due(self) -> List<EweId> {
+  due = @ewe_ids().filter(id => not @ewes[id].has_lambed())
+  due.sorted_by(id => @births.find_where(birth => birth.mother == id) else panic("every ewe is in lamb"))
+}
+
 // How many lambs she has yet to bear.
 pub fn Shed.unborn(self, ewe: EweId) -> Int {
   @births[@lambs.size..].count(birth => birth.mother == ewe)
