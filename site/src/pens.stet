@@ -13,13 +13,22 @@ data Stay { ewe: EweId, fresh_straw_at: Int }
 pub type Pens { stays: List<Stay?> }
   claim @stays.size == pen_count
 
+  // No ewe is in two pens.
+  claim every pen, stay in @stays {
+    every other in 0..pen { stay is none or @stays[other]?.ewe != stay?.ewe }
+  }
+
 pub fn Pens.new() -> Pens { Pens { stays: List.filled(pen_count, none) } }
 
 pub fn Pens.occupant(self, pen: PenId) -> EweId? { @stays[pen]?.ewe }
 
 pub fn Pens.pen_of(self, ewe: EweId) -> PenId? { @stays.find_where(stay => stay?.ewe == ewe) }
 
-pub fn Pens.holds(self, ewe: EweId) -> Bool { @pen_of(ewe) is not none }
+pub fn Pens.holds(self, ewe: EweId) -> Bool {
+  claim result == any pen in 0..pen_count { @occupant(pen) == ewe }
+
+  @pen_of(ewe) is not none
+}
 
 pub fn Pens.free_pen(self) -> PenId? { @stays.find_where(stay => stay is none) }
 

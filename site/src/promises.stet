@@ -1,7 +1,8 @@
 // What the claims on a minute of the shed mean. None of this runs. Throughout, `came` is a lamb as
 // it came to be sniffed, and `left` is the same lamb afterwards.
 import ./ewe { Ewe }
-import ./lamb { EweId, Lamb }
+import ./lamb { EweId, Lamb, Place }
+import ./pens { Pens }
 import ./scent { Scent, is_mix }
 import ./udder { has_made }
 
@@ -49,6 +50,14 @@ pub spec fn is_left_alone(came: Lamb, left: Lamb) -> Bool {
 
 spec fn got_no_milk(came: Lamb, left: Lamb) -> Bool {
   left.suckled == came.suckled and left.belly <= came.belly
+}
+
+pub spec fn could_stray(pens: Pens, from: Place, to: Place) -> Bool {
+  from == to or (is_in_the_open(pens, from) and is_in_the_open(pens, to))
+}
+
+spec fn is_in_the_open(pens: Pens, place: Place) -> Bool {
+  place is :beside(ewe) and not pens.holds(ewe)
 }
 
 // She has received those of the first `count` lambs that are beside her, and touched no other.

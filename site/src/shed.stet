@@ -5,8 +5,8 @@ import ./lamb { Bedding, EweId, Lamb, LambId }
 import ./nose { window_minutes }
 import ./pens { Pens }
 import ./promises {
-  has_made_a_minutes_milk, has_received, have_made_milk, is_left_alone, is_received, is_same_but,
-  is_steady, is_tended,
+  could_stray, has_made_a_minutes_milk, has_received, have_made_milk, is_left_alone, is_received,
+  is_same_but, is_steady, is_tended,
 }
 import ./scent { Scent }
 import ./wandering
@@ -77,7 +77,9 @@ pub fn Shed.mothers(self) -> List<EweId> {
 // The rest, in the order that they will.
 pub fn Shed.ewes_due(self) -> List<EweId> {
   due = @ewe_ids().filter(id => not @ewes[id].has_lambed())
-  due.sorted_by(id => @births.find_where(birth => birth.mother == id) else panic("every ewe is in lamb"))
+  due.sorted_by(
+    id => @births.find_where(birth => birth.mother == id) else panic("every ewe is in lamb")
+  )
 }
 
 // How many lambs she has yet to bear.
@@ -115,6 +117,28 @@ pub fn Shed.attempt(edit self, chore: Chore) -> Snag? {
     }
   }
 
+  // No chore takes any time, so none can open a window again.
+  claim @minute == old @minute
+
+  // Only carrying moves a lamb, and a ewe goes into a pen or out of it only when she's led.
+  claim every id, lamb in old @lambs {
+    @lambs[id].place
+      == if result is none and chore is :carry(carried, place) and carried == id {
+        place
+      } else {
+        lamb.place
+      }
+  }
+
+  claim every ewe: EweId {
+    @pens.holds(ewe)
+      == if result is none {
+        is_penned_after(chore, ewe, old @pens)
+      } else {
+        (old @pens).holds(ewe)
+      }
+  }
+
   if chores.snag(self, chore) is some(snag) { return snag }
   match chore {
     :carry(lamb, place) => @lambs[lamb].go_to(place)
@@ -133,6 +157,14 @@ pub fn Shed.attempt(edit self, chore: Chore) -> Snag? {
   none
 }
 
+spec fn is_penned_after(chore: Chore, ewe: EweId, pens: Pens) -> Bool {
+  match chore {
+    :pen(led, _) if led == ewe => true
+    :turn_out(led) if led == ewe => false
+    else => pens.holds(ewe)
+  }
+}
+
 pub fn Shed.tick(edit self) {
   // Once a ewe's window has shut on the shed's own clock, nothing changes what she knows.
   claim are_shut_windows_kept(old @ewes, @ewes, @minute)
@@ -147,6 +179,10 @@ pub fn Shed.tick(edit self) {
   claim if not old @is_dawn() {
     every id, ewe in old @ewes { has_made_a_minutes_milk(ewe, @ewes[id]) }
   }
+
+  // Left to themselves, ewes stay where they are, and lambs only move about in the open straw.
+  claim @pens == old @pens
+  claim every id, lamb in old @lambs { could_stray(@pens, lamb.place, @lambs[id].place) }
 
   claim if old @is_dawn() { identical(self, old self) } else { @minute == old @minute + 1 }
 
@@ -187,6 +223,7 @@ fn Shed.note_unless_recent(edit self, event: Event) {
 fn Shed.age_lambs(edit self) {
   claim @lambs.size == old @lambs.size and @ewes == old @ewes and @minute == old @minute
   claim every id, lamb in old @lambs { is_left_alone(lamb.faded(), @lambs[id]) }
+  claim @pens == old @pens and every id, lamb in old @lambs { @lambs[id].place == lamb.place }
 
   for id in 0..@lambs.size { @age(id) }
 }
@@ -200,6 +237,8 @@ fn Shed.age(edit self, id: LambId) {
 fn Shed.let_lambs_wander(edit self) {
   claim @lambs.size == old @lambs.size and @ewes == old @ewes and @minute == old @minute
   claim every id, lamb in old @lambs { is_left_alone(lamb, @lambs[id]) }
+  claim @pens == old @pens
+  claim every id, lamb in old @lambs { could_stray(@pens, lamb.place, @lambs[id].place) }
 
   for id in 0..@lambs.size { @wander(id) }
 }
@@ -225,6 +264,7 @@ fn Shed.tend_lambs(edit self) {
   claim are_shut_windows_kept(old @ewes, @ewes, @minute)
   claim every id, lamb in old @lambs { is_tended(@ewes, lamb, @lambs[id], @minute) }
   claim have_made_milk(old @ewes, @ewes, @ewes.size)
+  claim @pens == old @pens and every id, lamb in old @lambs { @lambs[id].place == lamb.place }
 
   for ewe in 0..@ewes.size {
     // The ewes before this one have had their minute, and so have the lambs beside them.
