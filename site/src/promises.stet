@@ -19,7 +19,12 @@ pub spec fn is_received(ewe: Ewe, came: Lamb, left: Lamb, minute: Int) -> Bool {
   is_learning = is_in_window(ewe, minute)
   goes_by_scent(ewe, came, left, is_learning)
     and left.bedding == came.bedding
-    and if left.activity == :licked { is_learning } else { smells_of_its_milk(ewe, came, left) }
+    and left.belly - came.belly <= left.suckled - came.suckled
+    and if left.activity == :licked {
+      is_learning and got_no_milk(came, left)
+    } else {
+      smells_of_its_milk(ewe, came, left)
+    }
 }
 
 spec fn is_in_window(ewe: Ewe, minute: Int) -> Bool {
@@ -92,6 +97,20 @@ pub spec fn has_made_a_minutes_milk(before: Ewe, after: Ewe) -> Bool {
   feeds = before.udder.feeds
   first = if before.has_lambed() { 0 } else { 60 * feeds }
   has_made(before.udder, after.udder, if after.has_lambed() { first + 3 * feeds + 1 } else { 0 })
+}
+
+// The milk that's been sucked between the two times by those of the first `count` lambs that are
+// beside this ewe. One that's just been born had sucked none.
+pub spec fn milk_beside(ewe: EweId, before: [Lamb], after: [Lamb], count: Int) -> Int {
+  require 0 <= count <= after.size
+
+  range_list(0, count).sum(id => {
+    if after[id].place == :beside(ewe) {
+      after[id].suckled - (before.get(id)?.suckled else 0)
+    } else {
+      0
+    }
+  })
 }
 
 // The first `count` ewes have had their minute, and the rest are as they were.

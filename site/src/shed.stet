@@ -6,7 +6,7 @@ import ./nose { window_minutes }
 import ./pens { Pens }
 import ./promises {
   could_stray, has_made_a_minutes_milk, has_received, have_made_milk, is_left_alone, is_received,
-  is_same_but, is_steady, is_tended,
+  is_same_but, is_steady, is_tended, milk_beside,
 }
 import ./scent { Scent }
 import ./wandering
@@ -175,6 +175,11 @@ pub fn Shed.tick(edit self) {
     every id, lamb in @lambs { is_tended(@ewes, arrival(old self, id), lamb, @minute) }
   }
 
+  // What each ewe gives is what the lambs beside her suck.
+  claim every id, ewe in old @ewes {
+    @ewes[id].udder.given - ewe.udder.given == milk_beside(id, old @lambs, @lambs, @lambs.size)
+  }
+
   // Each ewe makes one minute's milk, however many lambs are beside her.
   claim if not old @is_dawn() {
     every id, ewe in old @ewes { has_made_a_minutes_milk(ewe, @ewes[id]) }
@@ -264,11 +269,20 @@ fn Shed.tend_lambs(edit self) {
   claim are_shut_windows_kept(old @ewes, @ewes, @minute)
   claim every id, lamb in old @lambs { is_tended(@ewes, lamb, @lambs[id], @minute) }
   claim have_made_milk(old @ewes, @ewes, @ewes.size)
+  claim every id, ewe in old @ewes {
+    @ewes[id].udder.given - ewe.udder.given == milk_beside(id, old @lambs, @lambs, @lambs.size)
+  }
+
   claim @pens == old @pens and every id, lamb in old @lambs { @lambs[id].place == lamb.place }
 
   for ewe in 0..@ewes.size {
     // The ewes before this one have had their minute, and so have the lambs beside them.
     invariant have_made_milk(old @ewes, @ewes, ewe)
+    invariant every id in 0..ewe {
+      @ewes[id].udder.given - old @ewes[id].udder.given
+        == milk_beside(id, old @lambs, @lambs, @lambs.size)
+    }
+
     invariant every id, lamb in old @lambs {
       @lambs[id].place == lamb.place
         and if lamb.place is :beside(host) and host < ewe {
@@ -290,6 +304,8 @@ fn Shed.tend(edit self, ewe: EweId) {
   claim is_steady(old @ewes[ewe], @ewes[ewe], @minute)
   claim has_made_a_minutes_milk(old @ewes[ewe], @ewes[ewe])
   claim has_received(ewe, @ewes[ewe], old @lambs, @lambs, @lambs.size, @minute)
+  claim @ewes[ewe].udder.given - old @ewes[ewe].udder.given
+    == milk_beside(ewe, old @lambs, @lambs, @lambs.size)
 
   if @ewes[ewe].has_lambed() { @ewes[ewe].udder.make_for_a_minute() }
   is_learning = @ewes[ewe].nose.is_learning(@minute)
@@ -297,6 +313,8 @@ fn Shed.tend(edit self, ewe: EweId) {
   for id in 0..@lambs.size {
     // Each lamb comes to her just once, as it was when her minute began.
     invariant has_received(ewe, @ewes[ewe], old @lambs, @lambs, id, @minute)
+    invariant @ewes[ewe].udder.given - old @ewes[ewe].udder.given
+      == milk_beside(ewe, old @lambs, @lambs, id)
 
     if @lambs[id].place == :beside(ewe) { @receive(ewe, id, next == id) }
   }
@@ -310,6 +328,8 @@ fn Shed.receive(edit self, ewe: EweId, id: LambId, is_next_to_lick: Bool) {
   claim is_received(@ewes[ewe], old @lambs[id], @lambs[id], @minute)
   claim @ewes[ewe].udder.made == old @ewes[ewe].udder.made
   claim @ewes[ewe].udder.given >= old @ewes[ewe].udder.given
+  claim @ewes[ewe].udder.given - old @ewes[ewe].udder.given
+    == @lambs[id].suckled - old @lambs[id].suckled
 
   if is_next_to_lick {
     @lick(ewe, id)
