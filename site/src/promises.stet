@@ -92,6 +92,31 @@ pub spec fn is_steady(before: Ewe, after: Ewe, minute: Int) -> Bool {
   }
 }
 
+// She forgets nothing. Whatever she has learned is her own smell, from giving birth, or that of a
+// lamb that she's licking, among the first `count`.
+pub spec fn learns_by_licking(
+  id: EweId,
+  before: Ewe,
+  after: Ewe,
+  lambs: [Lamb],
+  count: Int,
+) -> Bool {
+  after.scent == before.scent
+    and after.nose.temper == before.nose.temper
+    and (every memory in before.nose.memories { after.nose.memories.has(memory) })
+    and every memory in after.nose.memories {
+      before.nose.memories.has(memory)
+        or (not before.has_lambed() and memory.scent == before.scent)
+        or any at, lamb in lambs {
+          at < count and is_licked_by(id, lamb) and lamb.scent() == memory.scent
+        }
+    }
+}
+
+spec fn is_licked_by(ewe: EweId, lamb: Lamb) -> Bool {
+  lamb.place == :beside(ewe) and lamb.activity == :licked
+}
+
 // She makes nothing until she lambs, and has her first milk just once, in the minute that she does.
 pub spec fn has_made_a_minutes_milk(before: Ewe, after: Ewe) -> Bool {
   feeds = before.udder.feeds

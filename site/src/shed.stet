@@ -6,7 +6,7 @@ import ./nose { window_minutes }
 import ./pens { Pens }
 import ./promises {
   could_stray, has_made_a_minutes_milk, has_received, have_made_milk, is_left_alone, is_received,
-  is_same_but, is_steady, is_tended, milk_beside,
+  is_same_but, is_steady, is_tended, learns_by_licking, milk_beside,
 }
 import ./scent { Scent }
 import ./wandering
@@ -169,6 +169,9 @@ pub fn Shed.tick(edit self) {
   // Once a ewe's window has shut on the shed's own clock, nothing changes what she knows.
   claim are_shut_windows_kept(old @ewes, @ewes, @minute)
 
+  // Until then, she learns only her own smell at the birth, and that of a lamb that she's licking.
+  claim every id, ewe in old @ewes { learns_by_licking(id, ewe, @ewes[id], @lambs, @lambs.size) }
+
   // A lamb gets no milk unless it's beside a ewe who accepts what it smells of in this minute.
   // That alone decides whether it's nudged away, and only milk or licking changes its own smell.
   claim if not old @is_dawn() {
@@ -269,6 +272,7 @@ fn Shed.tend_lambs(edit self) {
   claim are_shut_windows_kept(old @ewes, @ewes, @minute)
   claim every id, lamb in old @lambs { is_tended(@ewes, lamb, @lambs[id], @minute) }
   claim have_made_milk(old @ewes, @ewes, @ewes.size)
+  claim every id, ewe in old @ewes { learns_by_licking(id, ewe, @ewes[id], @lambs, @lambs.size) }
   claim every id, ewe in old @ewes {
     @ewes[id].udder.given - ewe.udder.given == milk_beside(id, old @lambs, @lambs, @lambs.size)
   }
@@ -278,6 +282,10 @@ fn Shed.tend_lambs(edit self) {
   for ewe in 0..@ewes.size {
     // The ewes before this one have had their minute, and so have the lambs beside them.
     invariant have_made_milk(old @ewes, @ewes, ewe)
+    invariant every id in 0..ewe {
+      learns_by_licking(id, old @ewes[id], @ewes[id], @lambs, @lambs.size)
+    }
+
     invariant every id in 0..ewe {
       @ewes[id].udder.given - old @ewes[id].udder.given
         == milk_beside(id, old @lambs, @lambs, @lambs.size)
@@ -304,6 +312,7 @@ fn Shed.tend(edit self, ewe: EweId) {
   claim is_steady(old @ewes[ewe], @ewes[ewe], @minute)
   claim has_made_a_minutes_milk(old @ewes[ewe], @ewes[ewe])
   claim has_received(ewe, @ewes[ewe], old @lambs, @lambs, @lambs.size, @minute)
+  claim learns_by_licking(ewe, old @ewes[ewe], @ewes[ewe], @lambs, @lambs.size)
   claim @ewes[ewe].udder.given - old @ewes[ewe].udder.given
     == milk_beside(ewe, old @lambs, @lambs, @lambs.size)
 
@@ -313,6 +322,7 @@ fn Shed.tend(edit self, ewe: EweId) {
   for id in 0..@lambs.size {
     // Each lamb comes to her just once, as it was when her minute began.
     invariant has_received(ewe, @ewes[ewe], old @lambs, @lambs, id, @minute)
+    invariant learns_by_licking(ewe, old @ewes[ewe], @ewes[ewe], @lambs, id)
     invariant @ewes[ewe].udder.given - old @ewes[ewe].udder.given
       == milk_beside(ewe, old @lambs, @lambs, id)
 
@@ -326,6 +336,13 @@ fn Shed.receive(edit self, ewe: EweId, id: LambId, is_next_to_lick: Bool) {
   claim @minute == old @minute and @lambs[id].place == old @lambs[id].place
   claim is_steady(old @ewes[ewe], @ewes[ewe], @minute)
   claim is_received(@ewes[ewe], old @lambs[id], @lambs[id], @minute)
+  claim @ewes[ewe].nose.temper == old @ewes[ewe].nose.temper
+  claim every memory in old @ewes[ewe].nose.memories { @ewes[ewe].nose.memories.has(memory) }
+  claim every memory in @ewes[ewe].nose.memories {
+    (old @ewes[ewe]).nose.memories.has(memory)
+      or (@lambs[id].activity == :licked and @lambs[id].scent() == memory.scent)
+  }
+
   claim @ewes[ewe].udder.made == old @ewes[ewe].udder.made
   claim @ewes[ewe].udder.given >= old @ewes[ewe].udder.given
   claim @ewes[ewe].udder.given - old @ewes[ewe].udder.given
