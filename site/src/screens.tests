@@ -187,3 +187,13 @@ test "a saved best that no night could give doesn't stop that night being played
   tab.click("Choose a night")
   expect tab.texts(css(".menu small"))[0] == "6 ewes, 10 lambs. Your best: 6 thrived."
 }
+
+test "with no room to save, the player is told once and not every minute" {
+  tab = open_tab("/")
+  tab.set_storage_full(true)
+  tab.click("A quiet start")
+  expect tab.screen().contains("be saved")
+  tab.click("Dismiss")
+  wait(30s)
+  expect not tab.screen().contains("be saved")
+}
