@@ -11,6 +11,23 @@ to get every lamb to a ewe who'll keep it, and then you see the flock in summer.
 
 It's written in Stet, whose pages are experimental. It has only been tried in Chromium.
 
+## Questions for the owner
+
+The spec doesn't settle these, and each can cost a player a lamb or a night.
+
+1. **Should a ewe's own milk be able to turn her against a lamb?** It can draw a licked stranger's
+   smell out of the circle that she learned before it reaches her own, and then it needs a rub. That
+   happens on about one night in six. Licking could move a smell further, which would make it rare,
+   or a smell could stop at the edge of what she accepts.
+2. **Should a lamb with no place at dawn prefer a ewe who has room?** It takes the first who'll have
+   it, which can leave all her lambs thin while another willing ewe has milk to spare.
+3. **Should the hungriest lamb suck first?** The oldest does. So after a crowd is thinned to "just
+   enough", the youngest can stay empty for another 20 minutes, which may set it back.
+4. **Should sips add up?** Under 3 ml in a minute does nothing to a lamb's smell, and the remainder
+   of a larger feed is lost too. That slows an adoption by a ewe who's short of milk.
+5. **Should a night outlast its tab?** It's kept through a reload, but not once the tab is closed.
+   Keeping it longer would need a way to choose between two tabs' nights.
+
 ## How to play
 
 Begin with "A quiet start", where the old shepherd points out each move. The other two nights deal a
@@ -25,7 +42,12 @@ new flock each time. A night takes three to five minutes, and you can work while
 The color on a fleece is its smell, and the map shows what each ewe will accept. Click an animal, or
 press Enter on it, for a card with its record and a button for each move. Press `?` for help.
 
-Your best results are kept in the browser. A night that's under way is lost on a reload.
+A card says that a ewe "accepts" a lamb once its own smell is close to hers. Until then she takes it
+only "for now", by its bedding or by a scent that she learned from licking, and it may need a rub.
+
+Your best results are kept in the browser, from the moment that a night reaches dawn. After a
+reload, a night that was under way comes back paused. The summer's screen doesn't. An upright phone
+has no room for the diary, and shows the map below an open card.
 
 ## The rules that it keeps
 
@@ -36,46 +58,48 @@ her tolerance of one that she learned. These are proved for each minute of the w
   that she finishes learning in the same minute counts.
 - Outside her window, she nudges a lamb away just when she doesn't accept it, and a hungry one that
   she accepts gets milk unless her udder runs empty. In her window she nudges none away.
-- Once her window has shut, nothing changes what she knows.
+- She forgets nothing, and learns only her own smell, at the birth, and that of a lamb beside her
+  that she's licking. Once her window has shut, nothing changes what she knows.
 
-It's proved that giving birth teaches her just her own smell, that licking teaches her just that
-lamb's, and that no move of yours changes what she knows or a lamb's own smell. Each temper's
-tolerance, when a lamb is hungry, and whom she licks, learns and feeds first in her window are only
-tested.
+It's proved that no move of yours changes what she knows, a lamb's own smell or the clock. So is
+that when the verdict is "accepts", no amount of her milk can take the lamb's own smell to one that
+she'd refuse. Each temper's tolerance, when a lamb is hungry, whom she licks and feeds first in her
+window, and the verdict "can learn" are only tested.
 
-**Bedding is only borrowed.** It's proved that a rub gives a lamb that ewe's smell, and that no other
-move touches its bedding. So is that it smells of nothing else for 30 minutes, and then 2% less of
-the bedding each minute until that's gone at 80, with nothing left on its own smell. When bedding is
-ready to lend is only tested.
+**Bedding is only borrowed.** It's proved that a rub gives a lamb that ewe's smell, and that no
+other move touches its bedding. So is that it smells of nothing else for 30 minutes, and then 2%
+less of the bedding each minute until that's gone at 80, with nothing left on its own smell. When
+bedding is ready to lend is only tested.
 
 **Nursing changes a lamb's smell.** It's proved that each whole 3 ml that it sucks in a minute takes
 its own smell 1% of the way to that ewe's, up to 4%, and that only licking can change it otherwise.
-That's rounded down, so a sip of under 3 ml does nothing. But it's proved that a feed never takes the
-smell further from hers, and that 3 ml or more always brings it closer while it's outside her
+That's rounded down, so a sip of under 3 ml does nothing. But it's proved that a feed never takes
+the smell further from hers, and that 3 ml or more always brings it closer while it's outside her
 tolerance of her own. How far licking moves it, and how long an adoption takes, are only tested.
 
 **She never gives more milk than she has made.** That's proved for every udder, and so is how much
 she makes. For each lamb that she can feed, she gets 60 ml once, on lambing, and 3 ml a minute from
 then on, with 1 ml a minute over in all. That stops while her udder is full, at 150 ml a lamb, so a
-dry ewe makes none. It's proved that all the lambs together have sucked just what all the ewes have
-given. That the two also match ewe by ewe is proved for one meeting, and only tested for a night.
+dry ewe makes none. It's proved that in each minute she gives just what the lambs beside her suck,
+and that no belly gains more than that lamb sucked, except from a bottle.
 
-**A lamb's birth mother stays on its record.** It's proved that each lamb's record names the ewe that
-the night's list of births gives it, that nothing changes that list or removes a lamb, and that the
-summer flock and the flock book's lines name the same ewe.
+**A lamb's birth mother stays on its record.** It's proved that each lamb's record names the ewe
+that the night's list of births gives it, that nothing changes that list or removes a lamb, and that
+the summer flock and the flock book's lines name the same ewe.
 
 **Only real adoptions last.** It's proved that a dry ewe raises no lamb, and that no ewe raises one
-whose own smell, without bedding, she'd refuse at dawn. So is that a lamb goes to the first ewe who'll
-have it, in the order given below, and to the bottle only if none will. It's also proved that a ewe's
-lambs share her summer milk evenly, up to 80 liters each, and never get more than she makes.
+whose own smell, without bedding, she'd refuse at dawn. So is that a lamb goes to the first ewe
+who'll have it, in the order given below, and to the bottle only if none will. It's also proved that
+a ewe's lambs share her summer milk evenly, up to 80 liters each, and never get more than she makes.
 
-**Pens hold.** It's proved that no lamb chooses to wander from the lamp, or to or from a ewe who's in
-a pen. Keeping track of who's in a pen, and moving a lamb only where it chose, are only tested.
+**Pens hold.** It's proved that unless you carry it, a lamb only moves from one ewe in the open
+straw to another, and that a ewe goes into a pen or out of one only when you lead her.
 
-Everything else is only tested: how often lambs wander, bottles, weights, stars, the advice, and all
-that the page draws or says. Following the advice brings every lamb through on each night that the
-tests deal, but it isn't proved that every night can be won. Nor is it proved that the code never
-panics. Indexes, sums and `require` lines are checked at run time wherever they aren't proved.
+Everything else is only tested: how often lambs wander, bottles, weights, stars, the advice,
+bringing a night back after a reload, and all that the page draws or says. Following the advice
+brings every lamb through on each night that the tests deal, but it isn't proved that every night
+can be won. Nor is it proved that the code never panics. Indexes, sums and `require` lines are
+checked at run time wherever they aren't proved.
 
 ## Choices that the brief left open
 
@@ -85,8 +109,8 @@ panics. Indexes, sums and `require` lines are checked at run time wherever they 
 - During her window she turns no lamb away, but one that she doesn't know waits for milk until it's
   licked.
 - At dawn a lamb stays with the ewe that it's beside, if she has milk and accepts its own smell. If
-  not, it tries its birth mother, and then the other ewes in the order that they lay at midnight. A
-  ewe's lambs share her milk evenly.
+  not, it tries its birth mother, and then the other ewes in the order that they lay as the night
+  began. A ewe's lambs share her milk evenly.
 
 ## The code
 
@@ -96,6 +120,7 @@ It's all in site/src.
 |-|-|
 | The rules | scent, nose, udder, lamb, ewe, pens, chores, wandering, shed, nights, summer |
 | What the shed's claims mean | promises |
+| What's saved of a night | journal |
 | The advice | matching, reception, advice |
 | Layout and wording | floor, pieces, notes, words, descriptions, news, flock_book |
 | The page's state | game, hand, screens |
