@@ -11,23 +11,6 @@ to get every lamb to a ewe who'll keep it, and then you see the flock in summer.
 
 It's written in Stet, whose pages are experimental. It has only been tried in Chromium.
 
-## Questions for the owner
-
-The spec doesn't settle these, and each can cost a player a lamb or a night.
-
-1. **Should a ewe's own milk be able to turn her against a lamb?** It can draw a licked stranger's
-   smell out of the circle that she learned before it reaches her own, and then it needs a rub. That
-   happens on about one night in six. Licking could move a smell further, which would make it rare,
-   or a smell could stop at the edge of what she accepts.
-2. **Should a lamb with no place at dawn prefer a ewe who has room?** It takes the first who'll have
-   it, which can leave all her lambs thin while another willing ewe has milk to spare.
-3. **Should the hungriest lamb suck first?** The oldest does. So after a crowd is thinned to "just
-   enough", the youngest can stay empty for another 20 minutes, which may set it back.
-4. **Should sips add up?** Under 3 ml in a minute does nothing to a lamb's smell, and the remainder
-   of a larger feed is lost too. That slows an adoption by a ewe who's short of milk.
-5. **Should a night outlast its tab?** It's kept through a reload, but not once the tab is closed.
-   Keeping it longer would need a way to choose between two tabs' nights.
-
 ## How to play
 
 Begin with "A quiet start", where the old shepherd points out each move. The other two nights deal a
@@ -46,8 +29,10 @@ A card says that a ewe "accepts" a lamb once its own smell is close to hers. Unt
 only "for now", by its bedding or by a scent that she learned from licking, and it may need a rub.
 
 Your best results are kept in the browser, from the moment that a night reaches dawn. After a
-reload, a night that was under way comes back paused. The summer's screen doesn't. An upright phone
-has no room for the diary, and shows the map below an open card.
+reload, a night that was under way comes back paused. The summer's screen doesn't. Closing the tab
+ends a night.
+
+An upright phone has no room for the diary, and shows the map below an open card.
 
 ## The rules that it keeps
 
@@ -108,6 +93,10 @@ checked at run time wherever they aren't proved.
   own lambs are born smelling a little different, so she may refuse one that wanders off unlicked.
 - During her window she turns no lamb away, but one that she doesn't know waits for milk until it's
   licked.
+- A ewe who licks a lamb in another ewe's bedding learns the borrowed smell.
+- The oldest lamb sucks first. So the youngest can stay empty for a while even after a crowd is
+  thinned to "just enough", and a bottle is the remedy.
+- Sips under 3 ml don't add up. Only each whole 3 ml of one minute's feed changes a lamb's smell.
 - At dawn a lamb stays with the ewe that it's beside, if she has milk and accepts its own smell. If
   not, it tries its birth mother, and then the other ewes in the order that they lay as the night
   began. A ewe's lambs share her milk evenly.

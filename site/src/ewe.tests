@@ -51,6 +51,17 @@ test smell_after {
   60 => -360
 }
 
+test "sips don't add up" {
+  var ewe = new_mother(1), lamb = lamb_smelling(400)
+  for _ in 0..10 {
+    ewe.udder.make_for_a_minute()
+    _ = ewe.udder.give(ewe.udder.stock() - 2)
+    ewe.meet(edit lamb)
+  }
+
+  expect (lamb.suckled, lamb.coat.x) == (20, 400)
+}
+
 // That takes about 265 steps of 1%, and a ewe with milk for one gives three every four minutes.
 test "a lamb from the far corner of the map is kept after six hours at a fussy ewe's udder" {
   corner = Scent { x: 1000, y: -1000 }
@@ -71,6 +82,15 @@ test "six minutes of licking teach her a stranger" {
   expect not ewe.accepts(lamb)
   expect ewe.lick(7, edit lamb, 5)
   expect lamb.coat.x == 260 and ewe.would_keep(lamb)
+}
+
+test "licking a lamb in another ewe's bedding teaches her the borrowed smell" {
+  var ewe = new_mother(2), lamb = lamb_smelling(-600)
+  borrowed = Scent { x: 0, y: 600 }
+  lamb.rub_with(borrowed)
+  for minute in 0..6 { _ = ewe.lick(7, edit lamb, minute) }
+  expect ewe.nose.memories.map(memory => memory.scent) == [heather, borrowed]
+  expect ewe.accepts(lamb) and not ewe.would_keep(lamb)
 }
 
 test "she starts over when she turns to another lamb" {

@@ -80,7 +80,8 @@ view Lessons() {
     <section>
       <h3>"Bottles and the lamp"</h3>
       "These buy time. A lamb that spends {setback_minutes} minutes of the night with an empty belly "
-      "won't thrive, whoever takes it in."
+      "won't thrive, whoever takes it in. The oldest lamb sucks first, so give a bottle to a younger "
+      "one that's left empty."
     </section>
   </div>
 }

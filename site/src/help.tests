@@ -31,6 +31,7 @@ test "the help can be read before playing" {
   tab = open_tab("/")
   tab.click("How to play")
   expect tab.has_text(css("dialog"), "For 30 minutes after giving birth")
+  expect tab.has_text(css("dialog"), "The oldest lamb sucks first, so give a bottle")
   tab.press("escape")
   expect tab.count(css("dialog")) == 0
 }

@@ -158,6 +158,13 @@ test "a night that was left, or that can't be read, doesn't come back" {
   expect tab.texts(css(".born")) == ["0 of 15 born"]
 }
 
+test "closing the tab ends a night" {
+  tab = first_night()
+  pass(tab, 10)
+  tab.close()
+  expect open_tab("/").texts(css("h1")) == ["Whose Lamb Is This"]
+}
+
 test "two tabs each keep their own night" {
   first = first_night()
   pass(first, 10)
