@@ -2,7 +2,7 @@ import test_tabs { css }
 import ./floor { Floor, Point }
 import ./nights { Night }
 import ./pieces { Piece }
-import ./playing { drawn, first_night, pass, pen, pick, record }
+import ./playing { drawn, first_night, left_alone, pass, pen, pick, record }
 import ./samples { run_until }
 
 with test_tabs
@@ -46,6 +46,16 @@ test "a lamb is fostered from its card, which goes on naming its birth mother" {
   pass(tab, 90)
   expect tab.texts(css(".mothers .verdict"))[..2] == ["accepts", "refuses"]
   expect record(tab)[0] == "to Isla, 12:32 am"
+}
+
+test "a card says that a ewe accepts a stranger that she licked, and her milk doesn't undo that" {
+  tab = left_alone("rush", 5, 150)
+  pick(tab, "Bean")
+  for _ in 150..=152 {
+    expect tab.texts(css(".mothers li", showing: "Peggy"))[0].contains("accepts")
+    expect not tab.has_text(css("#card"), "nudges it away")
+    pass(tab, 1)
+  }
 }
 
 test "a lamb can be put by a ewe who's due from its card, as it can by dragging" {

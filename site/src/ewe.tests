@@ -1,3 +1,5 @@
+import ./scent { Strength }
+
 const heather = Scent { x: 600, y: 0 }
 
 fn new_mother(feeds: Feeds) -> Ewe {
@@ -6,7 +8,7 @@ fn new_mother(feeds: Feeds) -> Ewe {
   ewe
 }
 
-fn lamb_smelling(x: scent.Strength, mother: Size = 1) -> Lamb {
+fn lamb_smelling(x: Strength, mother: Size = 1) -> Lamb {
   Lamb("Pip", mother, 0, Scent { x, y: 0 })
 }
 
@@ -60,6 +62,27 @@ test "sips don't add up" {
   }
 
   expect (lamb.suckled, lamb.coat.x) == (20, 400)
+}
+
+// A ewe who smells of (640, 0), and has learned that and one other scent, feeds a lamb 12 ml.
+fn smell_after_a_feed(temper: Temper, learned: Strength, from: Strength, is_rubbed: Bool) -> Scent {
+  var ewe = Ewe("Nell", :black, Scent { x: 640, y: 0 }, temper, 2), lamb = lamb_smelling(from)
+  ewe.give_birth(0)
+  ewe.nose.learn(Scent { x: learned, y: 0 }, 6)
+  if is_rubbed { lamb.rub_with(ewe.scent) }
+  ewe.meet(edit lamb)
+  expect (lamb.suckled, lamb.belly, lamb.activity) == (12, 132, :sucking)
+  lamb.coat
+}
+
+// The fussy ewe accepts up to 289, and again from 440. The steady one's two circles overlap.
+test smell_after_a_feed {
+  :fussy, 89, 200, false   => Scent { x: 217, y: 0 }
+  :fussy, 89, 275, false   => Scent { x: 289, y: 0 }
+  :fussy, 89, 276, false   => Scent { x: 276, y: 0 }
+  :fussy, 89, 280, false   => Scent { x: 280, y: 0 }
+  :fussy, 89, 280, true    => Scent { x: 294, y: 0 }
+  :steady, 150, 395, false => Scent { x: 404, y: 0 }
 }
 
 // That takes about 265 steps of 1%, and a ewe with milk for one gives three every four minutes.

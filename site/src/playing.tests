@@ -10,6 +10,18 @@ pub fn first_night() -> BrowserTab {
   tab
 }
 
+// A night that's been left alone until this minute, paused.
+pub fn left_alone(night: Str, seed: Int, minute: Int) -> BrowserTab {
+  tab = open_tab("/")
+  tab.store(
+    :session,
+    "night",
+    "\{\"night\":\"{night}\",\"seed\":{seed},\"minute\":{minute},\"moves\":[]}",
+  )
+  tab.reload()
+  tab
+}
+
 pub fn pass(tab: BrowserTab, minutes: Int) {
   tab.click("Hurry")
   wait(140ms * minutes + 20ms)

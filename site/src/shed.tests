@@ -45,6 +45,18 @@ test "a lamb is refused, and gets nothing, from the very minute that its bedding
   }
 }
 
+test "Peggy goes on feeding Bean, whose smell stops at the edge of what she accepts" {
+  (bean, peggy, edge) = (2, 6, Scent { x: -350, y: 9 })
+  var shed = Night.rush.begin(5)
+  for (minute, suckled) in [(150, 208), (151, 215)] {
+    run_until(edit shed, minute)
+    expect (shed.lambs[bean].coat, shed.lambs[bean].suckled) == (edge, suckled)
+  }
+
+  shed.tick()
+  expect shed.lambs[bean].place == :beside(peggy) and shed.lambs[bean].activity != :nudged
+}
+
 test "a ewe's milk comes in once, and a twin doesn't make it come any faster" {
   var shed = two_penned_ewes()
   for (minute, made) in [(1, 64), (3, 72), (20, 140)] {
