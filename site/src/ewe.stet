@@ -105,6 +105,9 @@ pub fn Ewe.meet(edit self, edit lamb: Lamb) {
     lamb.belly > old lamb.belly
   }
 
+  // Her own milk never turns her against a lamb that wears no bedding.
+  claim if is_welcome and lamb.bedding is none { @nose.accepts(lamb.scent()) }
+
   // Nursing never takes a lamb's own smell further from hers.
   claim lamb.coat.gap_squared(@scent) <= was_apart
 

@@ -18,6 +18,7 @@ pub spec fn is_tended(ewes: [Ewe], came: Lamb, left: Lamb, minute: Int) -> Bool 
 pub spec fn is_received(ewe: Ewe, came: Lamb, left: Lamb, minute: Int) -> Bool {
   is_learning = is_in_window(ewe, minute)
   goes_by_scent(ewe, came, left, is_learning)
+    and stays_welcome(ewe, came, left)
     and left.bedding == came.bedding
     and left.belly - came.belly <= left.suckled - came.suckled
     and if left.activity == :licked {
@@ -42,6 +43,11 @@ spec fn goes_by_scent(ewe: Ewe, came: Lamb, left: Lamb, is_learning: Bool) -> Bo
     and if is_owed_milk {
       left.suckled > came.suckled or ewe.udder.given == ewe.udder.made
     }
+}
+
+// Nothing that she does to a lamb without bedding turns her against it.
+spec fn stays_welcome(ewe: Ewe, came: Lamb, left: Lamb) -> Bool {
+  if came.bedding is none and ewe.nose.accepts(came.scent()) { ewe.nose.accepts(left.scent()) }
 }
 
 spec fn smells_of_its_milk(ewe: Ewe, came: Lamb, left: Lamb) -> Bool {

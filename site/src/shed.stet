@@ -174,6 +174,7 @@ pub fn Shed.tick(edit self) {
 
   // A lamb gets no milk unless it's beside a ewe who accepts what it smells of in this minute.
   // That alone decides whether it's nudged away, and only milk or licking changes its own smell.
+  // Neither turns her against a lamb that wears no bedding.
   claim if not old @is_dawn() {
     every id, lamb in @lambs { is_tended(@ewes, arrival(old self, id), lamb, @minute) }
   }
