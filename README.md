@@ -25,8 +25,8 @@ new flock each time. A night takes three to five minutes, and you can work while
 The color on a fleece is its smell, and the map shows what each ewe will accept. Click an animal, or
 press Enter on it, for a card with its record and a button for each move. Press `?` for help.
 
-A card says that a ewe "accepts" a lamb once its own smell is close to hers. Until then she takes it
-only "for now", by its bedding or by a scent that she learned from licking, and it may need a rub.
+A card says "accepts" whenever a ewe accepts a lamb that wears no bedding. She takes one in bedding
+only "for now" until its own smell is close to hers, and it may need another rub.
 
 Your best results are kept in the browser, from the moment that a night reaches dawn. After a
 reload, a night that was under way comes back paused. The summer's screen doesn't. Closing the tab
@@ -46,21 +46,27 @@ her tolerance of one that she learned. These are proved for each minute of the w
 - She forgets nothing, and learns only her own smell, at the birth, and that of a lamb beside her
   that she's licking. Once her window has shut, nothing changes what she knows.
 
-It's proved that no move of yours changes what she knows, a lamb's own smell or the clock. So is
-that when the verdict is "accepts", no amount of her milk can take the lamb's own smell to one that
-she'd refuse. Each temper's tolerance, when a lamb is hungry, whom she licks and feeds first in her
-window, and the verdict "can learn" are only tested.
+It's proved that no move of yours changes what she knows, a lamb's own smell or the clock. Each
+temper's tolerance, when a lamb is hungry, and whom she licks and feeds first are only tested.
+
+**Her own milk never turns her against a lamb that wears no bedding.** If a minute's feed would take
+its smell to one that she refuses, the smell stays as it was, and it still gets the milk. That's
+proved for each minute of the whole shed. So is that the verdict is "accepts" whenever she accepts
+such a lamb. A lamb in bedding has no such protection, but it's proved that if its verdict is
+"accepts", no amount of her milk can take its own smell to one that she'd refuse. That it does get
+that verdict once its own smell is close to hers, and the verdict "can learn", are only tested.
 
 **Bedding is only borrowed.** It's proved that a rub gives a lamb that ewe's smell, and that no
 other move touches its bedding. So is that it smells of nothing else for 30 minutes, and then 2%
 less of the bedding each minute until that's gone at 80, with nothing left on its own smell. When
 bedding is ready to lend is only tested.
 
-**Nursing changes a lamb's smell.** It's proved that each whole 3 ml that it sucks in a minute takes
-its own smell 1% of the way to that ewe's, up to 4%, and that only licking can change it otherwise.
-That's rounded down, so a sip of under 3 ml does nothing. But it's proved that a feed never takes
-the smell further from hers, and that 3 ml or more always brings it closer while it's outside her
-tolerance of her own. How far licking moves it, and how long an adoption takes, are only tested.
+**Every other feed changes a lamb's smell.** It's proved that each whole 3 ml that it sucks in a
+minute takes its own smell 1% of the way to that ewe's, up to 4%, and that only licking can change
+it otherwise. That's rounded down, so a sip of under 3 ml does nothing. But it's proved that no feed
+takes the smell further from hers, and that such a feed of 3 ml or more always brings it closer
+while it's outside her tolerance of her own. How far licking moves it, and how long an adoption
+takes, are only tested.
 
 **She never gives more milk than she has made.** That's proved for every udder, and so is how much
 she makes. For each lamb that she can feed, she gets 60 ml once, on lambing, and 3 ml a minute from

@@ -40,8 +40,8 @@ pub fn Ewe.accepts(self, lamb: Lamb) -> Bool { @nose.accepts(lamb.scent()) }
 // Whether she'd still accept it with no bedding on it.
 pub fn Ewe.would_keep(self, lamb: Lamb) -> Bool { @nose.accepts(lamb.coat) }
 
-// Whether its own smell is near enough to hers. A scent that she learned from another lamb isn't
-// safe, since her milk can draw a smell out of that circle before it reaches her own.
+// Whether its own smell is near enough to hers. Under bedding, a scent that she learned from
+// licking isn't safe, since her milk can draw a smell out of that circle before it reaches her own.
 pub fn Ewe.keeps_for_good(self, lamb: Lamb) -> Bool {
   @nose.memories.first()?.scent == @scent and @scent.is_within(@nose.temper.tolerance, lamb.coat)
 }
@@ -111,12 +111,18 @@ pub fn Ewe.meet(edit self, edit lamb: Lamb) {
   // Nursing never takes a lamb's own smell further from hers.
   claim lamb.coat.gap_squared(@scent) <= was_apart
 
-  // It sucks at most 12 ml, and each whole 3 ml takes its own smell 1% of the way to hers.
+  // It sucks at most 12 ml, and each whole 3 ml takes its own smell 1% of the way to hers. But with
+  // no bedding on it, a smell that she'd then refuse stays just as it was.
   claim 0 <= lamb.suckled - old lamb.suckled <= 12
-  claim is_mix(lamb.coat, old lamb.coat, @scent, (lamb.suckled - old lamb.suckled) / 3)
+  claim if would_sour(self, old lamb, lamb.suckled - old lamb.suckled) {
+    lamb.coat == old lamb.coat
+  } else {
+    is_mix(lamb.coat, old lamb.coat, @scent, (lamb.suckled - old lamb.suckled) / 3)
+  }
 
   // Rounding never stalls an adoption while the lamb's smell is too far from hers for her temper.
   claim if lamb.suckled >= old lamb.suckled + 3
+      and not would_sour(self, old lamb, lamb.suckled - old lamb.suckled)
       and not (old lamb).coat.is_within(@nose.temper.tolerance, @scent) {
     lamb.coat.gap_squared(@scent) < was_apart
   }
@@ -133,6 +139,21 @@ pub fn Ewe.meet(edit self, edit lamb: Lamb) {
 
   amount = @udder.give(min(mouthful, full_belly - lamb.belly))
   lamb.suck(amount)
-  lamb.take_on(@scent, amount / milk_per_percent)
+
+  // A licked stranger's way to her own smell can cross a gap between the scents that she learned.
+  share = amount / milk_per_percent
+  if lamb.bedding is not none or @nose.accepts(lamb.coat.toward(@scent, share)) {
+    lamb.take_on(@scent, share)
+  }
+
   lamb.set_activity(if amount >= mouthful / 2 { :sucking } else { :rooting })
+}
+
+spec fn would_sour(ewe: Ewe, lamb: Lamb, milk: Int) -> Bool {
+  lamb.bedding is none and not ewe.nose.accepts(after_milk(ewe, lamb, milk))
+}
+
+// Where a feed of up to 12 ml would take a lamb's own smell.
+pub spec fn after_milk(ewe: Ewe, lamb: Lamb, milk: Int) -> Scent {
+  if 0 <= milk <= 12 { lamb.coat.toward(ewe.scent, milk / 3) } else { lamb.coat }
 }

@@ -64,8 +64,7 @@ view Lessons() {
     <section>
       <h3>"Licking"</h3>
       "For {window_minutes} minutes after giving birth, a ewe learns any lamb that she licks, hers or "
-      "not. Each takes {licking_minutes} minutes. The color on a fleece shows its smell. Watch a lamb "
-      "that she only takes “for now”, since it may need a rub as her milk changes that."
+      "not. Each takes {licking_minutes} minutes. The color on a fleece shows its smell."
     </section>
     <section>
       <h3>"Pens"</h3>
@@ -75,7 +74,8 @@ view Lessons() {
     <section>
       <h3>"Bedding"</h3>
       "A rubbed lamb smells of that ewe, fading over {bedding_minutes} minutes. Her milk changes its "
-      "smell for good, but slowly, so a distant scent takes another rub."
+      "smell for good, but slowly, so a distant scent takes another rub. Watch a lamb that she only "
+      "takes “for now”."
     </section>
     <section>
       <h3>"Bottles and the lamp"</h3>

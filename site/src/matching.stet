@@ -45,8 +45,8 @@ fn bond_between(shed: Shed, id: LambId, ewe_id: EweId) -> Bond {
   if lamb.bedding?.scent == ewe.scent { return :rubbed }
   if ewe.would_keep(lamb) { return :known }
 
-  // Her milk can take a licked stranger out of the circle that she learned before it reaches her
-  // own. One rub mends that, where starting again with another lamb could take until dawn.
+  // Milk under bedding, or another ewe's, can take a licked stranger out of the circle that she
+  // learned. One rub mends that, where starting again with another lamb could take until dawn.
   if ewe.licked.has(id) { return :drifted }
   if reception.can_learn(shed, ewe_id, id) { :in_window } else { :stranger }
 }

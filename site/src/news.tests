@@ -3,7 +3,7 @@ import ./lamb { LambId }
 import ./nights { Night }
 import ./reception
 import ./samples {
-  dot, far_lamb_licked, muddle_through_a_minute, nell, pip, run_until, two_penned_ewes,
+  dot, far_lamb_licked, maud, muddle_through_a_minute, nell, pip, run_until, two_penned_ewes,
 }
 import ./summer
 
@@ -14,8 +14,10 @@ test "the old shepherd doesn't say that all's well while a lamb has nowhere to g
   expect lull(shed).starts_with("There are more lambs than milk for now.")
 }
 
-test "she doesn't say to hurry on to dawn while an adoption is about to come undone" {
+test "she doesn't say to hurry on to dawn while a lamb is about to wander off" {
   var shed = far_lamb_licked()
+  expect lull(shed) == "That's all of them born. You could hurry on to dawn."
+  for ewe in [maud, nell] { _ = shed.attempt(:turn_out(ewe)) }
   expect advice.tip(shed) is none
   expect lull(shed) == "That's all of them born, but keep an eye on them until they've settled."
   advice.follow_until(edit shed, 200)

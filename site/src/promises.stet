@@ -1,6 +1,6 @@
 // What the claims on a minute of the shed mean. None of this runs. Throughout, `came` is a lamb as
 // it came to be sniffed, and `left` is the same lamb afterwards.
-import ./ewe { Ewe }
+import ./ewe { Ewe, after_milk }
 import ./lamb { EweId, Lamb, Place }
 import ./pens { Pens }
 import ./scent { Scent, is_mix }
@@ -24,7 +24,7 @@ pub spec fn is_received(ewe: Ewe, came: Lamb, left: Lamb, minute: Int) -> Bool {
     and if left.activity == :licked {
       is_learning and got_no_milk(came, left)
     } else {
-      smells_of_its_milk(ewe, came, left)
+      smells_of_its_milk(ewe, came, left, minute)
     }
 }
 
@@ -45,14 +45,24 @@ spec fn goes_by_scent(ewe: Ewe, came: Lamb, left: Lamb, is_learning: Bool) -> Bo
     }
 }
 
-// Nothing that she does to a lamb without bedding turns her against it.
+// If she changes the smell of a lamb without bedding, it's to one that she accepts.
 spec fn stays_welcome(ewe: Ewe, came: Lamb, left: Lamb) -> Bool {
-  if came.bedding is none and ewe.nose.accepts(came.scent()) { ewe.nose.accepts(left.scent()) }
+  if came.bedding is none and left.coat != came.coat { ewe.nose.accepts(left.coat) }
 }
 
-spec fn smells_of_its_milk(ewe: Ewe, came: Lamb, left: Lamb) -> Bool {
+// Milk moves its smell, unless it wears no bedding and she'd have refused the new one.
+spec fn smells_of_its_milk(ewe: Ewe, came: Lamb, left: Lamb, minute: Int) -> Bool {
   milk = left.suckled - came.suckled
-  0 <= milk <= 12 and is_mix(left.coat, came.coat, ewe.scent, milk / 3)
+  may_stay = came.bedding is none and not knew_already(ewe, after_milk(ewe, came, milk), minute)
+  0 <= milk <= 12
+    and (is_mix(left.coat, came.coat, ewe.scent, milk / 3) or (may_stay and left.coat == came.coat))
+}
+
+// This leaves out what she learns in this very minute, which may come after the lamb's feed.
+spec fn knew_already(ewe: Ewe, scent: Scent, minute: Int) -> Bool {
+  any memory in ewe.nose.memories {
+    memory.minute != minute and memory.scent.is_within(ewe.nose.temper.tolerance, scent)
+  }
 }
 
 pub spec fn is_left_alone(came: Lamb, left: Lamb) -> Bool {
@@ -94,7 +104,8 @@ pub spec fn is_steady(before: Ewe, after: Ewe, minute: Int) -> Bool {
   if after.scent != before.scent or after.nose.opened_at != before.nose.opened_at { return false }
   if not is_in_window(before, minute) { return after.nose == before.nose }
   every scent: Scent {
-    if before.nose.accepts(scent) { after.nose.accepts(scent) }
+    (if before.nose.accepts(scent) { after.nose.accepts(scent) })
+      and knew_already(after, scent, minute) == knew_already(before, scent, minute)
   }
 }
 

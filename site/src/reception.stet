@@ -14,12 +14,17 @@ pub table Reception | label: Str {
 pub fn of(shed: Shed, ewe_id: EweId, lamb_id: LambId) -> Reception {
   claim (result is :accepts | :for_now) == shed.ewes[ewe_id].accepts(shed.lambs[lamb_id])
 
-  // "Accepts" is a promise that her own milk will never turn her against it.
-  claim if result == :accepts { survives_nursing(shed.ewes[ewe_id], shed.lambs[lamb_id]) }
+  // "Accepts" is a promise that her own milk will never turn her against it. Without bedding,
+  // `Ewe.meet` keeps that promise for any lamb that she accepts.
+  claim if shed.lambs[lamb_id].bedding is none {
+    result != :for_now
+  } else {
+    if result == :accepts { survives_nursing(shed.ewes[ewe_id], shed.lambs[lamb_id]) }
+  }
 
   (ewe, lamb) = (shed.ewes[ewe_id], shed.lambs[lamb_id])
   if ewe.accepts(lamb) {
-    return if ewe.keeps_for_good(lamb) { :accepts } else { :for_now }
+    return if lamb.bedding is none or ewe.keeps_for_good(lamb) { :accepts } else { :for_now }
   }
 
   if can_learn(shed, ewe_id, lamb_id) { :can_learn } else { :refuses }

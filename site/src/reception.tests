@@ -12,12 +12,25 @@ test "a ewe is said to be able to learn a lamb just when she then does" {
   expect promise == if shed.ewes[nell].licked.has(pip) { :can_learn } else { :refuses }
 }
 
-test "a licked lamb that her own milk will turn her against is only accepted for now" {
+test "a licked lamb from far away is accepted until dawn, though its smell never gets near hers" {
   var shed = far_lamb_licked()
-  expect shed.ewes[nell].licked.has(dot) and of(shed, nell, dot) == :for_now
+  expect shed.ewes[nell].licked.has(dot)
+  while not shed.is_dawn() {
+    expect of(shed, nell, dot) == :accepts and shed.lambs[dot].activity != :nudged
+    shed.tick()
+  }
+
+  // The circle that she learned ends at 289, and its feeds move a smell 7 or more from here.
+  expect shed.lambs[dot].coat.x == 283
+}
+
+test "in bedding, a licked lamb is accepted only for now, until its own smell is near hers" {
+  var shed = far_lamb_licked()
   run_until(edit shed, 100)
-  expect shed.lambs[dot].activity == :nudged and of(shed, nell, dot) == :refuses
   _ = shed.attempt(:rub(dot, nell))
+  expect shed.ewes[nell].would_keep(shed.lambs[dot]) and of(shed, nell, dot) == :for_now
+  run_until(edit shed, 179)
+  expect shed.lambs[dot].bedding is not none and of(shed, nell, dot) == :accepts
   run_until(edit shed, 200)
   expect of(shed, nell, dot) == :accepts
 }
