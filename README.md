@@ -30,7 +30,8 @@ only "for now" until its own smell is close to hers, and it may need another rub
 
 Your best results are kept in the browser, from the moment that a night reaches dawn. After a
 reload, a night that was under way comes back paused. The summer's screen doesn't. Closing the tab
-ends a night.
+ends a night. One that was saved under older rules is played again by today's, without any carry or
+bottle that the lamb no longer needs.
 
 An upright phone has no room for the diary, and shows the map below an open card.
 

@@ -1,7 +1,7 @@
 // What's saved of a night that's under way. The same deal and the same moves always lead to the
 // same shed, so those are all that it takes to bring one back.
 import json { Json }
-import ./chores { Chore }
+import ./chores { Chore, Snag }
 import ./nights { Night }
 import ./shed { Shed }
 
@@ -13,10 +13,15 @@ pub fn Journal.replay(self) -> Shed? {
   var shed = @night.begin(@seed)
   for move in @moves {
     if not run_to(edit shed, move.minute) or not names_animals_in(shed, move.chore) { return none }
-    if shed.attempt(move.chore) is not none { return none }
+    if shed.attempt(move.chore) is some(snag) and not is_needless(move.chore, snag) { return none }
   }
 
   if run_to(edit shed, @minute) { shed } else { none }
+}
+
+// A night may have been saved under older rules, by which a lamb wandered off or went hungry.
+fn is_needless(chore: Chore, snag: Snag) -> Bool {
+  (chore, snag) is (:carry(_, _), :already_there) | (:bottle(_), :not_hungry(_))
 }
 
 // Returns false if that minute is already past, or is after dawn.

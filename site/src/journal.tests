@@ -35,3 +35,14 @@ test can_replay {
   10, :pen(6, 0), 10             => false
   10, :turn_out(0), 10           => false
 }
+
+// When this was saved, Peggy's milk had turned her against Bean, who wandered off and got hungry.
+test "a night that was saved under older rules comes back, without the moves that aren't needed" {
+  (bean, peggy) = (2, 6)
+  saved = `{"night":"rush","seed":5,"minute":175,"moves":[`
+    + `{"minute":160,"chore":{"carry":[2,{"beside":6}]}},`
+    + `{"minute":160,"chore":{"pen":[6,0]}},{"minute":170,"chore":{"bottle":2}}]}`
+  shed = json.decode<Journal>(saved).replay() else panic("the night was lost")
+  expect (shed.minute, shed.bottles, shed.lambs[bean].place) == (175, 3, :beside(peggy))
+  expect shed.pens.holds(peggy)
+}
