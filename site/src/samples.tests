@@ -3,6 +3,7 @@ import random { Rng }
 import ./advice
 import ./chores { Chore }
 import ./ewe { Ewe }
+import ./lamb { EweId, Place }
 import ./scent { Scent }
 import ./shed { Birth, Shed }
 
@@ -56,6 +57,37 @@ pub fn far_lamb_licked() -> Shed {
   run_until(edit shed, 3)
   _ = shed.attempt(:carry(dot, :beside(nell)))
   run_until(edit shed, 14)
+  shed
+}
+
+// How a ewe stands to a lamb that smells of nothing. A willing one can feed two, a dry one accepts
+// its smell, and a stranger has milk but refuses it.
+pub type Standing = willing | dry | stranger
+
+pub data Left { mother: EweId, place: Place, empty_minutes: Int = 0 }
+
+// A shed at dawn with these lambs in it, oldest first. They smell of nothing, and have spent the
+// night under the lamp, on bottles. Each ewe needs to have borne one, or she has learned no smell.
+pub fn at_dawn(standings: [Standing], lambs: [Left]) -> Shed {
+  ewes = List.filled_by(standings.size, id => {
+    smell = Scent { x: if standings[id] == :stranger { 900 } else { 0 }, y: 0 }
+    Ewe("Ewe {id}", :white, smell, :steady, if standings[id] == :dry { 0 } else { 2 })
+  })
+
+  births = List.filled_by(lambs.size, id => {
+    Birth { name: "Lamb {id}", mother: lambs[id].mother, minute: 1, coat: scent.plain }
+  })
+
+  var shed = Shed(ewes, births, 150, 100, 0)
+  while not shed.is_dawn() {
+    for id in shed.lamb_ids() {
+      _ = shed.attempt(:carry(id, if shed.minute == 149 { lambs[id].place } else { :lamp }))
+      if shed.lambs[id].empty_minutes == lambs[id].empty_minutes { _ = shed.attempt(:bottle(id)) }
+    }
+
+    shed.tick()
+  }
+
   shed
 }
 

@@ -1,5 +1,5 @@
 import ./lamb { Place }
-import ./samples { dot, maud, nell, run_until, two_penned_ewes }
+import ./samples { Left, Standing, at_dawn, dot, maud, nell, run_until, two_penned_ewes }
 import ./scent { Scent }
 import ./shed { Birth }
 
@@ -46,9 +46,6 @@ test "a lamb that no ewe learned is raised on the bottle" {
   run_until(edit shed, 400)
   expect summary(shed) == [(maud, :thriving, 32), (none, :bottle_fed, 16), (nell, :thriving, 32)]
 }
-
-// How a ewe stands to Pip. A dry one accepts its smell, and a stranger has milk but refuses it.
-type Standing = willing | dry | stranger
 
 // Each ewe has a lamb that smells like her. Then Pip is born, just before dawn.
 fn pip_at_dawn(standings: [Standing], mother: EweId, place: Place) -> Shed {
@@ -97,6 +94,43 @@ test "three lambs on milk for two get a third each, and all are thin" {
   for lamb in grown {
     expect (lamb.raised_by, lamb.liters, lamb.outcome, lamb.kilos) == (1, 53, :thin, 25)
   }
+}
+
+const a = 0
+const b = 1
+const dry_ewe = 2
+
+// A and B can each feed two. A has two lambs beside her, and B has one. Then come these.
+fn with_a_full(younger: [Left]) -> List<(EweId?, Int)> {
+  settled = [a, a, b].map(ewe => Left { mother: ewe, place: :beside(ewe) })
+  shed = at_dawn([:willing, :willing, :dry], settled + younger)
+  flock(shed).map(grown => (grown.raised_by, grown.kilos))
+}
+
+test "a stray goes to the ewe who has room, even if its own mother would have it" {
+  expect with_a_full([Left { mother: each(dry_ewe, a), place: :lamp }])
+    == [(a, 32), (a, 32), (b, 32), (b, 32)]
+}
+
+test "the older stray gets the last place, and the younger goes to the first willing ewe" {
+  stray = Left { mother: dry_ewe, place: :lamp }
+  expect with_a_full([stray, stray]) == [(a, 25), (a, 25), (b, 32), (b, 32), (a, 25)]
+}
+
+test "a lamb that's beside a willing ewe has its place before an older stray chooses" {
+  stray = Left { mother: dry_ewe, place: :lamp }
+  expect with_a_full([stray, Left { ..stray, place: :beside(b) }])
+    == [(a, 25), (a, 25), (b, 32), (a, 25), (b, 32)]
+}
+
+test "when no ewe has room, a stray still tries its own mother first" {
+  stray = Left { mother: b, place: :lamp }
+  expect with_a_full([stray, stray]) == [(a, 32), (a, 32), (b, 25), (b, 25), (b, 25)]
+}
+
+test "lambs stay in a crowd, though another ewe has room" {
+  shed = at_dawn([:willing, :willing], [a, a, b].map(mother => Left { mother, place: :beside(a) }))
+  expect summary(shed) == [(a, :thin, 25), (a, :thin, 25), (a, :thin, 25)]
 }
 
 expect [0, 6, 7, 8, 9, 10].map(thriving => stars(thriving, 10)) == [0, 0, 1, 1, 2, 3]
