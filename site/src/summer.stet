@@ -38,6 +38,11 @@ pub fn flock(shed: Shed) -> List<Grown> {
   // Each lamb is raised by the first ewe that it tries who will have it.
   claim every id, grown in result { is_first_willing(shed.ewes, shed.lambs[id], grown.raised_by) }
 
+  // No stray joins a ewe who's full while another who's willing is left with room.
+  claim every id in 0..result.size {
+    crowds_only_if_it_must(shed, result.map(grown => grown.raised_by), id)
+  }
+
   // A ewe's lambs share her milk evenly, up to the 80 liters that each wants.
   claim every grown in result {
     grown.liters
@@ -105,6 +110,35 @@ spec fn is_first_willing(ewes: [Ewe], lamb: Lamb, choice: EweId?) -> Bool {
   chosen < ewes.size and will_have(ewes[chosen], lamb) and every id, ewe in ewes {
     if will_have(ewe, lamb) { turn(lamb, chosen) <= turn(lamb, id) }
   }
+}
+
+spec fn crowds_only_if_it_must(shed: Shed, mothers: [EweId?], id: Int) -> Bool {
+  require 0 <= id < mothers.size == shed.lambs.size
+
+  lamb = shed.lambs[id]
+  chosen = mothers[id] else return true
+  stays_with(shed, lamb, chosen)
+    or had_room(shed, mothers, id, chosen)
+    or every other, ewe in shed.ewes {
+      if will_have(ewe, lamb) { mothers.count(mother => mother == other) >= ewe.udder.feeds }
+    }
+}
+
+// When a stray comes to choose, a ewe has the older lambs that she'll raise, and any younger ones
+// that stay with her.
+spec fn had_room(shed: Shed, mothers: [EweId?], id: Int, ewe: Int) -> Bool {
+  require 0 <= id <= mothers.size and id <= shed.lambs.size
+
+  older = mothers[..id].count(mother => mother == ewe)
+  younger = shed.lambs[id..].count(lamb => stays_with(shed, lamb, ewe))
+  0 <= ewe < shed.ewes.size and older + younger < shed.ewes[ewe].udder.feeds
+}
+
+spec fn stays_with(shed: Shed, lamb: Lamb, ewe: Int) -> Bool {
+  lamb.place is :beside(host)
+    and host == ewe
+    and host < shed.ewes.size
+    and will_have(shed.ewes[host], lamb)
 }
 
 // A lamb tries the ewes from the lowest turn to the highest.
