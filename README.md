@@ -80,9 +80,16 @@ that the night's list of births gives it, that nothing changes that list or remo
 the summer flock and the flock book's lines name the same ewe.
 
 **Only real adoptions last.** It's proved that a dry ewe raises no lamb, and that no ewe raises one
-whose own smell, without bedding, she'd refuse at dawn. So is that a lamb goes to the first ewe
-who'll have it, in the order given below, and to the bottle only if none will. It's also proved that
-a ewe's lambs share her summer milk evenly, up to 80 liters each, and never get more than she makes.
+whose own smell, without bedding, she'd refuse at dawn. It's also proved that a ewe's lambs share
+her summer milk evenly, up to 80 liters each, and never get more than she makes.
+
+**At dawn no stray joins a ewe who's full while another who's willing has room.** A ewe is willing
+if she has milk and accepts the lamb's own smell, and has room if she has fewer lambs so far than
+she can feed. First, every lamb beside a willing ewe stays with her, even in a crowd. Then the rest
+choose, oldest first. Each tries its birth mother, and then the other ewes in the order that they
+lay as the night began, and takes the first who's willing and has room. If no willing ewe has room
+it takes the first willing one, and if none is willing, the bottle. All of that is proved. It isn't
+always the best sharing, since an older stray can take the only place that a younger one had.
 
 **Pens hold.** It's proved that unless you carry it, a lamb only moves from one ewe in the open
 straw to another, and that a ewe goes into a pen or out of one only when you lead her.
@@ -104,9 +111,6 @@ checked at run time wherever they aren't proved.
 - The oldest lamb sucks first. So the youngest can stay empty for a while even after a crowd is
   thinned to "just enough", and a bottle is the remedy.
 - Sips under 3 ml don't add up. Only each whole 3 ml of one minute's feed changes a lamb's smell.
-- At dawn a lamb stays with the ewe that it's beside, if she has milk and accepts its own smell. If
-  not, it tries its birth mother, and then the other ewes in the order that they lay as the night
-  began. A ewe's lambs share her milk evenly.
 
 ## The code
 

@@ -36,7 +36,9 @@ pub fn flock(shed: Shed) -> List<Grown> {
   }
 
   // Each lamb is raised by the first ewe that it tries who will have it.
-  claim every id, grown in result { is_first_willing(shed.ewes, shed.lambs[id], grown.raised_by) }
+  claim every id, grown in result {
+    is_first_choice(shed, result.map(other => other.raised_by)[..id], grown.raised_by)
+  }
 
   // No stray joins a ewe who's full while another who's willing is left with room.
   claim every id in 0..result.size {
@@ -53,7 +55,7 @@ pub fn flock(shed: Shed) -> List<Grown> {
       }
   }
 
-  mothers = List.filled_by(shed.lambs.size, id => summer_mother(shed, id))
+  mothers = summer_mothers(shed)
   shares = List.filled_by(shed.ewes.size, ewe => {
     share(shed.ewes[ewe].udder.feeds, mothers.count(mother => mother == ewe))
   })
@@ -82,34 +84,108 @@ spec fn liters_given(flock: [Grown], ewe: Int) -> Int {
   flock.sum(grown => if grown.raised_by == ewe { grown.liters } else { 0 })
 }
 
-// A lamb tries the ewe that it was left with, then its birth mother, and then all the rest.
-pub fn summer_mother(shed: Shed, id: LambId) -> EweId? {
-  claim if result is some(ewe) {
-    ewe < shed.ewes.size and will_have(shed.ewes[ewe], shed.lambs[id])
+// Who raises each lamb. Those beside a willing ewe stay with her, and then the strays choose,
+// oldest first.
+fn summer_mothers(shed: Shed) -> List<EweId?> {
+  claim result.size == shed.lambs.size
+  claim every id, mother in result { is_first_choice(shed, result[..id], mother) }
+  claim every id in 0..result.size { crowds_only_if_it_must(shed, result, id) }
+
+  var room = List.filled_by(shed.ewes.size, ewe => {
+    shed.ewes[ewe].udder.feeds - shed.lambs.count(lamb => host(shed, lamb) == ewe)
+  })
+
+  var mothers = List<EweId?>()
+  for id, lamb in shed.lambs {
+    invariant mothers.size == id and room.size == shed.ewes.size
+    invariant every ewe, left in room { left == room_left(shed, mothers, ewe) }
+    invariant every at, mother in mothers { is_first_choice(shed, mothers[..at], mother) }
+
+    // A ewe's room only ever shrinks.
+    invariant every at in 0..id {
+      every ewe, left in room { left <= room_left(shed, mothers[..at], ewe) }
+    }
+
+    if host(shed, lamb) is some(ewe) {
+      mothers.push(ewe)
+    } else {
+      mother = strays_choice(shed, lamb, room)
+      if mother is some(ewe) { room[ewe] -= 1 }
+      mothers.push(mother)
+    }
   }
 
-  // It's only left to the bottle if no ewe in milk will have it.
-  claim if result is none {
-    every ewe in shed.ewes { not will_have(ewe, shed.lambs[id]) }
-  }
-
-  claim is_first_willing(shed.ewes, shed.lambs[id], result)
-
-  lamb = shed.lambs[id]
-  if lamb.place is :beside(ewe) and would_raise(shed, ewe, id) { return ewe }
-  if would_raise(shed, lamb.birth_mother, id) { return lamb.birth_mother }
-  for ewe in 0..shed.ewes.size {
-    if would_raise(shed, ewe, id) { return ewe }
-  }
-
-  none
+  mothers
 }
 
-spec fn is_first_willing(ewes: [Ewe], lamb: Lamb, choice: EweId?) -> Bool {
-  chosen = choice else return every ewe in ewes { not will_have(ewe, lamb) }
-  chosen < ewes.size and will_have(ewes[chosen], lamb) and every id, ewe in ewes {
-    if will_have(ewe, lamb) { turn(lamb, chosen) <= turn(lamb, id) }
+// The ewe that it's beside, if she's willing.
+fn host(shed: Shed, lamb: Lamb) -> EweId? {
+  if lamb.place is :beside(ewe) and would_raise(shed, ewe, lamb) { ewe } else { none }
+}
+
+fn strays_choice(shed: Shed, lamb: Lamb, room: [Int]) -> EweId? {
+  require room.size == shed.ewes.size
+  claim if result is none {
+    every ewe in shed.ewes { not will_have(ewe, lamb) }
   }
+
+  claim if result is some(chosen) {
+    chosen < shed.ewes.size and will_have(shed.ewes[chosen], lamb)
+  }
+
+  // A ewe who has room comes before one who's full, and its birth mother before the others.
+  claim if result is some(chosen) {
+    every id, ewe in shed.ewes {
+      if will_have(ewe, lamb) {
+        if (room[chosen] > 0) == (room[id] > 0) {
+          order(lamb, chosen) <= order(lamb, id)
+        } else {
+          room[chosen] > 0
+        }
+      }
+    }
+  }
+
+  willing = ([lamb.birth_mother] + shed.ewe_ids()).filter(ewe => would_raise(shed, ewe, lamb))
+  willing.first_where(ewe => room[ewe] > 0) else willing.first()
+}
+
+fn would_raise(shed: Shed, ewe: EweId, lamb: Lamb) -> Bool {
+  shed.ewes[ewe].udder.feeds > 0 and shed.ewes[ewe].would_keep(lamb)
+}
+
+// Below, `older` says who raises each lamb that's older than the one that's choosing. A lamb is
+// only left to the bottle if no ewe in milk will have it.
+spec fn is_first_choice(shed: Shed, older: [EweId?], choice: EweId?) -> Bool {
+  require older.size < shed.lambs.size
+
+  lamb = shed.lambs[older.size]
+  chosen = choice else return every ewe in shed.ewes { not will_have(ewe, lamb) }
+  chosen < shed.ewes.size and will_have(shed.ewes[chosen], lamb) and every id, ewe in shed.ewes {
+    if will_have(ewe, lamb) { turn(shed, older, chosen) <= turn(shed, older, id) }
+  }
+}
+
+// A lamb tries the ewes from the lowest turn to the highest: the one that it's beside, then those
+// who have room, and then those who are full.
+spec fn turn(shed: Shed, older: [EweId?], ewe: EweId) -> Int {
+  require older.size < shed.lambs.size and ewe < shed.ewes.size
+
+  lamb = shed.lambs[older.size]
+  if lamb.place == :beside(ewe) { return 0 }
+  order(lamb, ewe) + if room_left(shed, older, ewe) > 0 { 0 } else { 2 + shed.ewes.size }
+}
+
+spec fn order(lamb: Lamb, ewe: Int) -> Int {
+  if lamb.birth_mother == ewe { 1 } else { 2 + ewe }
+}
+
+// So far she has the older lambs that she'll raise, and any of the rest that stay with her.
+spec fn room_left(shed: Shed, older: [EweId?], ewe: Int) -> Int {
+  require older.size <= shed.lambs.size and 0 <= ewe < shed.ewes.size
+
+  staying = shed.lambs[older.size..].count(lamb => stays_with(shed, lamb, ewe))
+  shed.ewes[ewe].udder.feeds - older.count(mother => mother == ewe) - staying
 }
 
 spec fn crowds_only_if_it_must(shed: Shed, mothers: [EweId?], id: Int) -> Bool {
@@ -118,41 +194,19 @@ spec fn crowds_only_if_it_must(shed: Shed, mothers: [EweId?], id: Int) -> Bool {
   lamb = shed.lambs[id]
   chosen = mothers[id] else return true
   stays_with(shed, lamb, chosen)
-    or had_room(shed, mothers, id, chosen)
+    or (chosen < shed.ewes.size and room_left(shed, mothers[..id], chosen) > 0)
     or every other, ewe in shed.ewes {
       if will_have(ewe, lamb) { mothers.count(mother => mother == other) >= ewe.udder.feeds }
     }
 }
 
-// When a stray comes to choose, a ewe has the older lambs that she'll raise, and any younger ones
-// that stay with her.
-spec fn had_room(shed: Shed, mothers: [EweId?], id: Int, ewe: Int) -> Bool {
-  require 0 <= id <= mothers.size and id <= shed.lambs.size
-
-  older = mothers[..id].count(mother => mother == ewe)
-  younger = shed.lambs[id..].count(lamb => stays_with(shed, lamb, ewe))
-  0 <= ewe < shed.ewes.size and older + younger < shed.ewes[ewe].udder.feeds
-}
-
 spec fn stays_with(shed: Shed, lamb: Lamb, ewe: Int) -> Bool {
-  lamb.place is :beside(host)
-    and host == ewe
-    and host < shed.ewes.size
-    and will_have(shed.ewes[host], lamb)
-}
-
-// A lamb tries the ewes from the lowest turn to the highest.
-spec fn turn(lamb: Lamb, ewe: EweId) -> Int {
-  if lamb.place == :beside(ewe) { 0 } else if lamb.birth_mother == ewe { 1 } else { 2 + ewe }
+  lamb.place is :beside(at) and at == ewe and at < shed.ewes.size and will_have(shed.ewes[at], lamb)
 }
 
 // The claims use this and not `would_raise`, so that a slip there can't change them too.
 spec fn will_have(ewe: Ewe, lamb: Lamb) -> Bool {
   ewe.udder.feeds > 0 and ewe.nose.accepts(lamb.coat)
-}
-
-fn would_raise(shed: Shed, ewe: EweId, id: LambId) -> Bool {
-  shed.ewes[ewe].udder.feeds > 0 and shed.ewes[ewe].would_keep(shed.lambs[id])
 }
 
 // Her lambs share her milk evenly, and none takes more than it wants.

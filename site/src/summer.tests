@@ -47,7 +47,7 @@ test "a lamb that no ewe learned is raised on the bottle" {
   expect summary(shed) == [(maud, :thriving, 32), (none, :bottle_fed, 16), (nell, :thriving, 32)]
 }
 
-// Each ewe has a lamb that smells like her. Then Pip is born, just before dawn.
+// Each ewe is penned with a lamb that smells like her. Then Pip is born, just before dawn.
 fn pip_at_dawn(standings: [Standing], mother: EweId, place: Place) -> Shed {
   var ewes = List<Ewe>(), births = List<Birth>()
   for id, standing in standings {
@@ -58,9 +58,9 @@ fn pip_at_dawn(standings: [Standing], mother: EweId, place: Place) -> Shed {
 
   births.push(Birth { name: "Pip", mother, minute: 50, coat: scent.plain })
   var shed = Shed(ewes, births, 51, 0, 0)
+  for ewe in shed.ewe_ids() { _ = shed.attempt(:pen(ewe, ewe)) }
   run_until(edit shed, 50)
   _ = shed.attempt(:carry(standings.size, place))
-  if place is :beside(ewe) { _ = shed.attempt(:pen(ewe, 0)) }
   shed.tick()
   shed
 }
@@ -77,13 +77,15 @@ test "a dry ewe raises no lamb, even her own that she accepts and has beside her
 }
 
 // The ewe beside Pip has the highest id, and its mother the next, so going by ids alone is wrong.
+// A dry ewe's first lamb is a stray too, and takes a place before Pip chooses.
 test who_raises_pip {
   [:willing, :willing, :willing], 1, :beside(2)   => 2
   [:willing, :willing, :stranger], 1, :beside(2)  => 1
   [:willing, :willing, :dry], 1, :beside(2)       => 1
   [:willing, :willing, :willing], 1, :lamp        => 1
   [:willing, :stranger, :stranger], 1, :beside(2) => 0
-  [:willing, :dry, :willing], 1, :lamp            => 0
+  [:willing, :stranger, :willing], 1, :lamp       => 0
+  [:willing, :dry, :willing], 1, :lamp            => 2
   [:dry, :stranger, :willing], 1, :beside(1)      => 2
   [:dry, :stranger, :stranger], 1, :beside(2)     => none
 }
