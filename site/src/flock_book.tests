@@ -1,6 +1,8 @@
 import random
 import ./nights { Night }
-import ./samples { dot, maud, muddle_through_a_minute, nell, run_until, two_penned_ewes }
+import ./samples {
+  Left, at_dawn, dot, maud, muddle_through_a_minute, nell, run_until, two_penned_ewes,
+}
 
 fn book(take shed: Shed) -> List<Line> {
   run_until(edit shed, 400)
@@ -38,6 +40,32 @@ test "a setback is given in minutes" {
   _ = shed.attempt(:carry(dot, :beside(nell)))
   _ = shed.attempt(:rub(dot, nell))
   expect book(shed)[dot].story == "Set back by 50 minutes on an empty belly."
+}
+
+fn weights_and_stories(shed: Shed) -> List<(Int, Text)> {
+  lines(shed, summer.flock(shed)).map(line => (line.kilos, line.story))
+}
+
+test "a thin lamb that's lighter for its hunger says so, and the others don't" {
+  crowd = [(0, 50), (0, 44), (1, 0)].map(((mother, empty_minutes)) => Left {
+    mother,
+    place: :beside(0),
+    empty_minutes,
+  })
+
+  expect weights_and_stories(at_dawn([:willing, :willing], crowd)) == [
+    (20, "Thin, as one of 3 lambs on milk for 2. Set back by 50 minutes on an empty belly."),
+    (25, "Thin, as one of 3 lambs on milk for 2."),
+    (25, "Thin, as one of 3 lambs on milk for 2."),
+  ]
+}
+
+test "so does a bottle lamb" {
+  unwanted = [45, 44].map(empty_minutes => Left { mother: 0, place: :lamp, empty_minutes })
+  expect weights_and_stories(at_dawn([:stranger], unwanted)) == [
+    (16, "No ewe in milk knew its smell. Set back by 45 minutes on an empty belly."),
+    (21, "No ewe in milk knew its smell."),
+  ]
 }
 
 test "an adoption is only said to have held if the lamb was with that ewe at dawn" {
