@@ -92,3 +92,28 @@ test "every line agrees with where the lamb was left, and who raised it" (night:
     expect has_parted == (left_with is not none and not has_stayed)
   }
 }
+
+// What a reader would work out from a story alone.
+fn weight_by(story: Str) -> Int {
+  fed = if story.cut_text("as one of ").1 is some(crowd) {
+    numbers = crowd.words().list().filter_map(word => word.replace(".", "").to_int())
+    12 + 80 * numbers[1] / numbers[0] / 4
+  } else if story.contains("No ewe in milk") {
+    21
+  } else {
+    32
+  }
+
+  if story.contains("Set back") { fed - 5 } else { fed }
+}
+
+test "every lamb's story accounts for its weight" (night: Night, seed: u32) {
+  var shed = night.begin(seed), dice = random.new(seed)
+  while not shed.is_dawn() { muddle_through_a_minute(edit shed, edit dice, shed.dawn) }
+  for id, line in lines(shed, summer.flock(shed)) {
+    expect weight_by(line.story) == line.kilos
+    minutes = shed.lambs[id].empty_minutes
+    ending = "Set back by {minutes} minutes on an empty belly."
+    expect line.story.ends_with(ending) == (minutes >= 45)
+  }
+}
