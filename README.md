@@ -103,6 +103,8 @@ checked at run time wherever they aren't proved.
 ## Choices that the brief left open
 
 - No lamb dies. One that goes short is thin or set back, and one that no ewe wants is bottle-fed.
+- 45 minutes on an empty belly cost a lamb 5 kg, even a thin or bottle-fed one. Its story in the
+  flock book then ends "Set back by N minutes on an empty belly."
 - The first scent that a ewe learns is her own, from the birth, which is why her bedding works. Her
   own lambs are born smelling a little different, so she may refuse one that wanders off unlicked.
 - During her window she turns no lamb away, but one that she doesn't know waits for milk until it's

@@ -21,9 +21,14 @@ pub fn lines(shed: Shed, flock: [Grown]) -> List<Line> {
       born_to: shed.ewes[grown.birth_mother].name,
       raised_by: if grown.raised_by is some(ewe) { shed.ewes[ewe].name } else { "the bottle" },
       kilos: grown.kilos,
-      story: parting(shed, id, grown) + growth(shed, id, flock),
+      story: story(shed, id, flock),
     }
   })
+}
+
+fn story(shed: Shed, id: LambId, flock: [Grown]) -> Text {
+  sentences = [parting(shed, id, flock[id]), growth(shed, id, flock), setback(shed, id, flock[id])]
+  sentences.filter(sentence => not sentence.is_empty()).join(" ")
 }
 
 // What became of the arrangement at dawn, if it didn't hold.
@@ -31,7 +36,7 @@ fn parting(shed: Shed, id: LambId, grown: Grown) -> Text {
   :beside(ewe) = shed.lambs[id].place else return ""
   if grown.raised_by == ewe { return "" }
   name = shed.ewes[ewe].name
-  if shed.ewes[ewe].udder.feeds == 0 { "{name} had no milk. " } else { "{name} wouldn't keep it. " }
+  if shed.ewes[ewe].udder.feeds == 0 { "{name} had no milk." } else { "{name} wouldn't keep it." }
 }
 
 fn growth(shed: Shed, id: LambId, flock: [Grown]) -> Text {
@@ -40,11 +45,16 @@ fn growth(shed: Shed, id: LambId, flock: [Grown]) -> Text {
   mouths = flock.count(other => other.raised_by == ewe)
   match grown.outcome {
     :thin => "Thin, as one of {mouths} lambs on milk for {shed.ewes[ewe].udder.feeds}."
-    :set_back => "Set back by {shed.lambs[id].empty_minutes} minutes on an empty belly."
+    :set_back => ""  // Its setback is all that there is to tell.
     _ if not grown.is_fostered() => "Thrived."
     _ if shed.lambs[id].place == :beside(ewe) => "The adoption held, and it thrived."
     else => "{shed.ewes[ewe].name} took it in at dawn, and it thrived."
   }
+}
+
+fn setback(shed: Shed, id: LambId, grown: Grown) -> Text {
+  if not grown.was_set_back { return "" }
+  "Set back by {shed.lambs[id].empty_minutes} minutes on an empty belly."
 }
 
 pub fn summary(flock: [Grown]) -> Text {

@@ -16,7 +16,13 @@ test "it says when an adoption came undone, and what that cost" {
   _ = shed.attempt(:rub(dot, nell))
   expect book(shed).map(line => (line.lamb, line.raised_by, line.kilos, line.story)) == [
     ("Pip", "Maud", 22, "Thin, as one of 2 lambs on milk for 1."),
-    ("Dot", "Maud", 17, "Nell wouldn't keep it. Thin, as one of 2 lambs on milk for 1."),
+    (
+      "Dot",
+      "Maud",
+      17,
+      "Nell wouldn't keep it. Thin, as one of 2 lambs on milk for 1. "
+        + "Set back by 255 minutes on an empty belly.",
+    ),
     ("Fig", "Nell", 32, "Thrived."),
   ]
 }
@@ -27,7 +33,11 @@ test "a bottle lamb still has its birth mother in the book" {
   _ = shed.attempt(:carry(dot, :lamp))
   line = book(shed)[dot]
   expect (line.born_to, line.raised_by, line.story)
-    == ("Maud", "the bottle", "No ewe in milk knew its smell.")
+    == (
+      "Maud",
+      "the bottle",
+      "No ewe in milk knew its smell. Set back by 337 minutes on an empty belly.",
+    )
 }
 
 test "a setback is given in minutes" {

@@ -16,7 +16,7 @@ const kilos_lost_to_setback = 5
 
 pub type Outcome = thriving | set_back | thin | bottle_fed
 
-pub data Grown { birth_mother: EweId, raised_by: EweId?, liters: Int, outcome: Outcome, kilos: Int }
+pub data Grown { birth_mother: EweId, raised_by: EweId?, liters: Int, outcome: Outcome, was_set_back: Bool, kilos: Int }
 
 // Every lamb as it is in summer, in the order of their ids.
 pub fn flock(shed: Shed) -> List<Grown> {
@@ -229,7 +229,7 @@ fn grow(shed: Shed, id: LambId, raised_by: EweId?, liters: Int) -> Grown {
   }
 
   kilos = if was_set_back { fed - kilos_lost_to_setback } else { fed }
-  Grown { birth_mother: lamb.birth_mother, raised_by, liters, outcome, kilos }
+  Grown { birth_mother: lamb.birth_mother, raised_by, liters, outcome, was_set_back, kilos }
 }
 
 table outcome_of(has_mother: Bool, has_enough: Bool, was_set_back: Bool) -> Outcome {
