@@ -1,4 +1,5 @@
 import test_tabs { BoundingBox, BrowserTab, css, wait }
+import ./nights { Night }
 import ./playing { drawn, left_alone, pick }
 
 with test_tabs
@@ -35,4 +36,34 @@ test "on an upright phone, a lamb in the bottom row can be seen with its card" {
   expect_in_sight(tab, "Ivy")
   tab.tap("Close the record")
   expect tab.count(css("#card")) == 0
+}
+
+// The rush has the same floor as the first night on a phone, and Full moon has one more row.
+test "in a window of any shape, a card leaves its animal in sight wherever that goes" {
+  set_time_limit(120s)
+  night = each(Night.rush, Night.moon)
+  (width, height) = each((320, 568), (390, 800), (360, 1000), (700, 700), (768, 1024), (640, 360))
+  tab = left_alone(night.name, 5, 300)
+  tab.set_reduced_motion(true)
+  tab.resize(width, height)
+  shed = night.begin(5)
+  (ewes, lamb) = (shed.ewes.map(ewe => ewe.name), shed.births[0].name)
+
+  // These three and the last are in different rows, and then the last is led up to a pen.
+  for ewe in [ewes[0], ewes[3], ewes[6], ewes[ewes.size - 1]] {
+    pick(tab, ewe)
+    expect_in_sight(tab, ewe)
+  }
+
+  tab.click("Put her in a pen")
+  expect_in_sight(tab, ewes[ewes.size - 1])
+
+  pick(tab, lamb)
+  for button in ["Put under the lamp"] + ewes.map(ewe => "Carry to {ewe}") {
+    tab.click(button)
+    expect_in_sight(tab, lamb)
+  }
+
+  tab.scroll_by(css("aside"), 0.0, 2000.0)
+  expect_in_sight(tab, lamb)
 }
