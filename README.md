@@ -33,7 +33,9 @@ reload, a night that was under way comes back paused. The summer's screen doesn'
 ends a night. One that was saved under older rules is played again by today's, without any carry or
 bottle that the lamb no longer needs.
 
-An upright phone has no room for the diary, and shows the map below an open card.
+A card's name and close button stay in sight as it scrolls. On an upright phone it covers the end of
+the shed that its animal isn't in, changes ends if the animal does, and has the map at its foot.
+There's no room there for the diary.
 
 ## The rules that it keeps
 

@@ -1,5 +1,17 @@
 .record { display: grid; gap: 10px; outline: none }
-header { display: flex; align-items: center; gap: 10px; margin: 0 }
+
+/* The name and the close button stay in sight as the card scrolls, over the panel's padding. */
+header {
+  position: sticky;
+  top: -12px;
+  z-index: 1;
+  display: flex;
+  align-items: center;
+  gap: 10px;
+  margin: -6px 0;
+  padding: 6px 0;
+  background: var(--panel);
+}
 h2 { flex: 1; margin: 0; font-size: 1.5rem }
 .swatch { flex: none; width: 12px; height: 12px; border-radius: 50% }
 header .swatch { width: 20px; height: 20px }

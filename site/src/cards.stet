@@ -9,6 +9,7 @@ import ./lamb { EweId, LambId }
 import ./notes
 import ./reception
 import ./scent { Scent }
+import ./scent_map { ScentMap }
 import ./shed { Shed }
 import ./words
 
@@ -101,7 +102,7 @@ pub view EweCard(shed: Shed, id: EweId) {
 
 view Card(name: Str, scent: Scent, doing: Str, children: view()) {
   <section id="card" class="record" tabindex="-1" aria-label="{name}'s record">
-    <header>
+    <header id="card-name">
       <Swatch scent={scent}/>
       <h2>{name}</h2>
       <button class="ghost icon small" aria-label="Close the record" on.click={hand.put_away()}>
@@ -110,6 +111,9 @@ view Card(name: Str, scent: Scent, doing: Str, children: view()) {
     </header>
     <p class="doing">{doing}</p>
     children()
+
+    // An upright screen has no side panel for the map.
+    if hand.floor.is_tall { <ScentMap shed={game.shed} focus={hand.picked}/> }
   </section>
 }
 

@@ -1,5 +1,5 @@
 /* The height is fixed, so that a longer piece of advice doesn't move the shed under the pointer. */
-footer { grid-area: advice; display: flex; align-items: center; gap: 18px; height: 3.8rem; padding: 0 16px }
+footer { grid-area: advice; display: flex; align-items: center; gap: 18px; height: var(--advice-height); padding: 0 16px }
 label { flex: none; margin: 0 }
 footer p { margin: 0; font-family: var(--font-heading); font-size: 1.15rem; line-height: 1.2 }
 strong { color: #ffd98a; font-weight: 400 }
@@ -14,8 +14,4 @@ time { color: var(--muted-foreground); font-variant-numeric: tabular-nums; white
 @media (max-width: 900px) {
   footer { gap: 12px; padding: 0 10px }
   footer p { font-size: 0.95rem; line-height: 1.15 }
-}
-
-@media (max-width: 400px) {
-  footer { height: 4.6rem }
 }

@@ -75,6 +75,20 @@ pub fn Floor.bay_of(self, shed: Shed, place: Place) -> Bay {
   if shed.pens.pen_of(ewe) is some(pen) { @pen(pen) } else { @straw(ewe) }
 }
 
+// A share of the floor's box, at its top or its bottom.
+pub data Cover { is_at_top: Bool, share: F64 }
+
+// What a card can cover and leave this bay in sight. The rows are split in just one place, so that
+// a card's buttons stay still unless its animal crosses that line.
+pub fn Floor.cover_clear_of(self, bay: Bay) -> Cover {
+  line = wall_height + ((@height() / 2.0 - wall_height) / bay_height).round() * bay_height
+  is_at_top = bay.top >= line
+  depth = if is_at_top { line } else { @height() - line }
+
+  // In a box that's taller than the floor, the line is drawn nearer the middle.
+  Cover { is_at_top, share: min(depth / @height(), 0.5) }
+}
+
 pub fn Bay.center(self) -> Point { Point { x: @middle(), y: @top + bay_height / 2.0 } }
 
 pub fn Floor.bedding_spot(self, pen: PenId) -> Point {

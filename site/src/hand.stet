@@ -29,9 +29,10 @@ pub live chore = if (@piece, @point) is (some(piece), some(point)) {
   none
 }
 
+// This is what the style sheets call portrait.
 fn is_window_tall() -> Bool {
   (width, height) = Window.size()
-  width < height
+  width <= height
 }
 
 task follow_window {
@@ -79,6 +80,7 @@ fn cancel() { @grip = none }
 pub fn click(clicked: Piece) {
   if not @was_dragged {
     @picked = if @picked == clicked { none } else { clicked }
+    if @picked is not none { show_name() }
   }
 
   @was_dragged = false
@@ -88,6 +90,12 @@ pub fn click(clicked: Piece) {
 pub fn pick_by_key(chosen: Piece) {
   @picked = chosen
   Window.focus("card")
+  show_name()
+}
+
+// An upright screen's card opens at its top. In a low window, the map above it can fill the panel.
+fn show_name() {
+  if @is_tall { Window.scroll("panel", 0, 0) } else { Window.scroll_into_view("card-name") }
 }
 
 pub fn put_away() {

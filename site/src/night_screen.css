@@ -1,4 +1,5 @@
 .night {
+  --advice-height: 3.8rem;
   position: relative;
   display: grid;
   grid-template:
@@ -38,13 +39,15 @@ progress { flex: 1; min-width: 0 }
 .dawn p { max-width: 22em; margin: 0; font-size: 1.1rem }
 
 aside {
+  --panel: #271e17;
   grid-area: side;
   display: flex;
   flex-direction: column;
   gap: 14px;
   padding: 12px 16px 16px;
   overflow-y: auto;
-  background: #271e17;
+  scroll-padding-top: 60px;
+  background: var(--panel);
 }
 
 @media (max-width: 1100px) {
@@ -55,6 +58,10 @@ aside {
   .born { display: none }
 }
 
+@media (max-width: 400px) {
+  .night { --advice-height: 4.6rem }
+}
+
 /* On a phone that's on its side, the top bar and the advice need the whole width. */
 @media (max-width: 820px) {
   .night {
@@ -63,19 +70,20 @@ aside {
   }
 }
 
-/* On an upright screen the shed gets all the room, and a card slides up over it. */
+/* On an upright screen the shed gets all the room, and a card covers the end that its animal
+   isn't in. At the bottom, it covers the advice too. */
 @media (orientation: portrait) {
   .night { grid-template: "bar" auto "stage" minmax(0, 1fr) "advice" auto / minmax(0, 1fr) }
   header { gap: 8px; padding: 6px 8px }
   aside { display: none }
-  aside :global(figure) { order: 1 }
   aside.open {
     display: flex;
     position: absolute;
-    grid-area: auto;
-    inset: auto 0 0;
-    max-height: 52dvh;
+    grid-area: stage;
+    inset: auto 0 calc(-1 * var(--advice-height));
+    max-height: calc(var(--share) * 100% + var(--advice-height));
     border-radius: 18px 18px 0 0;
-    box-shadow: 0 -8px 30px rgb(0 0 0 / 0.5);
+    box-shadow: 0 0 24px rgb(0 0 0 / 0.5);
   }
+  aside.open.at-top { inset: 0 0 auto; max-height: calc(var(--share) * 100%); border-radius: 0 0 18px 18px }
 }

@@ -6,6 +6,7 @@ import ./counsel { Counsel, Diary }
 import ./game { Pace }
 import ./hand
 import ./help
+import ./lamb { Place }
 import ./scent_map { ScentMap }
 import ./screens
 import ./stage { Stage }
@@ -93,9 +94,21 @@ fn pace_icon(pace: Pace) -> icons.Drawing {
 
 view SidePanel() {
   live focus = if hand.piece is some(:lamb(_)) { hand.piece } else { hand.picked }
+  live place: Place? = match hand.picked {
+    some(:lamb(id)) => game.shed.lambs.get(id)?.place
+    some(:ewe(id)) => some(:beside(id))
+    else => none
+  }
 
-  <aside class.open={hand.picked is not none and hand.piece is none and not game.shed.is_dawn()}>
-    <ScentMap shed={game.shed} focus={@focus}/>
+  live cover = @place.map(place => hand.floor.cover_clear_of(hand.floor.bay_of(game.shed, place)))
+
+  <aside
+    id="panel"
+    class.open={hand.picked is not none and hand.piece is none and not game.shed.is_dawn()}
+    class.at-top={@cover?.is_at_top == true}
+    style.--share={@cover?.share}
+  >
+    if not hand.floor.is_tall { <ScentMap shed={game.shed} focus={@focus}/> }
     match hand.picked {
       some(:lamb(id)) => <LambCard shed={game.shed} id={id}/>
       some(:ewe(id)) => <EweCard shed={game.shed} id={id}/>

@@ -38,6 +38,33 @@ test "on an upright phone, a lamb in the bottom row can be seen with its card" {
   expect tab.count(css("#card")) == 0
 }
 
+test "a notice doesn't cover a card's name or its animal, at either end of a phone" {
+  tab = late_in_full_moon()
+  lamb = each("Ivy", "Bo")
+  tab.tap(drawn(lamb))
+  tab.click("Rub with Tilda's bedding")
+  wait(1s)
+  for target in [drawn(lamb), css("#card header")] {
+    expect not tab.bounding_box(css(".toast")).overlaps(tab.bounding_box(target))
+  }
+}
+
+test "a tap opens a card at its name, however far the last one was scrolled" {
+  tab = late_in_full_moon()
+  tab.tap(drawn("Ivy"))
+  tab.scroll_by(css("aside"), 0.0, 2000.0)
+  tab.tap(drawn("Bud"))
+  expect is_inside(tab.bounding_box(css("#card .doing")), tab.bounding_box(css("aside")))
+}
+
+test "on a small phone that's on its side, a tap brings the card's name out from under the map" {
+  tab = late_in_full_moon()
+  tab.resize(568, 320)
+  wait(1s)
+  tab.tap(drawn("Ivy"))
+  expect_in_sight(tab, "Ivy")
+}
+
 // The rush has the same floor as the first night on a phone, and Full moon has one more row.
 test "in a window of any shape, a card leaves its animal in sight wherever that goes" {
   set_time_limit(120s)

@@ -16,7 +16,14 @@ const kilos_lost_to_setback = 5
 
 pub type Outcome = thriving | set_back | thin | bottle_fed
 
-pub data Grown { birth_mother: EweId, raised_by: EweId?, liters: Int, outcome: Outcome, was_set_back: Bool, kilos: Int }
+pub data Grown {
+  birth_mother: EweId,
+  raised_by: EweId?,
+  liters: Int,
+  outcome: Outcome,
+  was_set_back: Bool,
+  kilos: Int,
+}
 
 // Every lamb as it is in summer, in the order of their ids.
 pub fn flock(shed: Shed) -> List<Grown> {
