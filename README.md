@@ -35,7 +35,7 @@ bottle that the lamb no longer needs.
 
 A card's name and close button stay in sight as it scrolls. On an upright phone it covers the end of
 the shed that its animal isn't in, changes ends if the animal does, and has the map at its foot.
-There's no room there for the diary.
+The diary is behind a button on the shed's wall there, and the night waits while it's open.
 
 ## The rules that it keeps
 
@@ -131,6 +131,6 @@ It's all in site/src.
 | The views | app, the three screens, and the rest, most with a style sheet beside them |
 
 The page uses Stet's look, icons, dialogs, toasts, shortcuts and data table. It leaves out
-extra/sortable, since animals are dropped on places in an SVG picture and aren't put in order. It
-leaves out `dialog.Sheet` for a phone's card, since that's modal and the shed has to stay in reach,
-and tooltips, since a card says more and works by touch.
+extra/sortable, since animals are dropped on places in an SVG picture and aren't put in order. A
+phone's diary is a `dialog.Sheet`, but its card isn't, since that's modal and the shed has to stay in
+reach. It leaves out tooltips, since a card says more and works by touch.

@@ -19,6 +19,8 @@ progress { flex: 1; min-width: 0 }
 .segmented { flex: none; flex-wrap: nowrap }
 
 .stage { grid-area: stage; position: relative; min-height: 0 }
+.stage > button { position: absolute; top: 2px; right: 8px }
+.diary-sheet > button { position: absolute; top: 12px; right: 12px }
 
 .dawn {
   position: absolute;

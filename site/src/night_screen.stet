@@ -22,7 +22,8 @@ action leave() {
 }
 
 pub view NightScreen() {
-  live is_interrupted = leave.running or help.is_open
+  var is_reading_diary = false
+  live is_interrupted = leave.running or help.is_open or @is_reading_diary
 
   task keep_time {
     run while game.pace != :paused and not game.shed.is_dawn() and not @is_interrupted
@@ -37,12 +38,29 @@ pub view NightScreen() {
   <div class="night">
     <TopBar/>
     <div class="stage">
+      // An upright screen has no side panel, so its diary hangs on the shed's wall.
+      if hand.floor.is_tall {
+        <button class="small" on.click={@is_reading_diary = true}>
+          <Icon name={icons.book_open}/>
+          "Diary"
+        </button>
+      }
       <Stage/>
       if game.shed.is_dawn() { <Dawn/> }
     </div>
     <Counsel/>
     <SidePanel/>
+    if @is_reading_diary { <DiarySheet on.close={@is_reading_diary = false}/> }
   </div>
+}
+
+view DiarySheet(on.close) {
+  <dialog.Sheet side={:bottom} class="diary-sheet" aria-label="Diary" on.close={on.close()}>
+    <button class="ghost icon small" aria-label="Close the diary" on.click={on.close()}>
+      <Icon name={icons.x}/>
+    </button>
+    <Diary shed={game.shed}/>
+  </dialog.Sheet>
 }
 
 view Dawn() {

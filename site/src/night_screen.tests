@@ -94,3 +94,38 @@ test "in a window of any shape, a card leaves its animal in sight wherever that 
   tab.scroll_by(css("aside"), 0.0, 2000.0)
   expect_in_sight(tab, lamb)
 }
+
+test "an upright phone has the same diary as a wide screen, by touch or by keyboard" {
+  tab = left_alone("moon", 5, each(300, 420))
+  lines = tab.texts(css(".diary li"))
+  expect lines.size == 9 and not tab.is_visible("Diary")
+  tab.resize(390, 800)
+  wait(1s)
+  tab.tap(drawn("Ivy"))
+  tab.press("escape")
+
+  tab.tap("Diary")
+  wait(1s)
+  expect tab.texts(css("dialog .diary li")) == lines
+  expect is_inside(tab.bounding_box(css("dialog .diary")), tab.bounding_box(css(".night")))
+  tab.tap("Close the diary")
+  expect tab.count(css("dialog")) == 0
+
+  tab.focus("How to play")
+  tab.press("tab")
+  tab.press("enter")
+  expect tab.texts(css("dialog .diary li")) == lines
+  tab.press("escape")
+  expect tab.count(css("dialog")) == 0 and tab.is_focused("Diary")
+}
+
+test "the night waits while the diary covers it" {
+  tab = late_in_full_moon()
+  tab.click("Play")
+  tab.click("Diary")
+  wait(1m)
+  tab.click("Close the diary")
+  expect tab.texts(css(".clock")) == ["3:00 am"]
+  wait(750ms)
+  expect tab.texts(css(".clock")) == ["3:01 am"]
+}
