@@ -1,4 +1,4 @@
-import test_tabs { css, open_tab, wait }
+import test_tabs { css, open_blank_tab, open_tab, wait }
 import ./playing { pass }
 
 with test_tabs
@@ -58,7 +58,9 @@ test "on a phone that's on its side, the map doesn't cover the top bar's buttons
 
 test "in a window of any shape, the top bar's buttons and the advice are in plain view" {
   set_time_limit(120s)
-  tab = open_tab("/")
+  tab = open_blank_tab()
+  if each("mouse", "touch") == "touch" { tab.add_touch_screen() }
+  tab.visit("/")
   tab.click("A quiet start")
   tab.click("Pause")
   pass(tab, 70)
