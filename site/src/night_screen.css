@@ -89,3 +89,8 @@ aside {
   }
   aside.open.at-top { inset: 0 0 auto; max-height: calc(var(--share) * 100%); border-radius: 0 0 18px 18px }
 }
+
+/* Buttons are larger on a touch screen, and only just fit across the smallest phone. */
+@media (max-width: 350px) {
+  header { gap: 2px }
+}
