@@ -53,23 +53,24 @@ It's proved that no move of yours changes what she knows, a lamb's own smell or 
 temper's tolerance, when a lamb is hungry, and whom she licks and feeds first are only tested.
 
 **Her own milk never turns her against a lamb that wears no bedding.** If a minute's feed would take
-its smell to one that she refuses, the smell stays as it was, and it still gets the milk. That's
-proved for each minute of the whole shed. So is that the verdict is "accepts" whenever she accepts
-such a lamb. A lamb in bedding has no such protection, but it's proved that if its verdict is
-"accepts", no amount of her milk can take its own smell to one that she'd refuse. That it does get
-that verdict once its own smell is close to hers, and the verdict "can learn", are only tested.
+its smell to one that she refuses, the smell stays as it was. That's proved for each minute of the
+whole shed. It's also proved that such a feed is as large as any other, and that the verdict is
+"accepts" whenever she accepts a lamb without bedding. A lamb in bedding has no such protection, so
+a rub can unsettle one that she had accepted. But it's proved that if its verdict is "accepts", no
+amount of her milk can take its own smell to one that she'd refuse. That it does get that verdict
+once its own smell is close to hers, and the verdict "can learn", are only tested.
 
 **Bedding is only borrowed.** It's proved that a rub gives a lamb that ewe's smell, and that no
 other move touches its bedding. So is that it smells of nothing else for 30 minutes, and then 2%
 less of the bedding each minute until that's gone at 80, with nothing left on its own smell. When
 bedding is ready to lend is only tested.
 
-**Every other feed changes a lamb's smell.** It's proved that each whole 3 ml that it sucks in a
+**Otherwise nursing changes a lamb's smell.** It's proved that each whole 3 ml that it sucks in a
 minute takes its own smell 1% of the way to that ewe's, up to 4%, and that only licking can change
 it otherwise. That's rounded down, so a sip of under 3 ml does nothing. But it's proved that no feed
-takes the smell further from hers, and that such a feed of 3 ml or more always brings it closer
-while it's outside her tolerance of her own. How far licking moves it, and how long an adoption
-takes, are only tested.
+takes the smell further from hers, and that apart from the case above, 3 ml or more always brings
+it closer while it's outside her tolerance of her own. How far licking moves it, and how long an
+adoption takes, are only tested.
 
 **She never gives more milk than she has made.** That's proved for every udder, and so is how much
 she makes. For each lamb that she can feed, she gets 60 ml once, on lambing, and 3 ml a minute from
@@ -96,11 +97,11 @@ always the best sharing, since an older stray can take the only place that a you
 **Pens hold.** It's proved that unless you carry it, a lamb only moves from one ewe in the open
 straw to another, and that a ewe goes into a pen or out of one only when you lead her.
 
-Everything else is only tested: how often lambs wander, bottles, weights, stars, the advice,
-bringing a night back after a reload, and all that the page draws or says. Following the advice
-brings every lamb through on each night that the tests deal, but it isn't proved that every night
-can be won. Nor is it proved that the code never panics. Indexes, sums and `require` lines are
-checked at run time wherever they aren't proved.
+Everything else is only tested: how often lambs wander, bottles, weights, the flock book's stories,
+stars, the advice, bringing a night back after a reload, where a phone's card goes, and all else
+that the page draws or says. Following the advice brings every lamb through on each night that the
+tests deal, but it isn't proved that every night can be won. Nor is it proved that the code never
+panics. Indexes, sums and `require` lines are checked at run time wherever they aren't proved.
 
 ## Choices that the brief left open
 
@@ -132,5 +133,5 @@ It's all in site/src.
 
 The page uses Stet's look, icons, dialogs, toasts, shortcuts and data table. It leaves out
 extra/sortable, since animals are dropped on places in an SVG picture and aren't put in order. A
-phone's diary is a `dialog.Sheet`, but its card isn't, since that's modal and the shed has to stay in
-reach. It leaves out tooltips, since a card says more and works by touch.
+phone's diary is a `dialog.Sheet`, but its card isn't, since that's modal and the shed has to stay
+in reach. It leaves out tooltips, since a card says more and works by touch.

@@ -105,6 +105,12 @@ pub fn Ewe.meet(edit self, edit lamb: Lamb) {
     lamb.belly > old lamb.belly
   }
 
+  // One that wants milk gets all that it can take and she can give, whatever that does to its
+  // smell.
+  claim if is_welcome and (old lamb).wants_milk() {
+    lamb.suckled - old lamb.suckled == min(min(12, 240 - old lamb.belly), old @udder.stock())
+  }
+
   // Her own milk never turns her against a lamb that wears no bedding.
   claim if is_welcome and lamb.bedding is none { @nose.accepts(lamb.scent()) }
 

@@ -106,6 +106,8 @@ fn summer_mothers(shed: Shed) -> List<EweId?> {
   for id, lamb in shed.lambs {
     invariant mothers.size == id and room.size == shed.ewes.size
     invariant every ewe, left in room { left == room_left(shed, mothers, ewe) }
+
+    // Each choice was right when it was made, and a later one doesn't change what it went by.
     invariant every at, mother in mothers { is_first_choice(shed, mothers[..at], mother) }
 
     // A ewe's room only ever shrinks.
