@@ -1,5 +1,5 @@
 import test_tabs { css }
-import ./playing { first_night, go_on_to_summer, play_well }
+import ./playing { first_night, go_on_to_summer, left_alone, play_well }
 
 with test_tabs
 
@@ -30,4 +30,16 @@ test "a shepherd who sleeps through the first night earns no star" {
 
   // Only a lamb that thrived is drawn at the size of 32 kg.
   expect tab.count(css(`.grown[transform^="scale(1.39"]`)) == thriving
+}
+
+test "the flock book's longest stories can be read to the end, in a window of any width" {
+  tab = left_alone("moon", 5, 420)
+  tab.click("See them in summer")
+  story = "tbody tr:nth-child(4) td:last-child"
+  expect tab.texts(css(story))[0].ends_with("for 2. Set back by 257 minutes on an empty belly.")
+  for width in [320, 390, 768, 1280] {
+    tab.resize(width, 800)
+    (cell, book) = (tab.bounding_box(css(story)), tab.bounding_box(css(".book")))
+    expect cell.x + cell.width <= book.x + book.width and not tab.overflows_horizontally(css(story))
+  }
 }
