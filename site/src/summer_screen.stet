@@ -46,7 +46,7 @@ view FlockBook(lines: List<flock_book.Line>) {
     data_table.column("born_to", "Birth mother"),
     data_table.column("raised_by", "Raised by"),
     data_table.column("kilos", "Weight (kg)", numeric: true),
-    data_table.column("story", "How it went", sortable: false),
+    data_table.column("story", "How it went", sortable: false, cell_class: "wrap"),
   ]
   live table = data_table.table(lines, line => line.lamb, @columns)
 
