@@ -37,6 +37,35 @@ A card's name and close button stay in sight as it scrolls. On an upright phone 
 the shed that its animal isn't in, changes ends if the animal does, and has the map at its foot.
 The diary is behind a button on the shed's wall there, and the night waits while it's open.
 
+## Your flock
+
+"Your flock" on the title screen is five years with the same ewes. Each year has a night and a
+summer, and there's an autumn between years. The score is the total of lambs that thrived.
+
+**Spring.** A ewe keeps her name, face, temper and litter size for life. Her milk is how many lambs
+she can feed, and the eight founders have the litters and milk of The rush. A night has seven hours
+and four bottles, and every lamb is born in the first four hours. Places, smells and due times are
+dealt afresh each year, and a ewe starts with an empty udder, knowing no smell. No lamb shares a name
+with another of its year, or with any ewe that the flock has had so far.
+
+**Dawn.** Milk may be short, so a lamb under the lamp takes the bottle rather than a full ewe. When
+lambs outnumber the flock's milk, the advice has the extra ones under the lamp by dawn.
+
+**Autumn.** A ewe who raised three lambs or more, or more than her milk, has one less milk next
+spring. Otherwise, if she raised none or fewer than her milk, she has one more, up to three. You may
+keep up to two lambs that thrived and sell any ewes, so long as the flock ends with six to ten. A
+kept lamb has her birth mother's face and litter size, and the temper and this year's milk of the ewe
+who raised her. Nothing counts until you confirm.
+
+**The record** has every settled year's flock book, with who was kept and sold. It opens from the
+title and from autumn. The fifth dawn finishes the flock, and the title shows your best finished total.
+
+**Keeping it.** The browser keeps one flock, even when the tab closes. A year is settled at dawn. If
+you leave before that, the same deal begins again, though a reload brings the night back. If you
+leave after, you come back to that summer until its autumn is confirmed. Between tabs, the first dawn
+or confirmation counts, and the other tab says so and changes nothing. Starting a new flock asks
+first. If the saved flock can't be read, the title says so and offers a new one.
+
 ## The rules that it keeps
 
 **A ewe goes by a lamb's present scent.** It's proved that she accepts a scent just when it's within
