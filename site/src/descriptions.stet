@@ -14,6 +14,7 @@ pub fn lamb_doing(shed: Shed, id: LambId) -> Text {
     :waiting if reception.can_learn(shed, ewe, id) => "Waiting for {name} to lick it."
     :waiting => "{name} doesn't know this smell, and has no lick left for it."
     :licked => "{name} is licking it, and learning its smell."
+    :sucking if lamb.is_smell_held => "Nursing from {name}."
     :sucking => "Nursing from {name}, and taking on her smell."
     :rooting if makes_enough(shed, ewe) =>
       "{name} has run low on milk, but makes enough to catch up."

@@ -1,7 +1,9 @@
 import random
 import ./nights { Night }
 import ./reception
-import ./samples { dot, fig, maud, muddle_through_a_minute, nell, pip, run_until, two_penned_ewes }
+import ./samples {
+  dot, far_lamb_licked, fig, maud, muddle_through_a_minute, nell, pip, run_until, two_penned_ewes,
+}
 
 test "a lamb that its mother has licked already isn't said to be waiting for that" {
   var shed = two_penned_ewes()
@@ -32,6 +34,20 @@ test "a ewe is said to have too little milk only while she has too many lambs" {
   shed.tick()
   expect words.milk_status(shed, maud) == "just enough"
   expect lamb_doing(shed, pip) == "Maud has run low on milk, but makes enough to catch up."
+}
+
+test "a lamb is said to be taking on her smell until that's held, and not after" {
+  var shed = far_lamb_licked(), said = Set<Text>()
+  while not shed.is_dawn() {
+    coat = shed.lambs[dot].coat
+    shed.tick()
+    if shed.lambs[dot].activity != :sucking { continue }
+    doing = lamb_doing(shed, dot)
+    expect doing.contains("taking on her smell") == (shed.lambs[dot].coat != coat)
+    said.add(doing)
+  }
+
+  expect said.keys() == ["Nursing from Nell, and taking on her smell.", "Nursing from Nell."]
 }
 
 test "of any crowd in a ewe's window, she licks just those that she's said to" (

@@ -148,10 +148,9 @@ pub fn Ewe.meet(edit self, edit lamb: Lamb) {
 
   // A licked stranger's way to her own smell can cross a gap between the scents that she learned.
   share = amount / milk_per_percent
-  if lamb.bedding is not none or @nose.accepts(lamb.coat.toward(@scent, share)) {
-    lamb.take_on(@scent, share)
-  }
-
+  is_held = lamb.bedding is none and not @nose.accepts(lamb.coat.toward(@scent, share))
+  if not is_held { lamb.take_on(@scent, share) }
+  lamb.set_smell_held(is_held)
   lamb.set_activity(if amount >= mouthful / 2 { :sucking } else { :rooting })
 }
 

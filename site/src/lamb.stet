@@ -38,6 +38,9 @@ pub type Lamb {
   pub readonly coat: Scent,
   pub readonly bedding: Bedding? = none,
 
+  // Whether its latest feed left that smell as it was, since the ewe would have refused the new one.
+  pub readonly is_smell_held: Bool = false,
+
   pub readonly belly: Belly = belly_at_birth,
   pub readonly suckled: Int = 0,
   pub readonly empty_minutes: Int = 0,
@@ -90,6 +93,8 @@ pub fn Lamb.rub_with(edit self, scent: Scent) {
 }
 
 pub fn Lamb.take_on(edit self, scent: Scent, share: Percent) { @coat = @coat.toward(scent, share) }
+
+pub fn Lamb.set_smell_held(edit self, is_held: Bool) { @is_smell_held = is_held }
 
 pub fn Lamb.suck(edit self, milk: Size) {
   require milk <= full_belly - @belly
