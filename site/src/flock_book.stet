@@ -41,7 +41,7 @@ fn parting(shed: Shed, id: LambId, grown: Grown) -> Text {
 
 fn growth(shed: Shed, id: LambId, flock: [Grown]) -> Text {
   grown = flock[id]
-  ewe = grown.raised_by else return "No ewe in milk knew its smell."
+  ewe = grown.raised_by else return why_bottled(shed, id)
   mouths = flock.count(other => other.raised_by == ewe)
   match grown.outcome {
     :thin => "Thin, as one of {mouths} lambs on milk for {shed.ewes[ewe].udder.feeds}."
@@ -50,6 +50,11 @@ fn growth(shed: Shed, id: LambId, flock: [Grown]) -> Text {
     _ if shed.lambs[id].place == :beside(ewe) => "The adoption held, and it thrived."
     else => "{shed.ewes[ewe].name} took it in at dawn, and it thrived."
   }
+}
+
+fn why_bottled(shed: Shed, id: LambId) -> Str {
+  was_wanted = shed.ewe_ids().any(ewe => summer.would_raise(shed, ewe, shed.lambs[id]))
+  if was_wanted { "No ewe who'd have it had room." } else { "No ewe in milk knew its smell." }
 }
 
 fn setback(shed: Shed, id: LambId, grown: Grown) -> Text {

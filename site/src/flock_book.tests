@@ -78,6 +78,21 @@ test "so does a bottle lamb" {
   ]
 }
 
+test "on a flock's night, a bottle lamb's story says whether a full ewe would have had it" {
+  settled = Left { mother: 0, place: :beside(0) }
+  extras = [0, 45].map(empty_minutes => Left { mother: 0, place: :lamp, empty_minutes })
+  shed = at_dawn([:willing], [settled, settled] + extras, is_own_flock: true)
+  expect weights_and_stories(shed) == [
+    (32, "Thrived."),
+    (32, "Thrived."),
+    (21, "No ewe who'd have it had room."),
+    (16, "No ewe who'd have it had room. Set back by 45 minutes on an empty belly."),
+  ]
+
+  expect weights_and_stories(at_dawn([each(:stranger, :dry)], extras, is_own_flock: true))[0]
+    == (21, "No ewe in milk knew its smell.")
+}
+
 test "an adoption is only said to have held if the lamb was with that ewe at dawn" {
   var shed = two_penned_ewes()
   run_until(edit shed, 62)

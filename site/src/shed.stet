@@ -36,6 +36,9 @@ pub type Shed {
   pub readonly pens: Pens = Pens(),
   pub readonly bottles: Size,
   pub readonly diary: List<Entry> = [],
+
+  // In a flock that's kept from year to year, there may be more lambs than milk.
+  pub readonly is_own_flock: Bool,
 }
   // Each lamb's record names the ewe that bore it. Births are never rewritten, and no lamb is lost.
   claim @lambs.size <= @births.size
@@ -52,11 +55,12 @@ pub fn Shed.new(
   dawn: Int,
   bottles: Size,
   seed: Int,
+  is_own_flock: Bool = false,
 ) -> Shed {
   require ewes.sum(ewe => ewe.udder.given) == 0
   require births.all(birth => birth.mother < ewes.size)
 
-  Shed { ewes, births, dawn, bottles, seed }
+  Shed { ewes, births, dawn, bottles, seed, is_own_flock }
 }
 
 pub fn Shed.is_dawn(self) -> Bool { @minute >= @dawn }

@@ -47,7 +47,8 @@ pub fn flock(shed: Shed) -> List<Grown> {
     is_first_choice(shed, result.map(other => other.raised_by)[..id], grown.raised_by)
   }
 
-  // No stray joins a ewe who's full while another who's willing is left with room.
+  // No stray joins a ewe who's full, or takes the bottle, while one who's willing is left with
+  // room.
   claim every id in 0..result.size {
     crowds_only_if_it_must(shed, result.map(grown => grown.raised_by), id)
   }
@@ -135,11 +136,15 @@ fn host(shed: Shed, lamb: Lamb) -> EweId? {
 fn strays_choice(shed: Shed, lamb: Lamb, room: [Int]) -> EweId? {
   require room.size == shed.ewes.size
   claim if result is none {
-    every ewe in shed.ewes { not will_have(ewe, lamb) }
+    every id, ewe in shed.ewes {
+      not will_have(ewe, lamb) or (needs_room(shed, lamb) and room[id] <= 0)
+    }
   }
 
   claim if result is some(chosen) {
-    chosen < shed.ewes.size and will_have(shed.ewes[chosen], lamb)
+    chosen < shed.ewes.size
+      and will_have(shed.ewes[chosen], lamb)
+      and if needs_room(shed, lamb) { room[chosen] > 0 }
   }
 
   // A ewe who has room comes before one who's full, and its birth mother before the others.
@@ -156,24 +161,36 @@ fn strays_choice(shed: Shed, lamb: Lamb, room: [Int]) -> EweId? {
   }
 
   willing = ([lamb.birth_mother] + shed.ewe_ids()).filter(ewe => would_raise(shed, ewe, lamb))
-  willing.first_where(ewe => room[ewe] > 0) else willing.first()
+  with_room = willing.first_where(ewe => room[ewe] > 0)
+  if shed.is_own_flock and lamb.place == :lamp { with_room } else { with_room else willing.first() }
 }
 
-fn would_raise(shed: Shed, ewe: EweId, lamb: Lamb) -> Bool {
+pub fn would_raise(shed: Shed, ewe: EweId, lamb: Lamb) -> Bool {
   shed.ewes[ewe].udder.feeds > 0 and shed.ewes[ewe].would_keep(lamb)
 }
 
 // Below, `older` says who raises each lamb that's older than the one that's choosing. A lamb is
-// only left to the bottle if no ewe in milk will have it.
+// only left to the bottle if no ewe in milk will have it, or it needs room and none of those has
+// any.
 spec fn is_first_choice(shed: Shed, older: [EweId?], choice: EweId?) -> Bool {
   require older.size < shed.lambs.size
 
   lamb = shed.lambs[older.size]
-  chosen = choice else return every ewe in shed.ewes { not will_have(ewe, lamb) }
-  chosen < shed.ewes.size and will_have(shed.ewes[chosen], lamb) and every id, ewe in shed.ewes {
+  chosen = choice else return every id in 0..shed.ewes.size { not is_open(shed, older, id) }
+  chosen < shed.ewes.size and is_open(shed, older, chosen) and every id, ewe in shed.ewes {
     if will_have(ewe, lamb) { turn(shed, older, chosen) <= turn(shed, older, id) }
   }
 }
+
+spec fn is_open(shed: Shed, older: [EweId?], ewe: Int) -> Bool {
+  require older.size < shed.lambs.size and 0 <= ewe < shed.ewes.size
+
+  lamb = shed.lambs[older.size]
+  will_have(shed.ewes[ewe], lamb) and if needs_room(shed, lamb) { room_left(shed, older, ewe) > 0 }
+}
+
+// On a flock's night, a lamb under the lamp takes the bottle rather than a full ewe.
+spec fn needs_room(shed: Shed, lamb: Lamb) -> Bool { shed.is_own_flock and lamb.place == :lamp }
 
 // A lamb tries the ewes from the lowest turn to the highest: the one that it's beside, then those
 // who have room, and then those who are full.
@@ -201,12 +218,12 @@ spec fn crowds_only_if_it_must(shed: Shed, mothers: [EweId?], id: Int) -> Bool {
   require 0 <= id < mothers.size == shed.lambs.size
 
   lamb = shed.lambs[id]
-  chosen = mothers[id] else return true
-  stays_with(shed, lamb, chosen)
-    or (chosen < shed.ewes.size and room_left(shed, mothers[..id], chosen) > 0)
-    or every other, ewe in shed.ewes {
-      if will_have(ewe, lamb) { mothers.count(mother => mother == other) >= ewe.udder.feeds }
-    }
+  has_a_place = mothers[id] is some(chosen)
+    and (stays_with(shed, lamb, chosen)
+      or (chosen < shed.ewes.size and room_left(shed, mothers[..id], chosen) > 0))
+  has_a_place or every other, ewe in shed.ewes {
+    if will_have(ewe, lamb) { mothers.count(mother => mother == other) >= ewe.udder.feeds }
+  }
 }
 
 spec fn stays_with(shed: Shed, lamb: Lamb, ewe: Int) -> Bool {

@@ -135,4 +135,28 @@ test "lambs stay in a crowd, though another ewe has room" {
   expect summary(shed) == [(a, :thin, 25), (a, :thin, 25), (a, :thin, 25)]
 }
 
+// A has milk for two, and two lambs beside her. This is what becomes of them, and of her third.
+fn with_a_third(place: Place, is_own_flock: Bool) -> List<(EweId?, Int)> {
+  settled = Left { mother: a, place: :beside(a) }
+  lambs = [settled, settled, Left { mother: a, place }]
+  shed = at_dawn([:willing, :stranger], lambs, is_own_flock: is_own_flock)
+  flock(shed).map(grown => (grown.raised_by, grown.kilos))
+}
+
+test "only on a flock's night does a lamb under the lamp take the bottle rather than a full ewe" {
+  expect with_a_third(:lamp, true) == [(a, 32), (a, 32), (none, 21)]
+  expect with_a_third(:lamp, false) == [(a, 25), (a, 25), (a, 25)]
+}
+
+test "on a flock's night, a lamb that's in the straw still crowds a full ewe" {
+  expect with_a_third(:beside(each(a, b)), true) == [(a, 25), (a, 25), (a, 25)]
+}
+
+test "on a flock's night, the oldest lamb under the lamp goes to a willing ewe who has room" {
+  settled = [a, a, b].map(ewe => Left { mother: ewe, place: :beside(ewe) })
+  extra = Left { mother: a, place: :lamp }
+  shed = at_dawn([:willing, :willing], settled + [extra, extra], is_own_flock: true)
+  expect flock(shed).map(grown => grown.raised_by) == [a, a, b, b, none]
+}
+
 expect [0, 6, 7, 8, 9, 10].map(thriving => stars(thriving, 10)) == [0, 0, 1, 1, 2, 3]
