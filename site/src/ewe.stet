@@ -1,4 +1,5 @@
 // A ewe, and what she does with the lambs beside her.
+import json { Json }
 import ./lamb { Lamb, LambId, full_belly }
 import ./nose { Memory, Nose, Temper }
 import ./scent { Scent, is_mix }
@@ -14,6 +15,7 @@ const mouthful = 12
 const milk_per_percent = 3
 
 pub type Face = white | black | brown | speckled
+pub Face is Json
 
 pub data Licking { lamb: LambId, minutes: Int }
 

@@ -4,7 +4,7 @@ import json { Json }
 import random { Rng }
 import ./ewe { Ewe, Face }
 import ./nose { Temper }
-import ./scent
+import ./scent { Scent }
 import ./shed { Birth, Shed }
 import ./udder { Feeds }
 
@@ -29,18 +29,18 @@ const ewe_names: List<Text> = [
   "Morag", "Olive", "Peggy", "Rhona", "Tilda",
 ]
 
-const lamb_names: List<Text> = [
+pub const lamb_names: List<Text> = [
   "Pip", "Dot", "Fig", "Bo", "Tuck", "Wren", "Moss", "Nib", "Kit", "Bean", "Bud", "Jet", "Oat",
   "Sid", "Tam", "Una", "Zip", "Gus", "Ivy", "Lark", "Pod", "Rue", "Ash", "Midge",
 ]
 
 // One ewe's part in a night: the minute she's due, her litter's size, and how many she can feed.
-data Slot { due: Int, litter: Size, feeds: Feeds }
+pub data Slot { due: Int, litter: Size, feeds: Feeds }
 
 fn slot(due: Int, litter: Size, feeds: Feeds) -> Slot { Slot { due, litter, feeds } }
 
 // Every rota has exactly enough milk for its lambs, though not in the right udders.
-fn Night.rota(self) -> List<Slot> {
+pub fn Night.rota(self) -> List<Slot> {
   match self {
     :quiet => [
       slot(3, 1, 2), slot(30, 2, 1), slot(95, 2, 2), slot(130, 3, 2), slot(165, 1, 2),
@@ -66,18 +66,17 @@ pub fn Night.begin(self, seed: Int) -> Shed {
   var rota = @rota()
   dice.shuffle(edit rota)
   ewes = deal_ewes(edit dice, rota)
-  births = deal_births(edit dice, rota, ewes)
+  births = deal_births(edit dice, rota, ewes, lamb_names)
   Shed(ewes, births, @hours * 60, @bottles, seed)
 }
 
-fn deal_ewes(edit dice: Rng, rota: [Slot]) -> List<Ewe> {
+pub fn deal_ewes(edit dice: Rng, rota: [Slot]) -> List<Ewe> {
   names = dice.sample(ewe_names, rota.size)
-  var turns = List.filled_by(rota.size, i => F64(i) / F64(rota.size))
-  dice.shuffle(edit turns)
+  turns = deal_turns(edit dice, rota.size)
 
   var ewes = List<Ewe>()
   for id, slot in rota {
-    smell = scent.plain.step(ring_radius, turns[id] + dice.float() * 0.02)
+    smell = deal_smell(edit dice, turns[id])
     face = Face.all[(id + id / 2) % Face.all.size]
     ewes.push(Ewe(names[id], face, smell, Temper.all[dice.below(Temper.all.size)], slot.feeds))
   }
@@ -85,8 +84,19 @@ fn deal_ewes(edit dice: Rng, rota: [Slot]) -> List<Ewe> {
   ewes
 }
 
-fn deal_births(edit dice: Rng, rota: [Slot], ewes: [Ewe]) -> List<Birth> {
-  names = dice.sample(lamb_names, rota.sum(slot => slot.litter))
+// Where each ewe's scent lies on the ring, as a fraction of a whole turn.
+pub fn deal_turns(edit dice: Rng, ewes: Size) -> List<F64> {
+  var turns = List.filled_by(ewes, i => F64(i) / F64(ewes))
+  dice.shuffle(edit turns)
+  turns
+}
+
+pub fn deal_smell(edit dice: Rng, turn: F64) -> Scent {
+  scent.plain.step(ring_radius, turn + dice.float() * 0.02)
+}
+
+pub fn deal_births(edit dice: Rng, rota: [Slot], ewes: [Ewe], free_names: [Text]) -> List<Birth> {
+  names = dice.sample(free_names, rota.sum(slot => slot.litter))
   var births = List<Birth>()
   for mother, slot in rota {
     first_turn = dice.float()

@@ -17,6 +17,18 @@ test "a seed always deals the same night, and another seed deals another" {
   expect Night.rush.begin(5).ewes != Night.rush.begin(6).ewes
 }
 
+test "a seed deals the night that it did before there were flocks to keep" {
+  last_born = Night.all.map(night => {
+    shed = night.begin(11)
+    birth = shed.births[shed.births.size - 1]
+    mother = shed.ewes[birth.mother]
+    "{birth.name} {birth.coat.x} {birth.coat.y} {mother.name} {mother.nose.temper.label}"
+  })
+
+  expect last_born
+    == ["Bean 100 290 Tilda steady", "Ash 825 -307 Rhona fussy", "Dot 393 -891 Rhona fussy"]
+}
+
 // This watches from outside, so it also covers the code that brings a ewe and a lamb together.
 test "whatever the shepherd does, milk only goes from a ewe to a lamb beside her that she accepts" (
   night: Night,

@@ -1,5 +1,6 @@
 // What a ewe knows by smell. She learns only just after giving birth, and from then on she judges
 // every lamb by its scent alone.
+import json { Json }
 import ./scent { Scent, Strength }
 
 pub const window_minutes = 30
@@ -9,6 +10,8 @@ pub table Temper | tolerance: Strength | label: Str {
   steady         | 250                 | "steady"
   easy           | 300                 | "easy-going"
 }
+
+pub Temper is Json
 
 pub data Memory { scent: Scent, minute: Int }
 

@@ -2,10 +2,13 @@
 import random { Rng }
 import ./advice
 import ./chores { Chore }
-import ./ewe { Ewe }
+import ./ewe { Ewe, Face }
 import ./lamb { EweId, Place }
+import ./nose { Temper }
 import ./scent { Scent }
 import ./shed { Birth, Shed }
+import ./spring { Member, Spring }
+import ./udder { Feeds }
 
 pub const maud = 0
 pub const nell = 1
@@ -89,6 +92,32 @@ pub fn at_dawn(standings: [Standing], lambs: [Left], is_own_flock: Bool = false)
   }
 
   shed
+}
+
+fn spring_of(seed: Int, take ewes: List<Member>) -> Spring {
+  Spring { flock: seed, year: 5, taken_names: ewes.map(ewe => ewe.name), ewes }
+}
+
+fn any_member(edit dice: Rng, id: Int, litter: spring.Litter, milk: Feeds) -> Member {
+  temper = Temper.all[dice.below(3)]
+  Member { name: "Ewe {id}", face: Face.all[id % 4], temper, litter, milk }
+}
+
+// A flock of any size, with any litters and any milk.
+pub fn any_spring(seed: Int) -> Spring {
+  var dice = random.new(seed)
+  ewes = List.filled_by(dice.between(6, 10), id => {
+    (litter, milk) = (dice.between(1, 3), dice.between(0, 3))
+    any_member(edit dice, id, litter, milk)
+  })
+
+  spring_of(seed, ewes)
+}
+
+// Ten ewes who each bear three, with milk for 25 in all.
+pub fn largest_spring(seed: Int) -> Spring {
+  var dice = random.new(seed)
+  spring_of(seed, List.filled_by(10, id => any_member(edit dice, id, 3, 2 + id % 2)))
 }
 
 pub fn run_until(edit shed: Shed, minute: Int) {
