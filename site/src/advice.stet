@@ -1,10 +1,10 @@
 // What an old hand would do next.
 import ./chores { Chore }
-import ./lamb { EweId, LambId }
+import ./lamb { EweId, LambId, Place }
 import ./matching
 import ./reception
 import ./shed { Shed }
-import ./summer { setback_minutes }
+import ./summer { Grown, setback_minutes }
 
 pub type Tip =
   | introduce(LambId, EweId)
@@ -14,19 +14,37 @@ pub type Tip =
   | pen_for_bedding(LambId, EweId)
   | free_pen(EweId)
   | bottle(LambId)
+  | set_aside(LambId)
   | await_straw(LambId, EweId)
   | await_pen(LambId, EweId)
 
 const nearly_empty = 10
 
+// That's time to carry every lamb of the largest flock to the lamp, one a minute.
+const closing_minutes = 30
+
 // The most pressing thing, or none if all's well for now.
 pub fn tip(shed: Shed) -> Tip? {
+  tips = tips_by_urgency(shed)
+  if not shed.is_own_flock or shed.dawn - shed.minute > closing_minutes { return tips.first() }
+
+  // A crowd costs a ewe some of next year's milk, so toward dawn she'll have none, and start none.
+  if one_too_many(shed) is some(lamb) { return :set_aside(lamb) }
+  tips.first_where(tip => {
+    var after = copy shed
+    if tip.chore(shed) is some(chore) { _ = after.attempt(chore) }
+    one_too_many(after) is none
+  })
+}
+
+fn tips_by_urgency(shed: Shed) -> List<Tip> {
   homes = matching.homes(shed)
+  extras = shed.lamb_ids().filter(id => homes[id] is none and is_milk_spoken_for(shed))
   var tips = shed.lamb_ids().filter_map(id => next_step(shed, id, try homes[id]))
+  tips.append(extras.filter(id => shed.lambs[id].place != :lamp).map(id => Tip.set_aside(id)))
   if shed.bottles > 0 {
-    tips.append(
-      shed.lamb_ids().filter(id => shed.lambs[id].belly < nearly_empty).map(id => Tip.bottle(id))
-    )
+    empty = shed.lamb_ids().filter(id => shed.lambs[id].belly < nearly_empty and not extras.has(id))
+    tips.append(empty.map(id => Tip.bottle(id)))
   }
 
   // With the pens full, a ewe can only go in if another who has no need of hers comes out.
@@ -35,7 +53,30 @@ pub fn tip(shed: Shed) -> Tip? {
     if idle_ewe(shed, homes) is some(ewe) { tips.push(:free_pen(ewe)) }
   }
 
-  tips.min_by(urgency)
+  tips.sorted_by(urgency)
+}
+
+// Whether this is a flock's night on which no ewe who's still due will have any milk to spare.
+pub fn is_milk_spoken_for(shed: Shed) -> Bool {
+  shed.is_own_flock and shed.ewes_due().all(ewe => shed.ewes[ewe].udder.feeds <= shed.unborn(ewe))
+}
+
+// A lamb in the straw that would end up in a crowd, if the rest of the night were left alone. A
+// stray goes before one that's with its ewe, and a younger lamb before an older.
+fn one_too_many(shed: Shed) -> LambId? {
+  flock = flock_if_left_alone(shed)
+  crowded =
+    shed.lamb_ids().filter(id => flock[id].outcome == :thin and shed.lambs[id].place != :lamp)
+  crowded.min_by(
+    id => (shed.lambs[id].place == flock[id].raised_by.map(ewe => Place.beside(ewe)), -id)
+  )
+}
+
+// A night that's left alone always goes the same way, so this plays the rest of it to see.
+fn flock_if_left_alone(shed: Shed) -> List<Grown> {
+  var left_alone = copy shed
+  while not left_alone.is_dawn() { left_alone.tick() }
+  summer.flock(left_alone)
 }
 
 // The chore that follows a tip, if there's more to do than wait.
@@ -46,6 +87,7 @@ pub fn Tip.chore(self, shed: Shed) -> Chore? {
     :rub(lamb, ewe) => :rub(lamb, ewe)
     :free_pen(ewe) => :turn_out(ewe)
     :bottle(lamb) => :bottle(lamb)
+    :set_aside(lamb) => :carry(lamb, :lamp)
     :await_straw(_, _) | :await_pen(_, _) => none
   }
 }
@@ -54,6 +96,7 @@ pub fn Tip.lamb(self) -> LambId? {
   match self {
     :introduce(lamb, _) | :reunite(lamb, _) | :rub(lamb, _) | :bottle(lamb) => lamb
     :pen_for_bedding(lamb, _) | :await_straw(lamb, _) | :await_pen(lamb, _) => lamb
+    :set_aside(lamb) => lamb
     :guard(_) | :free_pen(_) => none
   }
 }
@@ -62,7 +105,7 @@ pub fn Tip.ewe(self) -> EweId? {
   match self {
     :introduce(_, ewe) | :reunite(_, ewe) | :rub(_, ewe) | :guard(ewe) | :free_pen(ewe) => ewe
     :pen_for_bedding(_, ewe) | :await_straw(_, ewe) | :await_pen(_, ewe) => ewe
-    :bottle(_) => none
+    :bottle(_) | :set_aside(_) => none
   }
 }
 
@@ -74,12 +117,9 @@ pub fn follow_until(edit shed: Shed, minute: Int) {
   }
 }
 
-// Whether every lamb that can still thrive will do so with no more help. A night that's left alone
-// always goes the same way, so this plays the rest of it to see.
+// Whether every lamb that can still thrive will do so with no more help.
 pub fn can_wait_for_dawn(shed: Shed) -> Bool {
-  var left_alone = copy shed
-  while not left_alone.is_dawn() { left_alone.tick() }
-  flock = summer.flock(left_alone)
+  flock = flock_if_left_alone(shed)
   shed.lamb_ids().all(id => {
     is_set_back = shed.lambs[id].empty_minutes >= setback_minutes
     flock[id].outcome == if is_set_back { :set_back } else { :thriving }
@@ -125,7 +165,7 @@ fn urgency(tip: Tip) -> Int {
     :introduce(_, _) | :reunite(_, _) => 0
     :rub(_, _) => 1
     :guard(_) | :pen_for_bedding(_, _) | :free_pen(_) => 2
-    :bottle(_) => 3
+    :bottle(_) | :set_aside(_) => 3
     :await_straw(_, _) | :await_pen(_, _) => 4
   }
 }

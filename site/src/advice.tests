@@ -1,5 +1,8 @@
+import random
 import ./nights { Night }
-import ./samples { dot, nell, run_until, two_penned_ewes }
+import ./samples {
+  any_spring, dot, largest_spring, muddle_through_a_minute, nell, pip, run_until, two_penned_ewes,
+}
 import ./summer
 
 fn thriving(shed: Shed) -> Int { summer.thriving_count(summer.flock(shed)) }
@@ -59,4 +62,57 @@ test "it doesn't turn a ewe out only to pen her again" {
 
     shed.tick()
   }
+}
+
+// No ewe raises more lambs than her milk, and those that the flock can't feed are under the lamp.
+fn expect_no_crowd(shed: Shed) {
+  flock = summer.flock(shed)
+  for id, ewe in shed.ewes {
+    expect flock.count(grown => grown.raised_by == id) <= ewe.udder.feeds
+  }
+
+  extras = shed.lambs.size - shed.ewes.sum(ewe => Int(ewe.udder.feeds))
+  expect shed.lambs.count(lamb => lamb.place == :lamp) >= extras
+}
+
+test "on a flock's night, following the advice leaves the extra lambs under the lamp" (seed: u32) {
+  set_time_limit(120s)
+  var shed = each(any_spring(seed), largest_spring(seed)).begin()
+  follow_until(edit shed, shed.dawn)
+  expect_no_crowd(shed)
+}
+
+test "it does so however late she's woken, for someone who pauses to do all that she says" (
+  seed: u32,
+) {
+  set_time_limit(120s)
+  var shed = each(any_spring(seed), largest_spring(seed)).begin(), dice = random.new(seed)
+  wakes_at = shed.dawn - 1 - dice.below(60)
+  while shed.minute < wakes_at { muddle_through_a_minute(edit shed, edit dice, shed.dawn) }
+  while not shed.is_dawn() {
+    var chores_done = 0
+    while tip(shed)?.chore(shed) is some(chore) {
+      expect shed.attempt(chore) is none and chores_done < 100
+      chores_done += 1
+    }
+
+    shed.tick()
+  }
+
+  expect_no_crowd(shed)
+}
+
+test "with thirty lambs and milk for 25, it can bring 25 through" {
+  var shed = largest_spring(0).begin()
+  follow_until(edit shed, shed.dawn)
+  expect thriving(shed) == 25 and shed.lambs.count(lamb => lamb.place == :lamp) == 5
+}
+
+test "it keeps the bottles for lambs that may yet thrive" {
+  both = two_penned_ewes()
+  var shed = Shed(both.ewes[..1], both.births[..2], 400, 2, 0, is_own_flock: true)
+  follow_until(edit shed, shed.dawn)
+
+  // Maud's milk is kept for the twin that she has yet to bear, so Pip is the extra one.
+  expect (shed.lambs[pip].place, shed.lambs[pip].belly, shed.bottles) == (:lamp, 0, 2)
 }

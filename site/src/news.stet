@@ -28,6 +28,7 @@ pub fn tip(shed: Shed, tip: Tip) -> Text {
     :pen_for_bedding(_, _) => "{ewe} has milk for {lamb}, but doesn't know the smell. Drag {ewe} into a pen to get her bedding."
     :free_pen(_) => "You need a pen, and {ewe} can do without hers. Drag her out onto the straw."
     :bottle(_) => "{lamb}'s belly is all but empty. Drag a bottle over."
+    :set_aside(_) => "There's no milk to spare for {lamb}. Drag {lamb} under the lamp."
     :await_straw(_, _) =>
       "{ewe}'s bedding is still taking on her smell. When it's ready, it's for {lamb}."
     :await_pen(_, _) => "{lamb} needs {ewe}'s bedding, but every pen is needed just now."
@@ -42,6 +43,10 @@ pub fn lull(shed: Shed) -> Str {
   }
 
   if matching.homes(shed).has(none) {
+    if advice.is_milk_spoken_for(shed) {
+      return "There are more lambs than milk this year. Leave the extras under the lamp until dawn."
+    }
+
     return if shed.bottles > 0 {
       "There are more lambs than milk for now. Keep the extras going with the lamp and a bottle."
     } else {

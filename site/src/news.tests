@@ -3,7 +3,8 @@ import ./lamb { LambId }
 import ./nights { Night }
 import ./reception
 import ./samples {
-  dot, far_lamb_licked, maud, muddle_through_a_minute, nell, pip, run_until, two_penned_ewes,
+  dot, far_lamb_licked, largest_spring, maud, muddle_through_a_minute, nell, pip, run_until,
+  two_penned_ewes,
 }
 import ./summer
 
@@ -33,6 +34,20 @@ test "she doesn't send for a bottle when there are none" {
   }
 
   expect lull(shed) == "There are more lambs than milk for now. Keep the extras under the lamp."
+}
+
+test "when a flock is short of milk, she names each extra lamb, and then says to leave them be" {
+  var shed = largest_spring(0).begin()
+  run_until(edit shed, 419)
+  while advice.tip(shed) is some(:set_aside(lamb)) {
+    name = shed.lambs[lamb].name
+    expect tip(shed, :set_aside(lamb))
+      == "There's no milk to spare for {name}. Drag {name} under the lamp."
+    _ = shed.attempt(:carry(lamb, :lamp))
+  }
+
+  expect lull(shed)
+    == "There are more lambs than milk this year. Leave the extras under the lamp until dawn."
 }
 
 test "she says so when a lamb has to wait for a pen" {
