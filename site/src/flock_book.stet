@@ -1,28 +1,48 @@
 // The flock book, which has a line for each lamb on how things turned out.
 import fields
+import json { Json }
+import ./ewe { Ewe }
 import ./lamb { LambId }
+import ./scent { Scent }
 import ./shed { Shed }
 import ./summer { Grown }
+
+// All that's shown of a lamb in summer. It needs no shed to be read, so it can be kept.
+pub data Record is Json { name: Text, coat: Scent, grown: Grown, story: Text }
 
 pub data Line { lamb: Text, born_to: Text, raised_by: Text, kilos: Int, story: Text }
 pub Line is fields.Fields
 
-pub fn lines(shed: Shed, flock: [Grown]) -> List<Line> {
-  // The book names each lamb's birth mother, whoever raised it.
-  claim result.size == flock.size
-  claim every id, line in result {
-    line.lamb == shed.lambs[id].name and line.born_to == shed.ewes[flock[id].birth_mother].name
+pub fn records(shed: Shed) -> List<Record> {
+  claim result.size == shed.lambs.size
+  claim every id, record in result {
+    record.name == shed.lambs[id].name
+      and record.grown == summer.flock(shed)[id]
+      and record.grown.birth_mother == shed.births[id].mother
   }
 
-  List.filled_by(flock.size, id => {
-    grown = flock[id]
-    Line {
-      lamb: shed.lambs[id].name,
-      born_to: shed.ewes[grown.birth_mother].name,
-      raised_by: if grown.raised_by is some(ewe) { shed.ewes[ewe].name } else { "the bottle" },
-      kilos: grown.kilos,
-      story: story(shed, id, flock),
-    }
+  flock = summer.flock(shed)
+  List.filled_by(flock.size, id => Record {
+    name: shed.lambs[id].name,
+    coat: shed.lambs[id].coat,
+    grown: flock[id],
+    story: story(shed, id, flock),
+  })
+}
+
+pub fn lines(ewes: [Ewe], lambs: [Record]) -> List<Line> {
+  // The book names each lamb's birth mother, whoever raised it.
+  claim result.size == lambs.size
+  claim every id, line in result {
+    line.lamb == lambs[id].name and line.born_to == ewes[lambs[id].grown.birth_mother].name
+  }
+
+  lambs.map(lamb => Line {
+    lamb: lamb.name,
+    born_to: ewes[lamb.grown.birth_mother].name,
+    raised_by: if lamb.grown.raised_by is some(ewe) { ewes[ewe].name } else { "the bottle" },
+    kilos: lamb.grown.kilos,
+    story: lamb.story,
   })
 }
 

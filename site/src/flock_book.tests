@@ -6,7 +6,7 @@ import ./samples {
 
 fn book(take shed: Shed) -> List<Line> {
   run_until(edit shed, 400)
-  lines(shed, summer.flock(shed))
+  lines(shed.ewes, records(shed))
 }
 
 test "it says when an adoption came undone, and what that cost" {
@@ -53,7 +53,7 @@ test "a setback is given in minutes" {
 }
 
 fn weights_and_stories(shed: Shed) -> List<(Int, Text)> {
-  lines(shed, summer.flock(shed)).map(line => (line.kilos, line.story))
+  lines(shed.ewes, records(shed)).map(line => (line.kilos, line.story))
 }
 
 test "a thin lamb that's lighter for its hunger says so, and the others don't" {
@@ -107,7 +107,7 @@ test "every line agrees with where the lamb was left, and who raised it" (night:
   var shed = night.begin(seed), dice = random.new(seed)
   while not shed.is_dawn() { muddle_through_a_minute(edit shed, edit dice, shed.dawn) }
   flock = summer.flock(shed)
-  for id, line in lines(shed, flock) {
+  for id, line in lines(shed.ewes, records(shed)) {
     left_with = if shed.lambs[id].place is :beside(ewe) { some(shed.ewes[ewe].name) } else { none }
     has_stayed = left_with == line.raised_by
     is_fostered = line.raised_by != line.born_to
@@ -135,7 +135,7 @@ fn weight_by(story: Str) -> Int {
 test "every lamb's story accounts for its weight" (night: Night, seed: u32) {
   var shed = night.begin(seed), dice = random.new(seed)
   while not shed.is_dawn() { muddle_through_a_minute(edit shed, edit dice, shed.dawn) }
-  for id, line in lines(shed, summer.flock(shed)) {
+  for id, line in lines(shed.ewes, records(shed)) {
     expect weight_by(line.story) == line.kilos
     minutes = shed.lambs[id].empty_minutes
     ending = "Set back by {minutes} minutes on an empty belly."

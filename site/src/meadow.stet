@@ -1,8 +1,8 @@
 // The flock at grass, with each lamb beside whoever raised it.
 import ./animals { EweFigure, LambFigure }
-import ./lamb { EweId, LambId }
-import ./shed { Shed }
-import ./summer { Grown }
+import ./ewe { Ewe }
+import ./flock_book { Record }
+import ./lamb { EweId }
 
 // A lamb of this weight is drawn at the size that it was in the shed.
 const kilos_at_full_scale = 23.0
@@ -24,27 +24,27 @@ view Tree(x: F64, y: F64) {
   </g>
 }
 
-pub view Meadow(shed: Shed, flock: List<Grown>) {
-  live has_bottle_lambs = flock.any(grown => grown.raised_by is none)
-  live families = shed.ewes.size + if @has_bottle_lambs { 1 } else { 0 }
+pub view Meadow(ewes: List<Ewe>, lambs: List<Record>) {
+  live has_bottle_lambs = lambs.any(lamb => lamb.grown.raised_by is none)
+  live families = ewes.size + if @has_bottle_lambs { 1 } else { 0 }
 
   <div class="meadow">
     <ul aria-label="The summer flock" style.--columns={@families.ceil_div(2)}>
-      for ewe in shed.ewe_ids() { <Family shed={shed} flock={flock} mother={ewe}/> }
-      if @has_bottle_lambs { <Family shed={shed} flock={flock} mother={none}/> }
+      for ewe in 0..ewes.size { <Family ewes={ewes} lambs={lambs} mother={ewe}/> }
+      if @has_bottle_lambs { <Family ewes={ewes} lambs={lambs} mother={none}/> }
     </ul>
   </div>
 }
 
 // The lambs that have no mother gather at a bucket.
-view Family(shed: Shed, flock: List<Grown>, mother: EweId?) {
-  live lambs = shed.lamb_ids().filter(id => flock[id].raised_by == mother)
-  live spacing = min(72.0, widest_row / F64(max(@lambs.size, 1)))
+view Family(ewes: List<Ewe>, lambs: List<Record>, mother: EweId?) {
+  live ids = List.filled_by(lambs.size, id => id).filter(id => lambs[id].grown.raised_by == mother)
+  live spacing = min(72.0, widest_row / F64(max(@ids.size, 1)))
 
   <li>
     <svg viewBox="-120 -118 240 196">
       if mother is some(id) {
-        ewe = shed.ewes[id]
+        ewe = ewes[id]
         <text class="mother" y="-96">{ewe.name}</text>
         <EweFigure
           face={ewe.face}
@@ -56,33 +56,33 @@ view Family(shed: Shed, flock: List<Grown>, mother: EweId?) {
         <text class="mother" y="-96">"Bottle lambs"</text>
         <Bucket/>
       }
-      for place, id in @lambs key id {
-        <g transform="translate({(F64(place) - F64(@lambs.size - 1) / 2.0) * @spacing} 52)">
-          <GrownLamb shed={shed} id={id} grown={flock[id]}/>
+      for place, id in @ids key id {
+        <g transform="translate({(F64(place) - F64(@ids.size - 1) / 2.0) * @spacing} 52)">
+          <GrownLamb ewes={ewes} id={id} lamb={lambs[id]}/>
         </g>
       }
     </svg>
   </li>
 }
 
-view GrownLamb(shed: Shed, id: LambId, grown: Grown) {
-  live is_thriving = grown.outcome == :thriving
-  live smell = if grown.raised_by is some(ewe) { shed.ewes[ewe].scent } else { shed.lambs[id].coat }
+view GrownLamb(ewes: List<Ewe>, id: Int, lamb: Record) {
+  live is_thriving = lamb.grown.outcome == :thriving
+  live smell = if lamb.grown.raised_by is some(ewe) { ewes[ewe].scent } else { lamb.coat }
 
   <g
     class="grown"
-    transform="scale({F64(grown.kilos) / kilos_at_full_scale})"
+    transform="scale({F64(lamb.grown.kilos) / kilos_at_full_scale})"
     style.--delay="{id * 7 % 30 * 100}ms"
   >
     <LambFigure
-      face={shed.ewes[grown.birth_mother].face}
+      face={ewes[lamb.grown.birth_mother].face}
       scent={@smell}
       pose={if @is_thriving { :skipping } else { :bleating }}
     />
   </g>
   <text class.poorly={not @is_thriving} y="19">
-    {shed.lambs[id].name}
-    if grown.is_fostered() { <tspan class="heart">" ♥"</tspan> }
+    {lamb.name}
+    if lamb.grown.is_fostered() { <tspan class="heart">" ♥"</tspan> }
   </text>
 }
 

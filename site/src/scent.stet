@@ -1,4 +1,5 @@
 // A scent is a point on a map, so two smells are alike when they're close together.
+import json { Json }
 import math { tau }
 
 pub const strongest = 1000
@@ -6,7 +7,7 @@ pub const strongest = 1000
 pub type Strength = Int where -strongest <= it <= strongest
 pub type Percent = Int where 0 <= it <= 100
 
-pub data Scent { x: Strength, y: Strength }
+pub data Scent is Json { x: Strength, y: Strength }
 
 // The middle of the map.
 pub const plain = Scent { x: 0, y: 0 }

@@ -1,4 +1,5 @@
 // What the night comes to by summer, when the bedding is long gone and the flock is out at grass.
+import json { Json }
 import ./ewe { Ewe }
 import ./lamb { EweId, Lamb, LambId }
 import ./shed { Shed }
@@ -15,8 +16,9 @@ const kilos_on_bottle = 21
 const kilos_lost_to_setback = 5
 
 pub type Outcome = thriving | set_back | thin | bottle_fed
+pub Outcome is Json
 
-pub data Grown {
+pub data Grown is Json {
   birth_mother: EweId,
   raised_by: EweId?,
   liters: Int,

@@ -1,7 +1,8 @@
 // The screen that shows how the night turned out.
 import icons { Icon }
 import extra/data_table
-import ./flock_book
+import ./ewe { Ewe }
+import ./flock_book { Record }
 import ./game
 import ./meadow { Hills, Meadow }
 import ./nights { Night }
@@ -9,28 +10,39 @@ import ./screens
 import ./summer
 
 pub view SummerScreen() {
-  live flock = summer.flock(game.shed)
+  <Summer when="The following July" ewes={game.shed.ewes} lambs={flock_book.records(game.shed)}>
+    if Night.all.get(Int(game.night) + 1) is some(next) {
+      <button class="primary" on.click={screens.play(next)}>"Next: {next.title}"</button>
+    } else {
+      <button class="primary" on.click={screens.play(game.night)}>"Play a new flock"</button>
+    }
+    <button on.click={screens.play_again()}>"Try this flock again"</button>
+    <button on.click={screens.show_title()}>"Choose a night"</button>
+  </Summer>
+}
+
+// Its children are the buttons.
+view Summer(when: Str, ewes: List<Ewe>, lambs: List<Record>, children: view()) {
+  live flock = lambs.map(lamb => lamb.grown)
   live thriving = summer.thriving_count(@flock)
 
   <div class="summer">
     <header>
-      <p class="when">"The following July"</p>
+      <p class="when">{when}</p>
       <h1 tabindex="-1" autofocus>"{@thriving} of {@flock.size} lambs thrived"</h1>
       <Stars count={summer.stars(@thriving, @flock.size)}/>
       <p id="summary">{flock_book.summary(@flock)}</p>
-      <div class="row">
-        if Night.all.get(Int(game.night) + 1) is some(next) {
-          <button class="primary" on.click={screens.play(next)}>"Next: {next.title}"</button>
-        } else {
-          <button class="primary" on.click={screens.play(game.night)}>"Play a new flock"</button>
-        }
-        <button on.click={screens.play_again()}>"Try this flock again"</button>
-        <button on.click={screens.show_title()}>"Choose a night"</button>
-      </div>
+      <div class="row">children()</div>
     </header>
     <Hills/>
-    <Meadow shed={game.shed} flock={@flock}/>
-    <FlockBook lines={flock_book.lines(game.shed, @flock)}/>
+    <Meadow ewes={ewes} lambs={lambs}/>
+    <section class="book">
+      <h2>"The flock book"</h2>
+      <p class="muted">
+        "A lamb has its birth mother's face, and the smell of whoever fed it. A ♥ in the meadow marks a foster lamb."
+      </p>
+      <FlockBook lines={flock_book.lines(ewes, lambs)}/>
+    </section>
   </div>
 }
 
@@ -50,11 +62,5 @@ view FlockBook(lines: List<flock_book.Line>) {
   ]
   live table = data_table.table(lines, line => line.lamb, @columns)
 
-  <section class="book">
-    <h2>"The flock book"</h2>
-    <p class="muted">
-      "A lamb has its birth mother's face, and the smell of whoever fed it. A ♥ in the meadow marks a foster lamb."
-    </p>
-    <data_table.Table table={@table} label="The flock book"/>
-  </section>
+  <data_table.Table table={@table} label="The flock book"/>
 }
