@@ -1,13 +1,16 @@
 // Settled years for tests, which are written out by hand and not played.
+import json
 import ./flock_book { Record }
 import ./lamb { EweId }
+import ./own_flock { Flock }
 import ./scent
 import ./spring { Member }
 import ./summer { Grown, Outcome }
-import ./year { Year }
+import ./year { Choice, Year }
 
 pub const maud = 0
 pub const nell = 1
+pub const bess = 3
 pub const pip = 1
 
 // They have the litters and milk of any founders.
@@ -61,4 +64,29 @@ pub fn best_first_year() -> Year {
   var year = year_of(founders, 15)
   year.lambs[pip].name = "Pip"
   year
+}
+
+// Case 3's flock, in its first summer.
+pub fn first_summer() -> Flock {
+  years = json.encode([best_first_year()])
+  json.decode<Flock>(`{"seed":1,"founders":` + json.encode(founders) + `,"years":` + years + `}`)
+}
+
+pub fn confirm(edit flock: Flock, choice: Choice) { flock.confirm(flock.seed, flock.year(), choice) }
+
+pub fn settle(edit flock: Flock, thriving: Int) {
+  dealt = flock.spring()
+  flock.settle(dealt, year_of(dealt.ewes, thriving, prefix: "Y{dealt.year}-"))
+}
+
+// Case 7's flock before its last night, when 15, 17, 16 and 20 have thrived.
+pub fn fifth_spring() -> Flock {
+  var flock = first_summer()
+  confirm(edit flock, Choice { kept: [pip, 2], sold: [bess] })
+  for thriving in [17, 16, 20] {
+    settle(edit flock, thriving)
+    confirm(edit flock, if thriving == 17 { Choice { kept: [0] } } else { Choice {} })
+  }
+
+  flock
 }
