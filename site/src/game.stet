@@ -3,7 +3,7 @@ import storage
 import widgets/toasts
 import ./advice
 import ./chores { Chore }
-import ./journal { Journal, Move }
+import ./journal { Deal, Journal, Move }
 import ./nights { Night }
 import ./shed { Shed }
 import ./words
@@ -14,7 +14,7 @@ pub table Pace | label: Str | minute: Duration {
   hurried      | "Hurry"    | 140ms
 }
 
-pub var night = Night.rush
+pub var deal = Deal.single(:rush, 0)
 pub var shed = demonstration()
 pub var pace = Pace.steady
 pub var wants_advice = false
@@ -26,9 +26,9 @@ live saved = storage.slot<Journal?>("night", none, area: :session)
 
 pub live tip = if @wants_advice and not @shed.is_dawn() { advice.tip(@shed) } else { none }
 
-pub fn begin(chosen: Night, seed: Int) {
-  @night = chosen
-  @shed = chosen.begin(seed)
+pub fn begin(chosen: Deal) {
+  @deal = chosen
+  @shed = chosen.begin()
   @pace = :steady
   @moves = []
   save()
@@ -38,7 +38,7 @@ pub fn begin(chosen: Night, seed: Int) {
 pub fn resume() -> Bool {
   found = @saved.value else return false
   @shed = found.replay() else return false
-  @night = found.night
+  @deal = found.deal
   @pace = :paused
   @moves = found.moves
   true
@@ -47,7 +47,7 @@ pub fn resume() -> Bool {
 pub fn end() { @saved.set(none) }
 
 fn save() {
-  @saved.set(Journal { night: @night, seed: @shed.seed, minute: @shed.minute, moves: @moves })
+  @saved.set(Journal { deal: @deal, minute: @shed.minute, moves: @moves })
 }
 
 pub fn set_pace(chosen: Pace) { @pace = chosen }

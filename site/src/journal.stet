@@ -4,13 +4,44 @@ import json { Json }
 import ./chores { Chore, Snag }
 import ./nights { Night }
 import ./shed { Shed }
+import ./spring { Spring }
+
+pub type Deal = single(night: Night, seed: Int) | flock(Spring)
+pub Deal is Json
+
+pub fn Deal.begin(self) -> Shed {
+  match self {
+    :single(night, seed) => night.begin(seed)
+    :flock(dealt) => dealt.begin()
+  }
+}
+
+pub fn Deal.title(self) -> Text {
+  match self {
+    :single(night, _) => night.title
+    :flock(dealt) => "Your flock, year {dealt.year}"
+  }
+}
 
 pub data Move is Json { minute: Int, chore: Chore }
-pub data Journal is Json { night: Night, seed: Int, minute: Int, moves: List<Move> }
+
+pub data Journal { deal: Deal, minute: Int, moves: List<Move> }
+
+pub Journal is Json {
+  is_saved = true
+  version = 2
+  fn upgrade(take old: JournalV1) -> Journal {
+    Journal { deal: :single(old.night, old.seed), minute: old.minute, moves: old.moves }
+  }
+}
+
+// This is from when there were only single nights.
+data JournalV1 { night: Night, seed: Int, minute: Int, moves: List<Move> }
+pub JournalV1 is Json
 
 // None if the night can't have gone that way, as when the saved text was written by hand.
 pub fn Journal.replay(self) -> Shed? {
-  var shed = @night.begin(@seed)
+  var shed = @deal.begin()
   for move in @moves {
     if not run_to(edit shed, move.minute) or not names_animals_in(shed, move.chore) { return none }
     if shed.attempt(move.chore) is some(snag) and not is_needless(move.chore, snag) { return none }

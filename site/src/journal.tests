@@ -1,15 +1,16 @@
 import random
-import ./samples { any_chore }
+import ./samples { any_chore, any_spring }
 
 test "any night comes back from its saved text just as it was" (night: Night, seed: u32) {
-  var shed = night.begin(seed), dice = random.new(seed), moves = List<Move>()
+  deal = each(Deal.single(night, seed), Deal.flock(any_spring(seed)))
+  var shed = deal.begin(), dice = random.new(seed), moves = List<Move>()
   for _ in 0..dice.below(2 * shed.dawn + 100) {
     chore = any_chore(edit dice, shed)
     if shed.attempt(chore) is none { moves.push(Move { minute: shed.minute, chore }) }
     if dice.chance(0.7) { shed.tick() }
   }
 
-  saved = json.encode(Journal { night, seed, minute: shed.minute, moves })
+  saved = json.encode(Journal { deal, minute: shed.minute, moves })
   expect json.decode<Journal>(saved).replay() == shed
 }
 
@@ -20,7 +21,7 @@ test "whatever was saved, it gives that minute of the night or nothing" (journal
 // The first night has six ewes, and one lamb by minute 10.
 fn can_replay(moved_at: Int, chore: Chore, minute: Int) -> Bool {
   moves: List<Move> = [Move { minute: moved_at, chore }]
-  Journal { night: :quiet, seed: 2, minute, moves }.replay() is not none
+  Journal { deal: :single(:quiet, 2), minute, moves }.replay() is not none
 }
 
 test can_replay {
@@ -42,7 +43,7 @@ test "a night that was saved under older rules comes back, without the moves tha
   saved = `{"night":"rush","seed":5,"minute":175,"moves":[`
     + `{"minute":160,"chore":{"carry":[2,{"beside":6}]}},`
     + `{"minute":160,"chore":{"pen":[6,0]}},{"minute":170,"chore":{"bottle":2}}]}`
-  shed = json.decode<Journal>(saved).replay() else panic("the night was lost")
+  shed = json.decode_saved<Journal>(saved).replay() else panic("the night was lost")
   expect (shed.minute, shed.bottles, shed.lambs[bean].place) == (175, 3, :beside(peggy))
   expect shed.pens.holds(peggy)
 }

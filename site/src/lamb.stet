@@ -38,7 +38,8 @@ pub type Lamb {
   pub readonly coat: Scent,
   pub readonly bedding: Bedding? = none,
 
-  // Whether its latest feed left that smell as it was, since the ewe would have refused the new one.
+  // Whether its latest feed left that smell as it was, since the ewe would have refused the new
+  // one.
   pub readonly is_smell_held: Bool = false,
 
   pub readonly belly: Belly = belly_at_birth,

@@ -76,7 +76,7 @@ view TopBar() {
     <button class="ghost icon" aria-label="Leave the shed" on.click={leave()}>
       <Icon name={icons.arrow_left}/>
     </button>
-    <h1>{game.night.title}</h1>
+    <h1>{game.deal.title()}</h1>
     <p class="clock">{words.clock(game.shed, game.shed.minute)}</p>
     <progress
       aria-label="How far through the night"

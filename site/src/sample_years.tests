@@ -25,8 +25,8 @@ pub const founders: List<Member> = [
   Member { name: "Flora", face: :speckled, temper: :easy, litter: 1, milk: 2 },
 ]
 
-// Each ewe bears her litter, and the lambs fill each udder in turn. The first `thriving` thrive, and
-// the rest are set back, or on the bottle once the milk has run out.
+// Each ewe bears her litter, and the lambs fill each udder in turn. The first `thriving` thrive,
+// and the rest are set back, or on the bottle once the milk has run out.
 pub fn year_of(take ewes: List<Member>, thriving: Int, prefix: Str = "Lamb") -> Year {
   var born_to = List<EweId>(), raised_by = List<EweId>()
   for id, ewe in ewes {
@@ -56,7 +56,11 @@ pub fn year_of(take ewes: List<Member>, thriving: Int, prefix: Str = "Lamb") -> 
     Record { name: "{prefix}{id}", coat: scent.plain, grown, story: "A story." }
   })
 
-  Year { scents: List.filled_by(ewes.size, id => scent.plain.step(640.0, F64(id) / 10.0)), ewes, lambs }
+  Year {
+    scents: List.filled_by(ewes.size, id => scent.plain.step(640.0, F64(id) / 10.0)),
+    ewes,
+    lambs,
+  }
 }
 
 // All 15 thrive. Pip was born to Nell, and raised by Maud.
@@ -72,7 +76,9 @@ pub fn first_summer() -> Flock {
   json.decode<Flock>(`{"seed":1,"founders":` + json.encode(founders) + `,"years":` + years + `}`)
 }
 
-pub fn confirm(edit flock: Flock, choice: Choice) { flock.confirm(flock.seed, flock.year(), choice) }
+pub fn confirm(edit flock: Flock, choice: Choice) {
+  flock.confirm(flock.seed, flock.year(), choice)
+}
 
 pub fn settle(edit flock: Flock, thriving: Int) {
   dealt = flock.spring()

@@ -3,6 +3,7 @@ import json { Json }
 import storage
 import ./game
 import ./hand
+import ./journal { Deal }
 import ./nights { Night }
 import ./summer
 
@@ -29,7 +30,7 @@ live records = storage.slot("records", Records {})
 
 task resume {
   if game.resume() {
-    game.set_advice(game.night == :quiet)
+    game.set_advice(game.deal is :single(:quiet, _))
     @screen = :night
   }
 }
@@ -38,7 +39,7 @@ task resume {
 task record_result {
   run while @screen == :night and game.shed.is_dawn()
 
-  night = game.night
+  :single(night, _) = game.deal else return
   thriving = summer.thriving_count(summer.flock(game.shed))
   @records.change(it => it.thriving[night.name] = max(thriving, it.best(night) else 0))
 }
@@ -46,15 +47,15 @@ task record_result {
 pub fn best(night: Night) -> Int? { @records.value.best(night) }
 
 pub fn play(night: Night) {
-  begin(night, if night == :quiet { lesson_seed } else { Random.below(1_000_000) })
+  begin(:single(night, if night == :quiet { lesson_seed } else { Random.below(1_000_000) }))
   game.set_advice(night == :quiet)
 }
 
-pub fn play_again() { begin(game.night, game.shed.seed) }
+pub fn play_again() { begin(game.deal) }
 
-fn begin(night: Night, seed: Int) {
+fn begin(deal: Deal) {
   hand.empty()
-  game.begin(night, seed)
+  game.begin(deal)
   @screen = :night
 }
 

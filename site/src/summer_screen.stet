@@ -10,11 +10,13 @@ import ./screens
 import ./summer
 
 pub view SummerScreen() {
+  :single(night, _) = game.deal else return
+
   <Summer when="The following July" ewes={game.shed.ewes} lambs={flock_book.records(game.shed)}>
-    if Night.all.get(Int(game.night) + 1) is some(next) {
+    if Night.all.get(Int(night) + 1) is some(next) {
       <button class="primary" on.click={screens.play(next)}>"Next: {next.title}"</button>
     } else {
-      <button class="primary" on.click={screens.play(game.night)}>"Play a new flock"</button>
+      <button class="primary" on.click={screens.play(night)}>"Play a new flock"</button>
     }
     <button on.click={screens.play_again()}>"Try this flock again"</button>
     <button on.click={screens.show_title()}>"Choose a night"</button>
