@@ -5,12 +5,12 @@ import ./hand
 import ./help { Help }
 import ./night_screen { NightScreen }
 import ./screens
-import ./summer_screen { SummerScreen }
+import ./summer_screen { FlockSummerScreen, SummerScreen }
 import ./title_screen { TitleScreen }
 
 view Page() {
   <main
-    class={if screens.screen == :summer { "light" } else { "dark" }}
+    class={if screens.screen is :title | :night { "dark" } else { "light" }}
     on.keydown.escape={hand.escape()}
     on.keydown={if screens.screen == :night { help.press(event) }}
   >
@@ -18,6 +18,7 @@ view Page() {
       :title => <TitleScreen/>
       :night => <NightScreen/>
       :summer => <SummerScreen/>
+      :flock_summer(flock) => <FlockSummerScreen flock={flock}/>
     }
     <Help/>
     <toasts.ToastList/>

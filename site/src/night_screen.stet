@@ -3,6 +3,7 @@ import icons { Icon }
 import widgets/dialog
 import ./cards { EweCard, LambCard }
 import ./counsel { Counsel, Diary }
+import ./flock_words
 import ./game { Pace }
 import ./hand
 import ./help
@@ -15,7 +16,12 @@ import ./words
 action leave() {
   skip if running
 
-  detail = "This night will be lost."
+  detail = match screens.flock_dawn {
+    some(:counted(_)) => "This year is settled, and you'll come back to its summer."
+    none if game.shed.is_own_flock => "This night will begin again when you come back."
+    else => "This night will be lost."
+  }
+
   if await dialog.confirm("Leave the shed?", detail: detail, accept: "Leave", decline: "Stay") {
     screens.show_title()
   }
@@ -66,8 +72,13 @@ view DiarySheet(on.close) {
 view Dawn() {
   <div class="dawn">
     <h2>"Dawn"</h2>
-    <p>"The hurdles come down, and the bedding wears off. Now it's up to the ewes."</p>
-    <button class="primary" autofocus on.click={screens.show_summer()}>"See them in summer"</button>
+    if screens.flock_dawn is some(:refused(refusal)) {
+      <p role="alert">{flock_words.refusal(refusal)}</p>
+      <button class="primary" autofocus on.click={screens.show_title()}>"Back to the title"</button>
+    } else {
+      <p>"The hurdles come down, and the bedding wears off. Now it's up to the ewes."</p>
+      <button class="primary" autofocus on.click={screens.show_summer()}>"See them in summer"</button>
+    }
   </div>
 }
 

@@ -1,6 +1,11 @@
 // Helpers for page tests. They play the first night, which is always the same. Peggy has Ivy at
 // 12:03 and milk for two. Isla has Gus and Jet at 12:30 and 12:32, and milk for one.
+import json
 import test_tabs { BrowserTab, css, open_tab, wait }
+import ./advice
+import ./journal { Journal, Move }
+import ./own_flock { Flock }
+import ./spring { Spring }
 
 // The first night at midnight, paused.
 pub fn first_night() -> BrowserTab {
@@ -78,4 +83,39 @@ fn swap(tab: BrowserTab, leaving: Str, coming: Str) {
   pick(tab, leaving)
   tab.click("Turn her out")
   pen(tab, coming)
+}
+
+// The title screen of a browser that keeps this flock.
+pub fn with_flock(flock: Flock) -> BrowserTab {
+  tab = open_tab("/")
+  tab.store(:local, "flock", json.encode(flock))
+  tab
+}
+
+pub fn saved_flock(tab: BrowserTab) -> Flock {
+  json.decode<Flock>(tab.stored(:local, "flock") else panic("no flock is saved"))
+}
+
+pub fn flock_progress(tab: BrowserTab) -> Text { tab.texts(css("#flock-progress")).join("") }
+
+// Brings a tab to this minute of a flock's night, paused, with the advice followed or ignored.
+pub fn skip_to(tab: BrowserTab, dealt: Spring, minute: Int, is_advised: Bool = false) {
+  var shed = dealt.begin(), moves = List<Move>()
+  while is_advised and shed.minute < minute {
+    if advice.tip(shed)?.chore(shed) is some(chore) and shed.attempt(chore) is none {
+      moves.push(Move { minute: shed.minute, chore })
+    }
+
+    shed.tick()
+  }
+
+  tab.store(:session, "night", json.encode(Journal { deal: :flock(dealt), minute, moves }))
+  tab.reload()
+}
+
+// Plays the last minute of a flock's night in this tab.
+pub fn reach_dawn(tab: BrowserTab, dealt: Spring, is_advised: Bool = false) {
+  skip_to(tab, dealt, 419, is_advised: is_advised)
+  tab.click("Play")
+  wait(1s)
 }

@@ -85,13 +85,17 @@ pub fn settle(edit flock: Flock, thriving: Int) {
   flock.settle(dealt, year_of(dealt.ewes, thriving, prefix: "Y{dealt.year}-"))
 }
 
-// Case 7's flock before its last night, when 15, 17, 16 and 20 have thrived.
-pub fn fifth_spring() -> Flock {
+// Case 7's flock before its last night, when 15, 17, 16 and 20 have thrived. It will bear 19.
+pub fn fifth_spring(third_year: Int = 16) -> Flock {
   var flock = first_summer()
   confirm(edit flock, Choice { kept: [pip, 2], sold: [bess] })
-  for thriving in [17, 16, 20] {
+  for (thriving, choice) in [
+    (17, Choice { kept: [0] }),
+    (third_year, Choice {}),
+    (20, Choice { kept: [0], sold: [9] }),
+  ] {
     settle(edit flock, thriving)
-    confirm(edit flock, if thriving == 17 { Choice { kept: [0] } } else { Choice {} })
+    confirm(edit flock, choice)
   }
 
   flock

@@ -1,13 +1,23 @@
 // Which screen is showing, how the player gets from one to another, and their best results.
 import json { Json }
 import storage
+import widgets/dialog
+import widgets/toasts
 import ./game
 import ./hand
 import ./journal { Deal }
+import ./keeping
 import ./nights { Night }
+import ./own_flock { Flock, Refusal }
+import ./spring { Spring }
 import ./summer
+import ./year
 
-pub type Screen = title | night | summer
+// A flock's screens hold it as this tab found it, since another tab may change it meanwhile.
+pub type Screen = title | night | summer | flock_summer(Flock)
+
+// What a flock's night came to at dawn.
+pub type Dawn = counted(Flock) | refused(Refusal)
 
 // The most lambs that have thrived on each night, by the night's name.
 data Records { thriving: Map<Text, Int> = Map() }
@@ -25,6 +35,7 @@ fn Records.best(self, night: Night) -> Int? {
 const lesson_seed = 2
 
 pub var screen = Screen.title
+pub var flock_dawn: Dawn? = none
 
 live records = storage.slot("records", Records {})
 
@@ -39,7 +50,21 @@ task resume {
 task record_result {
   run while @screen == :night and game.shed.is_dawn()
 
-  :single(night, _) = game.deal else return
+  match game.deal {
+    :single(night, _) => record_best(night)
+    :flock(dealt) => settle_year(dealt)
+  }
+}
+
+fn settle_year(dealt: Spring) {
+  settled = year.at_dawn(dealt, game.shed)
+  @flock_dawn = Dawn.counted(keeping.settle(dealt, settled)) catch refusal { Dawn.refused(refusal) }
+
+  // Otherwise a reload would bring this dawn round again.
+  game.end()
+}
+
+fn record_best(night: Night) {
   thriving = summer.thriving_count(summer.flock(game.shed))
   @records.change(it => it.thriving[night.name] = max(thriving, it.best(night) else 0))
 }
@@ -53,8 +78,48 @@ pub fn play(night: Night) {
 
 pub fn play_again() { begin(game.deal) }
 
+// Takes up the flock where it was left, or starts one if the browser has none.
+pub fn visit_flock() {
+  if keeping.flock is some(flock) { show(flock) } else { start_flock() }
+}
+
+pub action start_flock() {
+  skip if running
+
+  replaced = keeping.flock?.seed
+  if replaced is not none or keeping.is_unreadable {
+    is_sure = await dialog.confirm(
+      "Start a new flock?",
+      detail: "The old flock and its record will be lost. Your best total stays.",
+      accept: "Start again",
+      decline: "Not now",
+      is_destructive: true,
+    )
+
+    if not is_sure { return }
+  }
+
+  started = keeping.start(replaced) catch _ {
+    toasts.show("Another tab has just started a new flock, so nothing was changed.")
+    return
+  }
+
+  show(started)
+}
+
+fn show(flock: Flock) {
+  if flock.summer() is not none {
+    @screen = :flock_summer(flock)
+    return
+  }
+
+  begin(:flock(flock.spring()))
+  game.set_advice(false)
+}
+
 fn begin(deal: Deal) {
   hand.empty()
+  @flock_dawn = none
   game.begin(deal)
   @screen = :night
 }
@@ -62,7 +127,7 @@ fn begin(deal: Deal) {
 pub fn show_summer() {
   if not game.shed.is_dawn() { return }
   game.end()
-  @screen = :summer
+  if @flock_dawn is some(:counted(flock)) { show(flock) } else { @screen = :summer }
 }
 
 pub fn show_title() {

@@ -12,8 +12,12 @@ test "the best result is kept through a worse night and a reload" {
   expect tab.texts(css(".clock")) == ["12:00 am"] and tab.count(css("#card")) == 0
   go_on_to_summer(tab)
   tab.reload()
-  expect tab.texts(css(".menu small"))
-    == ["6 ewes, 10 lambs. Your best: 10 thrived.", "8 ewes, 15 lambs.", "10 ewes, 19 lambs."]
+  expect tab.texts(css(".menu small")) == [
+    "6 ewes, 10 lambs. Your best: 10 thrived.",
+    "8 ewes, 15 lambs.",
+    "10 ewes, 19 lambs.",
+    "Five years with ewes of your own.",
+  ]
   expect tab.count(css(".menu .earned")) == 3
 }
 

@@ -6,6 +6,7 @@ import ./flock_book { Record }
 import ./game
 import ./meadow { Hills, Meadow }
 import ./nights { Night }
+import ./own_flock { Flock }
 import ./screens
 import ./summer
 
@@ -20,6 +21,14 @@ pub view SummerScreen() {
     }
     <button on.click={screens.play_again()}>"Try this flock again"</button>
     <button on.click={screens.show_title()}>"Choose a night"</button>
+  </Summer>
+}
+
+pub view FlockSummerScreen(flock: Flock) {
+  settled = flock.summer() else return
+
+  <Summer when="July, year {flock.year()}" ewes={settled.ewes_at_grass()} lambs={settled.lambs}>
+    <button on.click={screens.show_title()}>"Back to the title"</button>
   </Summer>
 }
 

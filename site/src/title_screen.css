@@ -5,7 +5,7 @@
 h1 { margin: 0; color: #ffe6b3; font-size: clamp(2.2rem, 4.6vw, 4rem); line-height: 1 }
 p { margin: 0; color: #d9c9b0; font-size: 1.1rem; line-height: 1.5 }
 
-.link { justify-self: start }
+.row { --gap: 4px 20px }
 ul { display: grid; gap: 10px; margin: 0; padding: 0; list-style: none }
 li { margin: 0 }
 li button {

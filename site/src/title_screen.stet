@@ -1,6 +1,8 @@
 // The first screen, where a night is chosen.
+import ./flock_words
 import ./game { Pace }
 import ./help
+import ./keeping
 import ./nights { Night }
 import ./screens
 import ./stage { Stage }
@@ -25,8 +27,14 @@ pub view TitleScreen() {
       </p>
       <ul>
         for night in Night.all { <li><NightButton night={night}/></li> }
+        <li><FlockButton/></li>
       </ul>
-      <button class="link" on.click={help.open()}>"How to play"</button>
+      <div class="row">
+        <button class="link" on.click={help.open()}>"How to play"</button>
+        if keeping.flock is not none or keeping.is_unreadable {
+          <button class="link" on.click={screens.start_flock()}>"Start a new flock"</button>
+        }
+      </div>
     </div>
   </div>
 }
@@ -52,5 +60,28 @@ view NightButton(night: Night) {
       </small>
     </span>
     <Stars count={summer.stars(@best else 0, night.lamb_count())}/>
+  </button>
+}
+
+view FlockButton() {
+  <button
+    class="plain"
+    aria-label="Your flock"
+    aria-describedby="flock-progress"
+    on.click={screens.visit_flock()}
+  >
+    <span>
+      <b>"Your flock"</b>
+      <small id="flock-progress">
+        if keeping.flock is some(flock) {
+          {flock_words.progress(flock)}
+        } else if keeping.is_unreadable {
+          "Your saved flock can't be read. Start a new one?"
+        } else {
+          "Five years with ewes of your own."
+        }
+        if keeping.best is some(total) { " Your best: {total}." }
+      </small>
+    </span>
   </button>
 }
