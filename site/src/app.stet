@@ -1,6 +1,7 @@
 // Whose Lamb Is This: a game about getting ewes to adopt lambs, by smell.
 import widgets/dialog
 import widgets/toasts
+import ./autumn_screen { AutumnScreen }
 import ./hand
 import ./help { Help }
 import ./night_screen { NightScreen }
@@ -19,6 +20,7 @@ view Page() {
       :night => <NightScreen/>
       :summer => <SummerScreen/>
       :flock_summer(flock) => <FlockSummerScreen flock={flock}/>
+      :autumn(flock) => <AutumnScreen flock={flock}/>
     }
     <Help/>
     <toasts.ToastList/>

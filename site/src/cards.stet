@@ -72,6 +72,12 @@ pub view EweCard(shed: Shed, id: EweId) {
       <dd>{ewe.nose.temper.label}</dd>
       <dt>"Milk for"</dt>
       <dd>{Int(ewe.udder.feeds).with_noun("lamb", "lambs")}</dd>
+      if game.deal is :flock(dealt) and dealt.ewes.get(id)?.mothers is some(mothers) {
+        <dt>"Born to"</dt>
+        <dd>{mothers.born_to}</dd>
+        <dt>"Raised by"</dt>
+        <dd>{mothers.raised_by}</dd>
+      }
       if ewe.has_lambed() {
         <dt>"Tonight"</dt>
         <dd>"made {ewe.udder.made.with_commas()} ml, gave {ewe.udder.given.with_commas()} ml"</dd>

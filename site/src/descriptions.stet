@@ -55,7 +55,7 @@ pub fn ewe_doing(shed: Shed, id: EweId) -> Text {
   "She has {minutes.with_noun("minute", "minutes")} left to learn any lamb that she can lick."
 }
 
-table litter(lambs: Int) -> Str {
+pub table litter(lambs: Int) -> Str {
   1    => "a single lamb"
   2    => "twins"
   else => "triplets"

@@ -2,7 +2,7 @@
 import storage
 import ./own_flock { Flock, Refusal }
 import ./spring { Spring }
-import ./year { Year }
+import ./year { Choice, Year }
 
 type Total = Int where 0 <= it <= 150
 
@@ -35,6 +35,11 @@ pub fn settle(dealt: Spring, settled: Year) -> Flock {
   }
 
   after
+}
+
+// Ends the autumn that this tab was shown.
+pub fn confirm(shown: Flock, choice: Choice) -> Flock {
+  change(kept => kept.confirm(shown.seed, shown.year(), choice))
 }
 
 // Changes the newest saved flock, whatever this tab last saw of it, and returns the result.

@@ -1,7 +1,7 @@
 import json
 import test_tabs { BrowserTab, css, open_tab, wait }
 import ./playing { flock_progress, pass, pen, reach_dawn, saved_flock, skip_to, with_flock }
-import ./sample_years { confirm, fifth_spring, first_summer }
+import ./sample_years { fifth_spring, first_summer }
 import ./year { Choice }
 
 with test_tabs
@@ -15,7 +15,7 @@ fn new_flock() -> BrowserTab {
 
 fn second_spring() -> Flock {
   var kept = first_summer()
-  confirm(edit kept, Choice {})
+  sample_years.confirm(edit kept, Choice {})
   kept
 }
 

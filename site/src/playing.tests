@@ -92,6 +92,12 @@ pub fn with_flock(flock: Flock) -> BrowserTab {
   tab
 }
 
+pub fn in_autumn(flock: Flock) -> BrowserTab {
+  tab = with_flock(flock)
+  for button in ["Your flock", "On to autumn"] { tab.click(button) }
+  tab
+}
+
 pub fn saved_flock(tab: BrowserTab) -> Flock {
   json.decode<Flock>(tab.stored(:local, "flock") else panic("no flock is saved"))
 }

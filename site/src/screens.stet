@@ -11,10 +11,10 @@ import ./nights { Night }
 import ./own_flock { Flock, Refusal }
 import ./spring { Spring }
 import ./summer
-import ./year
+import ./year { Choice }
 
 // A flock's screens hold it as this tab found it, since another tab may change it meanwhile.
-pub type Screen = title | night | summer | flock_summer(Flock)
+pub type Screen = title | night | summer | flock_summer(Flock) | autumn(Flock)
 
 // What a flock's night came to at dawn.
 pub type Dawn = counted(Flock) | refused(Refusal)
@@ -105,6 +105,14 @@ pub action start_flock() {
   }
 
   show(started)
+}
+
+pub fn show_autumn(flock: Flock) { @screen = :autumn(flock) }
+
+// Goes on to next spring, or else returns why not.
+pub fn confirm_autumn(flock: Flock, choice: Choice) -> Refusal? {
+  show(keeping.confirm(flock, choice) catch refusal { return refusal })
+  none
 }
 
 fn show(flock: Flock) {

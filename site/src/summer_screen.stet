@@ -28,6 +28,9 @@ pub view FlockSummerScreen(flock: Flock) {
   settled = flock.summer() else return
 
   <Summer when="July, year {flock.year()}" ewes={settled.ewes_at_grass()} lambs={settled.lambs}>
+    if not flock.is_finished() {
+      <button class="primary" on.click={screens.show_autumn(flock)}>"On to autumn"</button>
+    }
     <button on.click={screens.show_title()}>"Back to the title"</button>
   </Summer>
 }
