@@ -3,6 +3,7 @@ import icons { Icon }
 import widgets/toasts
 import ./animals { EweFigure, LambFigure }
 import ./descriptions
+import ./flock_record { RecordButton }
 import ./flock_words
 import ./lamb { LambId }
 import ./own_flock { Flock, Refusal, last_year }
@@ -23,6 +24,7 @@ pub view AutumnScreen(flock: Flock) {
         "{most_ewes}. Nothing counts until you confirm."
       </p>
       <div class="row">
+        <RecordButton flock={flock}/>
         <button on.click={screens.show_title()}>"Back to the title"</button>
       </div>
     </header>

@@ -58,3 +58,17 @@ pub fn poorly(settled: Year) -> Text? {
   if names.is_empty() { return none }
   "A thin, set back or bottle-fed lamb can't be kept: {names.join(", ")}."
 }
+
+pub fn total(flock: Flock) -> Text {
+  "{flock.total().with_noun("lamb", "lambs")} thrived in {flock.years.size.with_noun("year", "years")}."
+}
+
+pub fn kept(settled: Year, choice: Choice) -> Text {
+  "Kept: {names_or_nobody(settled.kept(choice).map(id => settled.lambs[id].name))}."
+}
+
+pub fn sold(settled: Year, choice: Choice) -> Text {
+  "Sold: {names_or_nobody(choice.sold.map(id => settled.ewes[id].name))}."
+}
+
+fn names_or_nobody(names: [Text]) -> Text { if names.is_empty() { "nobody" } else { names.join(", ") } }

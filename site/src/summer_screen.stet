@@ -3,6 +3,7 @@ import icons { Icon }
 import extra/data_table
 import ./ewe { Ewe }
 import ./flock_book { Record }
+import ./flock_record { RecordButton }
 import ./game
 import ./meadow { Hills, Meadow }
 import ./nights { Night }
@@ -28,7 +29,9 @@ pub view FlockSummerScreen(flock: Flock) {
   settled = flock.summer() else return
 
   <Summer when="July, year {flock.year()}" ewes={settled.ewes_at_grass()} lambs={settled.lambs}>
-    if not flock.is_finished() {
+    if flock.is_finished() {
+      <RecordButton flock={flock} class="primary"/>
+    } else {
       <button class="primary" on.click={screens.show_autumn(flock)}>"On to autumn"</button>
     }
     <button on.click={screens.show_title()}>"Back to the title"</button>
@@ -66,7 +69,7 @@ pub view Stars(count: Int) {
   </span>
 }
 
-view FlockBook(lines: List<flock_book.Line>) {
+pub view FlockBook(lines: List<flock_book.Line>) {
   live columns = [
     data_table.column("lamb", "Lamb"),
     data_table.column("born_to", "Birth mother"),

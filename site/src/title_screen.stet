@@ -1,4 +1,5 @@
 // The first screen, where a night is chosen.
+import ./flock_record { RecordButton }
 import ./flock_words
 import ./game { Pace }
 import ./help
@@ -31,6 +32,9 @@ pub view TitleScreen() {
       </ul>
       <div class="row">
         <button class="link" on.click={help.open()}>"How to play"</button>
+        if keeping.flock is some(flock) and not flock.years.is_empty() {
+          <RecordButton flock={flock} class="link"/>
+        }
         if keeping.flock is not none or keeping.is_unreadable {
           <button class="link" on.click={screens.start_flock()}>"Start a new flock"</button>
         }
