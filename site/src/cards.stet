@@ -3,6 +3,7 @@
 import icons { Icon }
 import ./chores { Chore }
 import ./descriptions
+import ./floor
 import ./game
 import ./hand
 import ./lamb { EweId, LambId }
@@ -31,6 +32,7 @@ pub view LambCard(shed: Shed, id: LambId) {
       </ChoreButton>
       <ChoreButton shed={shed} chore={:carry(id, :lamp)}>"Put under the lamp"</ChoreButton>
     </div>
+    if floor.is_huddle(shed, lamb.place) { <Huddle shed={shed} id={id}/> }
     <ul class="mothers" aria-label="Ewes who have lambed">
       for ewe in shed.mothers() { <EweRow shed={shed} lamb={id} ewe={ewe}/> }
     </ul>
@@ -40,6 +42,26 @@ pub view LambCard(shed: Shed, id: LambId) {
       </ul>
     }
   </Card>
+}
+
+// However tightly they stand, a tap on any lamb of a huddle leads to each of the others.
+view Huddle(shed: Shed, id: LambId) {
+  live place = shed.lambs.get(id)?.place
+
+  <div class="row huddle" role="group" aria-label="Huddled with">
+    <small>"Huddled with"</small>
+    for other, lamb in shed.lambs key other {
+      if other != id and lamb.place == @place {
+        <button
+          class="small"
+          aria-label="Open {lamb.name}'s card"
+          on.click={hand.pick_by_key(:lamb(other))}
+        >
+          {lamb.name}
+        </button>
+      }
+    }
+  </div>
 }
 
 view EweRow(shed: Shed, lamb: LambId, ewe: EweId) {

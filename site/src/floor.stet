@@ -10,6 +10,10 @@ const bay_width = 212.0
 const ewe_depth = 118.0
 const lamb_depth = 160.0
 const lamb_spacing = 60.0
+const huddle_depths = [128.0, 170.0]
+
+// With any more than this in a row, a finger can't tell one lamb from the next.
+const longest_row = 6
 
 pub data Point { x: F64, y: F64 }
 
@@ -105,12 +109,24 @@ pub fn Floor.ewe_spot(self, shed: Shed, ewe: EweId) -> Point {
   Point { x: bay.middle() - 6.0, y: bay.top + ewe_depth }
 }
 
-// Lambs stand in a row, oldest first, and close up if it's crowded.
+// Whether there are too many lambs here for one row, as there may be in a flock that's short of
+// milk.
+pub fn is_huddle(shed: Shed, place: Place) -> Bool {
+  shed.is_own_flock and shed.lambs.count(lamb => lamb.place == place) > longest_row
+}
+
+// Lambs stand in a row, oldest first, and close up if it's crowded. A huddle has two rows.
 pub fn Floor.lamb_spot(self, shed: Shed, id: LambId) -> Point {
   place = shed.lambs[id].place
   bay = @bay_of(shed, place)
-  row = F64(shed.lambs.count(lamb => lamb.place == place))
-  ahead = F64(shed.lambs[..id].count(lamb => lamb.place == place))
-  spacing = min(lamb_spacing, (bay.width - 16.0) / row)
-  Point { x: bay.middle() + (ahead - (row - 1.0) / 2.0) * spacing, y: bay.top + lamb_depth }
+  crowd = shed.lambs.count(lamb => lamb.place == place)
+  ahead = shed.lambs[..id].count(lamb => lamb.place == place)
+  if not is_huddle(shed, place) { return bay.spot_in_row(ahead, crowd, lamb_depth) }
+  row = crowd.ceil_div(2)
+  bay.spot_in_row(ahead % row, row, huddle_depths[ahead / row])
+}
+
+fn Bay.spot_in_row(self, ahead: Int, row: Int, depth: F64) -> Point {
+  spacing = min(lamb_spacing, (@width - 16.0) / F64(row))
+  Point { x: @middle() + (F64(ahead) - F64(row - 1) / 2.0) * spacing, y: @top + depth }
 }

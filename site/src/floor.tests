@@ -1,7 +1,8 @@
-import ./nights { Night }
+import ./spring { fewest_ewes, most_ewes }
 
-test "no two bays overlap, and all are on the floor" (night: Night, is_tall: Bool) {
-  floor = Floor { ewes: night.ewe_count(), is_tall }
+// The single nights have six, eight and ten ewes.
+test "no two bays overlap, and all are on the floor" (is_tall: Bool) {
+  floor = Floor { ewes: each(fewest_ewes..=most_ewes), is_tall }
   var bays: List<Bay> = [floor.pen(0), floor.pen(1), floor.pen(2), floor.lamp()]
   for ewe in 0..floor.ewes { bays.push(floor.straw(ewe)) }
   for i, bay in bays {

@@ -77,7 +77,9 @@ view Dawn() {
       <button class="primary" autofocus on.click={screens.show_title()}>"Back to the title"</button>
     } else {
       <p>"The hurdles come down, and the bedding wears off. Now it's up to the ewes."</p>
-      <button class="primary" autofocus on.click={screens.show_summer()}>"See them in summer"</button>
+      <button class="primary" autofocus on.click={screens.show_summer()}>
+        "See them in summer"
+      </button>
     }
   </div>
 }

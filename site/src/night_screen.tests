@@ -1,6 +1,9 @@
-import test_tabs { BoundingBox, BrowserTab, css, wait }
+import json
+import test_tabs { BoundingBox, BrowserTab, css, open_tab, wait }
+import ./journal { Journal, Move }
 import ./nights { Night }
-import ./playing { drawn, left_alone, pick }
+import ./playing { drawn, left_alone, pick, skip_to }
+import ./samples { largest_spring }
 
 with test_tabs
 
@@ -128,4 +131,56 @@ test "the night waits while the diary covers it" {
   expect tab.texts(css(".clock")) == ["3:00 am"]
   wait(750ms)
   expect tab.texts(css(".clock")) == ["3:01 am"]
+}
+
+fn phone() -> BrowserTab {
+  tab = open_tab("/")
+  tab.set_reduced_motion(true)
+  tab.resize(390, 800)
+  tab
+}
+
+fn expect_each_to_open(tab: BrowserTab, names: [Text]) {
+  for name in names {
+    tab.tap(drawn(name))
+    expect tab.texts(css("#card h2")) == [name]
+    tab.tap("Close the record")
+    wait(1s)
+  }
+}
+
+const thirty_names = largest_spring(0).begin().births.map(birth => birth.name)
+
+test "on a phone, each of thirty lambs' cards opens at a tap" {
+  set_time_limit(120s)
+  tab = phone()
+  skip_to(tab, largest_spring(0), 400, is_advised: each(true, false))
+  expect Set.of(tab.texts(css(".lamb-tag"))).size == 30
+  expect_each_to_open(tab, thirty_names)
+}
+
+// The oldest of thirty lambs have just been carried here.
+fn huddled(count: Int, place: Place) -> BrowserTab {
+  tab = phone()
+  moves = List.filled_by(count, lamb => Move { minute: 240, chore: :carry(lamb, place) })
+  journal = Journal { deal: :flock(largest_spring(0)), minute: 240, moves }
+  tab.store(:session, "night", json.encode(journal))
+  tab.reload()
+  tab
+}
+
+test "so does each of twelve under the lamp" {
+  set_time_limit(120s)
+  expect_each_to_open(huddled(12, :lamp), thirty_names[..12])
+}
+
+test "with all thirty in one place, a tap on one leads to each of the others" {
+  set_time_limit(120s)
+  tab = huddled(30, each(Place.lamp, Place.beside(9)))
+  tab.tap(drawn(thirty_names[29]))
+  for name in thirty_names[..29] {
+    wait(1s)
+    tab.tap("Open {name}'s card")
+    expect tab.texts(css("#card h2")) == [name]
+  }
 }

@@ -71,9 +71,11 @@ pub fn best_first_year() -> Year {
 }
 
 // Case 3's flock, in its first summer.
-pub fn first_summer() -> Flock {
-  years = json.encode([best_first_year()])
-  json.decode<Flock>(`{"seed":1,"founders":` + json.encode(founders) + `,"years":` + years + `}`)
+pub fn first_summer() -> Flock { flock_after(best_first_year()) }
+
+pub fn flock_after(first: Year) -> Flock {
+  (ewes, years) = (json.encode(first.ewes), json.encode([first]))
+  json.decode<Flock>(`{"seed":1,"founders":` + ewes + `,"years":` + years + `}`)
 }
 
 pub fn confirm(edit flock: Flock, choice: Choice) {

@@ -9,6 +9,7 @@ import ./meadow { Hills, Meadow }
 import ./nights { Night }
 import ./own_flock { Flock }
 import ./screens
+import ./spring
 import ./summer
 
 pub view SummerScreen() {
@@ -70,6 +71,8 @@ pub view Stars(count: Int) {
 }
 
 pub view FlockBook(lines: List<flock_book.Line>) {
+  // The book is one page, even for the largest flock.
+  var query = data_table.Query { page_size: 3 * spring.most_ewes }
   live columns = [
     data_table.column("lamb", "Lamb"),
     data_table.column("born_to", "Birth mother"),
@@ -77,7 +80,8 @@ pub view FlockBook(lines: List<flock_book.Line>) {
     data_table.column("kilos", "Weight (kg)", numeric: true),
     data_table.column("story", "How it went", sortable: false, cell_class: "wrap"),
   ]
-  live table = data_table.table(lines, line => line.lamb, @columns)
+  live table =
+    data_table.table(lines, line => line.lamb, @columns, query: @query, on.query: @query = value)
 
   <data_table.Table table={@table} label="The flock book"/>
 }

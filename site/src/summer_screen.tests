@@ -1,5 +1,8 @@
 import test_tabs { css }
-import ./playing { first_night, go_on_to_summer, left_alone, play_well }
+import ./playing { first_night, go_on_to_summer, left_alone, play_well, with_flock }
+import ./sample_years { confirm, flock_after, founders, settle, year_of }
+import ./spring { Member }
+import ./year { Choice }
 
 with test_tabs
 
@@ -42,4 +45,16 @@ test "the flock book's longest stories can be read to the end, in a window of an
     (cell, book) = (tab.bounding_box(css(story)), tab.bounding_box(css(".book")))
     expect cell.x + cell.width <= book.x + book.width and not tab.overflows_horizontally(css(story))
   }
+}
+
+test "the meadow and the flock book have all thirty lambs of the largest flock, in any order" {
+  var flock = flock_after(year_of(founders.map(ewe => Member { ..ewe, litter: 3 }), 15))
+  confirm(edit flock, Choice { kept: [0, 1] })
+  settle(edit flock, 20)
+  tab = with_flock(flock)
+  tab.click("Your flock")
+  expect tab.count(css(".meadow .grown")) == 30 and tab.count(css("tbody tr")) == 30
+  tab.click("Weight (kg)")
+  weights = tab.texts(css("tbody td:nth-child(4)"))
+  expect weights.size == 30 and weights[0] == "21" and weights[29] == "32"
 }
