@@ -1,5 +1,6 @@
 import test_tabs { css, open_blank_tab, open_tab, wait }
-import ./playing { pass }
+import ./playing { flock_progress, in_autumn, pass, reach_dawn, saved_flock }
+import ./sample_years { first_summer }
 
 with test_tabs
 
@@ -84,4 +85,39 @@ test "clicking about at random breaks nothing" {
   wait(90s)
   expect tab.count(css(".piece.lamb")) > 10
   tab.run_random_steps(60)
+}
+
+test "nor does it in autumn" {
+  set_time_limit(120s)
+  in_autumn(first_summer()).run_random_steps(60)
+}
+
+test "a flock is kept for five years, from the title to its record" {
+  set_time_limit(120s)
+  tab = open_tab("/")
+  tab.click("Your flock")
+  var headings = List<Text>()
+  for number in 1..=5 {
+    expect tab.texts(css("h1, .clock")) == ["Your flock, year {number}", "10:00 pm"]
+    reach_dawn(tab, saved_flock(tab).spring(), is_advised: true)
+    tab.click("See them in summer")
+    headings.append(tab.texts(css("h1")))
+    if number == 5 { break }
+    tab.click("On to autumn")
+    for place in [1, 2] { tab.click(css("#lambs li:nth-child({place}) button")) }
+    if number > 1 {
+      for place in [1, 2] { tab.click(css("#ewes li:nth-child({place}) button")) }
+    }
+
+    tab.click("Confirm")
+  }
+
+  tab.click("Back to the title")
+  total = headings.sum(heading => heading.cut(' ').0.to_int() else panic("no number"))
+  expect flock_progress(tab) == "Finished: {total} thrived. Your best: {total}."
+  tab.click("The record")
+  for at, heading in headings {
+    tab.click("Year {at + 1}")
+    expect tab.texts(css("dialog h3")) == [heading]
+  }
 }

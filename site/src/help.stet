@@ -83,5 +83,18 @@ view Lessons() {
       "won't thrive, whoever takes it in. The oldest lamb sucks first, so give a bottle to a younger "
       "one that's left empty."
     </section>
+    <section>
+      <h3>"Your flock"</h3>
+      "Keep the same ewes for five years, and score every lamb that thrives. Each year is settled at "
+      "dawn, and this browser keeps it. Milk may be short, so leave the extra lambs under the lamp, "
+      "where they'll take the bottle rather than crowd a full ewe."
+    </section>
+    <section>
+      <h3>"Autumn"</h3>
+      "A ewe who raised three lambs, or more than her milk, has one less next spring. One who raised "
+      "none, or fewer than her milk, has one more, up to three. Keep up to two lambs that thrived and "
+      "sell any ewes, to end with six to ten. A kept lamb has her birth mother's face and litter, and "
+      "the temper and milk of the ewe who raised her."
+    </section>
   </div>
 }
