@@ -114,7 +114,7 @@ test "a flock is kept for five years, from the title to its record" {
 
   tab.click("Back to the title")
   total = headings.sum(heading => heading.cut(' ').0.to_int() else panic("no number"))
-  expect flock_progress(tab) == "Finished: {total} thrived. Your best: {total}."
+  expect flock_progress(tab) == "Finished: {total} thrived in all. Your best: {total}."
   tab.click("The record")
   for at, heading in headings {
     tab.click("Year {at + 1}")

@@ -40,6 +40,7 @@ test "it can be read from autumn, which keeps its choices meanwhile" {
 test "the fifth summer leads to no autumn, but to a record of five books" {
   tab = with_flock(finished())
   tab.click("Your flock")
+  expect tab.texts(css(".when")) == ["July, year 5. Finished: 87 thrived in all."]
   expect tab.texts(css("header button")) == ["The record", "Back to the title"]
   tab.click("The record")
   expect summary(tab) == ["87 lambs thrived in 5 years.", "19 of 19 lambs thrived"]

@@ -4,9 +4,8 @@ import ./own_flock { Flock, Refusal, last_year }
 import ./spring { Member, Mothers, fewest_ewes, most_ewes }
 import ./year { Choice, Objection, Year }
 
-// For the title screen.
 pub fn progress(flock: Flock) -> Text {
-  if flock.is_finished() { return "Finished: {flock.total()} thrived." }
+  if flock.is_finished() { return "Finished: {flock.total()} thrived in all." }
   season = if flock.summer() is none { "spring" } else { "summer" }
   so_far = if flock.years.is_empty() { "" } else { " {flock.total()} thrived so far." }
   "Year {flock.year()} of {last_year}, {season}.{so_far}"

@@ -91,10 +91,10 @@ view Lessons() {
     </section>
     <section>
       <h3>"Autumn"</h3>
-      "A ewe who raised three lambs, or more than her milk, has one less next spring. One who raised "
-      "none, or fewer than her milk, has one more, up to three. Keep up to two lambs that thrived and "
-      "sell any ewes, to end with six to ten. A kept lamb has her birth mother's face and litter, and "
-      "the temper and milk of the ewe who raised her."
+      "A ewe who raised three lambs or more, or more than she had milk for, has milk for one less "
+      "next spring. One who raised none, or had milk to spare, has milk for one more, up to three. "
+      "Keep up to two lambs that thrived and sell any ewes, to end with six to ten. A kept lamb has "
+      "her birth mother's face and litter, and the temper and milk of the ewe who raised her."
     </section>
   </div>
 }

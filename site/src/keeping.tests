@@ -138,7 +138,7 @@ test "the best finished total outlasts a new flock and a worse one, and no night
   expect flock_progress(tab) == "Year 5 of 5, spring. 68 thrived so far."
   reach_dawn(tab, fifth_spring().spring(), is_advised: true)
   for button in ["See them in summer", "Back to the title"] { tab.click(button) }
-  expect flock_progress(tab) == "Finished: 87 thrived. Your best: 87."
+  expect flock_progress(tab) == "Finished: 87 thrived in all. Your best: 87."
   for button in ["Start a new flock", "Start again", "Leave the shed", "Leave"] {
     tab.click(button)
   }
@@ -150,7 +150,7 @@ test "the best finished total outlasts a new flock and a worse one, and no night
   tab.store(:local, "flock", json.encode(worse))
   reach_dawn(tab, worse.spring())
   tab.reload()
-  expect flock_progress(tab) == "Finished: 80 thrived. Your best: 87."
+  expect flock_progress(tab) == "Finished: 80 thrived in all. Your best: 87."
   tab.store(:local, "flock", "not a flock")
   expect flock_progress(tab).ends_with("Your best: 87.")
     and tab.texts(css(".menu small"))[..3] == nights

@@ -4,6 +4,7 @@ import extra/data_table
 import ./ewe { Ewe }
 import ./flock_book { Record }
 import ./flock_record { RecordButton }
+import ./flock_words
 import ./game
 import ./meadow { Hills, Meadow }
 import ./nights { Night }
@@ -28,8 +29,9 @@ pub view SummerScreen() {
 
 pub view FlockSummerScreen(flock: Flock) {
   settled = flock.summer() else return
+  ending = if flock.is_finished() { ". {flock_words.progress(flock)}" } else { "" }
 
-  <Summer when="July, year {flock.year()}" ewes={settled.ewes_at_grass()} lambs={settled.lambs}>
+  <Summer when="July, year {flock.year()}{ending}" ewes={settled.ewes_at_grass()} lambs={settled.lambs}>
     if flock.is_finished() {
       <RecordButton flock={flock} class="primary"/>
     } else {
