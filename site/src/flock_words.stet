@@ -70,4 +70,6 @@ pub fn sold(settled: Year, choice: Choice) -> Text {
   "Sold: {names_or_nobody(choice.sold.map(id => settled.ewes[id].name))}."
 }
 
-fn names_or_nobody(names: [Text]) -> Text { if names.is_empty() { "nobody" } else { names.join(", ") } }
+fn names_or_nobody(names: [Text]) -> Text {
+  if names.is_empty() { "nobody" } else { names.join(", ") }
+}

@@ -31,7 +31,11 @@ pub view FlockSummerScreen(flock: Flock) {
   settled = flock.summer() else return
   ending = if flock.is_finished() { ". {flock_words.progress(flock)}" } else { "" }
 
-  <Summer when="July, year {flock.year()}{ending}" ewes={settled.ewes_at_grass()} lambs={settled.lambs}>
+  <Summer
+    when="July, year {flock.year()}{ending}"
+    ewes={settled.ewes_at_grass()}
+    lambs={settled.lambs}
+  >
     if flock.is_finished() {
       <RecordButton flock={flock} class="primary"/>
     } else {
