@@ -2,7 +2,8 @@
 
 A game in a web page, about one night in a lambing shed. A ewe knows her lambs by smell and nudges
 the rest away. Some ewes have more lambs than milk, and some have milk to spare. You have until dawn
-to get every lamb to a ewe who'll keep it, and then you see the flock in summer.
+to get every lamb to a ewe who'll keep it, and then you see the flock in summer. Play single nights,
+or keep a flock of your own for five years.
 
     stet run --watch    # serves it at http://127.0.0.1:8080
     stet test
@@ -26,11 +27,12 @@ The color on a fleece is its smell, and the map shows what each ewe will accept.
 press Enter on it, for a card with its record and a button for each move. Press `?` for help.
 
 A card says "accepts" whenever a ewe accepts a lamb that wears no bedding. She takes one in bedding
-only "for now" until its own smell is close to hers, and it may need another rub.
+only "for now" until its own smell is close to hers, and it may need another rub. A nursing
+lamb is said to be "taking on her smell" unless that smell is being held (see below).
 
 Your best results are kept in the browser, from the moment that a night reaches dawn. After a
 reload, a night that was under way comes back paused. The summer's screen doesn't. Closing the tab
-ends a night. One that was saved under older rules is played again by today's, without any carry or
+ends a single night. One that was saved under older rules is played again by today's, without any carry or
 bottle that the lamb no longer needs.
 
 A card's name and close button stay in sight as it scrolls. On an upright phone it covers the end of
@@ -49,7 +51,10 @@ dealt afresh each year, and a ewe starts with an empty udder, knowing no smell. 
 with another of its year, or with any ewe that the flock has had so far.
 
 **Dawn.** Milk may be short, so a lamb under the lamp takes the bottle rather than a full ewe. When
-lambs outnumber the flock's milk, the advice has the extra ones under the lamp by dawn.
+lambs outnumber the flock's milk, the advice has the extra ones under the lamp by dawn, and gives
+them none of the night's bottles. In the last half hour it sends to the lamp any lamb that would end
+up in a crowd. More than six lambs in one place stand in two rows, and each one's card has a button
+for each of the others.
 
 **Autumn.** A ewe who raised three lambs or more, or more than her milk, has one less milk next
 spring. Otherwise, if she raised none or fewer than her milk, she has one more, up to three. You may
@@ -120,16 +125,41 @@ if she has milk and accepts the lamb's own smell, and has room if she has fewer 
 she can feed. First, every lamb beside a willing ewe stays with her, even in a crowd. Then the rest
 choose, oldest first. Each tries its birth mother, and then the other ewes in the order that they
 lay as the night began, and takes the first who's willing and has room. If no willing ewe has room
-it takes the first willing one, and if none is willing, the bottle. All of that is proved. It isn't
-always the best sharing, since an older stray can take the only place that a younger one had.
+it takes the first willing one, and if none is willing, the bottle. On a flock's night, a lamb under
+the lamp takes the bottle in place of a full ewe. All of that is proved, and so is that no lamb takes
+the bottle while a willing ewe is left with room. It isn't always the best sharing, since an older
+stray can take the only place that a younger one had.
+
+**Each year counts once, for its own flock, and never changes.** It's proved that a flock takes a
+dawn only for its own seed and its next unsettled year, and always takes the night that it dealt for
+that year. It takes an autumn's choice just when that's allowed, is for this flock and year, and is
+the first. It's proved that a refusal changes nothing, that nothing changes a settled year or a
+confirmed choice, that there's no fifth autumn, and that the total counts the lambs that thrived.
+That the page saves all this and shares it between tabs is only tested, and so is the best total. A
+browser has no lock on its storage, so two tabs that save within a few milliseconds could both be
+told that they counted, though only one year would be kept.
+
+**Every ewe is a founder or a lamb that thrived here.** It's proved that each ewe of each year is
+a founder, unchanged but for her milk, or a lamb that thrived in an earlier year. That lamb has her
+own name, her birth mother's face and litter, and the temper of the ewe who raised her, and names
+them both. It's proved that a year's records name the birth mothers that its night gave them, and
+since a year never changes, selling a ewe can't lose one. A saved flock whose ewes or choices break
+these rules counts as unreadable.
+
+**Autumn.** It's proved what milk follows from a ewe's milk and the number that she raised, that a
+kept lamb starts with the milk of the ewe who raised her, and that a choice is allowed just when it
+keeps at most two lambs that thrived and leaves six to ten ewes. Counting what each ewe raised, and
+that next spring has just the unsold ewes and kept lambs with that milk, are only tested.
 
 **Pens hold.** It's proved that unless you carry it, a lamb only moves from one ewe in the open
 straw to another, and that a ewe goes into a pen or out of one only when you lead her.
 
 Everything else is only tested: how often lambs wander, bottles, weights, the flock book's stories,
-stars, the advice, bringing a night back after a reload, where a phone's card goes, and all else
-that the page draws or says. Following the advice brings every lamb through on each night that the
-tests deal, but it isn't proved that every night can be won. Nor is it proved that the code never
+stars, the advice, how a flock's night is dealt and its lambs are named, bringing a night back after
+a reload, where a phone's card goes, and all else that the page draws or says. Following the advice
+brings every lamb through on each single night that the tests deal, but it isn't proved that every
+night can be won. On a flock's night it leaves no ewe with more lambs than her milk in any test, but
+a lamb may be set back while it waits for a ewe who's due late. Nor is it proved that the code never
 panics. Indexes, sums and `require` lines are checked at run time wherever they aren't proved.
 
 ## Choices that the brief left open
@@ -145,6 +175,12 @@ panics. Indexes, sums and `require` lines are checked at run time wherever they 
 - The oldest lamb sucks first. So the youngest can stay empty for a while even after a crowd is
   thinned to "just enough", and a bottle is the remedy.
 - Sips under 3 ml don't add up. Only each whole 3 ml of one minute's feed changes a lamb's smell.
+- The first flock starts without a question, since there's nothing to lose.
+- A flock's first ewe is always due at 10:03 pm, and the rest at any time up to 1:51 am.
+- A lamb's name can come round again in a later year, unless that lamb was kept.
+- A tab learns that another got there first at its own dawn or confirmation, and not before.
+- After a flock's dawn, a reload goes to the title, where "Your flock" opens that summer. A finished
+  flock goes on opening its fifth summer until a new one is started.
 
 ## The code
 
@@ -154,13 +190,15 @@ It's all in site/src.
 |-|-|
 | The rules | scent, nose, udder, lamb, ewe, pens, chores, wandering, shed, nights, summer |
 | What the shed's claims mean | promises |
+| A flock's rules | spring, year, own_flock |
 | What's saved of a night | journal |
 | The advice | matching, reception, advice |
-| Layout and wording | floor, pieces, notes, words, descriptions, news, flock_book |
-| The page's state | game, hand, screens |
-| The views | app, the three screens, and the rest, most with a style sheet beside them |
+| Layout and wording | floor, pieces, notes, words, descriptions, news, flock_book, flock_words |
+| The page's state | game, hand, keeping, screens |
+| The views | app, the four screens, and the rest, most with a style sheet beside them |
 
-The page uses Stet's look, icons, dialogs, toasts, shortcuts and data table. It leaves out
+The page uses Stet's look, icons, dialogs, tabs, toasts, shortcuts and data table. It leaves out
 extra/sortable, since animals are dropped on places in an SVG picture and aren't put in order. A
 phone's diary is a `dialog.Sheet`, but its card isn't, since that's modal and the shed has to stay
-in reach. It leaves out tooltips, since a card says more and works by touch.
+in reach. It leaves out tooltips, since a card says more and works by touch. Autumn's animals are
+pictures and not a data table, since they're chosen by eye.
