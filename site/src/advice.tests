@@ -87,7 +87,7 @@ test "it does so however late she's woken, for someone who pauses to do all that
 ) {
   set_time_limit(120s)
   var shed = each(any_spring(seed), largest_spring(seed)).begin(), dice = random.new(seed)
-  wakes_at = shed.dawn - 1 - dice.below(60)
+  wakes_at = shed.dawn - 1 - dice.below(each(60, 420))
   while shed.minute < wakes_at { muddle_through_a_minute(edit shed, edit dice, shed.dawn) }
   while not shed.is_dawn() {
     var chores_done = 0
