@@ -22,6 +22,8 @@ new flock each time. A night takes three to five minutes, and you can work while
 - **Drag her bedding onto a lamb** if that window has shut. The borrowed smell fades, but her milk
   changes the lamb's own smell for good. A distant scent takes a second rub.
 - **Bottles and the lamp** buy time for a lamb that has nowhere to go yet.
+- **"Fill a bottle"** on a penned mother's card takes 240 ml from her, and puts a full bottle back
+  on the shelf.
 
 The color on a fleece is its smell, and the map shows what each ewe will accept. Click an animal, or
 press Enter on it, for a card with its record and a button for each move. Press `?` for help.
@@ -29,6 +31,10 @@ press Enter on it, for a card with its record and a button for each move. Press 
 A card says "accepts" whenever a ewe accepts a lamb that wears no bedding. She takes one in bedding
 only "for now" until its own smell is close to hers, and it may need another rub. A nursing
 lamb is said to be "taking on her smell" unless that smell is being held (see below).
+
+Filling a bottle takes no time, and can be done whenever one is empty, so the shelf never has more
+than the night began with. She needs to have the whole 240 ml in her udder. It counts in what she
+gave, but not as raising a lamb, and her bedding stays as it was. The bottle is like any other.
 
 Your best results are kept in the browser, from the moment that a night reaches dawn. After a
 reload, a night that was under way comes back paused. The summer's screen doesn't. Closing the tab
@@ -175,6 +181,11 @@ panics. Indexes, sums and `require` lines are checked at run time wherever they 
 - The oldest lamb sucks first. So the youngest can stay empty for a while even after a crowd is
   thinned to "just enough", and a bottle is the remedy.
 - Sips under 3 ml don't add up. Only each whole 3 ml of one minute's feed changes a lamb's smell.
+- A ewe with less than 240 ml in her udder can't fill a bottle, since she never gives more than she
+  has made, and there are no part-filled bottles. The button says so, unless she hasn't lambed, isn't
+  penned or the shelf is full, which come first. A ewe with milk for one holds only 150 ml, so she
+  can never fill one, and nor can a dry ewe.
+- The advice never suggests filling a bottle, though it uses any that you've filled.
 - The first flock starts without a question, since there's nothing to lose.
 - A flock's first ewe is always due at 10:03 pm, and the rest at any time up to 1:51 am.
 - A lamb's name can come round again in a later year, unless that lamb was kept.
