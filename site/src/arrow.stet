@@ -44,6 +44,7 @@ fn ends(shed: Shed, floor: Floor, chore: Chore) -> (Point, Point) {
     :bottle(lamb) => (floor.bottle_spot(0), on_lamb(shed, floor, lamb))
     :pen(ewe, pen) => (on_ewe(shed, floor, ewe), floor.pen(pen).center())
     :turn_out(ewe) => (on_ewe(shed, floor, ewe), floor.straw(ewe).center())
+    :fill_bottle(_) => panic("filling a bottle is never advised")
   }
 }
 

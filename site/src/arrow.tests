@@ -12,6 +12,7 @@ test "dragging along the arrow does what the advice says" (night: Night, seed: u
         :rub(_, ewe) => :bedding(ewe)
         :bottle(_) => :bottle
         :pen(ewe, _) | :turn_out(ewe) => :ewe(ewe)
+        :fill_bottle(_) => panic("filling a bottle is never advised")
       }
 
       expect pieces.drop(shed, floor, piece, ends(shed, floor, chore).1) == chore

@@ -76,6 +76,7 @@ fn button_for(shed: Shed, chore: Chore) -> Text {
     :carry(_, :beside(ewe)) => "Carry to {shed.ewes[ewe].name}"
     :rub(_, ewe) => "Rub with {shed.ewes[ewe].name}'s bedding"
     :bottle(_) => "Give a bottle ({shed.bottles} left)"
+    :fill_bottle(_) => "Fill a bottle"
     :pen(ewe, _) if not shed.pens.holds(ewe) => "Put her in a pen"
 
     // One pen is as good as another, and she can be turned out to change.

@@ -1,4 +1,8 @@
-import ./samples { dot, fig, maud, nell, pip, run_until, two_ewes, two_penned_ewes }
+import random
+import ./nights { Night }
+import ./samples {
+  any_chore, any_spring, dot, fig, maud, nell, pip, run_until, two_ewes, two_penned_ewes,
+}
 
 // Both ewes are in pens, and both windows have shut.
 fn settled() -> Shed {
@@ -89,8 +93,60 @@ test "a lamb keeps its borrowed smell when it's carried and given a bottle" {
   }
 }
 
+test "what stops a bottle being filled is said in order: lambing, a pen, the shelf, her milk" {
+  var shed = two_ewes()
+  run_until(edit shed, 10)
+  expect shed.attempt(:fill_bottle(nell)) == :not_lambed(nell)
+  expect shed.attempt(:fill_bottle(maud)) == :not_penned_to_milk(maud)
+  _ = shed.attempt(:pen(maud, 0))
+  expect shed.attempt(:fill_bottle(maud)) == :bottles_full
+  expect shed.attempt(:bottle(dot)) is none
+  expect shed.attempt(:fill_bottle(maud)) == :too_little_milk(maud)
+}
+
+// Nell has 127 ml as she lambs at minute 60, and makes 7 more each minute.
+test "a bottle takes a whole 240 ml, and another can be filled once she has made that again" {
+  var shed = two_penned_ewes()
+  run_until(edit shed, 60)
+  _ = shed.attempt(:carry(fig, :lamp))
+  for lamb in [dot, fig] { expect shed.attempt(:bottle(lamb)) is none }
+  for (minute, short, left, bottles) in [(76, 239, 6, 1), (110, 237, 4, 2)] {
+    run_until(edit shed, minute)
+    expect shed.ewes[nell].udder.stock() == short
+    expect shed.attempt(:fill_bottle(nell)) == :too_little_milk(nell)
+    shed.tick()
+    expect shed.attempt(:fill_bottle(nell)) is none
+    expect (shed.ewes[nell].udder.stock(), shed.bottles) == (left, bottles)
+  }
+}
+
+test "however often a shepherd milks, the shelf and the udders add up" (night: Night, seed: u32) {
+  set_time_limit(120s)
+  var shed = each(night.begin(seed), any_spring(seed).begin()), dice = random.new(seed)
+  began_with = shed.bottles
+  var filled = 0, given = 0
+  while not shed.is_dawn() {
+    chore = if dice.chance(0.5) {
+      any_chore(edit dice, shed)
+    } else {
+      Chore.fill_bottle(shed.pens.occupant(dice.below(3)) else 0)
+    }
+
+    if shed.attempt(chore) is none {
+      if chore is :fill_bottle(_) { filled += 1 }
+      if chore is :bottle(_) { given += 1 }
+    }
+
+    expect shed.bottles == began_with - given + filled and filled <= given
+    shed.tick()
+  }
+
+  expect shed.ewes.sum(ewe => ewe.udder.given)
+    == shed.lambs.sum(lamb => lamb.suckled) + 240 * filled
+}
+
 test "no chore is done after dawn" {
   var shed = settled()
   run_until(edit shed, 400)
-  expect shed.attempt(:carry(dot, :lamp)) == :night_is_over
+  expect shed.attempt(each(:carry(dot, :lamp), :fill_bottle(nell))) == :night_is_over
 }

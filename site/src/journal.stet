@@ -66,6 +66,6 @@ fn names_animals_in(shed: Shed, chore: Chore) -> Bool {
   match chore {
     :carry(lamb, :beside(ewe)) | :rub(lamb, ewe) => lamb < lambs and ewe < ewes
     :carry(lamb, :lamp) | :bottle(lamb) => lamb < lambs
-    :pen(ewe, _) | :turn_out(ewe) => ewe < ewes
+    :pen(ewe, _) | :turn_out(ewe) | :fill_bottle(ewe) => ewe < ewes
   }
 }

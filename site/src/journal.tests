@@ -35,6 +35,8 @@ test can_replay {
   10, :rub(0, 6), 10             => false
   10, :pen(6, 0), 10             => false
   10, :turn_out(0), 10           => false
+  10, :fill_bottle(0), 10        => false
+  10, :fill_bottle(6), 10        => false
 }
 
 // When this was saved, Peggy's milk had turned her against Bean, who wandered off and got hungry.

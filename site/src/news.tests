@@ -1,4 +1,5 @@
 import random
+import ./chores { Chore }
 import ./lamb { LambId }
 import ./nights { Night }
 import ./reception
@@ -50,10 +51,25 @@ test "when a flock is short of milk, she names each extra lamb, and then says to
     == "There are more lambs than milk this year. Leave the extras under the lamp until dawn."
 }
 
+// A shepherd's moves at random, with the minute of each.
+const blunders: List<(Int, Chore)> = [
+  (4, :carry(0, :lamp)), (19, :bottle(0)), (22, :pen(5, 0)), (42, :carry(2, :lamp)),
+  (49, :carry(1, :beside(1))), (50, :pen(0, 2)), (76, :pen(3, 1)), (80, :bottle(0)),
+  (93, :carry(2, :beside(3))), (104, :carry(0, :beside(4))), (105, :carry(1, :lamp)),
+  (107, :rub(0, 5)), (109, :turn_out(0)), (115, :carry(0, :beside(2))),
+  (121, :carry(3, :beside(0))), (126, :bottle(4)), (129, :rub(3, 5)), (133, :carry(1, :beside(4))),
+]
+
 test "she says so when a lamb has to wait for a pen" {
-  var shed = Night.quiet.begin(50), dice = random.new(50), said = List<Text>()
+  var shed = Night.quiet.begin(50), said = List<Text>()
+  for (minute, chore) in blunders {
+    run_until(edit shed, minute)
+    expect shed.attempt(chore) is none
+  }
+
+  run_until(edit shed, 140)
   while not shed.is_dawn() {
-    muddle_through_a_minute(edit shed, edit dice, 140)
+    advice.follow_until(edit shed, shed.minute + 1)
     if advice.tip(shed) is some(advised) { said.push(tip(shed, advised)) }
   }
 

@@ -1,5 +1,5 @@
-// What the claims on a minute of the shed mean. None of this runs. Throughout, `came` is a lamb as
-// it came to be sniffed, and `left` is the same lamb afterwards.
+// What the claims on a chore or a minute of the shed mean. None of this runs. Throughout, `came` is
+// a lamb as it came to be sniffed, and `left` is the same lamb afterwards.
 import ./ewe { Ewe, after_milk }
 import ./lamb { EweId, Lamb, Place }
 import ./pens { Pens }
@@ -139,6 +139,14 @@ pub spec fn has_made_a_minutes_milk(before: Ewe, after: Ewe) -> Bool {
   feeds = before.udder.feeds
   first = if before.has_lambed() { 0 } else { 60 * feeds }
   has_made(before.udder, after.udder, if after.has_lambed() { first + 3 * feeds + 1 } else { 0 })
+}
+
+// She has given this much more, and is otherwise just as she was.
+pub spec fn has_only_given(before: Ewe, after: Ewe, milk: Int) -> Bool {
+  after == Ewe { ..before, udder: after.udder }
+    and after.udder.feeds == before.udder.feeds
+    and after.udder.made == before.udder.made
+    and after.udder.given == before.udder.given + milk
 }
 
 // The milk that's been sucked between the two times by those of the first `count` lambs that are

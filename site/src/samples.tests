@@ -127,12 +127,13 @@ pub fn run_until(edit shed: Shed, minute: Int) {
 pub fn any_chore(edit dice: Rng, shed: Shed) -> Chore {
   ewe = dice.below(shed.ewes.size)
   lamb = dice.choice(shed.lamb_ids()) else return :turn_out(ewe)
-  match dice.below(8) {
+  match dice.below(9) {
     0 | 1 => :carry(lamb, :beside(ewe))
     2 => :carry(lamb, :lamp)
     3 | 4 => :rub(lamb, ewe)
     5 => :bottle(lamb)
     6 => :pen(ewe, dice.below(3))
+    7 => :fill_bottle(ewe)
     else => :turn_out(ewe)
   }
 }

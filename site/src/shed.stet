@@ -1,12 +1,12 @@
 // The lambing shed through one night, a minute at a time.
-import ./chores { Chore, Snag }
+import ./chores { Chore, Snag, bottle_milk }
 import ./ewe { Ewe }
 import ./lamb { Bedding, EweId, Lamb, LambId }
 import ./nose { window_minutes }
 import ./pens { Pens }
 import ./promises {
-  could_stray, has_made_a_minutes_milk, has_received, have_made_milk, is_left_alone, is_received,
-  is_same_but, is_steady, is_tended, learns_by_licking, milk_beside,
+  could_stray, has_made_a_minutes_milk, has_only_given, has_received, have_made_milk, is_left_alone,
+  is_received, is_same_but, is_steady, is_tended, learns_by_licking, milk_beside,
 }
 import ./scent { Scent }
 import ./wandering
@@ -34,8 +34,12 @@ pub type Shed {
   pub readonly births: List<Birth>,
   pub readonly lambs: List<Lamb> = [],
   pub readonly pens: Pens = Pens(),
-  pub readonly bottles: Size,
   pub readonly diary: List<Entry> = [],
+
+  // The full bottles on the shelf, now and as the night began, and how often one has been filled.
+  pub readonly bottles: Size,
+  pub readonly bottles_at_dusk: Size,
+  refills: Int = 0,
 
   // In a flock that's kept from year to year, there may be more lambs than milk.
   pub readonly is_own_flock: Bool,
@@ -45,8 +49,12 @@ pub type Shed {
   claim every id, lamb in @lambs { lamb.birth_mother == @births[id].mother }
   claim every method { @births == old @births and @lambs.size >= old @lambs.size }
 
-  // All the milk that the lambs have sucked was given by the ewes.
-  claim @lambs.sum(lamb => lamb.suckled) == @ewes.sum(ewe => ewe.udder.given)
+  // All the milk that the lambs have sucked, or that has filled a bottle, was given by the ewes.
+  claim @lambs.sum(lamb => lamb.suckled) + 240 * @refills == @ewes.sum(ewe => ewe.udder.given)
+
+  // There are never more bottles than the night began with.
+  claim @bottles <= @bottles_at_dusk
+  claim every method { @bottles_at_dusk == old @bottles_at_dusk }
 
 // The births have to be in the order of their minutes.
 pub fn Shed.new(
@@ -59,8 +67,9 @@ pub fn Shed.new(
 ) -> Shed {
   require ewes.sum(ewe => ewe.udder.given) == 0
   require births.all(birth => birth.mother < ewes.size)
+  claim result.bottles == bottles and result.bottles_at_dusk == bottles
 
-  Shed { ewes, births, dawn, bottles, seed, is_own_flock }
+  Shed { ewes, births, dawn, bottles, bottles_at_dusk: bottles, seed, is_own_flock }
 }
 
 pub fn Shed.is_dawn(self) -> Bool { @minute >= @dawn }
@@ -104,9 +113,32 @@ pub fn Shed.spare_milk(self, id: EweId) -> Int {
 pub fn Shed.attempt(edit self, chore: Chore) -> Snag? {
   claim if result is not none { identical(self, old self) }
 
-  // No chore teaches a ewe anything or takes her milk, and none changes a lamb's own smell.
-  claim @ewes == old @ewes and @lambs.size == old @lambs.size
+  // No chore teaches a ewe anything, and none changes a lamb's own smell. All that can change about
+  // a ewe is that she gives 240 ml to fill a bottle.
+  claim @ewes.size == old @ewes.size and @lambs.size == old @lambs.size
   claim every id, lamb in old @lambs { @lambs[id].coat == lamb.coat }
+  claim every id, ewe in old @ewes {
+    if result is none and chore == :fill_bottle(id) {
+      has_only_given(ewe, @ewes[id], 240)
+    } else {
+      @ewes[id] == ewe
+    }
+  }
+
+  // A bottle is filled just when one is empty, before dawn, from a penned mother who has the milk.
+  // That changes no lamb, and no pen's bedding.
+  claim if chore is :fill_bottle(id) {
+    (result is none) == can_fill_bottle(old self, id)
+      and @lambs == old @lambs
+      and @pens == old @pens
+  }
+
+  // Only filling a bottle puts one on the shelf, and only giving one takes it off.
+  claim @bottles - old @bottles == match (result, chore) {
+    (none, :fill_bottle(_)) => 1
+    (none, :bottle(_)) => -1
+    else => 0
+  }
 
   // Only a bottle feeds a lamb. Only a rub changes its bedding, which then smells of that ewe.
   claim every id, lamb in old @lambs {
@@ -156,9 +188,23 @@ pub fn Shed.attempt(edit self, chore: Chore) -> Snag? {
     }
     :pen(ewe, pen) => @pens.bed_down(ewe, pen, @minute)
     :turn_out(ewe) => @pens.turn_out(ewe)
+    :fill_bottle(ewe) => {
+      _ = @ewes[ewe].udder.give(bottle_milk)
+      @bottles += 1
+      @refills += 1
+    }
   }
 
   none
+}
+
+spec fn can_fill_bottle(shed: Shed, id: EweId) -> Bool {
+  shed.minute < shed.dawn
+    and shed.bottles < shed.bottles_at_dusk
+    and shed.pens.holds(id)
+    and shed.ewes.get(id) is some(ewe)
+    and ewe.nose.opened_at is not none
+    and ewe.udder.given + 240 <= ewe.udder.made
 }
 
 spec fn is_penned_after(chore: Chore, ewe: EweId, pens: Pens) -> Bool {
@@ -196,6 +242,9 @@ pub fn Shed.tick(edit self) {
   // Left to themselves, ewes stay where they are, and lambs only move about in the open straw.
   claim @pens == old @pens
   claim every id, lamb in old @lambs { could_stray(@pens, lamb.place, @lambs[id].place) }
+
+  // No bottle is filled or used unless the shepherd does it.
+  claim @bottles == old @bottles
 
   claim if old @is_dawn() { identical(self, old self) } else { @minute == old @minute + 1 }
 

@@ -51,6 +51,7 @@ view Target(shed: Shed, chore: Chore) {
       spot = hand.floor.lamb_spot(shed, lamb)
       <circle class="target" cx={spot.x + 3.0} cy={spot.y - 14.0} r="40"/>
     }
+    :fill_bottle(_) => {}
   }
 }
 

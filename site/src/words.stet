@@ -1,5 +1,6 @@
 // The sentences that the page shows.
-import ./chores { Snag }
+import ./chores { Snag, bottle_milk }
+import ./ewe { Ewe }
 import ./lamb { EweId, LambId }
 import ./nights { dawn_hour }
 import ./pieces { Piece }
@@ -42,7 +43,16 @@ pub fn snag(shed: Shed, snag: Snag) -> Text {
     :no_bottles => "There are no bottles left."
     :not_hungry(lamb) => "{shed.lambs[lamb].name} is too full for a bottle."
     :pen_taken(ewe) => "{shed.ewes[ewe].name} is in that pen. Turn her out first."
+    :not_penned_to_milk(ewe) => "Pen {shed.ewes[ewe].name} to milk her."
+    :bottles_full => "All the bottles are full."
+    :too_little_milk(ewe) => too_little_milk(shed.ewes[ewe])
   }
+}
+
+// It's no use waiting for a ewe whose udder can't hold a bottle's worth.
+fn too_little_milk(ewe: Ewe) -> Text {
+  if ewe.udder.room() < bottle_milk { return "{ewe.name} never has enough milk to fill a bottle." }
+  "{ewe.name} has only {ewe.udder.stock()} ml of milk, and a bottle takes {bottle_milk} ml."
 }
 
 // For something that was put down where it does nothing.

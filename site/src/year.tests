@@ -1,6 +1,7 @@
 import random
+import ./chores { Chore }
 import ./sample_years { best_first_year, founders, maud, nell, pip, year_of }
-import ./samples { any_spring, muddle_through_a_minute }
+import ./samples { any_spring, muddle_through_a_minute, run_until }
 
 test next_milk {
   3, 3 => 2
@@ -74,4 +75,36 @@ test "however a night went, its year reads back, and each ewe's milk follows the
     expect ewe.milk == table_of_milk[dealt.ewes[id].milk][min(raised, 3)]
     expect Member { ..ewe, milk: dealt.ewes[id].milk } == dealt.ewes[id]
   }
+}
+
+// The first ewe to lamb has twins at minutes 3 and 5, and they wait under the lamp on a bottle
+// each.
+test "filling a bottle doesn't count as raising a lamb, in summer or in autumn" {
+  ewes = founders.map(ewe => Member { ..ewe, litter: 2, milk: 3 })
+  dealt = Spring { flock: 1, year: 2, ewes, taken_names: [] }
+  var shed = dealt.begin()
+  ewe = shed.births[0].mother
+  _ = shed.attempt(:pen(ewe, 0))
+  for (minute, chore) in [
+    (3, Chore.carry(0, :lamp)), (5, :carry(1, :lamp)), (25, :bottle(0)), (25, :bottle(1)),
+  ] {
+    run_until(edit shed, minute)
+    expect shed.attempt(chore) is none
+  }
+
+  run_until(edit shed, 63)
+  expect shed.bottles == 2 and shed.attempt(:fill_bottle(ewe)) is none and shed.bottles == 3
+
+  for twin in [0, 1] {
+    for chore in [Chore.rub(twin, ewe), :carry(twin, :beside(ewe))] {
+      expect shed.attempt(chore) is none
+    }
+
+    run_until(edit shed, shed.minute + 15)
+  }
+
+  run_until(edit shed, shed.dawn)
+  year = at_dawn(dealt, shed)
+  raised = year.lambs.filter(lamb => lamb.grown.raised_by == ewe)
+  expect raised.map(lamb => lamb.grown.kilos) == [32, 32] and year.wintered(ewe).milk == 3
 }
