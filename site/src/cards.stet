@@ -124,6 +124,7 @@ pub view EweCard(shed: Shed, id: EweId) {
       >
         if shed.pens.holds(id) { "Turn her out" } else { "Put her in a pen" }
       </ChoreButton>
+      <ChoreButton shed={shed} chore={:fill_bottle(id)}>"Fill a bottle"</ChoreButton>
     </div>
   </Card>
 }

@@ -1,4 +1,4 @@
-import test_tabs { css }
+import test_tabs { BrowserTab, css }
 import ./floor { Floor, Point }
 import ./nights { Night }
 import ./pieces { Piece }
@@ -151,4 +151,111 @@ test "the focus goes to a card and comes back, and a second click puts a card aw
   expect tab.count(css("#card")) == 1
   tab.click("Bess")
   expect tab.count(css("#card")) == 0
+}
+
+// The first night at 12:03, when Peggy and Isla are penned and Ivy has had one of the three
+// bottles.
+fn one_bottle_used() -> BrowserTab {
+  tab = first_night()
+  pen(tab, "Peggy")
+  pen(tab, "Isla")
+  pass(tab, 3)
+  pick(tab, "Ivy")
+  tab.click("Give a bottle (3 left)")
+  tab
+}
+
+fn peggy_at_twenty_to_one() -> BrowserTab {
+  tab = one_bottle_used()
+  pass(tab, 37)
+  pick(tab, "Peggy")
+  tab
+}
+
+// The milk on the ewe's card that's open, and the bottles on the shelf.
+fn milk_and_bottles(tab: BrowserTab) -> (Text, Int) { (record(tab)[3], tab.count(css(".bottle"))) }
+
+fn can_fill(tab: BrowserTab) -> Bool {
+  tab.count(css("#card .blocked", text: "Fill a bottle")) == 0
+}
+
+fn expect_no_fill(tab: BrowserTab, reason: Str) {
+  before = (record(tab), tab.count(css(".bottle")), tab.stored(:session, "night"))
+  expect not can_fill(tab) and not tab.is_visible(reason)
+  tab.click("Fill a bottle")
+  expect tab.is_visible(reason)
+  expect (record(tab), tab.count(css(".bottle")), tab.stored(:session, "night")) == before
+}
+
+test "filling a bottle takes 240 ml and no time, and leaves her bedding ready" {
+  tab = peggy_at_twenty_to_one()
+  expect milk_and_bottles(tab) == ("made 360 ml, gave 72 ml", 2) and can_fill(tab)
+  tab.click("Fill a bottle")
+  expect milk_and_bottles(tab) == ("made 360 ml, gave 312 ml", 3)
+  expect tab.texts(css(".clock")) == ["12:40 am"]
+  expect tab.texts(drawn("Peggy's bedding")) == [""]
+}
+
+test "she goes on making milk after filling a bottle, and a reload brings it all back" {
+  tab = peggy_at_twenty_to_one()
+  tab.click("Fill a bottle")
+  pass(tab, 20)
+  expect milk_and_bottles(tab) == ("made 500 ml, gave 372 ml", 3)
+  pass(tab, 30)
+  expect milk_and_bottles(tab) == ("made 710 ml, gave 480 ml", 3)
+  tab.reload()
+  pick(tab, "Peggy")
+  expect milk_and_bottles(tab) == ("made 710 ml, gave 480 ml", 3)
+}
+
+test "no bottle is filled while they're all full" {
+  tab = peggy_at_twenty_to_one()
+  tab.click("Fill a bottle")
+  pass(tab, 80)
+  expect_no_fill(tab, "All the bottles are full.")
+}
+
+test "a ewe has to be in a pen to fill a bottle, but needn't wait there" {
+  tab = peggy_at_twenty_to_one()
+  tab.click("Turn her out")
+  expect_no_fill(tab, "Pen Peggy to milk her.")
+  tab.click("Put her in a pen")
+  tab.click("Fill a bottle")
+  expect milk_and_bottles(tab) == ("made 360 ml, gave 312 ml", 3)
+}
+
+test "a ewe who's due can't fill a bottle, in a pen or out of one" {
+  tab = peggy_at_twenty_to_one()
+  if each(true, false) { pen(tab, "Olive") } else { pick(tab, "Olive") }
+  expect_no_fill(tab, "Olive hasn't lambed yet.")
+}
+
+test "nor can one who has less than 240 ml" {
+  tab = one_bottle_used()
+  pick(tab, "Peggy")
+  expect_no_fill(tab, "Peggy has only 127 ml of milk, and a bottle takes 240 ml.")
+  pass(tab, 37)
+  pick(tab, "Isla")
+  expect_no_fill(tab, "Isla never has enough milk to fill a bottle.")
+}
+
+test "a refilled bottle fills another ewe's lamb, and changes no smell" {
+  tab = one_bottle_used()
+  pass(tab, 29)
+  for (lamb, left) in [("Gus", 2), ("Jet", 1)] {
+    pick(tab, lamb)
+    tab.click("Give a bottle ({left} left)")
+  }
+
+  tab.click("Put under the lamp")
+  pass(tab, 8)
+  pick(tab, "Peggy")
+  tab.click("Fill a bottle")
+  pick(tab, "Jet")
+  expect tab.is_visible("Give a bottle (1 left)")
+  pass(tab, 50)
+  smell = (record(tab)[1], tab.attribute(css("#card header .swatch"), "style"))
+  tab.click("Give a bottle (1 left)")
+  expect (record(tab)[1], tab.attribute(css("#card header .swatch"), "style")) == smell
+  expect record(tab)[2] == "100% full" and tab.count(css(".bottle")) == 0
 }

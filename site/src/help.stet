@@ -1,6 +1,7 @@
 // How to play, and the keyboard's shortcuts.
 import widgets/dialog
 import widgets/shortcuts
+import ./chores { bottle_milk }
 import ./ewe { licking_minutes }
 import ./game
 import ./lamb { bedding_minutes }
@@ -82,6 +83,12 @@ view Lessons() {
       "These buy time. A lamb that spends {setback_minutes} minutes of the night with an empty belly "
       "won't thrive, whoever takes it in. The oldest lamb sucks first, so give a bottle to a younger "
       "one that's left empty."
+    </section>
+    <section>
+      <h3>"Filling a bottle"</h3>
+      "When a bottle is empty, pen a mother and press “Fill a bottle” on her card. It takes "
+      "{bottle_milk} ml from her at once, so she needs that much in her udder, and it leaves less for "
+      "her lambs. A ewe with milk for one never holds enough."
     </section>
     <section>
       <h3>"Your flock"</h3>

@@ -32,6 +32,7 @@ test "the help can be read before playing" {
   tab.click("How to play")
   expect tab.has_text(css("dialog"), "For 30 minutes after giving birth")
   expect tab.has_text(css("dialog"), "The oldest lamb sucks first, so give a bottle")
+  expect tab.has_text(css("dialog"), "press “Fill a bottle” on her card. It takes 240 ml from her")
   expect tab.has_text(css("dialog"), "Keep the same ewes for five years")
   expect tab.has_text(css("dialog"), "Keep up to two lambs that thrived")
   tab.press("escape")
