@@ -99,8 +99,9 @@ pub fn Floor.bedding_spot(self, pen: PenId) -> Point {
   Point { ..@pen(pen).center(), x: @pen(pen).middle() + 82.0 }
 }
 
+// The shelf is above the heads of a huddle's back row, and their bubbles.
 pub fn Floor.bottle_spot(self, bottle: Int) -> Point {
-  Point { x: @lamp().middle() - 80.0 + F64(bottle) * 27.0, y: @lamp().top + 78.0 }
+  Point { x: @lamp().middle() - 80.0 + F64(bottle) * 27.0, y: @lamp().top + 36.0 }
 }
 
 // An animal's spot is the ground between its feet.

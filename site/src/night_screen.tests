@@ -2,7 +2,7 @@ import json
 import test_tabs { BoundingBox, BrowserTab, css, open_tab, wait }
 import ./journal { Journal, Move }
 import ./nights { Night }
-import ./playing { drawn, left_alone, pick, skip_to }
+import ./playing { drawn, left_alone, pass, pen, pick, skip_to }
 import ./samples { largest_spring }
 
 with test_tabs
@@ -182,5 +182,37 @@ test "with all thirty in one place, a tap on one leads to each of the others" {
     wait(1s)
     tab.tap("Open {name}'s card")
     expect tab.texts(css("#card h2")) == [name]
+  }
+}
+
+// Their names, belly bars and bubbles count as parts of them. On a phone, the first pen is just
+// above the shelf.
+test "no bottle covers any part of a lamb, however many are under the lamp or in the first pen" {
+  set_time_limit(120s)
+  (count, place) = each((10, Place.lamp), (30, Place.lamp), (10, Place.beside(9)))
+  tab = huddled(count, place)
+  if place != :lamp { pen(tab, "Ewe 9") }
+  pass(tab, 90)
+  if place == :lamp { expect tab.count(css("#shed .bubble.hungry")) >= count }
+  for (width, height) in [(1280, 800), (390, 800)] {
+    tab.resize(width, height)
+    wait(1s)
+    bottles = [1, 2, 3, 4].map(number => tab.bounding_box(drawn("Bottle {number}")))
+    for name in thirty_names[..count] {
+      lamb = tab.bounding_box(drawn(name))
+      expect not bottles.any(bottle => bottle.overlaps(lamb))
+    }
+  }
+}
+
+test "with ten lambs under the lamp, each bottle can be dragged to one" {
+  set_time_limit(120s)
+  tab = huddled(10, :lamp)
+  tab.resize(each(1280, 390), 800)
+  pass(tab, 40)
+  for (number, lamb) in [(4, 0), (3, 2), (2, 7), (1, 9)] {
+    tab.drag(drawn("Bottle {number}"), drawn(thirty_names[lamb]))
+    expect tab.attribute(drawn(thirty_names[lamb], ".belly"), "width") == "34"
+    expect tab.count(css(".bottle")) == number - 1
   }
 }

@@ -1,7 +1,7 @@
 // The parts of the shed that stay put. They're drawn well past the floor's edges, so that they fill
 // a window of any shape.
 import random
-import ./floor { Bay, Floor, bay_height, wall_height }
+import ./floor { Bay, Floor, Point, bay_height, wall_height }
 import ./pens { pen_count }
 
 const overhang = 2000.0
@@ -64,6 +64,11 @@ pub view Scenery(floor: Floor, daylight: F64) {
     if pen > 0 { <Lantern x={floor.pen(pen).left}/> }
   }
   <HeatLamp bay={floor.lamp()}/>
+  <Shelf first_bottle={floor.bottle_spot(0)}/>
+}
+
+view Shelf(first_bottle: Point) {
+  <path class="rails" d="M {first_bottle.x - 15.0} {first_bottle.y + 26.0} h 111"/>
 }
 
 view Casement(x: F64, daylight: F64, has_moon: Bool) {
