@@ -49,3 +49,13 @@ test "a night that was saved under older rules comes back, without the moves tha
   expect (shed.minute, shed.bottles, shed.lambs[bean].place) == (175, 3, :beside(peggy))
   expect shed.pens.holds(peggy)
 }
+
+test "a night that was saved before bottles could be filled comes back, and can have one filled" {
+  peggy = 5
+  saved = `{"stet_version":2,"deal":{"single":["quiet",2]},"minute":40,"moves":[`
+    + `{"minute":0,"chore":{"pen":[5,0]}},{"minute":0,"chore":{"pen":[1,1]}},`
+    + `{"minute":3,"chore":{"bottle":0}}]}`
+  var shed = json.decode_saved<Journal>(saved).replay() else panic("the night was lost")
+  expect shed.bottles == 2 and shed.attempt(:fill_bottle(peggy)) is none
+  expect shed.attempt(:fill_bottle(peggy)) == :bottles_full and shed.bottles == 3
+}
