@@ -115,8 +115,15 @@ adoption takes, are only tested.
 **She never gives more milk than she has made.** That's proved for every udder, and so is how much
 she makes. For each lamb that she can feed, she gets 60 ml once, on lambing, and 3 ml a minute from
 then on, with 1 ml a minute over in all. That stops while her udder is full, at 150 ml a lamb, so a
-dry ewe makes none. It's proved that in each minute she gives just what the lambs beside her suck,
-and that no belly gains more than that lamb sucked, except from a bottle.
+dry ewe makes none. It's proved that she gives just what the lambs beside her suck in each minute,
+and 240 ml for each bottle that you fill from her. So is that no belly gains more than that lamb
+sucked, except from a bottle.
+
+**There are never more bottles than the night began with.** That's proved, and so is that only
+filling a bottle adds one, and only giving one takes one away. It's proved that a bottle can be
+filled just when one is empty, before dawn, from a penned ewe who has lambed and has 240 ml. That
+changes no lamb and no pen's bedding, and nothing about any ewe but what that one has given. Which
+reason the button gives, and that milking doesn't count as raising a lamb, are only tested.
 
 **A lamb's birth mother stays on its record.** It's proved that each lamb's record names the ewe
 that the night's list of births gives it, that nothing changes that list or removes a lamb, and that
@@ -160,13 +167,14 @@ that next spring has just the unsold ewes and kept lambs with that milk, are onl
 **Pens hold.** It's proved that unless you carry it, a lamb only moves from one ewe in the open
 straw to another, and that a ewe goes into a pen or out of one only when you lead her.
 
-Everything else is only tested: how often lambs wander, bottles, weights, the flock book's stories,
-stars, the advice, how a flock's night is dealt and its lambs are named, bringing a night back after
-a reload, where a phone's card goes, and all else that the page draws or says. Following the advice
-brings every lamb through on each single night that the tests deal, but it isn't proved that every
-night can be won. On a flock's night it leaves no ewe with more lambs than her milk in any test, but
-a lamb may be set back while it waits for a ewe who's due late. Nor is it proved that the code never
-panics. Indexes, sums and `require` lines are checked at run time wherever they aren't proved.
+Everything else is only tested: how often lambs wander, when a lamb takes a bottle and that it fills
+the belly, weights, the flock book's stories, stars, the advice, how a flock's night is dealt and
+its lambs are named, bringing a night back after a reload, where a phone's card goes, and all else
+that the page draws or says. Following the advice brings every lamb through on each single night
+that the tests deal, but it isn't proved that every night can be won. On a flock's night it leaves
+no ewe with more lambs than her milk in any test, but a lamb may be set back while it waits for a
+ewe who's due late. Nor is it proved that the code never panics. Indexes, sums and `require` lines
+are checked at run time wherever they aren't proved.
 
 ## Choices that the brief left open
 
