@@ -79,102 +79,139 @@ first. If the saved flock can't be read, the title says so and offers a new one.
 
 ## The rules that it keeps
 
-**A ewe goes by a lamb's present scent.** It's proved that she accepts a scent just when it's within
-her tolerance of one that she learned. These are proved for each minute of the whole shed:
+The rules in bold and the points under them are proved, and what's only tested is named after each
+list. One gap is shared by every score and by the rules of a flock: deciding whether a lamb thrived
+is only tested.
 
-- A lamb gets no milk unless it's beside a ewe who accepts what it smells of in that minute. A scent
-  that she finishes learning in the same minute counts.
+**A ewe goes by a lamb's present scent.**
+
+- She accepts a scent just when it's within her tolerance of one that she learned.
+- A lamb sucks no milk unless it's beside a ewe who accepts what it smells of in that minute.
 - Outside her window, she nudges a lamb away just when she doesn't accept it, and a hungry one that
   she accepts gets milk unless her udder runs empty. In her window she nudges none away.
-- She forgets nothing, and learns only her own smell, at the birth, and that of a lamb beside her
-  that she's licking. Once her window has shut, nothing changes what she knows.
+- She forgets nothing. She learns only her own smell, at the birth, and that of a lamb that she's
+  licking. Once her window has shut, nothing changes what she knows.
+- No move of yours changes what she knows, a lamb's own smell or the clock.
 
-It's proved that no move of yours changes what she knows, a lamb's own smell or the clock. Each
-temper's tolerance, when a lamb is hungry, and whom she licks and feeds first are only tested.
+Only tested: that lambs are born on time and open their mother's window, that six minutes' licking
+does teach her a smell, whom she licks and feeds first, each temper's tolerance, and when a lamb is
+hungry.
 
-**Her own milk never turns her against a lamb that wears no bedding.** If a minute's feed would take
-its smell to one that she refuses, the smell stays as it was. That's proved for each minute of the
-whole shed. It's also proved that such a feed is as large as any other, and that the verdict is
-"accepts" whenever she accepts a lamb without bedding. A lamb in bedding has no such protection, so
-a rub can unsettle one that she had accepted. But it's proved that if its verdict is "accepts", no
-amount of her milk can take its own smell to one that she'd refuse. That it does get that verdict
-once its own smell is close to hers, and the verdict "can learn", are only tested.
+**Her own milk never turns her against a lamb that wears no bedding.**
 
-**Bedding is only borrowed.** It's proved that a rub gives a lamb that ewe's smell, and that no
-other move touches its bedding. So is that it smells of nothing else for 30 minutes, and then 2%
-less of the bedding each minute until that's gone at 80, with nothing left on its own smell. When
-bedding is ready to lend is only tested.
+- If a minute's feed would take its smell to one that she refuses, the smell stays as it was. The
+  lamb still gets the whole feed.
+- Her verdict is "accepts" whenever she accepts a lamb without bedding.
+- If she "accepts" a lamb in bedding, her milk can't take its own smell to one that she'd refuse.
 
-**Otherwise nursing changes a lamb's smell.** It's proved that each whole 3 ml that it sucks in a
-minute takes its own smell 1% of the way to that ewe's, up to 4%, and that only licking can change
-it otherwise. That's rounded down, so a sip of under 3 ml does nothing. But it's proved that no feed
-takes the smell further from hers, and that apart from the case above, 3 ml or more always brings
-it closer while it's outside her tolerance of her own. How far licking moves it, and how long an
-adoption takes, are only tested.
+A lamb in bedding has no other protection. A rub can undo an adoption, even with her own bedding.
+And while another ewe's bedding fades, she may nudge away a lamb of which the card said "accepts".
+Only tested: the verdict "can learn", and when "for now" turns to "accepts".
 
-**She never gives more milk than she has made.** That's proved for every udder, and so is how much
-she makes. For each lamb that she can feed, she gets 60 ml once, on lambing, and 3 ml a minute from
-then on, with 1 ml a minute over in all. That stops while her udder is full, at 150 ml a lamb, so a
-dry ewe makes none. It's proved that she gives just what the lambs beside her suck in each minute,
-and 240 ml for each bottle that you fill from her. So is that no belly gains more than that lamb
-sucked, except from a bottle.
+**Bedding is only borrowed.**
 
-**There are never more bottles than the night began with.** That's proved, and so is that only
-filling a bottle adds one, and only giving one takes one away. It's proved that a bottle can be
-filled just when one is empty, before dawn, from a penned ewe who has lambed and has 240 ml. That
-changes no lamb and no pen's bedding, and nothing about any ewe but what that one has given. Which
-reason the button gives, and that milking doesn't count as raising a lamb, are only tested.
+- A rub gives a lamb that ewe's smell, and no other move touches its bedding.
+- It smells of nothing else for 30 minutes, and then 2% less of the bedding each minute. At 80
+  minutes the bedding is gone, and leaves nothing on the lamb's own smell.
 
-**A lamb's birth mother stays on its record.** It's proved that each lamb's record names the ewe
-that the night's list of births gives it, that nothing changes that list or removes a lamb, and that
-the summer flock and the flock book's lines name the same ewe.
+**Nursing changes a lamb's own smell,** except where that would turn her against it, as above.
 
-**Only real adoptions last.** It's proved that a dry ewe raises no lamb, and that no ewe raises one
-whose own smell, without bedding, she'd refuse at dawn. It's also proved that a ewe's lambs share
-her summer milk evenly, up to 80 liters each, and never get more than she makes.
+- Each whole 3 ml that it sucks in a minute takes its smell 1% of the way to hers, up to 4%. A sip
+  of under 3 ml does nothing.
+- No feed takes its smell further from hers. While the two are further apart than her tolerance,
+  3 ml or more always brings it closer.
+- Only nursing and licking change it.
 
-**At dawn no stray joins a ewe who's full while another who's willing has room.** A ewe is willing
-if she has milk and accepts the lamb's own smell, and has room if she has fewer lambs so far than
-she can feed. First, every lamb beside a willing ewe stays with her, even in a crowd. Then the rest
-choose, oldest first. Each tries its birth mother, and then the other ewes in the order that they
-lay as the night began, and takes the first who's willing and has room. If no willing ewe has room
-it takes the first willing one, and if none is willing, the bottle. On a flock's night, a lamb under
-the lamp takes the bottle in place of a full ewe. All of that is proved, and so is that no lamb takes
-the bottle while a willing ewe is left with room. It isn't always the best sharing, since an older
-stray can take the only place that a younger one had.
+Only tested: how far licking moves it, and how long an adoption takes.
 
-**Each year counts once, for its own flock, and never changes.** It's proved that a flock takes a
-dawn only for its own seed and its next unsettled year, and always takes the night that it dealt for
-that year. It takes an autumn's choice just when that's allowed, is for this flock and year, and is
-the first. It's proved that a refusal changes nothing, that nothing changes a settled year or a
-confirmed choice, that there's no fifth autumn, and that the total counts the lambs that thrived.
-That the page saves all this and shares it between tabs is only tested, and so is the best total. A
-browser has no lock on its storage, so two tabs that save within a few milliseconds could both be
-told that they counted, though only one year would be kept.
+**She never gives more milk than she has made.**
 
-**Every ewe is a founder or a lamb that thrived here.** It's proved that each ewe of each year is
-a founder, unchanged but for her milk, or a lamb that thrived in an earlier year. That lamb has her
-own name, her birth mother's face and litter, and the temper of the ewe who raised her, and names
-them both. It's proved that a year's records name the birth mothers that its night gave them, and
-since a year never changes, selling a ewe can't lose one. A saved flock whose ewes or choices break
-these rules counts as unreadable.
+- For each lamb that she can feed, she gets 60 ml on lambing, and then 3 ml a minute. She also makes
+  1 ml a minute to spare.
+- She stops while her udder is full, at 150 ml a lamb, so a dry ewe makes none.
+- She gives just what the lambs beside her suck, and 240 ml for each bottle that you fill from her.
+- No belly gains more than that lamb sucked, except from a bottle.
 
-**Autumn.** It's proved what milk follows from a ewe's milk and the number that she raised, that a
-kept lamb starts with the milk of the ewe who raised her, and that a choice is allowed just when it
-keeps at most two lambs that thrived and leaves six to ten ewes. Counting what each ewe raised, and
-that next spring has just the unsold ewes and kept lambs with that milk, are only tested.
+**There are never more bottles than the night began with.**
 
-**Pens hold.** It's proved that unless you carry it, a lamb only moves from one ewe in the open
-straw to another, and that a ewe goes into a pen or out of one only when you lead her.
+- Only filling a bottle adds one, and only giving one takes one away.
+- A bottle can be filled just when one is empty, before dawn, from a penned ewe who has lambed and
+  has 240 ml.
+- Filling one changes no lamb and no bedding, and nothing about any ewe but what that one has given.
 
-Everything else is only tested: how often lambs wander, when a lamb takes a bottle and that it fills
-the belly, weights, the flock book's stories, stars, the advice, how a flock's night is dealt and
-its lambs are named, bringing a night back after a reload, where a phone's card goes, and all else
-that the page draws or says. Following the advice brings every lamb through on each single night
-that the tests deal, but it isn't proved that every night can be won. On a flock's night it leaves
-no ewe with more lambs than her milk in any test, but a lamb may be set back while it waits for a
-ewe who's due late. Nor is it proved that the code never panics. Indexes, sums and `require` lines
-are checked at run time wherever they aren't proved.
+Only tested: which reason the button gives, that milking doesn't count as raising a lamb, and that a
+bottle fills the belly.
+
+**A lamb's birth mother stays on its record.**
+
+- Its record names the ewe that bore it in the night's list of births. Nothing changes that list or
+  removes a lamb.
+- The summer flock, the flock book and a settled year all name the same ewe, even after she's sold.
+
+**Pens hold.**
+
+- Unless you carry it, a lamb only moves from one ewe in the open straw to another.
+- A ewe goes into a pen or out of one only when you lead her.
+
+**Only real adoptions last.** A ewe is *willing* to raise a lamb if she has milk, and accepts its own
+smell, without bedding, at dawn.
+
+- Only a willing ewe raises a lamb, so a dry one raises none.
+- Her lambs share her summer milk evenly, up to 80 liters each, and never get more than she makes.
+
+**At dawn no stray joins a ewe who's full while another who's willing has room.** A ewe has room if
+she has fewer lambs so far than she can feed.
+
+- First, every lamb beside a willing ewe stays with her, even in a crowd.
+- Then the rest choose, oldest first. Each tries its birth mother, and then the other ewes in the
+  order that they lay as the night began. It takes the first who's willing and has room.
+- If none of those has room, it takes the first who's willing. But on a flock's night, a lamb under
+  the lamp takes the bottle instead.
+- If none is willing, it takes the bottle. No lamb does so while a willing ewe is left with room.
+
+That isn't always the best sharing, since an older stray can take the only place that a younger one
+had.
+
+**Each year counts once, for its own flock, and never changes.**
+
+- A flock counts a dawn only if it's that flock's next unsettled year, and always counts the night
+  that it dealt for that year.
+- It counts an autumn's choice just when that's allowed, is for this flock and year, and is the first.
+- A dawn or a choice that's refused changes nothing, and nothing changes one that counted.
+- There's no fifth autumn, and the total is the number of lambs on record as having thrived.
+
+Only tested: that a settled year has its night's results, apart from the birth mothers, that the page
+saves the flock and shares it between tabs, and the best total. A browser has no lock on its storage,
+so two tabs that save within a few milliseconds could both be told that they counted, though only
+one year would be kept.
+
+**Every ewe is a founder or a lamb that thrived here.**
+
+- A founder is unchanged but for her milk.
+- A kept lamb thrived in an earlier year. She has her own name, her birth mother's face and litter,
+  and the temper of the ewe who raised her, and her record names them both.
+
+**Autumn.**
+
+- A ewe's next milk follows from this year's and the number that she raised, as given above. A kept
+  lamb starts with the milk of the ewe who raised her.
+- A choice is allowed just when it keeps at most two lambs that thrived, and leaves six to ten ewes.
+
+Only tested: counting what each ewe raised, and that next spring has just the unsold ewes and kept
+lambs, with that milk. A saved flock is checked as it's read, and counts as unreadable if it has a
+ewe who's neither a founder nor such a lamb, or a choice that isn't allowed.
+
+Everything else is only tested. That includes when you can carry, pen, rub or give a bottle, how
+fast a belly empties, how often lambs wander, weights, stars and the flock book's stories. It also
+includes how a night is dealt and its lambs are named, bringing a night back after a reload, the
+advice, and all that the page draws or says.
+
+Following the advice brings every lamb through on each single night that the tests deal, but it
+isn't proved that every night can be won. On a flock's night it leaves no ewe with more lambs than
+her milk in any test, but a lamb may be set back while it waits for a ewe who's due late.
+
+It isn't proved that the code never panics. Indexes, sums and `require` lines are checked at run time
+wherever they aren't proved.
 
 ## Choices that the brief left open
 
