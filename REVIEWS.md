@@ -62,3 +62,87 @@ All but the last of these were on the built site, in Chromium.
   for it, and never went round in circles there, after random play or on 500 flock nights. "Can
   learn" always came true beside a penned ewe. In 300 Full moons left alone, no stray crowded a ewe
   that it could have avoided.
+
+## 2027-01-09, a second review, of commit 829bd38
+
+I found three bugs, all in picking things up and putting them down, and no break of SPEC.md's three
+rules. The code is as the first review found it, so its bug is still open too.
+
+### Bug 1: on a phone, a finger on the bedding picks up the ewe, or nothing
+
+**Input.** On a touch screen, in "A quiet start", pen Peggy at midnight and pause at 12:50. The advice
+says "Drag Peggy's bedding onto Jet". Put a finger on the very middle of her bedding, and drag to Jet.
+
+**The right answer.** Jet is rubbed, as README.md and the advice say. A mouse does that at 844 by 390,
+and so does a finger of any of the widths below at 1024 by 768.
+
+**What it did.** It depends on the window, and on how wide the touch is.
+
+| Window | 2 or 16 px wide | 24 px | 28 px | 32 px |
+|-|-|-|-|-|
+| 390 by 800 | rubs Jet | rubs Jet | nothing | turns Peggy out |
+| 844 by 390 | nothing | turns Peggy out | nothing | turns Peggy out |
+
+No notice is shown. Turning her out loses her bedding, which takes another 15 minutes, and lets her
+lambs wander. With two or three lambs in the pen, the finger picks up the last lamb instead. Bottles
+can go the same way: at 390 by 800, with Isla in the first pen at 2:40, a drag from the second bottle's
+teat carried Gus to the lamp. The card's "Rub" button is a way round it.
+
+These were Chromium's emulated touches (`Input.dispatchTouchEvent`, with `radiusX` and `radiusY` at
+half the width). I had no real phone.
+
+### Bug 2: putting the bedding back rubs a lamb with it
+
+**Input.** In "A quiet start", pen Olive at midnight and pause at 2:40, when she has three lambs. With
+a mouse at 1280 by 800, pick up her bedding by its middle, drag it away, and put it back just where
+it was.
+
+**The right answer.** Nothing changes, as when there are two lambs in the pen. It wasn't dropped on a
+lamb, and the player has changed their mind.
+
+**What it did.** Kit is rubbed, and the bedding is gone for 15 minutes. A click on the bedding that
+slips by 9 px does the same, or a tap that slips by 6 px at 390 by 800. With two lambs, it can happen
+if the bedding is held by its lower left. The first review's second question shows that such a rub
+can undo an adoption.
+
+### Bug 3: with five or six lambs in a row, a lamb's face picks its neighbor
+
+**Input.** In "A quiet start", wait until 2:40, and put Ivy, Gus, Jet, Bud and Rue under the lamp. The
+advice says "Drag Ivy over to her", meaning Peggy. Drag Ivy there by the middle of her face, which is
+in plain sight.
+
+**The right answer.** Ivy is carried, since she's the lamb under the pointer.
+
+**What it did.** Gus was carried. A click or a tap on any face but the last opens the next lamb's card,
+at 1280 by 800 and at 390 by 800. A lamb's colored patch and its name pick the right one, and so does
+its face in a row of three or four.
+
+### For the owner to decide
+
+README.md allows both of these, or is silent on them.
+
+1. **Advice that's taken late on a single night can cost lambs that would have thrived.** Leave "A
+   quiet start" alone, and 6 thrive. Leave it until 4:05 and then do all that the advice says, and 5
+   do. It starts Bo's adoption too late to finish, so at dawn Bo crowds Olive, and Nib and Oat are
+   thin. Begun at 4:00 on 400 untended deals of the other two nights, it did better than nothing on
+   184, and worse on 94, by up to six lambs. It did worse on none of 100 flocks' first nights. The
+   page says "Wake her if you're stuck". Should she start an adoption that can't finish?
+2. **The diary can announce an adoption that then fails.** In The rush with seed 99, do all that the
+   advice says until 1:00 am, and then nothing. The diary says "Ivy now passes with Isla, even without
+   bedding.", though Ivy's card says "for now". Isla nudges her away at 1:19, and she's bottle-fed.
+   Of 1,000 advised nights, 2 had such an entry. Should the diary wait until the card says "accepts"?
+
+### What I tried
+
+All but the last of these were on the built site, in Chromium, and showed nothing else wrong.
+
+- Touches of several widths on the bedding and bottles, in phone windows both ways up. A drop outside
+  the shed, and turning the phone during a drag.
+- Double presses on "On to autumn" and "Confirm" in eight windows, which sold and kept nothing.
+- A flock's year with storage forbidden, storage cleared from another tab just before dawn, and Back
+  to a title whose flock had moved on meanwhile.
+- Shortcuts with the focus on the page and on the advice switch, the clock after the help and "Leave
+  the shed?", sorting the flock book, and the record on the smallest phone.
+- Through code that I didn't commit: 200 flocks for five years each, following the advice, and keeping
+  and selling at random. Milk was short on 385 of those nights. No lamb was thin, none but the extras
+  was bottle-fed, and each flock read back just as it was saved.
