@@ -1,5 +1,9 @@
+import json
 import test_tabs { BrowserTab, css }
-import ./playing { drawn, first_night, pass, tag }
+import ./chores { Chore }
+import ./journal { Deal, Journal, Move }
+import ./playing { bring_back, drawn, first_night, pass, tag }
+import ./samples { largest_spring }
 
 with test_tabs
 
@@ -130,4 +134,69 @@ test "a lamb that's still in hand at dawn isn't moved" {
   test_tabs.wait(1m)
   tab.pointer_up()
   expect tab.is_visible("The night is over.") and tag(tab, "Isla") == "Isla 1 too many"
+}
+
+// A wide screen or a phone, on which nothing sways or walks.
+fn still_screen(width: Int, journal: Journal) -> BrowserTab {
+  tab = test_tabs.open_tab("/")
+  tab.set_reduced_motion(true)
+  tab.resize(width, 800)
+  bring_back(tab, journal)
+  tab
+}
+
+fn oldest_under_the_lamp(deal: Deal, count: Int, minute: Int) -> Journal {
+  moves = List.filled_by(count, lamb => Move { minute, chore: :carry(lamb, :lamp) })
+  Journal { deal, minute, moves }
+}
+
+// Where the middle of something is drawn, in pixels from the corner of the screen.
+fn middle(tab: BrowserTab, target: Str) -> (F64, F64) {
+  box = tab.bounding_box(target)
+  (box.x + box.width / 2.0, box.y + box.height / 2.0)
+}
+
+// This goes by the screen, so that it makes no difference what else is there.
+fn point_to(tab: BrowserTab, point: (F64, F64)) { tab.point_at(css(".night"), point.0, point.1) }
+
+test "a click or a tap on a lamb's face opens its own card, in a row of five or six, or in two" {
+  set_time_limit(120s)
+  journal = each(
+    oldest_under_the_lamp(:single(:quiet, 2), 5, 160),
+    oldest_under_the_lamp(:single(:quiet, 2), 6, 160),
+    oldest_under_the_lamp(:flock(largest_spring(0)), 10, 240),
+  )
+
+  tab = still_screen(each(1280, 390), journal)
+  for birth in journal.deal.begin().births[..journal.moves.size] {
+    face = middle(tab, drawn(birth.name, ".head"))
+    for is_finger in [false, true] {
+      if is_finger {
+        tab.finger_down(css(".night"), face.0, face.1)
+        tab.finger_up()
+      } else {
+        point_to(tab, face)
+        tab.pointer_down()
+        tab.pointer_up()
+      }
+
+      expect tab.texts(css("#card h2")) == [birth.name]
+      tab.press("escape")
+      test_tabs.wait(1s)
+    }
+  }
+}
+
+test "dragging Ivy by her face carries Ivy" {
+  tab = still_screen(each(1280, 390), oldest_under_the_lamp(:single(:quiet, 2), 5, 160))
+  point_to(tab, middle(tab, drawn("Ivy", ".head")))
+  tab.pointer_down()
+  point_to(tab, middle(tab, drawn("Peggy", ".mark")))
+  tab.pointer_up()
+  expect saved_moves(tab)[5..] == [Chore.carry(0, :beside(5))]
+}
+
+fn saved_moves(tab: BrowserTab) -> List<Chore> {
+  saved = tab.stored(:session, "night") else panic("no night is saved")
+  json.decode<Journal>(saved).moves.map(move => move.chore)
 }

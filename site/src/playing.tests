@@ -27,6 +27,12 @@ pub fn left_alone(night: Str, seed: Int, minute: Int) -> BrowserTab {
   tab
 }
 
+// Brings back a night that has gone this way, paused.
+pub fn bring_back(tab: BrowserTab, journal: Journal) {
+  tab.store(:session, "night", json.encode(journal))
+  tab.reload()
+}
+
 pub fn pass(tab: BrowserTab, minutes: Int) {
   tab.click("Hurry")
   wait(140ms * minutes + 20ms)
@@ -115,8 +121,7 @@ pub fn skip_to(tab: BrowserTab, dealt: Spring, minute: Int, is_advised: Bool = f
     shed.tick()
   }
 
-  tab.store(:session, "night", json.encode(Journal { deal: :flock(dealt), minute, moves }))
-  tab.reload()
+  bring_back(tab, Journal { deal: :flock(dealt), minute, moves })
 }
 
 // Plays the last minute of a flock's night in this tab.
