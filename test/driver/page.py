@@ -76,9 +76,10 @@ class Page:
             if (frames > 600) throw Error(`no ${selector} came`)
             await new Promise(requestAnimationFrame)
           }
-          await new Promise(requestAnimationFrame)
-          await new Promise(requestAnimationFrame)
         }""", selector)
+
+    def next_frame(self):
+        self.run("() => new Promise(requestAnimationFrame)")
 
     def open_night(self, window, deal, minute, moves):
         """Brings back a saved night, which is paused."""
@@ -89,6 +90,7 @@ class Page:
         self.run("text => sessionStorage.setItem('night', text)", json.dumps(journal))
         self.load()
         self.wait_for(".night #shed")
+        self.next_frame()
 
     def moves(self):
         return self.run("() => JSON.parse(sessionStorage.getItem('night')).moves")
@@ -105,15 +107,28 @@ class Page:
             kind = {"down": "mousePressed", "move": "mouseMoved", "up": "mouseReleased"}[step]
             self.call("Input.dispatchMouseEvent", type=kind, x=x, y=y, button="left", clickCount=1)
         else:
-            kind = {"down": "touchStart", "move": "touchMove", "up": "touchEnd"}[step]
+            kind = {"down": "touchStart", "move": "touchMove", "up": "touchEnd", "cancel": "touchCancel"}[step]
             touch = {"x": x, "y": y, "radiusX": pointer / 2, "radiusY": pointer / 2}
-            self.call("Input.dispatchTouchEvent", type=kind, touchPoints=[] if step == "up" else [touch])
+            self.call("Input.dispatchTouchEvent", type=kind, touchPoints=[touch] if step in ("down", "move") else [])
+
+    def tap(self, pointer, point):
+        # A finger's click comes a little after it lifts.
+        self.run("""() => {
+          window.clicked = new Promise((resolve, reject) => {
+            addEventListener('click', () => resolve(), { capture: true, once: true })
+            setTimeout(reject, 10000, Error('no click came'))
+          })
+        }""")
+        self.send(pointer, "down", point)
+        self.send(pointer, "up", point)
+        self.run("() => clicked")
+        self.next_frame()
 
     def drag(self, pointer, start, end):
         self.send(pointer, "down", start)
         self.send(pointer, "move", end)
         self.send(pointer, "up", end)
-        self.wait_for("#shed:not(:has(.held, .carried))")
+        self.next_frame()
 
 
 class QuietHandler(http.server.SimpleHTTPRequestHandler):
