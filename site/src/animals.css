@@ -4,6 +4,7 @@
 .face-speckled { --skin: #d9d2c8 }
 
 .shadow { fill: rgb(30 18 5 / 0.28) }
+.lamb .shadow { pointer-events: none }
 .wool { fill: #f4ecdb; stroke: #bfae8e; stroke-width: 1.5 }
 .lamb .wool { fill: #fffcf4; stroke-width: 1.2 }
 .curls { fill: none; stroke: #d8caac; stroke-width: 2 }

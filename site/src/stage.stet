@@ -30,6 +30,7 @@ pub view Stage() {
   >
     <Scenery floor={hand.floor} daylight={@daylight}/>
     if hand.chore is some(chore) { <Target shed={game.shed} chore={chore}/> }
+    <Margins shed={game.shed}/>
     for id in game.shed.ewe_ids() { <StandingEwe shed={game.shed} id={id}/> }
     for id in game.shed.lamb_ids() { <StandingLamb shed={game.shed} id={id}/> }
     for pen in 0..pen_count { <PenBedding shed={game.shed} pen={pen}/> }
@@ -39,6 +40,33 @@ pub view Stage() {
     }
     if hand.point is some(point) { <Carried shed={game.shed} at={point}/> }
   </svg>
+}
+
+// A press that just misses something small still picks it. These margins can't be seen, so they lie
+// behind everything that can.
+view Margins(shed: Shed) {
+  for id in shed.lamb_ids() {
+    <Margin piece={:lamb(id)} spot={hand.floor.lamb_spot(shed, id)} on.click={hand.click(:lamb(id))}>
+      <rect x="-26" y="-46" width="56" height="72"/>
+    </Margin>
+  }
+  for bottle in 0..shed.bottles {
+    <Margin piece={:bottle} spot={hand.floor.bottle_spot(bottle)}>
+      <rect x="-13" y="-32" width="26" height="58"/>
+    </Margin>
+  }
+}
+
+view Margin(piece: Piece, spot: Point, children: view(), ...g) {
+  <g
+    class="margin"
+    style.translate="{spot.x}px {spot.y}px"
+    on.pointerdown={hand.grab(piece, event)}
+    on.pointermove={}
+    ...
+  >
+    children()
+  </g>
 }
 
 // Lights up the place or the lamb that a drag would end on.
@@ -120,7 +148,6 @@ view StandingLamb(shed: Shed, id: LambId) {
     class="lamb"
     aria-label={lamb.name}
   >
-    <rect x="-26" y="-46" width="56" height="72" fill="transparent"/>
     <LambFigure
       face={shed.ewes[lamb.birth_mother].face}
       scent={lamb.scent()}

@@ -63,7 +63,6 @@ view Sheaf(shed: Shed, ewe: EweId) {
 }
 
 view Bottle() {
-  <rect x="-13" y="-32" width="26" height="58" fill="transparent"/>
   <path d="M -6 -16 Q -3 -20 -3 -27 a 3 3 0 0 1 6 0 Q 3 -20 6 -16" fill="#d9573d"/>
   <rect class="glass" x="-10" y="-15" width="20" height="38" rx="6"/>
   <path d="M 2 -4 h 5 M 2 4 h 5 M 2 12 h 5" stroke="#b9c4c8" stroke-width="1.5"/>
