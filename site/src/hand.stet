@@ -1,5 +1,7 @@
 // What the player is holding or has picked to look at, and the shape of the floor that it's held
 // over.
+import browser
+import json
 import widgets/toasts
 import ./floor { Floor, Point }
 import ./game
@@ -12,6 +14,7 @@ const drag_threshold = 8.0
 data Grip { piece: Piece, pointer: Int, from: Point? = none, at: Point? = none }
 
 var grip: Grip? = none
+var pressed: Piece? = none
 var was_dragged = false
 var is_tall = is_window_tall()
 
@@ -43,12 +46,28 @@ task follow_window {
   }
 }
 
-// The press goes on to bubble up to the shed, which calls `move` with where it was. Another
-// finger can't take over a drag that's under way.
-pub fn grab(grabbed: Piece, event: PointerEvent) {
+// The `data-piece` of whatever picks this piece when it's pressed.
+pub fn mark(marked: Piece) -> Text { json.encode(marked) }
+
+fn piece_of(element: browser.Element?) -> Piece? {
+  json.try_decode<Piece>(try element?.closest("[data-piece]")?.get_attribute("data-piece"))
+}
+
+fn target_of(event: PointerEvent) -> Piece? {
+  piece_of(browser.event_of(event.handle)?.target?.as<browser.Element>())
+}
+
+// A browser may give a finger's press to any animal that the finger overlaps. So its target only
+// counts if there's nothing at the very middle. Another finger can't take over a drag that's under
+// way.
+pub fn grab(event: PointerEvent) {
   if event.button != 0 or (@piece is not none and @grip?.pointer != event.id) { return }
-  @grip = Grip { piece: grabbed, pointer: event.id }
+  at_middle = piece_of(document.element_from_point(event.client_x, event.client_y))
+  @pressed = at_middle else target_of(event)
   @was_dragged = false
+  grabbed = @pressed else return
+  @grip = Grip { piece: grabbed, pointer: event.id }
+  move(event)
 }
 
 pub fn move(event: PointerEvent) {
@@ -76,13 +95,16 @@ pub fn lose_pointer(event: PointerEvent) {
 
 fn cancel() { @grip = none }
 
-// The browser sends a click at the end of a drag too, which shouldn't open a card.
-pub fn click(clicked: Piece) {
-  if not @was_dragged {
+// The browser sends a click at the end of a drag too, which shouldn't open a card. A screen reader
+// may send one with no press.
+pub fn click(event: PointerEvent) {
+  clicked = @pressed else target_of(event)
+  if not @was_dragged and clicked is some(:lamb(_) | :ewe(_)) {
     @picked = if @picked == clicked { none } else { clicked }
     if @picked is not none { show_name() }
   }
 
+  @pressed = none
   @was_dragged = false
 }
 

@@ -200,3 +200,21 @@ fn saved_moves(tab: BrowserTab) -> List<Chore> {
   saved = tab.stored(:session, "night") else panic("no night is saved")
   json.decode<Journal>(saved).moves.map(move => move.chore)
 }
+
+test "a press that just misses a lamb picks it, and one on bare straw picks nothing" {
+  tab = still_screen(1280, oldest_under_the_lamp(:single(:quiet, 2), 1, 160))
+  (x, y) = middle(tab, drawn("Ivy", ".mark"))
+  for (left, names) in [(60.0, List<Text>()), (23.0, ["Ivy"])] {
+    point_to(tab, (x - left, y - 20.0))
+    tab.pointer_down()
+    tab.pointer_up()
+    expect tab.texts(css("#card h2")) == names
+  }
+}
+
+test "a click with no press, as from a screen reader, opens that animal's card" {
+  tab = first_night()
+  tab.click("Peggy")
+  tab.fire_event("Bess", "click")
+  expect tab.texts(css("#card h2")) == ["Bess"]
+}

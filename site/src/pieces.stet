@@ -1,4 +1,5 @@
 // The things that can be picked up, and what it means to put one down somewhere.
+import json { Json }
 import ./chores { Chore }
 import ./floor { Floor, Point }
 import ./lamb { EweId, LambId, Place }
@@ -6,6 +7,7 @@ import ./pens { PenId, pen_count }
 import ./shed { Shed }
 
 pub type Piece = lamb(LambId) | ewe(EweId) | bedding(EweId) | bottle
+pub Piece is Json
 
 // Bedding or a bottle goes to the nearest lamb, if there's one this close.
 const arms_reach = 60.0

@@ -1,10 +1,12 @@
+div { display: contents; -webkit-tap-highlight-color: transparent }
 svg { display: block; width: 100%; height: 100%; user-select: none; touch-action: none }
-.piece { cursor: grab; outline: none; -webkit-tap-highlight-color: transparent }
-.margin { cursor: grab; fill: transparent; -webkit-tap-highlight-color: transparent }
+svg:has(.held, :global(.carried)) { cursor: grabbing }
+.piece { cursor: grab; outline: none }
+.margin { cursor: grab; fill: transparent }
 .ring { fill: none; stroke: transparent; stroke-width: 3; pointer-events: none }
-.piece:is(:hover, :focus-visible) > .ring { stroke: #ffefc4; stroke-dasharray: 6 5 }
+.piece:is(:hover, :focus-visible, .held) > .ring { stroke: #ffefc4; stroke-dasharray: 6 5 }
 .piece[aria-pressed="true"] > .ring { fill: rgb(255 240 200 / 0.35); stroke: #fff6e4; stroke-dasharray: none }
-.held { cursor: grabbing; scale: 1.15 }
+.held { scale: 1.15 }
 .target { fill: rgb(255 240 200 / 0.2); stroke: #ffefc4; stroke-width: 2.5; stroke-dasharray: 9 7 }
 
 @media (prefers-reduced-motion: no-preference) {

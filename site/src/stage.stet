@@ -15,7 +15,12 @@ import ./tags { EweTag, LambTag, Verdict }
 
 const sunrise_minutes = 70.0
 
+// A finger's click needn't land where it pressed, so clicks are heard here and not by each animal.
 pub view Stage() {
+  <div role="presentation" on.click={hand.click(event)}><Picture/></div>
+}
+
+view Picture() {
   live daylight = max(1.0 - F64(game.shed.dawn - game.shed.minute) / sunrise_minutes, 0.0)
 
   <svg
@@ -23,7 +28,7 @@ pub view Stage() {
     viewBox="0 0 {hand.floor.width()} {hand.floor.height()}"
     role="group"
     aria-label="The shed"
-    on.pointerdown={hand.move(event)}
+    on.pointerdown={hand.grab(event)}
     on.pointermove={hand.move(event)}
     on.pointerup={hand.release(event)}
     on.pointercancel={hand.lose_pointer(event)}
@@ -46,9 +51,15 @@ pub view Stage() {
 // behind everything that can.
 view Margins(shed: Shed) {
   for id in shed.lamb_ids() {
-    <Margin piece={:lamb(id)} spot={hand.floor.lamb_spot(shed, id)} on.click={hand.click(:lamb(id))}>
+    <Margin piece={:lamb(id)} spot={hand.floor.lamb_spot(shed, id)}>
       <rect x="-26" y="-46" width="56" height="72"/>
     </Margin>
+  }
+  for pen in 0..pen_count {
+    ewe = shed.pens.occupant(pen) else continue
+    if shed.ewes[ewe].has_lambed() {
+      <Margin piece={:bedding(ewe)} spot={hand.floor.bedding_spot(pen)}><circle r="28"/></Margin>
+    }
   }
   for bottle in 0..shed.bottles {
     <Margin piece={:bottle} spot={hand.floor.bottle_spot(bottle)}>
@@ -57,14 +68,8 @@ view Margins(shed: Shed) {
   }
 }
 
-view Margin(piece: Piece, spot: Point, children: view(), ...g) {
-  <g
-    class="margin"
-    style.translate="{spot.x}px {spot.y}px"
-    on.pointerdown={hand.grab(piece, event)}
-    on.pointermove={}
-    ...
-  >
+view Margin(piece: Piece, spot: Point, children: view()) {
+  <g class="margin" data-piece={hand.mark(piece)} style.translate="{spot.x}px {spot.y}px">
     children()
   </g>
 }
@@ -106,9 +111,7 @@ view Animal(piece: Piece, spot: Point, grip: F64, children: view(), ...g) {
     aria-pressed={hand.picked == piece}
     class.held={@carried_at is not none}
     style.translate="{@at.x}px {@at.y}px"
-    on.pointerdown={hand.grab(piece, event)}
-    on.pointermove={}
-    on.click={hand.click(piece)}
+    data-piece={hand.mark(piece)}
     on.keydown.enter={hand.pick_by_key(piece)}
     on.keydown.space.prevent={hand.pick_by_key(piece)}
     ...

@@ -18,8 +18,7 @@ pub view PenBedding(shed: Shed, pen: PenId) {
       role="img"
       aria-label="{shed.ewes[ewe].name}'s bedding"
       transform="translate({spot.x} {spot.y})"
-      on.pointerdown={hand.grab(:bedding(ewe), event)}
-      on.pointermove={}
+      data-piece={hand.mark(:bedding(ewe))}
     >
       <Sheaf shed={shed} ewe={ewe}/>
       if wait > 0 { <text y="5">"{wait}"</text> }
@@ -35,8 +34,7 @@ pub view Bottles(count: Int) {
       role="img"
       aria-label="Bottle {i + 1}"
       transform="translate({spot.x} {spot.y})"
-      on.pointerdown={hand.grab(:bottle, event)}
-      on.pointermove={}
+      data-piece={hand.mark(:bottle)}
     >
       <Bottle/>
     </g>

@@ -29,7 +29,7 @@ small { display: block; color: #c4b49a; font-size: 0.9rem }
 @media (orientation: portrait) {
   .title { grid-template: "picture" minmax(240px, 1fr) "menu" auto / minmax(0, 1fr); height: 100dvh }
   .picture { overflow: hidden }
-  .picture > :global(svg) { height: auto; min-height: 100% }
+  .picture :global(#shed) { height: auto; min-height: 100% }
   .menu { gap: 12px; padding-block: 16px }
   p { font-size: 1rem; line-height: 1.4 }
   li button { padding-block: 8px }
