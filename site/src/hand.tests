@@ -150,14 +150,23 @@ fn oldest_under_the_lamp(deal: Deal, count: Int, minute: Int) -> Journal {
   Journal { deal, minute, moves }
 }
 
-// Where the middle of something is drawn, in pixels from the corner of the screen.
-fn middle(tab: BrowserTab, target: Str) -> (F64, F64) {
+// The point that's these fractions of the way across something and down it, in pixels.
+fn part_way(tab: BrowserTab, target: Str, across: F64, down: F64) -> (F64, F64) {
   box = tab.bounding_box(target)
-  (box.x + box.width / 2.0, box.y + box.height / 2.0)
+  (box.x + box.width * across, box.y + box.height * down)
 }
+
+fn middle(tab: BrowserTab, target: Str) -> (F64, F64) { part_way(tab, target, 0.5, 0.5) }
 
 // This goes by the screen, so that it makes no difference what else is there.
 fn point_to(tab: BrowserTab, point: (F64, F64)) { tab.point_at(css(".night"), point.0, point.1) }
+
+fn drag_through(tab: BrowserTab, points: [(F64, F64)]) {
+  point_to(tab, points[0])
+  tab.pointer_down()
+  for point in points[1..] { point_to(tab, point) }
+  tab.pointer_up()
+}
 
 test "a click or a tap on a lamb's face opens its own card, in a row of five or six, or in two" {
   set_time_limit(120s)
@@ -175,9 +184,7 @@ test "a click or a tap on a lamb's face opens its own card, in a row of five or 
         tab.finger_down(css(".night"), face.0, face.1)
         tab.finger_up()
       } else {
-        point_to(tab, face)
-        tab.pointer_down()
-        tab.pointer_up()
+        drag_through(tab, [face])
       }
 
       expect tab.texts(css("#card h2")) == [birth.name]
@@ -189,10 +196,7 @@ test "a click or a tap on a lamb's face opens its own card, in a row of five or 
 
 test "dragging Ivy by her face carries Ivy" {
   tab = still_screen(each(1280, 390), oldest_under_the_lamp(:single(:quiet, 2), 5, 160))
-  point_to(tab, middle(tab, drawn("Ivy", ".head")))
-  tab.pointer_down()
-  point_to(tab, middle(tab, drawn("Peggy", ".mark")))
-  tab.pointer_up()
+  drag_through(tab, [middle(tab, drawn("Ivy", ".head")), middle(tab, drawn("Peggy", ".mark"))])
   expect saved_moves(tab)[5..] == [Chore.carry(0, :beside(5))]
 }
 
@@ -205,9 +209,7 @@ test "a press that just misses a lamb picks it, and one on bare straw picks noth
   tab = still_screen(1280, oldest_under_the_lamp(:single(:quiet, 2), 1, 160))
   (x, y) = middle(tab, drawn("Ivy", ".mark"))
   for (left, names) in [(60.0, List<Text>()), (23.0, ["Ivy"])] {
-    point_to(tab, (x - left, y - 20.0))
-    tab.pointer_down()
-    tab.pointer_up()
+    drag_through(tab, [(x - left, y - 20.0)])
     expect tab.texts(css("#card h2")) == names
   }
 }
@@ -217,4 +219,33 @@ test "a click with no press, as from a screen reader, opens that animal's card" 
   tab.click("Peggy")
   tab.fire_event("Bess", "click")
   expect tab.texts(css("#card h2")) == ["Bess"]
+}
+
+// Olive is in the first pen with her three lambs, and Kit stands below her bedding.
+fn olive_at_twenty_to_three(width: Int) -> BrowserTab {
+  moves: List<Move> = [Move { minute: 0, chore: :pen(4, 0) }]
+  still_screen(width, Journal { deal: :single(:quiet, 2), minute: 160, moves })
+}
+
+test "bedding that's put back, or slips in a click, rubs no lamb, but on Kit's fleece it does" {
+  set_time_limit(120s)
+  tab = olive_at_twenty_to_three(each(1280, 390))
+  (across, down) = each((0.5, 0.5), (0.2, 0.8))
+  held = part_way(tab, drawn("Olive's bedding"), across, down)
+  drag_through(tab, [held, middle(tab, drawn("Pen 3")), held])
+  drag_through(tab, [held, (held.0, held.1 + 9.0)])
+  expect tab.count(css("#shed .straw")) == 0 and tab.texts(drawn("Olive's bedding")) == [""]
+  drag_through(tab, [held, middle(tab, drawn("Kit", ".mark"))])
+  expect tab.count(drawn("Kit", ".straw")) == 1 and tab.texts(drawn("Olive's bedding")) == ["15"]
+}
+
+test "a bottle that's held by its foot and put back feeds none of ten hungry lambs" {
+  set_time_limit(120s)
+  huddle = oldest_under_the_lamp(:flock(largest_spring(0)), 10, 240)
+  tab = still_screen(each(1280, 390), Journal { ..huddle, minute: 330 })
+  for number in 1..=4 {
+    foot = part_way(tab, drawn("Bottle {number}"), 0.5, 0.95)
+    drag_through(tab, [foot, middle(tab, drawn("Pen 2")), foot])
+    expect tab.count(css(".bottle")) == 4 and saved_moves(tab).size == 10
+  }
 }
