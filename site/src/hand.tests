@@ -249,3 +249,16 @@ test "a bottle that's held by its foot and put back feeds none of ten hungry lam
     expect tab.count(css(".bottle")) == 4 and saved_moves(tab).size == 10
   }
 }
+
+test "in any window, a click on the bedding's rim that slips 9 px further out changes nothing" {
+  set_time_limit(120s)
+  (width, height) = each((1280, 800), (390, 800), (844, 390))
+  tab = olive_at_twenty_to_three(width)
+  tab.resize(width, height)
+  test_tabs.wait(1s)
+  for (right, down) in [(0.0, 1.0), (-0.6, 0.8), (-1.0, 0.0), (0.6, 0.8)] {
+    (x, y) = part_way(tab, drawn("Olive's bedding"), 0.5 + right * 0.45, 0.5 + down * 0.45)
+    drag_through(tab, [(x, y), (x + right * 9.0, y + down * 9.0)])
+    expect saved_moves(tab).size == 1
+  }
+}
