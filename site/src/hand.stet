@@ -11,7 +11,11 @@ import ./words
 // A press that moves less than this, in the floor's units, is a click.
 const drag_threshold = 8.0
 
-data Grip { piece: Piece, pointer: Int, from: Point? = none, at: Point? = none }
+// Bedding or a bottle that's let go within this many pixels of where it was pressed is put back.
+const widest_slip = 10.0
+
+// `from` and `slip` are in pixels, and `at` is on the floor.
+data Grip { piece: Piece, pointer: Int, from: Point, slip: F64 = 0.0, at: Point? = none }
 
 var grip: Grip? = none
 var pressed: Piece? = none
@@ -25,8 +29,13 @@ pub live floor = Floor { ewes: game.shed.ewes.size, is_tall: @is_tall }
 pub live point = @grip?.at
 pub live piece = if @point is none { none } else { @grip?.piece }
 
+live is_put_back = @grip is some(held)
+  and held.piece is :bedding(_) | :bottle
+  and held.at is some(at)
+  and (held.slip <= widest_slip or pieces.is_over_its_place(game.shed, @floor, held.piece, at))
+
 // What letting go would do.
-pub live chore = if (@piece, @point) is (some(piece), some(point)) {
+pub live chore = if not @is_put_back and (@piece, @point) is (some(piece), some(point)) {
   pieces.drop(game.shed, @floor, piece, point)
 } else {
   none
@@ -66,23 +75,23 @@ pub fn grab(event: PointerEvent) {
   @pressed = at_middle else target_of(event)
   @was_dragged = false
   grabbed = @pressed else return
-  @grip = Grip { piece: grabbed, pointer: event.id }
-  move(event)
+  @grip = Grip { piece: grabbed, pointer: event.id, from: Point { x: event.x, y: event.y } }
 }
 
 pub fn move(event: PointerEvent) {
   held = @grip else return
   if held.pointer != event.id { return }
-  here = @floor.point_under(Point { x: event.x, y: event.y }, event.width, event.height)
-  from = held.from else here
+  pixel = Point { x: event.x, y: event.y }
+  here = @floor.point_under(pixel, event.width, event.height)
+  from = @floor.point_under(held.from, event.width, event.height)
   is_drag = held.at is not none or from.distance(here) >= drag_threshold
   @was_dragged = is_drag
-  @grip = Grip { ..held, from, at: if is_drag { here } else { none } }
+  @grip = Grip { ..held, slip: held.from.distance(pixel), at: if is_drag { here } else { none } }
 }
 
 pub fn release(event: PointerEvent) {
   if @grip?.pointer != event.id { return }
-  if @piece is some(piece) {
+  if not @is_put_back and @piece is some(piece) {
     if @chore is some(chore) { game.attempt(chore) } else { toasts.show(words.missed(piece)) }
   }
 

@@ -235,6 +235,7 @@ test "bedding that's put back, or slips in a click, rubs no lamb, but on Kit's f
   drag_through(tab, [held, middle(tab, drawn("Pen 3")), held])
   drag_through(tab, [held, (held.0, held.1 + 9.0)])
   expect tab.count(css("#shed .straw")) == 0 and tab.texts(drawn("Olive's bedding")) == [""]
+  expect tab.count(css(".toast")) == 0
   drag_through(tab, [held, middle(tab, drawn("Kit", ".mark"))])
   expect tab.count(drawn("Kit", ".straw")) == 1 and tab.texts(drawn("Olive's bedding")) == ["15"]
 }
