@@ -1,7 +1,8 @@
 import random
 import ./nights { Night }
 import ./samples {
-  any_spring, dot, largest_spring, muddle_through_a_minute, nell, pip, run_until, two_penned_ewes,
+  any_spring, dot, heed_until_dawn, largest_spring, muddle_through_a_minute, nell, pip, run_until,
+  two_penned_ewes,
 }
 import ./summer
 
@@ -64,6 +65,24 @@ test "it doesn't turn a ewe out only to pen her again" {
   }
 }
 
+fn thriving_if_woken(night: Night, seed: Int, minute: Int) -> Int {
+  var shed = night.begin(seed)
+  run_until(edit shed, minute)
+  heed_until_dawn(edit shed)
+  thriving(shed)
+}
+
+// Left alone, 6 thrive. The minutes are midnight, 2:00, 3:00, 4:05, 4:10 and 4:15.
+test "on the first night, she saves what she can and loses none, however late she's woken" {
+  (minute, fewest) = each((0, 10), (120, 10), (180, 9), (245, 6), (250, 6), (255, 7))
+  expect thriving_if_woken(:quiet, 2, minute) >= fewest
+}
+
+test "woken at 4:00 under a full moon, she loses none of the lambs that would have thrived" {
+  (seed, fewest) = each((1, 11), (3, 14), (15, 11))
+  expect thriving_if_woken(:moon, seed, 360) >= fewest
+}
+
 // No ewe raises more lambs than her milk, and those that the flock can't feed are under the lamp.
 fn expect_no_crowd(shed: Shed) {
   flock = summer.flock(shed)
@@ -89,16 +108,7 @@ test "it does so however late she's woken, for someone who pauses to do all that
   var shed = each(any_spring(seed), largest_spring(seed)).begin(), dice = random.new(seed)
   wakes_at = shed.dawn - 1 - dice.below(each(60, 420))
   while shed.minute < wakes_at { muddle_through_a_minute(edit shed, edit dice, shed.dawn) }
-  while not shed.is_dawn() {
-    var chores_done = 0
-    while tip(shed)?.chore(shed) is some(chore) {
-      expect shed.attempt(chore) is none and chores_done < 100
-      chores_done += 1
-    }
-
-    shed.tick()
-  }
-
+  heed_until_dawn(edit shed)
   expect_no_crowd(shed)
 }
 

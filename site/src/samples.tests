@@ -124,6 +124,22 @@ pub fn run_until(edit shed: Shed, minute: Int) {
   while shed.minute < minute and not shed.is_dawn() { shed.tick() }
 }
 
+// A minute with a shepherd who pauses to do all that the advice says. Returns what was done.
+pub fn heed_for_a_minute(edit shed: Shed) -> List<Chore> {
+  var done = List<Chore>()
+  while advice.tip(shed)?.chore(shed) is some(chore) {
+    expect shed.attempt(chore) is none and done.size < 100
+    done.push(chore)
+  }
+
+  shed.tick()
+  done
+}
+
+pub fn heed_until_dawn(edit shed: Shed) {
+  while not shed.is_dawn() { _ = heed_for_a_minute(edit shed) }
+}
+
 pub fn any_chore(edit dice: Rng, shed: Shed) -> Chore {
   ewe = dice.below(shed.ewes.size)
   lamb = dice.choice(shed.lamb_ids()) else return :turn_out(ewe)
