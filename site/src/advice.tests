@@ -1,8 +1,8 @@
 import random
 import ./nights { Night }
 import ./samples {
-  any_spring, dot, heed_until_dawn, largest_spring, muddle_through_a_minute, nell, pip, run_until,
-  two_penned_ewes,
+  any_spring, dot, heed_for_a_minute, heed_until_dawn, largest_spring, muddle_through_a_minute,
+  nell, pip, run_until, two_penned_ewes,
 }
 import ./summer
 
@@ -81,6 +81,39 @@ test "on the first night, she saves what she can and loses none, however late sh
 test "woken at 4:00 under a full moon, she loses none of the lambs that would have thrived" {
   (seed, fewest) = each((1, 11), (3, 14), (15, 11))
   expect thriving_if_woken(:moon, seed, 360) >= fewest
+}
+
+// A single night that's been left alone or blundered through until this long before dawn.
+fn untended(night: Night, seed: Int, minutes_left: Int, is_muddled: Bool) -> Shed {
+  var shed = night.begin(seed), dice = random.new(seed)
+  while shed.minute < shed.dawn - minutes_left {
+    if is_muddled { muddle_through_a_minute(edit shed, edit dice, shed.dawn) } else { shed.tick() }
+  }
+
+  shed
+}
+
+fn thriving_if_left_alone(shed: Shed) -> Int {
+  var alone = copy shed
+  run_until(edit alone, shed.dawn)
+  thriving(alone)
+}
+
+test "on a single night, doing all that she says from any minute on is never worse than nothing" (
+  night: Night,
+  seed: u32,
+  is_muddled: Bool,
+) {
+  set_time_limit(120s)
+  var dice = random.new(seed)
+  var shed = untended(night, seed, 1 + dice.below(each(90, night.hours * 60)), is_muddled)
+  var best_alone = 0
+  while not shed.is_dawn() {
+    best_alone = max(best_alone, thriving_if_left_alone(shed))
+    _ = heed_for_a_minute(edit shed)
+  }
+
+  expect thriving(shed) >= best_alone
 }
 
 // No ewe raises more lambs than her milk, and those that the flock can't feed are under the lamp.
