@@ -5,7 +5,7 @@ import ./reception
 import ./shed { Shed }
 
 // How far along a pair already is. Those that come first are matched first.
-type Bond = settled | rubbed | known | drifted | in_window | stranger
+type Bond = rubbed | known | drifted | in_window | stranger
 
 data Pair { lamb: LambId, ewe: EweId, bond: Bond, is_together: Bool, gap: Int }
 
@@ -13,7 +13,19 @@ data Pair { lamb: LambId, ewe: EweId, bond: Bond, is_together: Bool, gap: Int }
 pub fn homes(shed: Shed) -> List<EweId?> {
   var room = shed.ewe_ids().map(ewe => shed.ewes[ewe].udder.feeds - shed.unborn(ewe))
   var found: List<EweId?> = List.filled(shed.lambs.size, none)
-  for pair in pairs(shed).sorted_by(pair => (Int(pair.bond), not pair.is_together, pair.gap)) {
+
+  // Among the lambs that a ewe already keeps, the oldest stay, since they get her milk first.
+  for id, lamb in shed.lambs {
+    :beside(ewe) = lamb.place else continue
+    if room[ewe] > 0 and shed.ewes[ewe].would_keep(lamb) and shed.ewes[ewe].accepts(lamb) {
+      found[id] = ewe
+      room[ewe] -= 1
+    }
+  }
+
+  unplaced = shed.lamb_ids().filter(id => found[id] is none)
+  candidates = pairs(shed, unplaced, shed.mothers().filter(ewe => room[ewe] > 0))
+  for pair in candidates.sorted_by(pair => (Int(pair.bond), not pair.is_together, pair.gap)) {
     if found[pair.lamb] is none and room[pair.ewe] > 0 {
       found[pair.lamb] = pair.ewe
       room[pair.ewe] -= 1
@@ -23,25 +35,18 @@ pub fn homes(shed: Shed) -> List<EweId?> {
   found
 }
 
-fn pairs(shed: Shed) -> List<Pair> {
-  var found = List<Pair>()
-  for id, lamb in shed.lambs {
-    for ewe in shed.mothers() {
-      bond = bond_between(shed, id, ewe)
-
-      // Among the lambs that she already keeps, the oldest stay, since they get her milk first.
-      gap = if bond == :settled { 0 } else { lamb.coat.gap_squared(shed.ewes[ewe].scent) }
-      found.push(Pair { lamb: id, ewe, bond, is_together: lamb.place == :beside(ewe), gap })
-    }
-  }
-
-  found
+fn pairs(shed: Shed, lambs: [LambId], ewes: [EweId]) -> List<Pair> {
+  lambs.flat_map(lamb => ewes.map(ewe => Pair {
+    lamb,
+    ewe,
+    bond: bond_between(shed, lamb, ewe),
+    is_together: shed.lambs[lamb].place == :beside(ewe),
+    gap: shed.lambs[lamb].coat.gap_squared(shed.ewes[ewe].scent),
+  }))
 }
 
 fn bond_between(shed: Shed, id: LambId, ewe_id: EweId) -> Bond {
   (lamb, ewe) = (shed.lambs[id], shed.ewes[ewe_id])
-  is_together = lamb.place == :beside(ewe_id)
-  if is_together and ewe.would_keep(lamb) and ewe.accepts(lamb) { return :settled }
   if lamb.bedding?.scent == ewe.scent { return :rubbed }
   if ewe.would_keep(lamb) { return :known }
 

@@ -17,10 +17,11 @@ pub fn destination(shed: Shed, id: LambId) -> EweId? {
 
   lamb = shed.lambs[id]
   :beside(from) = lamb.place else return none
-  if shed.pens.holds(from) { return none }
+  chance = restlessness(lamb, shed.minute)
+  if chance == 0 or shed.pens.holds(from) { return none }
 
   var dice = random.stream(shed.seed, shed.minute * 100 + id)
-  if dice.below(100) >= restlessness(lamb, shed.minute) { return none }
+  if dice.below(100) >= chance { return none }
 
   // A lamb that has been turned away may find its way back to a ewe that calls to it.
   others = open_ewes(shed).filter(ewe => ewe != from)
