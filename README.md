@@ -25,8 +25,17 @@ new flock each time. A night takes three to five minutes, and you can work while
 - **"Fill a bottle"** on a penned mother's card takes 240 ml from her, and puts a full bottle back
   on the shelf.
 
+On a single night, the old shepherd looks ahead to dawn before she speaks. If you do all that she says
+in each minute before the next, from any minute on, no fewer lambs thrive than if you did nothing
+more. When lambs still need help and she sees no way to give it, she says that it looks too late. She
+only tries her usual routine and single moves, so a way may be there, and she may see one later.
+
 The color on a fleece is its smell, and the map shows what each ewe will accept. Click an animal, or
 press Enter on it, for a card with its record and a button for each move. Press `?` for help.
+
+A press picks whatever you can see at its very middle, by mouse or by finger, and one that just
+misses picks what's near. To put bedding or a bottle back, let go of it over its own place, or within
+10 px of where you took it. That changes nothing.
 
 A card says "accepts" whenever a ewe accepts a lamb that wears no bedding. She takes one in bedding
 only "for now" until its own smell is close to hers, and it may need another rub. A nursing

@@ -17,16 +17,22 @@ pub type Tip =
   | set_aside(LambId)
   | await_straw(LambId, EweId)
   | await_pen(LambId, EweId)
+  | leave_be
+  | too_late
 
 const nearly_empty = 10
 
 // That's time to carry every lamb of the largest flock to the lamp, one a minute.
 const closing_minutes = 30
 
+// No minute needs nearly so many. It's here so that looking ahead is sure to end.
+const most_chores_a_minute = 300
+
 // The most pressing thing, or none if all's well for now.
 pub fn tip(shed: Shed) -> Tip? {
+  if not shed.is_own_flock { return weighed_tip(shed) }
   tips = tips_by_urgency(shed)
-  if not shed.is_own_flock or shed.dawn - shed.minute > closing_minutes { return tips.first() }
+  if shed.dawn - shed.minute > closing_minutes { return tips.first() }
 
   // A crowd costs a ewe some of next year's milk, so toward dawn she'll have none, and start none.
   if one_too_many(shed) is some(lamb) { return :set_aside(lamb) }
@@ -35,6 +41,59 @@ pub fn tip(shed: Shed) -> Tip? {
     if tip.chore(shed) is some(chore) { _ = after.attempt(chore) }
     one_too_many(after) is none
   })
+}
+
+// What she'd say without looking ahead.
+pub fn routine_tip(shed: Shed) -> Tip? { tips_by_urgency(shed).first() }
+
+// On a single night she plays on to dawn in her head, by her routine and by doing nothing more, and
+// takes the better way. That way is still open after its first step, so a player who goes on
+// following her ends no worse than by either.
+fn weighed_tip(shed: Shed) -> Tip? {
+  routine = routine_tip(shed)
+  if routine is none and shed.lambs.size < shed.births.size { return none }
+  by_routine = flock_by_routine(shed)
+  if is_all_well(shed, by_routine) { return routine }
+  left_alone = flock_if_left_alone(shed)
+  if worth(by_routine) > worth(left_alone) { return routine }
+  if is_all_well(shed, left_alone) { return :leave_be }
+  last_resort(shed, left_alone) else Tip.too_late
+}
+
+// One move that improves on this flock with no more moves after it.
+fn last_resort(shed: Shed, left_alone: [Grown]) -> Tip? {
+  var tips = tips_by_urgency(shed)
+  for id, lamb in shed.lambs {
+    if left_alone[id].outcome == :thriving { continue }
+    willing = shed.ewe_ids().filter(ewe => shed.ewes[ewe].accepts(lamb))
+    tips.append(willing.map(ewe => Tip.reunite(id, ewe)) + [Tip.set_aside(id)])
+  }
+
+  tips.first_where(tip => {
+    var after = copy shed
+    is_done = tip.chore(shed) is some(chore) and after.attempt(chore) is none
+    is_done and worth(flock_if_left_alone(after)) > worth(left_alone)
+  })
+}
+
+// Lambs that thrive come first, and then those that were set back but have milk enough.
+fn worth(flock: [Grown]) -> (Int, Int) {
+  (summer.thriving_count(flock), flock.count(grown => grown.outcome == :set_back))
+}
+
+// The flock, if all that her routine calls for in each minute is done before the next.
+fn flock_by_routine(shed: Shed) -> List<Grown> {
+  var ahead = copy shed
+  while not ahead.is_dawn() {
+    for _ in 0..most_chores_a_minute {
+      chore = routine_tip(ahead)?.chore(ahead) else break
+      _ = ahead.attempt(chore)
+    }
+
+    ahead.tick()
+  }
+
+  summer.flock(ahead)
 }
 
 fn tips_by_urgency(shed: Shed) -> List<Tip> {
@@ -88,7 +147,7 @@ pub fn Tip.chore(self, shed: Shed) -> Chore? {
     :free_pen(ewe) => :turn_out(ewe)
     :bottle(lamb) => :bottle(lamb)
     :set_aside(lamb) => :carry(lamb, :lamp)
-    :await_straw(_, _) | :await_pen(_, _) => none
+    :await_straw(_, _) | :await_pen(_, _) | :leave_be | :too_late => none
   }
 }
 
@@ -97,7 +156,7 @@ pub fn Tip.lamb(self) -> LambId? {
     :introduce(lamb, _) | :reunite(lamb, _) | :rub(lamb, _) | :bottle(lamb) => lamb
     :pen_for_bedding(lamb, _) | :await_straw(lamb, _) | :await_pen(lamb, _) => lamb
     :set_aside(lamb) => lamb
-    :guard(_) | :free_pen(_) => none
+    :guard(_) | :free_pen(_) | :leave_be | :too_late => none
   }
 }
 
@@ -105,25 +164,28 @@ pub fn Tip.ewe(self) -> EweId? {
   match self {
     :introduce(_, ewe) | :reunite(_, ewe) | :rub(_, ewe) | :guard(ewe) | :free_pen(ewe) => ewe
     :pen_for_bedding(_, ewe) | :await_straw(_, ewe) | :await_pen(_, ewe) => ewe
-    :bottle(_) | :set_aside(_) => none
+    :bottle(_) | :set_aside(_) | :leave_be | :too_late => none
   }
 }
 
 // Plays on to this minute, and follows every tip as it comes.
-pub fn follow_until(edit shed: Shed, minute: Int) {
+pub fn follow_until(edit shed: Shed, minute: Int, adviser: fn(Shed) -> Tip? = tip) {
   while shed.minute < min(minute, shed.dawn) {
-    if tip(shed)?.chore(shed) is some(chore) { _ = shed.attempt(chore) }
+    if adviser(shed)?.chore(shed) is some(chore) { _ = shed.attempt(chore) }
     shed.tick()
   }
 }
 
 // Whether every lamb that can still thrive will do so with no more help.
-pub fn can_wait_for_dawn(shed: Shed) -> Bool {
-  flock = flock_if_left_alone(shed)
-  shed.lamb_ids().all(id => {
-    is_set_back = shed.lambs[id].empty_minutes >= setback_minutes
-    flock[id].outcome == if is_set_back { :set_back } else { :thriving }
-  })
+pub fn can_wait_for_dawn(shed: Shed) -> Bool { is_all_well(shed, flock_if_left_alone(shed)) }
+
+fn is_all_well(shed: Shed, flock: [Grown]) -> Bool {
+  for id, grown in flock {
+    is_set_back = shed.lambs.get(id) is some(lamb) and lamb.empty_minutes >= setback_minutes
+    if grown.outcome != if is_set_back { :set_back } else { :thriving } { return false }
+  }
+
+  true
 }
 
 fn next_step(shed: Shed, id: LambId, home: EweId) -> Tip? {
@@ -166,6 +228,6 @@ fn urgency(tip: Tip) -> Int {
     :rub(_, _) => 1
     :guard(_) | :pen_for_bedding(_, _) | :free_pen(_) => 2
     :bottle(_) | :set_aside(_) => 3
-    :await_straw(_, _) | :await_pen(_, _) => 4
+    :await_straw(_, _) | :await_pen(_, _) | :leave_be | :too_late => 4
   }
 }

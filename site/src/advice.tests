@@ -116,6 +116,50 @@ test "on a single night, doing all that she says from any minute on is never wor
   expect thriving(shed) >= best_alone
 }
 
+test "nor is it worse than her routine, and she says that it's too late just for lambs in need" (
+  night: Night,
+  seed: u32,
+  is_muddled: Bool,
+) {
+  set_time_limit(120s)
+  var dice = random.new(seed)
+  var shed = untended(night, seed, 1 + dice.below(120), is_muddled), by_routine = copy shed
+  while not by_routine.is_dawn() {
+    while routine_tip(by_routine)?.chore(by_routine) is some(chore) {
+      _ = by_routine.attempt(chore)
+    }
+
+    by_routine.tick()
+  }
+
+  while shed.minute < shed.dawn - 1 {
+    if tip(shed) == :too_late { expect thriving_if_left_alone(shed) < night.lamb_count() }
+    _ = heed_for_a_minute(edit shed)
+  }
+
+  while tip(shed)?.chore(shed) is some(chore) { _ = shed.attempt(chore) }
+  last_word = tip(shed)
+  shed.tick()
+  expect thriving(shed) >= thriving(by_routine)
+  if summer.flock(shed).any(grown => grown.outcome is :thin | :bottle_fed) {
+    expect last_word == :too_late
+  }
+}
+
+test "five minutes before dawn, she starts no adoption, but still sends a lamb to a willing ewe" {
+  var shed = untended(:rush, 46, 5, false)
+  expect thriving_if_left_alone(shed) == 6 and tip(shed) == :reunite(10, 7)
+  heed_until_dawn(edit shed)
+  expect thriving(shed) == 8
+}
+
+test "she says to leave lambs be when they need no help, and her routine would cost one" {
+  var shed = untended(:quiet, 27, 35, true)
+  while shed.minute < 281 { _ = heed_for_a_minute(edit shed) }
+  expect routine_tip(shed) is not none and tip(shed) == :leave_be
+  expect can_wait_for_dawn(shed)
+}
+
 // No ewe raises more lambs than her milk, and those that the flock can't feed are under the lamp.
 fn expect_no_crowd(shed: Shed) {
   flock = summer.flock(shed)

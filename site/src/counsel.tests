@@ -1,5 +1,5 @@
 import test_tabs { css }
-import ./playing { first_night, pass, pen }
+import ./playing { first_night, left_alone, pass, pen }
 
 with test_tabs
 
@@ -30,4 +30,11 @@ test "advice comes with an arrow, and both can be switched off" {
   expect tab.count(css(".arrow")) == 1
   tab.click("Advice")
   expect tab.count(css(".arrow")) == 0 and tab.has_text(css("#advice"), "dozing")
+}
+
+test "when it's too late to help, she says so, and points at nothing" {
+  tab = left_alone("quiet", 2, each(245, 290))
+  expect tab.texts(css("#advice"))
+    == ["Some lambs still need help, but it looks too late to give any. Leave them be for now."]
+  expect tab.count(css(".arrow")) == 0
 }

@@ -71,10 +71,11 @@ pub fn pass_a_minute() {
   save()
 }
 
-// Behind the title, the old shepherd works a night by herself, from its busiest hour.
+// Behind the title, the old shepherd works a night by herself, from its busiest hour. Her routine
+// wins it, and looking ahead in each of those minutes would hold up the page.
 fn demonstration() -> Shed {
   var shown = Night.rush.begin(7)
-  advice.follow_until(edit shown, 130)
+  advice.follow_until(edit shown, 130, adviser: advice.routine_tip)
   shown
 }
 
@@ -85,5 +86,5 @@ pub fn begin_demonstration() {
 
 pub fn demonstrate_a_minute() {
   next_minute = @shed.minute + 1
-  advice.follow_until(edit @shed, next_minute)
+  advice.follow_until(edit @shed, next_minute, adviser: advice.routine_tip)
 }

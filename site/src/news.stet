@@ -32,6 +32,9 @@ pub fn tip(shed: Shed, tip: Tip) -> Text {
     :await_straw(_, _) =>
       "{ewe}'s bedding is still taking on her smell. When it's ready, it's for {lamb}."
     :await_pen(_, _) => "{lamb} needs {ewe}'s bedding, but every pen is needed just now."
+    :leave_be => "They'll sort themselves out by dawn. Leave them be."
+    :too_late =>
+      "Some lambs still need help, but it looks too late to give any. Leave them be for now."
   }
 }
 
