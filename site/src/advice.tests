@@ -1,10 +1,12 @@
 import random
 import ./nights { Night }
+import ./own_flock { Flock }
 import ./samples {
   any_spring, dot, heed_for_a_minute, heed_until_dawn, largest_spring, muddle_through_a_minute,
   nell, pip, run_until, two_penned_ewes,
 }
 import ./summer
+import ./year { Choice }
 
 fn thriving(shed: Shed) -> Int { summer.thriving_count(summer.flock(shed)) }
 
@@ -202,4 +204,34 @@ test "it keeps the bottles for lambs that may yet thrive" {
 
   // Maud's milk is kept for the twin that she has yet to bear, so Pip is the extra one.
   expect (shed.lambs[pip].place, shed.lambs[pip].belly, shed.bottles) == (:lamp, 0, 2)
+}
+
+// Plays the flock's next night by the advice, and settles it. Returns the shed at dawn, and the
+// lambs that were given a bottle.
+fn heed_for_a_year(edit flock: Flock) -> (Shed, List<LambId>) {
+  dealt = flock.spring()
+  var shed = dealt.begin(), given = List<LambId>()
+  while not shed.is_dawn() {
+    for chore in heed_for_a_minute(edit shed) {
+      if chore is :bottle(lamb) { given.push(lamb) }
+    }
+  }
+
+  flock.settle(dealt, year.at_dawn(dealt, shed))
+  (shed, given)
+}
+
+fn named(shed: Shed, name: Str) -> LambId {
+  shed.births.find_where(birth => birth.name == name) else panic("no lamb is called {name}")
+}
+
+test "in year 2 of flock 35, Rye gets a ewe, and no bottle goes to the two extra lambs" {
+  var flock = Flock(35)
+  (first, _) = heed_for_a_year(edit flock)
+  flock.confirm(35, 1, Choice { kept: [named(first, "May"), named(first, "Tam")] })
+  (shed, given) = heed_for_a_year(edit flock)
+  grown = summer.flock(shed)
+  expect grown[named(shed, "Rye")].raised_by is not none
+  expect (thriving(shed), grown.size) == (19, 21)
+  expect given.all(lamb => grown[lamb].outcome != :bottle_fed)
 }
