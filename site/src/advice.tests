@@ -235,3 +235,78 @@ test "in year 2 of flock 35, Rye gets a ewe, and no bottle goes to the two extra
   expect (thriving(shed), grown.size) == (19, 21)
   expect given.all(lamb => grown[lamb].outcome != :bottle_fed)
 }
+
+fn milk(shed: Shed) -> Int { shed.ewes.sum(ewe => Int(ewe.udder.feeds)) }
+
+// Keeps up to two lambs at random, as long as there's room in the flock.
+fn keep_some(edit flock: Flock, edit dice: random.Rng) {
+  settled = flock.summer() else panic("it isn't autumn")
+  keeps = min(dice.below(3), 10 - settled.ewes.size)
+  flock.confirm(flock.seed, flock.year(), Choice { kept: dice.sample(settled.thriving(), keeps) })
+}
+
+test "over a hundred flocks' nights that are short of milk, a bottle seldom goes to an extra lamb" {
+  set_time_limit(120s)
+  var nights = 0, wasteful_nights = 0, places = 0, thrived = 0
+  for seed in 0..100 {
+    var flock = Flock(seed), dice = random.new(seed)
+    while not flock.is_finished() {
+      if flock.summer() is not none { keep_some(edit flock, edit dice) }
+      (shed, given) = heed_for_a_year(edit flock)
+      if shed.lambs.size <= milk(shed) { continue }
+      grown = summer.flock(shed)
+      nights += 1
+      if given.any(lamb => grown[lamb].outcome == :bottle_fed) { wasteful_nights += 1 }
+      places += milk(shed)
+      thrived += thriving(shed)
+    }
+  }
+
+  expect nights > 100 and wasteful_nights * 20 <= nights
+
+  // No advice could have more lambs thrive than there are places.
+  expect thrived * 1000 >= places * 995
+}
+
+test "when milk is short, only as many of the oldest waiting get a bottle as there are places to come" (
+  seed: u32,
+) {
+  set_time_limit(120s)
+  var shed = each(any_spring(seed), largest_spring(seed)).begin(), dice = random.new(seed)
+  if shed.births.size <= milk(shed) { return }
+  wakes_at = dice.below(200)
+  while shed.minute < 260 {
+    homes = matching.homes(shed)
+    if tip(shed) is some(:bottle(lamb)) and homes[lamb] is none {
+      var places = 0
+      for id, ewe in shed.ewes {
+        litter = shed.births.count(birth => birth.mother == id)
+        if not ewe.has_lambed() { places += max(ewe.udder.feeds - litter, 0) }
+      }
+
+      expect homes[..lamb].count(home => home is none) < places
+    }
+
+    muddle_through_a_minute(edit shed, edit dice, wakes_at)
+  }
+}
+
+test "when milk is short, no stranger is offered a place while an older lamb has none" (seed: u32) {
+  set_time_limit(120s)
+  var shed = each(any_spring(seed), largest_spring(seed)).begin(), dice = random.new(seed)
+  if shed.births.size <= milk(shed) { return }
+  wakes_at = dice.below(200)
+  while shed.minute < 300 {
+    homes = matching.homes(shed)
+    for id, lamb in shed.lambs {
+      home = homes[id] else continue
+      ewe = shed.ewes[home]
+      is_her_newborn = lamb.birth_mother == home and ewe.nose.is_learning(shed.minute)
+      if not (is_her_newborn or ewe.would_keep(lamb) or lamb.bedding?.scent == ewe.scent) {
+        expect not homes[..id].has(none)
+      }
+    }
+
+    muddle_through_a_minute(edit shed, edit dice, wakes_at)
+  }
+}
