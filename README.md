@@ -6,7 +6,7 @@ to get every lamb to a ewe who'll keep it, and then you see the flock in summer.
 or keep a flock of your own for five years.
 
     stet run --watch    # serves it at http://127.0.0.1:8080
-    stet test
+    stet test           # --scripts adds those in test/, which need Python and Chromium
     stet prove
     stet release        # writes the site to site/dist
 
@@ -66,10 +66,16 @@ dealt afresh each year, and a ewe starts with an empty udder, knowing no smell. 
 with another of its year, or with any ewe that the flock has had so far.
 
 **Dawn.** Milk may be short, so a lamb under the lamp takes the bottle rather than a full ewe. When
-lambs outnumber the flock's milk, the advice has the extra ones under the lamp by dawn, and gives
-them none of the night's bottles. In the last half hour it sends to the lamp any lamb that would end
-up in a crowd. More than six lambs in one place stand in two rows, and each one's card has a button
-for each of the others.
+lambs outnumber the flock's milk, the advice has the extra ones under the lamp by dawn. In the last
+half hour it sends to the lamp any lamb that would end up in a crowd. More than six lambs in one
+place stand in two rows, and each one's card has a button for each of the others.
+
+On such a night, lambs with no ewe wait in order of birth. The advice offers each place that opens,
+after the ewe's own newborns, to the oldest, unless she already accepts another. It gives bottles
+only to as many of the oldest as there are places still to come. While a ewe with milk to spare is
+due, nobody can be sure who the extras will be, so a lamb that had a bottle can still be left over,
+as when she licks a younger one that has wandered to her. That happens on fewer than 1 in 20 of
+these nights in the tests.
 
 **Autumn.** A ewe who raised three lambs or more, or more than her milk, has one less milk next
 spring. Otherwise, if she raised none or fewer than her milk, she has one more, up to three. You may
@@ -215,8 +221,9 @@ fast a belly empties, how often lambs wander, weights, stars and the flock book'
 includes how a night is dealt and its lambs are named, bringing a night back after a reload, the
 advice, and all that the page draws or says.
 
-Following the advice brings every lamb through on each single night that the tests deal, but it
-isn't proved that every night can be won. On a flock's night it leaves no ewe with more lambs than
+Following the advice from dusk brings every lamb through on each single night that the tests deal,
+but it isn't proved that every night can be won. That it's never worse than doing nothing more is
+only tested too, and so is what a press picks, with Chromium's emulated fingers. On a flock's night it leaves no ewe with more lambs than
 her milk in any test, but a lamb may be set back while it waits for a ewe who's due late.
 
 It isn't proved that the code never panics. Indexes, sums and `require` lines are checked at run time

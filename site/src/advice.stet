@@ -98,9 +98,12 @@ fn flock_by_routine(shed: Shed) -> List<Grown> {
 
 fn tips_by_urgency(shed: Shed) -> List<Tip> {
   homes = matching.homes(shed)
-  extras = shed.lamb_ids().filter(id => homes[id] is none and is_milk_spoken_for(shed))
+  extras = likely_extras(shed, homes)
   var tips = shed.lamb_ids().filter_map(id => next_step(shed, id, try homes[id]))
-  tips.append(extras.filter(id => shed.lambs[id].place != :lamp).map(id => Tip.set_aside(id)))
+  if is_milk_spoken_for(shed) {
+    tips.append(extras.filter(id => shed.lambs[id].place != :lamp).map(id => Tip.set_aside(id)))
+  }
+
   if shed.bottles > 0 {
     empty = shed.lamb_ids().filter(id => shed.lambs[id].belly < nearly_empty and not extras.has(id))
     tips.append(empty.map(id => Tip.bottle(id)))
@@ -116,8 +119,17 @@ fn tips_by_urgency(shed: Shed) -> List<Tip> {
 }
 
 // Whether this is a flock's night on which no ewe who's still due will have any milk to spare.
-pub fn is_milk_spoken_for(shed: Shed) -> Bool {
-  shed.is_own_flock and shed.ewes_due().all(ewe => shed.ewes[ewe].udder.feeds <= shed.unborn(ewe))
+pub fn is_milk_spoken_for(shed: Shed) -> Bool { shed.is_own_flock and places_to_come(shed) == 0 }
+
+fn places_to_come(shed: Shed) -> Int {
+  shed.ewes_due().sum(ewe => max(shed.ewes[ewe].udder.feeds - shed.unborn(ewe), 0))
+}
+
+// The lambs with no ewe, apart from as many of the oldest as there are places to come.
+pub fn likely_extras(shed: Shed, homes: [EweId?]) -> List<LambId> {
+  if not matching.is_short_of_milk(shed) and not is_milk_spoken_for(shed) { return [] }
+  waiting = shed.lamb_ids().filter(id => homes[id] is none)
+  waiting[min(places_to_come(shed), waiting.size)..]
 }
 
 // A lamb in the straw that would end up in a crowd, if the rest of the night were left alone. A

@@ -25,7 +25,9 @@ pub fn homes(shed: Shed) -> List<EweId?> {
 
   unplaced = shed.lamb_ids().filter(id => found[id] is none)
   candidates = pairs(shed, unplaced, shed.mothers().filter(ewe => room[ewe] > 0))
-  for pair in candidates.sorted_by(pair => (Int(pair.bond), not pair.is_together, pair.gap)) {
+  var ranked = candidates.sorted_by(pair => (Int(pair.bond), not pair.is_together, pair.gap))
+  if is_short_of_milk(shed) { ranked.sort_by(pair => turn(shed, pair, candidates)) }
+  for pair in ranked {
     if found[pair.lamb] is none and room[pair.ewe] > 0 {
       found[pair.lamb] = pair.ewe
       room[pair.ewe] -= 1
@@ -33,6 +35,29 @@ pub fn homes(shed: Shed) -> List<EweId?> {
   }
 
   found
+}
+
+// Whether this is a flock's night with more lambs, born or not, than its ewes can feed.
+pub fn is_short_of_milk(shed: Shed) -> Bool {
+  shed.is_own_flock and shed.births.size > shed.ewes.sum(ewe => Int(ewe.udder.feeds))
+}
+
+// When milk is short, lambs wait for a place in order of birth. A ewe's newborn needn't, and nor
+// need a lamb that she already accepts, unless an older one is beside her waiting to be licked.
+fn turn(shed: Shed, pair: Pair, candidates: [Pair]) -> Int {
+  goes_first = match pair.bond {
+    :rubbed => true
+    :known => not candidates.any(other => {
+      other.ewe == pair.ewe
+        and other.lamb < pair.lamb
+        and other.is_together
+        and other.bond == :in_window
+    })
+    :in_window => shed.lambs[pair.lamb].birth_mother == pair.ewe
+    :drifted | :stranger => false
+  }
+
+  if goes_first { 0 } else { 1 + pair.lamb }
 }
 
 fn pairs(shed: Shed, lambs: [LambId], ewes: [EweId]) -> List<Pair> {

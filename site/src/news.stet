@@ -45,12 +45,13 @@ pub fn lull(shed: Shed) -> Str {
     return "Any minute now. A ewe learns her lambs just after the birth."
   }
 
-  if matching.homes(shed).has(none) {
+  homes = matching.homes(shed)
+  if homes.has(none) {
     if advice.is_milk_spoken_for(shed) {
       return "There are more lambs than milk this year. Leave the extras under the lamp until dawn."
     }
 
-    return if shed.bottles > 0 {
+    return if shed.bottles > 0 and advice.likely_extras(shed, homes).is_empty() {
       "There are more lambs than milk for now. Keep the extras going with the lamp and a bottle."
     } else {
       "There are more lambs than milk for now. Keep the extras under the lamp."

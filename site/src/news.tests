@@ -1,5 +1,6 @@
 import random
 import ./chores { Chore }
+import ./ewe { Ewe }
 import ./lamb { LambId }
 import ./nights { Night }
 import ./reception
@@ -119,4 +120,15 @@ test "the diary names the right ewe and lamb" {
     "Pip now passes with Nell, even without bedding.",
     "Dot is getting hungry.",
   ]
+}
+
+// Maud is dry, so Pip and Dot both wait, and Nell will have one place to spare.
+test "when milk is short, she speaks of a bottle only while each lamb that waits has a place to come" {
+  both = two_penned_ewes()
+  ewes = [Ewe("Maud", :white, both.ewes[maud].scent, :steady, 0), both.ewes[nell]]
+  var shed = Shed(ewes, both.births, 400, 2, 0, is_own_flock: true)
+  run_until(edit shed, 2)
+  expect lull(shed).ends_with("with the lamp and a bottle.")
+  run_until(edit shed, 3)
+  expect lull(shed) == "There are more lambs than milk for now. Keep the extras under the lamp."
 }
