@@ -39,7 +39,10 @@ misses picks what's near. To put bedding or a bottle back, let go of it over its
 
 A card says "accepts" whenever a ewe accepts a lamb that wears no bedding. She takes one in bedding
 only "for now" until its own smell is close to hers, and it may need another rub. A nursing
-lamb is said to be "taking on her smell" unless that smell is being held (see below).
+lamb is said to be "taking on her smell" unless that smell is being held (see below). A card says
+that a ewe is "learning its smell" whenever she's licking a lamb, even if her window will shut too
+soon. The diary's "now passes" can come while the card still says "for now", and that adoption can
+still fail.
 
 Filling a bottle takes no time, and can be done whenever one is empty, so the shelf never has more
 than the night began with. She needs to have the whole 240 ml in her udder. It counts in what she
@@ -119,8 +122,9 @@ hungry.
 - Her verdict is "accepts" whenever she accepts a lamb without bedding.
 - If she "accepts" a lamb in bedding, her milk can't take its own smell to one that she'd refuse.
 
-A lamb in bedding has no other protection. A rub can undo an adoption, even with her own bedding.
-And while another ewe's bedding fades, she may nudge away a lamb of which the card said "accepts".
+A lamb in bedding has no other protection. A rub can undo an adoption, even with her own bedding,
+and nothing warns of it. And while another ewe's bedding fades, she may nudge away a lamb of which
+the card said "accepts".
 Only tested: the verdict "can learn", and when "for now" turns to "accepts".
 
 **Bedding is only borrowed.**
