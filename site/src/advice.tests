@@ -1,9 +1,10 @@
 import random
 import ./nights { Night }
 import ./own_flock { Flock }
-import ./samples {
-  any_spring, dot, heed_for_a_minute, heed_until_dawn, largest_spring, muddle_through_a_minute,
-  nell, pip, run_until, two_penned_ewes,
+import ./samples { any_spring, dot, largest_spring, nell, pip, two_penned_ewes }
+import ./shepherds {
+  blunder, blunder_or_follow_one_move, follow_every_move, follow_one_move_a_minute,
+  make_advised_move, make_every_advised_move, run_until,
 }
 import ./summer
 import ./year { Choice }
@@ -13,7 +14,7 @@ fn thriving(shed: Shed) -> Int { summer.thriving_count(summer.flock(shed)) }
 test "following the advice brings every lamb through" (night: Night, seed: u32) {
   set_time_limit(120s)
   var shed = night.begin(seed)
-  follow_until(edit shed, shed.dawn)
+  _ = follow_one_move_a_minute(edit shed, until: shed.dawn)
   expect thriving(shed) == night.lamb_count()
 }
 
@@ -22,7 +23,7 @@ test "it walks through an adoption in order: pen, bottle, wait, rub, carry" {
   run_until(edit shed, 95)
   _ = shed.attempt(:turn_out(nell))
   expect tip(shed) == :pen_for_bedding(dot, nell)
-  follow_until(edit shed, 96)
+  _ = follow_one_move_a_minute(edit shed, until: 96)
 
   // Dot's belly is empty by now, so a bottle comes before waiting.
   expect tip(shed) == :bottle(dot)
@@ -50,16 +51,14 @@ test "it pens a ewe whose twin is waiting, and uses an open window before beddin
 // adoption has to cross the whole map.
 test "it wins the deals that it once lost" {
   var shed = Night.rush.begin(each(736467, 3935743, 6897449, 7404265, 41479722, 53128571, 55044969))
-  follow_until(edit shed, shed.dawn)
+  _ = follow_one_move_a_minute(edit shed, until: shed.dawn)
   expect thriving(shed) == 15
 }
 
 test "it doesn't turn a ewe out only to pen her again" {
   var shed = Night.rush.begin(55044969)
   while not shed.is_dawn() {
-    first = tip(shed)
-    if first?.chore(shed) is some(chore) { _ = shed.attempt(chore) }
-    if first is some(:free_pen(ewe)) {
+    if make_advised_move(edit shed)?.chore is some(:turn_out(ewe)) {
       expect tip(shed)?.chore(shed) != :pen(ewe, shed.pens.free_pen() else 0)
     }
 
@@ -70,7 +69,7 @@ test "it doesn't turn a ewe out only to pen her again" {
 fn thriving_if_woken(night: Night, seed: Int, minute: Int) -> Int {
   var shed = night.begin(seed)
   run_until(edit shed, minute)
-  heed_until_dawn(edit shed)
+  _ = follow_every_move(edit shed, until: shed.dawn)
   thriving(shed)
 }
 
@@ -88,8 +87,11 @@ test "woken at 4:00 under a full moon, she loses none of the lambs that would ha
 // A single night that's been left alone or blundered through until this long before dawn.
 fn untended(night: Night, seed: Int, minutes_left: Int, is_muddled: Bool) -> Shed {
   var shed = night.begin(seed), dice = random.new(seed)
-  while shed.minute < shed.dawn - minutes_left {
-    if is_muddled { muddle_through_a_minute(edit shed, edit dice, shed.dawn) } else { shed.tick() }
+  minute = shed.dawn - minutes_left
+  if is_muddled {
+    blunder(edit shed, edit dice, until: minute)
+  } else {
+    run_until(edit shed, minute)
   }
 
   shed
@@ -112,7 +114,7 @@ test "on a single night, doing all that she says from any minute on is never wor
   var best_alone = 0
   while not shed.is_dawn() {
     best_alone = max(best_alone, thriving_if_left_alone(shed))
-    _ = heed_for_a_minute(edit shed)
+    _ = follow_every_move(edit shed, until: shed.minute + 1)
   }
 
   expect thriving(shed) >= best_alone
@@ -126,20 +128,13 @@ test "nor is it worse than her routine, and she says that it's too late just for
   set_time_limit(120s)
   var dice = random.new(seed)
   var shed = untended(night, seed, 1 + dice.below(120), is_muddled), by_routine = copy shed
-  while not by_routine.is_dawn() {
-    while routine_tip(by_routine)?.chore(by_routine) is some(chore) {
-      _ = by_routine.attempt(chore)
-    }
-
-    by_routine.tick()
-  }
-
+  _ = follow_every_move(edit by_routine, until: shed.dawn, adviser: routine_tip)
   while shed.minute < shed.dawn - 1 {
     if tip(shed) == :too_late { expect thriving_if_left_alone(shed) < night.lamb_count() }
-    _ = heed_for_a_minute(edit shed)
+    _ = follow_every_move(edit shed, until: shed.minute + 1)
   }
 
-  while tip(shed)?.chore(shed) is some(chore) { _ = shed.attempt(chore) }
+  _ = make_every_advised_move(edit shed)
   last_word = tip(shed)
   shed.tick()
   expect thriving(shed) >= thriving(by_routine)
@@ -151,13 +146,13 @@ test "nor is it worse than her routine, and she says that it's too late just for
 test "five minutes before dawn, she starts no adoption, but still sends a lamb to a willing ewe" {
   var shed = untended(:rush, 46, 5, false)
   expect thriving_if_left_alone(shed) == 6 and tip(shed) == :reunite(10, 7)
-  heed_until_dawn(edit shed)
+  _ = follow_every_move(edit shed, until: shed.dawn)
   expect thriving(shed) == 8
 }
 
 test "she says to leave lambs be when they need no help, and her routine would cost one" {
   var shed = untended(:quiet, 27, 35, true)
-  while shed.minute < 281 { _ = heed_for_a_minute(edit shed) }
+  _ = follow_every_move(edit shed, until: 281)
   expect routine_tip(shed) is not none and tip(shed) == :leave_be
   expect can_wait_for_dawn(shed)
 }
@@ -176,7 +171,7 @@ fn expect_no_crowd(shed: Shed) {
 test "on a flock's night, following the advice leaves the extra lambs under the lamp" (seed: u32) {
   set_time_limit(120s)
   var shed = each(any_spring(seed), largest_spring(seed)).begin()
-  follow_until(edit shed, shed.dawn)
+  _ = follow_one_move_a_minute(edit shed, until: shed.dawn)
   expect_no_crowd(shed)
 }
 
@@ -186,21 +181,21 @@ test "it does so however late she's woken, for someone who pauses to do all that
   set_time_limit(120s)
   var shed = each(any_spring(seed), largest_spring(seed)).begin(), dice = random.new(seed)
   wakes_at = shed.dawn - 1 - dice.below(each(60, 420))
-  while shed.minute < wakes_at { muddle_through_a_minute(edit shed, edit dice, shed.dawn) }
-  heed_until_dawn(edit shed)
+  blunder(edit shed, edit dice, until: wakes_at)
+  _ = follow_every_move(edit shed, until: shed.dawn)
   expect_no_crowd(shed)
 }
 
 test "with thirty lambs and milk for 25, it can bring 25 through" {
   var shed = largest_spring(0).begin()
-  follow_until(edit shed, shed.dawn)
+  _ = follow_one_move_a_minute(edit shed, until: shed.dawn)
   expect thriving(shed) == 25 and shed.lambs.count(lamb => lamb.place == :lamp) == 5
 }
 
 test "it keeps the bottles for lambs that may yet thrive" {
   both = two_penned_ewes()
   var shed = Shed(both.ewes[..1], both.births[..2], 400, 2, 0, is_own_flock: true)
-  follow_until(edit shed, shed.dawn)
+  _ = follow_one_move_a_minute(edit shed, until: shed.dawn)
 
   // Maud's milk is kept for the twin that she has yet to bear, so Pip is the extra one.
   expect (shed.lambs[pip].place, shed.lambs[pip].belly, shed.bottles) == (:lamp, 0, 2)
@@ -208,13 +203,11 @@ test "it keeps the bottles for lambs that may yet thrive" {
 
 // Plays the flock's next night by the advice, and settles it. Returns the shed at dawn, and the
 // lambs that were given a bottle.
-fn heed_for_a_year(edit flock: Flock) -> (Shed, List<LambId>) {
+fn follow_every_move_of_a_year(edit flock: Flock) -> (Shed, List<LambId>) {
   dealt = flock.spring()
   var shed = dealt.begin(), given = List<LambId>()
-  while not shed.is_dawn() {
-    for chore in heed_for_a_minute(edit shed) {
-      if chore is :bottle(lamb) { given.push(lamb) }
-    }
+  for move in follow_every_move(edit shed, until: shed.dawn) {
+    if move.chore is :bottle(lamb) { given.push(lamb) }
   }
 
   flock.settle(dealt, year.at_dawn(dealt, shed))
@@ -227,9 +220,9 @@ fn named(shed: Shed, name: Str) -> LambId {
 
 test "in year 2 of flock 35, Rye gets a ewe, and no bottle goes to the two extra lambs" {
   var flock = Flock(35)
-  (first, _) = heed_for_a_year(edit flock)
+  (first, _) = follow_every_move_of_a_year(edit flock)
   flock.confirm(35, 1, Choice { kept: [named(first, "May"), named(first, "Tam")] })
-  (shed, given) = heed_for_a_year(edit flock)
+  (shed, given) = follow_every_move_of_a_year(edit flock)
   grown = summer.flock(shed)
   expect grown[named(shed, "Rye")].raised_by is not none
   expect (thriving(shed), grown.size) == (19, 21)
@@ -252,7 +245,7 @@ test "over a hundred flocks' nights that are short of milk, a bottle seldom goes
     var flock = Flock(seed), dice = random.new(seed)
     while not flock.is_finished() {
       if flock.summer() is not none { keep_some(edit flock, edit dice) }
-      (shed, given) = heed_for_a_year(edit flock)
+      (shed, given) = follow_every_move_of_a_year(edit flock)
       if shed.lambs.size <= milk(shed) { continue }
       grown = summer.flock(shed)
       nights += 1
@@ -287,7 +280,7 @@ test "when milk is short, only as many of the oldest waiting get a bottle as the
       expect homes[..lamb].count(home => home is none) < places
     }
 
-    muddle_through_a_minute(edit shed, edit dice, wakes_at)
+    blunder_or_follow_one_move(edit shed, edit dice, wakes_at)
   }
 }
 
@@ -307,6 +300,6 @@ test "when milk is short, no stranger is offered a place while an older lamb has
       }
     }
 
-    muddle_through_a_minute(edit shed, edit dice, wakes_at)
+    blunder_or_follow_one_move(edit shed, edit dice, wakes_at)
   }
 }

@@ -1,12 +1,13 @@
-import ./advice
 import ./nights { Night }
 import ./pieces { Piece }
+import ./shepherds { make_advised_move }
 
 test "dragging along the arrow does what the advice says" (night: Night, seed: u32, is_tall: Bool) {
   var shed = night.begin(seed)
   floor = Floor { ewes: shed.ewes.size, is_tall }
   while shed.minute < 140 {
-    if advice.tip(shed)?.chore(shed) is some(chore) {
+    before = shed
+    if make_advised_move(edit shed)?.chore is some(chore) {
       piece: Piece = match chore {
         :carry(lamb, _) => :lamb(lamb)
         :rub(_, ewe) => :bedding(ewe)
@@ -15,8 +16,7 @@ test "dragging along the arrow does what the advice says" (night: Night, seed: u
         :fill_bottle(_) => panic("filling a bottle is never advised")
       }
 
-      expect pieces.drop(shed, floor, piece, ends(shed, floor, chore).1) == chore
-      expect shed.attempt(chore) is none
+      expect pieces.drop(before, floor, piece, ends(before, floor, chore).1) == chore
     }
 
     shed.tick()

@@ -3,7 +3,7 @@ import ./floor { Floor, Point }
 import ./nights { Night }
 import ./pieces { Piece }
 import ./playing { drawn, first_night, left_alone, pass, pen, pick, record }
-import ./samples { run_until }
+import ./shepherds { run_until }
 
 with test_tabs
 

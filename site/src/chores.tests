@@ -1,8 +1,7 @@
 import random
 import ./nights { Night }
-import ./samples {
-  any_chore, any_spring, dot, fig, maud, nell, pip, run_until, two_ewes, two_penned_ewes,
-}
+import ./samples { any_spring, dot, fig, maud, nell, pip, two_ewes, two_penned_ewes }
+import ./shepherds { any_chore, run_until }
 
 // Both ewes are in pens, and both windows have shut.
 fn settled() -> Shed {

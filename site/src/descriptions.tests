@@ -1,9 +1,8 @@
 import random
 import ./nights { Night }
 import ./reception
-import ./samples {
-  dot, far_lamb_licked, fig, maud, muddle_through_a_minute, nell, pip, run_until, two_penned_ewes,
-}
+import ./samples { dot, far_lamb_licked, fig, maud, nell, pip, two_penned_ewes }
+import ./shepherds { blunder, blunder_or_follow_one_move, run_until }
 
 test "a lamb that its mother has licked already isn't said to be waiting for that" {
   var shed = two_penned_ewes()
@@ -57,7 +56,7 @@ test "of any crowd in a ewe's window, she licks just those that she's said to" (
   var shed = night.begin(seed), dice = random.new(seed)
   birth = shed.births[dice.below(shed.births.size)]
   (ewe, crowded_at) = (birth.mother, birth.minute + dice.below(each(2, 30)))
-  while shed.minute < crowded_at { muddle_through_a_minute(edit shed, edit dice, shed.dawn) }
+  blunder(edit shed, edit dice, until: crowded_at)
   if shed.pens.occupant(0) is some(other) { _ = shed.attempt(:turn_out(other)) }
   _ = shed.attempt(:pen(ewe, 0))
   for _ in 0..dice.below(6) {
@@ -82,7 +81,7 @@ test "a lamb's card never disagrees with the ewe's tag about her milk" (night: N
   set_time_limit(120s)
   var shed = night.begin(seed), dice = random.new(seed)
   while not shed.is_dawn() {
-    muddle_through_a_minute(edit shed, edit dice, 100)
+    blunder_or_follow_one_move(edit shed, edit dice, wakes_at: 100)
     for id, lamb in shed.lambs {
       if lamb.activity == :rooting and lamb.place is :beside(ewe) {
         tag = words.milk_status(shed, ewe)

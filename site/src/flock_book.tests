@@ -1,8 +1,7 @@
 import random
 import ./nights { Night }
-import ./samples {
-  Left, at_dawn, dot, maud, muddle_through_a_minute, nell, run_until, two_penned_ewes,
-}
+import ./samples { Left, at_dawn, dot, maud, nell, two_penned_ewes }
+import ./shepherds { blunder, run_until }
 
 fn book(take shed: Shed) -> List<Line> {
   run_until(edit shed, 400)
@@ -105,7 +104,7 @@ test "an adoption is only said to have held if the lamb was with that ewe at daw
 
 test "every line agrees with where the lamb was left, and who raised it" (night: Night, seed: u32) {
   var shed = night.begin(seed), dice = random.new(seed)
-  while not shed.is_dawn() { muddle_through_a_minute(edit shed, edit dice, shed.dawn) }
+  blunder(edit shed, edit dice, until: shed.dawn)
   flock = summer.flock(shed)
   for id, line in lines(shed.ewes, records(shed)) {
     left_with = if shed.lambs[id].place is :beside(ewe) { some(shed.ewes[ewe].name) } else { none }
@@ -134,7 +133,7 @@ fn weight_by(story: Str) -> Int {
 
 test "every lamb's story accounts for its weight" (night: Night, seed: u32) {
   var shed = night.begin(seed), dice = random.new(seed)
-  while not shed.is_dawn() { muddle_through_a_minute(edit shed, edit dice, shed.dawn) }
+  blunder(edit shed, edit dice, until: shed.dawn)
   for id, line in lines(shed.ewes, records(shed)) {
     expect weight_by(line.story) == line.kilos
     minutes = shed.lambs[id].empty_minutes

@@ -1,5 +1,6 @@
 import random
-import ./samples { any_chore, any_spring }
+import ./samples { any_spring }
+import ./shepherds { any_chore }
 
 test "any night comes back from its saved text just as it was" (night: Night, seed: u32) {
   deal = each(Deal.single(night, seed), Deal.flock(any_spring(seed)))

@@ -4,10 +4,8 @@ import ./ewe { Ewe }
 import ./lamb { LambId }
 import ./nights { Night }
 import ./reception
-import ./samples {
-  dot, far_lamb_licked, largest_spring, maud, muddle_through_a_minute, nell, pip, run_until,
-  two_penned_ewes,
-}
+import ./samples { dot, far_lamb_licked, largest_spring, maud, nell, pip, two_penned_ewes }
+import ./shepherds { blunder_or_follow_one_move, follow_one_move_a_minute, run_until }
 import ./summer
 
 test "the old shepherd doesn't say that all's well while a lamb has nowhere to go" {
@@ -23,7 +21,7 @@ test "she doesn't say to hurry on to dawn while a lamb is about to wander off" {
   for ewe in [maud, nell] { _ = shed.attempt(:turn_out(ewe)) }
   expect advice.tip(shed) is none
   expect lull(shed) == "That's all of them born, but keep an eye on them until they've settled."
-  advice.follow_until(edit shed, 200)
+  _ = follow_one_move_a_minute(edit shed, until: 200)
   expect lull(shed) == "That's all of them born. You could hurry on to dawn."
 }
 
@@ -70,7 +68,7 @@ test "she says so when a lamb has to wait for a pen" {
 
   run_until(edit shed, 140)
   while not shed.is_dawn() {
-    advice.follow_until(edit shed, shed.minute + 1)
+    _ = follow_one_move_a_minute(edit shed, until: shed.minute + 1)
     if advice.tip(shed) is some(advised) { said.push(tip(shed, advised)) }
   }
 
@@ -84,7 +82,7 @@ fn is_looked_after(shed: Shed, lamb: LambId) -> Bool {
 fn is_advice_still_needed(shed: Shed) -> Bool {
   var alone = copy shed, advised = copy shed
   run_until(edit alone, shed.dawn)
-  advice.follow_until(edit advised, shed.dawn)
+  _ = follow_one_move_a_minute(edit advised, until: shed.dawn)
   summer.thriving_count(summer.flock(alone)) < summer.thriving_count(summer.flock(advised))
 }
 
@@ -101,7 +99,7 @@ test "however the night has gone, what she says in a lull is true" (night: Night
     }
 
     last_line = line
-    muddle_through_a_minute(edit shed, edit dice, wakes_at)
+    blunder_or_follow_one_move(edit shed, edit dice, wakes_at)
   }
 }
 

@@ -1,5 +1,5 @@
 import ./lamb { Lamb }
-import ./samples { any_chore, run_until }
+import ./shepherds { any_chore, run_until }
 
 test "every night has just enough milk, and all its lambs come well before dawn" (
   night: Night,

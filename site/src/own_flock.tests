@@ -1,5 +1,5 @@
-import ./advice
 import ./sample_years { confirm, fifth_spring, first_summer, nell, pip, settle, year_of }
+import ./shepherds { follow_one_move_a_minute, run_until }
 import ./spring { Mothers }
 
 test "in year 2, Pip is a ewe with both her mothers on record, though Nell has been sold" {
@@ -92,8 +92,8 @@ test "through five played years, names stay apart, places change, and the flock 
     lamb_names = Set.of(shed.births.map(birth => birth.name))
     expect lamb_names.size == shed.births.size and not lamb_names.has_any(ewe_names)
 
-    advice.follow_until(edit shed, dice.below(shed.dawn))
-    while not shed.is_dawn() { shed.tick() }
+    _ = follow_one_move_a_minute(edit shed, until: dice.below(shed.dawn))
+    run_until(edit shed, shed.dawn)
     settled = year.at_dawn(dealt, shed)
     flock.settle(dealt, settled)
     total += settled.lambs.count(lamb => lamb.grown.kilos == 32)

@@ -1,5 +1,6 @@
 import math { tau }
-import ./samples { largest_spring, run_until }
+import ./samples { largest_spring }
+import ./shepherds { run_until }
 
 type Fraction = Int where 0 <= it <= 100
 

@@ -2,9 +2,9 @@
 // 12:03 and milk for two. Isla has Gus and Jet at 12:30 and 12:32, and milk for one.
 import json
 import test_tabs { BrowserTab, css, open_tab, wait }
-import ./advice
 import ./journal { Journal, Move }
 import ./own_flock { Flock }
+import ./shepherds { follow_one_move_a_minute }
 import ./spring { Spring }
 
 // The first night at midnight, paused.
@@ -110,15 +110,14 @@ pub fn saved_flock(tab: BrowserTab) -> Flock {
 
 pub fn flock_progress(tab: BrowserTab) -> Text { tab.texts(css("#flock-progress")).join("") }
 
-// Brings a tab to this minute of a flock's night, paused, with the advice followed or ignored.
+// Brings a tab to this minute of a flock's night, paused. It has had no moves, or else one
+// advised move a minute.
 pub fn skip_to(tab: BrowserTab, dealt: Spring, minute: Int, is_advised: Bool = false) {
-  var shed = dealt.begin(), moves = List<Move>()
-  while is_advised and shed.minute < minute {
-    if advice.tip(shed)?.chore(shed) is some(chore) and shed.attempt(chore) is none {
-      moves.push(Move { minute: shed.minute, chore })
-    }
-
-    shed.tick()
+  var shed = dealt.begin()
+  moves: List<Move> = if is_advised {
+    follow_one_move_a_minute(edit shed, until: minute)
+  } else {
+    []
   }
 
   bring_back(tab, Journal { deal: :flock(dealt), minute, moves })

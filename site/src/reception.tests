@@ -1,5 +1,6 @@
 import ./nights { Night }
-import ./samples { dot, far_lamb_licked, nell, pip, run_until, two_penned_ewes }
+import ./samples { dot, far_lamb_licked, nell, pip, two_penned_ewes }
+import ./shepherds { run_until }
 
 // Nell's window is from minute 60 to 90. Pip is older than Dot, so Pip waits if both are there.
 test "a ewe is said to be able to learn a lamb just when she then does" {

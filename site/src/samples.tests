@@ -1,12 +1,11 @@
-// Small sheds for tests, whose numbers are easy to work with by hand, and ways to play a night.
+// Small sheds for tests, whose numbers are easy to work with by hand.
 import random { Rng }
-import ./advice
-import ./chores { Chore }
 import ./ewe { Ewe, Face }
 import ./lamb { EweId, Place }
 import ./nose { Temper }
 import ./scent { Scent }
 import ./shed { Birth, Shed }
+import ./shepherds { run_until }
 import ./spring { Member, Spring }
 import ./udder { Feeds }
 
@@ -118,49 +117,4 @@ pub fn any_spring(seed: Int) -> Spring {
 pub fn largest_spring(seed: Int) -> Spring {
   var dice = random.new(seed)
   spring_of(seed, List.filled_by(10, id => any_member(edit dice, id, 3, 2 + id % 2)))
-}
-
-pub fn run_until(edit shed: Shed, minute: Int) {
-  while shed.minute < minute and not shed.is_dawn() { shed.tick() }
-}
-
-// A minute with a shepherd who pauses to do all that the advice says. Returns what was done.
-pub fn heed_for_a_minute(edit shed: Shed) -> List<Chore> {
-  var done = List<Chore>()
-  while advice.tip(shed)?.chore(shed) is some(chore) {
-    expect shed.attempt(chore) is none and done.size < 100
-    done.push(chore)
-  }
-
-  shed.tick()
-  done
-}
-
-pub fn heed_until_dawn(edit shed: Shed) {
-  while not shed.is_dawn() { _ = heed_for_a_minute(edit shed) }
-}
-
-pub fn any_chore(edit dice: Rng, shed: Shed) -> Chore {
-  ewe = dice.below(shed.ewes.size)
-  lamb = dice.choice(shed.lamb_ids()) else return :turn_out(ewe)
-  match dice.below(9) {
-    0 | 1 => :carry(lamb, :beside(ewe))
-    2 => :carry(lamb, :lamp)
-    3 | 4 => :rub(lamb, ewe)
-    5 => :bottle(lamb)
-    6 => :pen(ewe, dice.below(3))
-    7 => :fill_bottle(ewe)
-    else => :turn_out(ewe)
-  }
-}
-
-// A minute with a shepherd who blunders about at random, and follows the advice from `wakes_at`.
-pub fn muddle_through_a_minute(edit shed: Shed, edit dice: Rng, wakes_at: Int) {
-  if shed.minute >= wakes_at {
-    advice.follow_until(edit shed, shed.minute + 1)
-    return
-  }
-
-  if dice.below(4) == 0 { _ = shed.attempt(any_chore(edit dice, shed)) }
-  shed.tick()
 }

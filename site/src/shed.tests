@@ -1,6 +1,7 @@
 import ./lamb { Activity }
 import ./nights { Night }
-import ./samples { dot, fig, maud, nell, pip, run_until, two_penned_ewes }
+import ./samples { dot, fig, maud, nell, pip, two_penned_ewes }
+import ./shepherds { run_until }
 
 test "lambs are born on time, beside their mothers" {
   var shed = two_penned_ewes()

@@ -1,4 +1,5 @@
-import ./samples { any_spring, largest_spring, run_until }
+import ./samples { any_spring, largest_spring }
+import ./shepherds { run_until }
 import ./words
 
 test "the founders have the litters and milk of The rush, and names of their own" (seed: u32) {

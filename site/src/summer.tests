@@ -1,7 +1,8 @@
 import ./lamb { Place }
-import ./samples { Left, Standing, at_dawn, dot, maud, nell, run_until, two_penned_ewes }
+import ./samples { Left, Standing, at_dawn, dot, maud, nell, two_penned_ewes }
 import ./scent { Scent }
 import ./shed { Birth }
+import ./shepherds { run_until }
 
 fn summary(shed: Shed) -> List<(EweId?, Outcome, Int)> {
   flock(shed).map(grown => (grown.raised_by, grown.outcome, grown.kilos))

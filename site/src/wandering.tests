@@ -1,4 +1,5 @@
-import ./samples { dot, maud, nell, run_until, two_ewes }
+import ./samples { dot, maud, nell, two_ewes }
+import ./shepherds { run_until }
 
 fn has_strayed(shed: Shed) -> Bool { shed.diary.any(entry => entry.event is :strayed(_, _)) }
 

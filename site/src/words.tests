@@ -1,5 +1,6 @@
 import ./nights { Night }
-import ./samples { at_dawn, dot, maud, nell, run_until, two_penned_ewes }
+import ./samples { at_dawn, dot, maud, nell, two_penned_ewes }
+import ./shepherds { run_until }
 
 test "the clock goes through midnight" {
   shed = Night.moon.begin(1)

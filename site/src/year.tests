@@ -1,7 +1,8 @@
 import random
 import ./chores { Chore }
 import ./sample_years { best_first_year, founders, maud, nell, pip, year_of }
-import ./samples { any_spring, muddle_through_a_minute, run_until }
+import ./samples { any_spring }
+import ./shepherds { blunder, run_until }
 
 test next_milk {
   3, 3 => 2
@@ -63,7 +64,7 @@ test "with no lamb to keep, autumn can be confirmed as it is" {
 test "however a night went, its year reads back, and each ewe's milk follows the rule" (seed: u32) {
   dealt = any_spring(seed)
   var shed = dealt.begin(), dice = random.new(seed)
-  while not shed.is_dawn() { muddle_through_a_minute(edit shed, edit dice, shed.dawn) }
+  blunder(edit shed, edit dice, until: shed.dawn)
   year = at_dawn(dealt, shed)
   expect json.decode<Year>(json.encode(year)) == year
 
