@@ -1,6 +1,6 @@
 import test_tabs { BrowserTab, css, open_tab, wait }
 import ./playing { drawn, flock_progress, in_autumn, pick, record, saved_flock }
-import ./sample_years { confirm, first_summer, nell, pip, settle }
+import ./sample_years { confirm, first_summer, nell, settle, wren }
 
 with test_tabs
 
@@ -9,15 +9,15 @@ fn tally(tab: BrowserTab) -> List<Text> { tab.texts(css("footer p")) }
 // Its second autumn, with ten ewes.
 fn ten_ewes(thriving: Int) -> Flock {
   var flock = first_summer()
-  confirm(edit flock, Choice { kept: [pip, 2] })
+  confirm(edit flock, Choice { kept: [wren, 2] })
   settle(edit flock, thriving)
   flock
 }
 
-test "Pip is kept and Nell is sold, and next spring Pip's card names both her mothers" {
+test "Wren is kept and Nell is sold, and next spring Wren's card names both her mothers" {
   tab = in_autumn(first_summer())
   expect tally(tab) == ["Next spring: 15 lambs, milk for 15", "8 ewes, with 0 kept and 0 sold."]
-  tab.click("Keep Pip")
+  tab.click("Keep Wren")
   expect tally(tab)[0] == "Next spring: 18 lambs, milk for 18"
   tab.click("Sell Nell")
   expect tally(tab) == ["Next spring: 15 lambs, milk for 16", "8 ewes, with 1 kept and 1 sold."]
@@ -25,8 +25,8 @@ test "Pip is kept and Nell is sold, and next spring Pip's card names both her mo
 
   for button in ["Confirm", "Pause"] { tab.click(button) }
   expect tab.texts(css("h1, .born")) == ["Your flock, year 2", "0 of 15 born"]
-  expect tab.count(drawn("Pip", ".face-black")) == 1 and tab.count(drawn("Nell")) == 0
-  pick(tab, "Pip")
+  expect tab.count(drawn("Wren", ".face-black")) == 1 and tab.count(drawn("Nell")) == 0
+  pick(tab, "Wren")
   expect record(tab)[1..] == ["easy-going", "3 lambs", "Nell", "Maud"]
   expect tab.texts(css("#card dt"))[3..] == ["Born to", "Raised by"]
   expect tab.has_text(css("#card"), "with triplets")
@@ -45,7 +45,7 @@ test "each ewe and lamb is pictured with her litter, temper and milk, and why th
       + "Down from 3: she raised 3, and that wears any ewe down.",
     "Nell | Bears triplets, fussy | Milk for 2 next spring | No change: she raised 2.",
     "Bess | Bears twins, steady | Milk for 1 next spring | Up from 0: she was dry, and had a rest.",
-    "Pip | Bears triplets, easy-going | Milk for 3 next spring | Born to Nell, raised by Maud.",
+    "Wren | Bears triplets, easy-going | Milk for 3 next spring | Born to Nell, raised by Maud.",
   ]
 
   expect tab.count(css("#ewes .sheep.ewe")) == 8 and tab.count(css("#lambs .sheep.lamb")) == 15
@@ -54,10 +54,10 @@ test "each ewe and lamb is pictured with her litter, temper and milk, and why th
 
 test "a third lamb can't be kept until one is let go" {
   tab = in_autumn(first_summer())
-  for lamb in ["Pip", "Lamb0", "Lamb2"] { tab.click("Keep {lamb}") }
+  for lamb in ["Wren", "Lamb0", "Lamb2"] { tab.click("Keep {lamb}") }
   expect tab.is_visible("You can keep only two lambs. Let one go to keep another.")
-  expect tab.texts(css(".chosen h3")) == ["Lamb0", "Pip"]
-  for lamb in ["Pip", "Lamb2"] { tab.click("Keep {lamb}") }
+  expect tab.texts(css(".chosen h3")) == ["Lamb0", "Wren"]
+  for lamb in ["Wren", "Lamb2"] { tab.click("Keep {lamb}") }
   expect tab.texts(css(".chosen h3")) == ["Lamb0", "Lamb2"]
 }
 
@@ -67,7 +67,7 @@ test "a flock of five can't be confirmed, and the screen says why" {
   expect tally(tab)[1]
     == "A flock needs at least 6 ewes, and that leaves 5. Sell fewer, or keep a lamb."
   expect saved_flock(tab) == first_summer()
-  for button in ["Keep Pip", "Confirm"] { tab.click(button) }
+  for button in ["Keep Wren", "Confirm"] { tab.click(button) }
   expect tab.count(css(".piece.ewe")) == 6
 }
 
@@ -91,7 +91,7 @@ test "if no lamb thrived, autumn can be confirmed with nobody kept or sold" {
 
 test "choices that weren't confirmed are forgotten, and the player comes back to the summer" {
   tab = in_autumn(first_summer())
-  tab.click("Keep Pip")
+  tab.click("Keep Wren")
   if each(false, true) { tab.reload() } else { tab.click("Back to the title") }
   tab.click("Your flock")
   expect tab.texts(css("header button")) == ["On to autumn", "Back to the title"]
@@ -102,7 +102,7 @@ test "choices that weren't confirmed are forgotten, and the player comes back to
 test "between two tabs the first confirmation counts, and the other says so" {
   (first, second) = (in_autumn(first_summer()), in_autumn(first_summer()))
   for button in ["Sell Nell", "Confirm"] { first.click(button) }
-  for button in ["Keep Pip", "Confirm"] { second.click(button) }
+  for button in ["Keep Wren", "Confirm"] { second.click(button) }
   expect tally(second)[1]
     == "This autumn was already confirmed in another tab, so nothing was changed."
   expect saved_flock(second).choices == [Choice { sold: [nell] }]
@@ -141,12 +141,12 @@ test "it can all be done by keyboard, and the tally never covers the button that
   while not tab.is_focused("Confirm") {
     tab.press("tab")
     if tab.is_focused("Sell Nell") { tab.press("space") }
-    if tab.is_focused("Keep Pip") { tab.press("enter") }
+    if tab.is_focused("Keep Wren") { tab.press("enter") }
     if tab.count(css("li :focus")) == 1 {
       expect not tab.bounding_box(css("li :focus")).overlaps(tab.bounding_box(css("footer")))
     }
   }
 
   tab.press("enter")
-  expect saved_flock(tab).choices == [Choice { kept: [pip], sold: [nell] }]
+  expect saved_flock(tab).choices == [Choice { kept: [wren], sold: [nell] }]
 }

@@ -49,7 +49,7 @@ test "a lamb is fostered from its card, which goes on naming its birth mother" {
 }
 
 test "a card says that a ewe accepts a stranger that she licked, and her milk doesn't undo that" {
-  tab = left_alone("rush", 5, 150)
+  tab = left_alone(:rush, 5, 150)
   pick(tab, "Bean")
   for _ in 150..=152 {
     expect tab.texts(css(".mothers li", showing: "Peggy"))[0].contains("accepts")

@@ -1,6 +1,6 @@
 import test_tabs { BrowserTab, css }
 import ./playing { in_autumn, with_flock }
-import ./sample_years { confirm, fifth_spring, first_summer, nell, pip, settle }
+import ./sample_years { confirm, fifth_spring, first_summer, nell, settle, wren }
 import ./year { Choice }
 
 with test_tabs
@@ -13,14 +13,14 @@ fn finished() -> Flock {
   flock
 }
 
-test "year 1's book names both of Pip's mothers after Nell is sold, and who was kept and sold" {
+test "year 1's book names both of Wren's mothers after Nell is sold, and who was kept and sold" {
   var flock = first_summer()
-  confirm(edit flock, Choice { kept: [pip], sold: [nell] })
+  confirm(edit flock, Choice { kept: [wren], sold: [nell] })
   tab = with_flock(flock)
   tab.click("The record")
   expect summary(tab)
-    == ["15 lambs thrived in 1 year.", "15 of 15 lambs thrived", "Kept: Pip.", "Sold: Nell."]
-  expect tab.texts(css("tbody tr:nth-child(2) td"))[..4] == ["Pip", "Nell", "Maud", "32"]
+    == ["15 lambs thrived in 1 year.", "15 of 15 lambs thrived", "Kept: Wren.", "Sold: Nell."]
+  expect tab.texts(css("tbody tr:nth-child(2) td"))[..4] == ["Wren", "Nell", "Maud", "32"]
 }
 
 test "there's no record until a year is settled" {
@@ -30,11 +30,11 @@ test "there's no record until a year is settled" {
 
 test "it can be read from autumn, which keeps its choices meanwhile" {
   tab = in_autumn(first_summer())
-  for button in ["Keep Pip", "The record"] { tab.click(button) }
+  for button in ["Keep Wren", "The record"] { tab.click(button) }
   expect summary(tab)[2] == "Its autumn hasn't been confirmed yet."
     and tab.count(css("tbody tr")) == 15
   tab.press("escape")
-  expect tab.is_focused("The record") and tab.texts(css(".chosen h3")) == ["Pip"]
+  expect tab.is_focused("The record") and tab.texts(css(".chosen h3")) == ["Wren"]
 }
 
 test "the fifth summer leads to no autumn, but to a record of five books" {
@@ -50,7 +50,7 @@ test "the fifth summer leads to no autumn, but to a record of five books" {
   })
 
   expect books == [
-    "15 of 15 lambs thrived Kept: Pip, Lamb2. Sold: Bess. Lamb0",
+    "15 of 15 lambs thrived Kept: Wren, Lamb2. Sold: Bess. Lamb0",
     "17 of 19 lambs thrived Kept: Y2-0. Sold: nobody. Y2-0",
     "16 of 21 lambs thrived Kept: nobody. Sold: nobody. Y3-0",
     "20 of 21 lambs thrived Kept: Y4-0. Sold: Nell. Y4-0",

@@ -1,9 +1,9 @@
 import json
 import test_tabs { BrowserTab, css }
 import ./chores { Chore }
-import ./journal { Deal, Journal, Move }
-import ./playing { bring_back, drawn, first_night, pass, tag }
-import ./samples { largest_spring }
+import ./journal { Journal, Move }
+import ./playing { drawn, first_night, pass, still_screen, tag }
+import ./sample_journals { oldest_of_thirty, oldest_under_the_lamp }
 
 with test_tabs
 
@@ -136,20 +136,6 @@ test "a lamb that's still in hand at dawn isn't moved" {
   expect tab.is_visible("The night is over.") and tag(tab, "Isla") == "Isla 1 too many"
 }
 
-// A wide screen or a phone, on which nothing sways or walks.
-fn still_screen(width: Int, journal: Journal) -> BrowserTab {
-  tab = test_tabs.open_tab("/")
-  tab.set_reduced_motion(true)
-  tab.resize(width, 800)
-  bring_back(tab, journal)
-  tab
-}
-
-fn oldest_under_the_lamp(deal: Deal, count: Int, minute: Int) -> Journal {
-  moves = List.filled_by(count, lamb => Move { minute, chore: :carry(lamb, :lamp) })
-  Journal { deal, minute, moves }
-}
-
 // The point that's these fractions of the way across something and down it, in pixels.
 fn part_way(tab: BrowserTab, target: Str, across: F64, down: F64) -> (F64, F64) {
   box = tab.bounding_box(target)
@@ -170,11 +156,7 @@ fn drag_through(tab: BrowserTab, points: [(F64, F64)]) {
 
 test "a click or a tap on a lamb's face opens its own card, in a row of five or six, or in two" {
   set_time_limit(120s)
-  journal = each(
-    oldest_under_the_lamp(:single(:quiet, 2), 5, 160),
-    oldest_under_the_lamp(:single(:quiet, 2), 6, 160),
-    oldest_under_the_lamp(:flock(largest_spring(0)), 10, 240),
-  )
+  journal = each(oldest_under_the_lamp(5), oldest_under_the_lamp(6), oldest_of_thirty(10, :lamp))
 
   tab = still_screen(each(1280, 390), journal)
   for birth in journal.deal.begin().births[..journal.moves.size] {
@@ -195,7 +177,7 @@ test "a click or a tap on a lamb's face opens its own card, in a row of five or 
 }
 
 test "dragging Ivy by her face carries Ivy" {
-  tab = still_screen(each(1280, 390), oldest_under_the_lamp(:single(:quiet, 2), 5, 160))
+  tab = still_screen(each(1280, 390), oldest_under_the_lamp(5))
   drag_through(tab, [middle(tab, drawn("Ivy", ".head")), middle(tab, drawn("Peggy", ".mark"))])
   expect saved_moves(tab)[5..] == [Chore.carry(0, :beside(5))]
 }
@@ -206,7 +188,7 @@ fn saved_moves(tab: BrowserTab) -> List<Chore> {
 }
 
 test "a press that just misses a lamb picks it, and one on bare straw picks nothing" {
-  tab = still_screen(1280, oldest_under_the_lamp(:single(:quiet, 2), 1, 160))
+  tab = still_screen(1280, oldest_under_the_lamp(1))
   (x, y) = middle(tab, drawn("Ivy", ".mark"))
   for (left, names) in [(60.0, List<Text>()), (23.0, ["Ivy"])] {
     drag_through(tab, [(x - left, y - 20.0)])
@@ -242,7 +224,7 @@ test "bedding that's put back, or slips in a click, rubs no lamb, but on Kit's f
 
 test "a bottle that's held by its foot and put back feeds none of ten hungry lambs" {
   set_time_limit(120s)
-  huddle = oldest_under_the_lamp(:flock(largest_spring(0)), 10, 240)
+  huddle = oldest_of_thirty(10, :lamp)
   tab = still_screen(each(1280, 390), Journal { ..huddle, minute: 330 })
   for number in 1..=4 {
     foot = part_way(tab, drawn("Bottle {number}"), 0.5, 0.95)

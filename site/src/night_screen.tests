@@ -1,8 +1,7 @@
-import json
-import test_tabs { BoundingBox, BrowserTab, css, open_tab, wait }
-import ./journal { Journal, Move }
+import test_tabs { BoundingBox, BrowserTab, css, wait }
 import ./nights { Night }
-import ./playing { drawn, left_alone, pass, pen, pick, skip_to }
+import ./playing { drawn, left_alone, pass, pen, pick, still_screen }
+import ./sample_journals { flock_night, oldest_of_thirty }
 import ./samples { largest_spring }
 
 with test_tabs
@@ -26,7 +25,7 @@ fn expect_in_sight(tab: BrowserTab, name: Str) {
 
 // Ivy is in the bottom row.
 fn late_in_full_moon() -> BrowserTab {
-  tab = left_alone("moon", 5, 300)
+  tab = left_alone(:moon, 5, 300)
   tab.resize(390, 800)
   wait(1s)
   tab
@@ -73,7 +72,7 @@ test "in a window of any shape, a card leaves its animal in sight wherever that 
   set_time_limit(120s)
   night = each(Night.rush, Night.moon)
   (width, height) = each((320, 568), (390, 800), (360, 1000), (700, 700), (768, 1024), (640, 360))
-  tab = left_alone(night.name, 5, 300)
+  tab = left_alone(night, 5, 300)
   tab.set_reduced_motion(true)
   tab.resize(width, height)
   shed = night.begin(5)
@@ -99,7 +98,7 @@ test "in a window of any shape, a card leaves its animal in sight wherever that 
 }
 
 test "an upright phone has the same diary as a wide screen, by touch or by keyboard" {
-  tab = left_alone("moon", 5, each(300, 420))
+  tab = left_alone(:moon, 5, each(300, 420))
   lines = tab.texts(css(".diary li"))
   expect lines.size == 9 and not tab.is_visible("Diary")
   tab.resize(390, 800)
@@ -133,13 +132,6 @@ test "the night waits while the diary covers it" {
   expect tab.texts(css(".clock")) == ["3:01 am"]
 }
 
-fn phone() -> BrowserTab {
-  tab = open_tab("/")
-  tab.set_reduced_motion(true)
-  tab.resize(390, 800)
-  tab
-}
-
 fn expect_each_to_open(tab: BrowserTab, names: [Text]) {
   for name in names {
     tab.tap(drawn(name))
@@ -153,30 +145,19 @@ const thirty_names = largest_spring(0).begin().births.map(birth => birth.name)
 
 test "on a phone, each of thirty lambs' cards opens at a tap" {
   set_time_limit(120s)
-  tab = phone()
-  skip_to(tab, largest_spring(0), 400, is_advised: each(true, false))
+  tab = still_screen(390, flock_night(largest_spring(0), 400, is_advised: each(true, false)))
   expect Set.of(tab.texts(css(".lamb-tag"))).size == 30
   expect_each_to_open(tab, thirty_names)
 }
 
-// The oldest of thirty lambs have just been carried here.
-fn huddled(count: Int, place: Place) -> BrowserTab {
-  tab = phone()
-  moves = List.filled_by(count, lamb => Move { minute: 240, chore: :carry(lamb, place) })
-  journal = Journal { deal: :flock(largest_spring(0)), minute: 240, moves }
-  tab.store(:session, "night", json.encode(journal))
-  tab.reload()
-  tab
-}
-
 test "so does each of twelve under the lamp" {
   set_time_limit(120s)
-  expect_each_to_open(huddled(12, :lamp), thirty_names[..12])
+  expect_each_to_open(still_screen(390, oldest_of_thirty(12, :lamp)), thirty_names[..12])
 }
 
 test "with all thirty in one place, a tap on one leads to each of the others" {
   set_time_limit(120s)
-  tab = huddled(30, each(Place.lamp, Place.beside(9)))
+  tab = still_screen(390, oldest_of_thirty(30, each(Place.lamp, Place.beside(9))))
   tab.tap(drawn(thirty_names[29]))
   for name in thirty_names[..29] {
     wait(1s)
@@ -190,7 +171,7 @@ test "with all thirty in one place, a tap on one leads to each of the others" {
 test "no bottle covers any part of a lamb, however many are under the lamp or in the first pen" {
   set_time_limit(120s)
   (count, place) = each((10, Place.lamp), (30, Place.lamp), (10, Place.beside(9)))
-  tab = huddled(count, place)
+  tab = still_screen(390, oldest_of_thirty(count, place))
   if place != :lamp { pen(tab, "Ewe 9") }
   pass(tab, 90)
   if place == :lamp { expect tab.count(css("#shed .bubble.hungry")) >= count }
@@ -207,7 +188,7 @@ test "no bottle covers any part of a lamb, however many are under the lamp or in
 
 test "with ten lambs under the lamp, each bottle can be dragged to one" {
   set_time_limit(120s)
-  tab = huddled(10, :lamp)
+  tab = still_screen(390, oldest_of_thirty(10, :lamp))
   tab.resize(each(1280, 390), 800)
   pass(tab, 40)
   for (number, lamb) in [(4, 0), (3, 2), (2, 7), (1, 9)] {

@@ -1,23 +1,23 @@
-import ./sample_years { confirm, fifth_spring, first_summer, nell, pip, settle, year_of }
+import ./sample_years { confirm, fifth_spring, first_summer, nell, settle, wren, year_of }
 import ./shepherds { follow_one_move_a_minute, run_until }
 import ./spring { Mothers }
 
-test "in year 2, Pip is a ewe with both her mothers on record, though Nell has been sold" {
+test "in year 2, Wren is a ewe with both her mothers on record, though Nell has been sold" {
   var flock = first_summer()
-  confirm(edit flock, Choice { kept: [pip], sold: [nell] })
+  confirm(edit flock, Choice { kept: [wren], sold: [nell] })
   dealt = flock.spring()
   shed = dealt.begin()
-  kept = dealt.ewes.find_where(ewe => ewe.name == "Pip") else panic("Pip wasn't kept")
+  kept = dealt.ewes.find_where(ewe => ewe.name == "Wren") else panic("Wren wasn't kept")
   expect dealt.year == 2 and dealt.ewes.first_where(ewe => ewe.name == "Maud")?.milk == 2
   expect dealt.ewes[kept].mothers == Mothers { born_to: "Nell", raised_by: "Maud" }
   expect (shed.ewes[kept].face, shed.ewes[kept].nose.temper) == (:black, :easy)
   expect (shed.ewes[kept].udder.feeds, shed.unborn(kept)) == (3, 3)
-  expect dealt.taken_names.has("Pip") and dealt.taken_names.has("Nell")
+  expect dealt.taken_names.has("Wren") and dealt.taken_names.has("Nell")
 }
 
 test "the first dawn counts, and a second for that year changes nothing" {
   var flock = first_summer()
-  confirm(edit flock, Choice { kept: [pip] })
+  confirm(edit flock, Choice { kept: [wren] })
   dealt = flock.spring()
   flock.settle(dealt, year_of(dealt.ewes, 14))
   if each(false, true) { confirm(edit flock, Choice {}) }
@@ -53,7 +53,7 @@ test "the fifth dawn finishes the flock" {
 
 test "a saved flock that breaks its rules can't be read" {
   var flock = first_summer()
-  confirm(edit flock, Choice { kept: [pip] })
+  confirm(edit flock, Choice { kept: [wren] })
   settle(edit flock, 3)
   saved = json.encode(flock)
   expect json.try_decode<Flock>(saved) == flock

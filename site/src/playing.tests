@@ -2,9 +2,10 @@
 // 12:03 and milk for two. Isla has Gus and Jet at 12:30 and 12:32, and milk for one.
 import json
 import test_tabs { BrowserTab, css, open_tab, wait }
-import ./journal { Journal, Move }
+import ./journal { Journal }
+import ./nights { Night }
 import ./own_flock { Flock }
-import ./shepherds { follow_one_move_a_minute }
+import ./sample_journals { flock_night }
 import ./spring { Spring }
 
 // The first night at midnight, paused.
@@ -15,22 +16,26 @@ pub fn first_night() -> BrowserTab {
   tab
 }
 
-// A night that's been left alone until this minute, paused.
-pub fn left_alone(night: Str, seed: Int, minute: Int) -> BrowserTab {
-  tab = open_tab("/")
-  tab.store(
-    :session,
-    "night",
-    "\{\"night\":\"{night}\",\"seed\":{seed},\"minute\":{minute},\"moves\":[]}",
-  )
-  tab.reload()
-  tab
-}
-
 // Brings back a night that has gone this way, paused.
 pub fn bring_back(tab: BrowserTab, journal: Journal) {
   tab.store(:session, "night", json.encode(journal))
   tab.reload()
+}
+
+// A single night that's been left alone until this minute, paused.
+pub fn left_alone(night: Night, seed: Int, minute: Int) -> BrowserTab {
+  tab = open_tab("/")
+  bring_back(tab, Journal { deal: :single(night, seed), minute, moves: [] })
+  tab
+}
+
+// This night, paused, on a wide screen or a phone on which nothing sways or walks.
+pub fn still_screen(width: Int, journal: Journal) -> BrowserTab {
+  tab = open_tab("/")
+  tab.set_reduced_motion(true)
+  tab.resize(width, 800)
+  bring_back(tab, journal)
+  tab
 }
 
 pub fn pass(tab: BrowserTab, minutes: Int) {
@@ -110,17 +115,8 @@ pub fn saved_flock(tab: BrowserTab) -> Flock {
 
 pub fn flock_progress(tab: BrowserTab) -> Text { tab.texts(css("#flock-progress")).join("") }
 
-// Brings a tab to this minute of a flock's night, paused. It has had no moves, or else one
-// advised move a minute.
 pub fn skip_to(tab: BrowserTab, dealt: Spring, minute: Int, is_advised: Bool = false) {
-  var shed = dealt.begin()
-  moves: List<Move> = if is_advised {
-    follow_one_move_a_minute(edit shed, until: minute)
-  } else {
-    []
-  }
-
-  bring_back(tab, Journal { deal: :flock(dealt), minute, moves })
+  bring_back(tab, flock_night(dealt, minute, is_advised: is_advised))
 }
 
 // Plays the last minute of a flock's night in this tab.

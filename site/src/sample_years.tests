@@ -11,7 +11,9 @@ import ./year { Choice, Year }
 pub const maud = 0
 pub const nell = 1
 pub const bess = 3
-pub const pip = 1
+
+// The second lamb of the first year.
+pub const wren = 1
 
 // They have the litters and milk of any founders.
 pub const founders: List<Member> = [
@@ -63,14 +65,14 @@ pub fn year_of(take ewes: List<Member>, thriving: Int, prefix: Str = "Lamb") -> 
   }
 }
 
-// All 15 thrive. Pip was born to Nell, and raised by Maud.
+// All 15 thrive. Wren was born to Nell, and raised by Maud.
 pub fn best_first_year() -> Year {
   var year = year_of(founders, 15)
-  year.lambs[pip].name = "Pip"
+  year.lambs[wren].name = "Wren"
   year
 }
 
-// Case 3's flock, in its first summer.
+// The flock of those founders, in the summer of that year.
 pub fn first_summer() -> Flock { flock_after(best_first_year()) }
 
 pub fn flock_after(first: Year) -> Flock {
@@ -87,10 +89,10 @@ pub fn settle(edit flock: Flock, thriving: Int) {
   flock.settle(dealt, year_of(dealt.ewes, thriving, prefix: "Y{dealt.year}-"))
 }
 
-// Case 7's flock before its last night, when 15, 17, 16 and 20 have thrived. It will bear 19.
+// That flock before its last night, when 15, 17, 16 and 20 have thrived. It will bear 19.
 pub fn fifth_spring(third_year: Int = 16) -> Flock {
   var flock = first_summer()
-  confirm(edit flock, Choice { kept: [pip, 2], sold: [bess] })
+  confirm(edit flock, Choice { kept: [wren, 2], sold: [bess] })
   for (thriving, choice) in [
     (17, Choice { kept: [0] }),
     (third_year, Choice {}),

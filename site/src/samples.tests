@@ -66,21 +66,23 @@ pub fn far_lamb_licked() -> Shed {
 // its smell, and a stranger has milk but refuses it.
 pub type Standing = willing | dry | stranger
 
+pub fn ewes_by(standings: [Standing]) -> List<Ewe> {
+  List.filled_by(standings.size, id => {
+    smell = Scent { x: if standings[id] == :stranger { 900 } else { 0 }, y: 0 }
+    Ewe("Ewe {id}", :white, smell, :steady, if standings[id] == :dry { 0 } else { 2 })
+  })
+}
+
 pub data Left { mother: EweId, place: Place, empty_minutes: Int = 0 }
 
 // A shed at dawn with these lambs in it, oldest first. They smell of nothing, and have spent the
 // night under the lamp, on bottles. Each ewe needs to have borne one, or she has learned no smell.
 pub fn at_dawn(standings: [Standing], lambs: [Left], is_own_flock: Bool = false) -> Shed {
-  ewes = List.filled_by(standings.size, id => {
-    smell = Scent { x: if standings[id] == :stranger { 900 } else { 0 }, y: 0 }
-    Ewe("Ewe {id}", :white, smell, :steady, if standings[id] == :dry { 0 } else { 2 })
-  })
-
   births = List.filled_by(lambs.size, id => {
     Birth { name: "Lamb {id}", mother: lambs[id].mother, minute: 1, coat: scent.plain }
   })
 
-  var shed = Shed(ewes, births, 150, 100, 0, is_own_flock: is_own_flock)
+  var shed = Shed(ewes_by(standings), births, 150, 100, 0, is_own_flock: is_own_flock)
   while not shed.is_dawn() {
     for id in shed.lamb_ids() {
       _ = shed.attempt(:carry(id, if shed.minute == 149 { lambs[id].place } else { :lamp }))

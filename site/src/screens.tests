@@ -1,6 +1,6 @@
 import random
 import test_tabs { BrowserTab, css, open_tab, wait }
-import ./playing { first_night, go_on_to_summer, pass, pen, pick, play_well, record }
+import ./playing { drawn, first_night, go_on_to_summer, pass, pen, pick, play_well, record }
 
 with test_tabs
 
@@ -91,6 +91,24 @@ test "a night that's under way comes back after a reload, paused" {
   expect tab.texts(css(".clock")) == ["1:00 am"] and tab.texts(css("#shed text")) == shown
   pick(tab, "Jet")
   expect record(tab) == card
+}
+
+// These texts are written by hand, as older versions of the page saved them. The first is from
+// before there were flocks to keep, and the second from before bottles could be filled.
+test "a night that an older version saved opens on the page, and is saved again as it goes on" {
+  moves =
+    `"minute":40,"moves":[{"minute":0,"chore":{"pen":[5,0]}},{"minute":3,"chore":{"bottle":0}}]}`
+  deal = each(`{"night":"quiet","seed":2,`, `{"stet_version":2,"deal":{"single":["quiet",2]},`)
+  tab = open_tab("/")
+  tab.store(:session, "night", deal + moves)
+  tab.reload()
+  wait(1m)
+  expect tab.texts(css("h1, .clock, .born")) == ["A quiet start", "12:40 am", "3 of 10 born"]
+  expect tab.is_checked("Advice")
+  pass(tab, 5)
+  tab.reload()
+  expect tab.texts(css(".clock")) == ["12:45 am"]
+  expect tab.texts(drawn("Peggy's bedding")) == [""] and tab.count(css(".bottle")) == 2
 }
 
 test "however the player leaves at dawn, the result is kept" {

@@ -1,6 +1,6 @@
 import ./lamb { Place }
-import ./samples { Left, Standing, at_dawn, dot, maud, nell, two_penned_ewes }
-import ./scent { Scent }
+import ./samples { Left, Standing, at_dawn, dot, ewes_by, maud, nell, two_penned_ewes }
+import ./scent
 import ./shed { Birth }
 import ./shepherds { run_until }
 
@@ -48,16 +48,14 @@ test "a lamb that no ewe learned is raised on the bottle" {
   expect summary(shed) == [(maud, :thriving, 32), (none, :bottle_fed, 16), (nell, :thriving, 32)]
 }
 
-// Each ewe is penned with a lamb that smells like her. Then Pip is born, just before dawn.
-fn pip_at_dawn(standings: [Standing], mother: EweId, place: Place) -> Shed {
-  var ewes = List<Ewe>(), births = List<Birth>()
-  for id, standing in standings {
-    smell = Scent { x: if standing == :stranger { 900 } else { 0 }, y: 0 }
-    ewes.push(Ewe("Ewe {id}", :white, smell, :steady, if standing == :dry { 0 } else { 2 }))
-    births.push(Birth { name: "Lamb {id}", mother: id, minute: 1, coat: smell })
-  }
+// Each ewe is penned with a lamb that smells like her. Then Midge is born, just before dawn.
+fn midge_at_dawn(standings: [Standing], mother: EweId, place: Place) -> Shed {
+  ewes = ewes_by(standings)
+  var births = List.filled_by(ewes.size, id => {
+    Birth { name: "Lamb {id}", mother: id, minute: 1, coat: ewes[id].scent }
+  })
 
-  births.push(Birth { name: "Pip", mother, minute: 50, coat: scent.plain })
+  births.push(Birth { name: "Midge", mother, minute: 50, coat: scent.plain })
   var shed = Shed(ewes, births, 51, 0, 0)
   for ewe in shed.ewe_ids() { _ = shed.attempt(:pen(ewe, ewe)) }
   run_until(edit shed, 50)
@@ -66,20 +64,20 @@ fn pip_at_dawn(standings: [Standing], mother: EweId, place: Place) -> Shed {
   shed
 }
 
-fn who_raises_pip(standings: [Standing], mother: EweId, place: Place) -> EweId? {
-  flock(pip_at_dawn(standings, mother, place))[standings.size].raised_by
+fn who_raises_midge(standings: [Standing], mother: EweId, place: Place) -> EweId? {
+  flock(midge_at_dawn(standings, mother, place))[standings.size].raised_by
 }
 
 test "a dry ewe raises no lamb, even her own that she accepts and has beside her" {
-  shed = pip_at_dawn([:dry], 0, :beside(0))
+  shed = midge_at_dawn([:dry], 0, :beside(0))
   expect shed.lambs.all(lamb => shed.ewes[0].would_keep(lamb) and lamb.place == :beside(0))
   expect summary(shed) == [(none, :bottle_fed, 21), (none, :bottle_fed, 21)]
-  expect who_raises_pip([:dry, :willing], 0, :beside(0)) == 1
+  expect who_raises_midge([:dry, :willing], 0, :beside(0)) == 1
 }
 
-// The ewe beside Pip has the highest id, and its mother the next, so going by ids alone is wrong.
-// A dry ewe's first lamb is a stray too, and takes a place before Pip chooses.
-test who_raises_pip {
+// The ewe beside Midge has the highest id, and its mother the next, so going by ids alone is wrong.
+// A dry ewe's first lamb is a stray too, and takes a place before Midge chooses.
+test who_raises_midge {
   [:willing, :willing, :willing], 1, :beside(2)   => 2
   [:willing, :willing, :stranger], 1, :beside(2)  => 1
   [:willing, :willing, :dry], 1, :beside(2)       => 1
@@ -92,7 +90,7 @@ test who_raises_pip {
 }
 
 test "three lambs on milk for two get a third each, and all are thin" {
-  grown = flock(pip_at_dawn([:dry, :willing], 0, :beside(0)))
+  grown = flock(midge_at_dawn([:dry, :willing], 0, :beside(0)))
   expect grown.size == 3
   for lamb in grown {
     expect (lamb.raised_by, lamb.liters, lamb.outcome, lamb.kilos) == (1, 53, :thin, 25)

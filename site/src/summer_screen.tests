@@ -36,7 +36,7 @@ test "a shepherd who sleeps through the first night earns no star" {
 }
 
 test "the flock book's longest stories can be read to the end, in a window of any width" {
-  tab = left_alone("moon", 5, 420)
+  tab = left_alone(:moon, 5, 420)
   tab.click("See them in summer")
   story = "tbody tr:nth-child(4) td:last-child"
   expect tab.texts(css(story))[0].ends_with("for 2. Set back by 257 minutes on an empty belly.")

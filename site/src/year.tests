@@ -1,6 +1,6 @@
 import random
 import ./chores { Chore }
-import ./sample_years { best_first_year, founders, maud, nell, pip, year_of }
+import ./sample_years { best_first_year, founders, maud, nell, wren, year_of }
 import ./samples { any_spring }
 import ./shepherds { blunder, run_until }
 
@@ -27,15 +27,15 @@ fn outlook(year: Year, choice: Choice) -> (Int, Int) {
 test "next spring's lambs and milk follow the choice" {
   year = best_first_year()
   expect outlook(year, Choice {}) == (15, 15)
-  expect outlook(year, Choice { kept: [pip] }) == (18, 18)
-  expect outlook(year, Choice { kept: [pip], sold: [nell] }) == (15, 16)
+  expect outlook(year, Choice { kept: [wren] }) == (18, 18)
+  expect outlook(year, Choice { kept: [wren], sold: [nell] }) == (15, 16)
 }
 
 test "a kept lamb has one mother's face and litter, and the other's temper and this year's milk" {
-  ewes = best_first_year().next_ewes(Choice { kept: [pip], sold: [nell] })
+  ewes = best_first_year().next_ewes(Choice { kept: [wren], sold: [nell] })
   mothers = Mothers { born_to: "Nell", raised_by: "Maud" }
   expect ewes.last()
-    == Member { name: "Pip", face: :black, temper: :easy, litter: 3, milk: 3, mothers }
+    == Member { name: "Wren", face: :black, temper: :easy, litter: 3, milk: 3, mothers }
   expect ewes[0] == Member { ..founders[maud], milk: 2 } and not ewes.any(ewe => ewe.name == "Nell")
 }
 
