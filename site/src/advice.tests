@@ -7,6 +7,7 @@ import ./shepherds {
   make_advised_move, make_every_advised_move, run_until,
 }
 import ./summer
+import ./words
 import ./year { Choice }
 
 fn thriving(shed: Shed) -> Int { summer.thriving_count(summer.flock(shed)) }
@@ -64,6 +65,58 @@ test "it doesn't turn a ewe out only to pen her again" {
 
     shed.tick()
   }
+}
+
+// Follows the advice until dawn, and returns each move that it called for, in words.
+fn moves_until_dawn(edit shed: Shed) -> List<Text> {
+  moves = follow_every_move(edit shed, until: shed.dawn)
+  (lambs, ewes) = (shed.lambs.map(lamb => lamb.name), shed.ewes.map(ewe => ewe.name))
+  moves.map(
+    move => words.clock(shed, move.minute) + ": " + match move.chore {
+      :carry(lamb, :beside(ewe)) => "carry {lambs[lamb]} to {ewes[ewe]}"
+      :carry(lamb, :lamp) => "put {lambs[lamb]} under the lamp"
+      :rub(lamb, ewe) => "rub {lambs[lamb]} with {ewes[ewe]}'s bedding"
+      :bottle(lamb) => "give {lambs[lamb]} a bottle"
+      :pen(ewe, _) => "pen {ewes[ewe]}"
+      :turn_out(ewe) => "turn {ewes[ewe]} out"
+      :fill_bottle(ewe) => "fill a bottle from {ewes[ewe]}"
+    }
+  )
+}
+
+// This is the example in README.md.
+test "on the first night, the advice calls for ten moves, and all ten lambs thrive" {
+  var shed = Night.quiet.begin(2)
+  expect moves_until_dawn(edit shed) == [
+    "12:30 am: pen Peggy",
+    "12:45 am: rub Jet with Peggy's bedding",
+    "12:45 am: carry Jet to Peggy",
+    "1:37 am: pen Dilys",
+    "1:38 am: rub Jet with Peggy's bedding",
+    "2:14 am: pen Olive",
+    "2:45 am: carry Kit to Bess",
+    "2:46 am: turn Dilys out",
+    "2:46 am: pen Bess",
+    "2:58 am: rub Jet with Peggy's bedding",
+  ]
+
+  expect thriving(shed) == 10
+}
+
+test "woken at 4:05 on the first night, the old shepherd waits until 4:11, and seven thrive" {
+  var shed = Night.quiet.begin(2)
+  run_until(edit shed, 245)
+  expect moves_until_dawn(edit shed) == [
+    "4:11 am: pen Bess",
+    "4:11 am: pen Peggy",
+    "4:11 am: give Jet a bottle",
+    "4:26 am: rub Jet with Bess's bedding",
+    "4:26 am: carry Jet to Bess",
+    "4:26 am: rub Kit with Peggy's bedding",
+    "4:26 am: carry Kit to Peggy",
+  ]
+
+  expect thriving(shed) == 7
 }
 
 fn thriving_if_woken(night: Night, seed: Int, minute: Int) -> Int {
@@ -218,15 +271,31 @@ fn named(shed: Shed, name: Str) -> LambId {
   shed.births.find_where(birth => birth.name == name) else panic("no lamb is called {name}")
 }
 
-test "in year 2 of flock 35, Rye gets a ewe, and no bottle goes to the two extra lambs" {
+// Flock 35 in its second spring, after a year by the advice from which May and Tam were kept.
+fn flock_35() -> Flock {
   var flock = Flock(35)
   (first, _) = follow_every_move_of_a_year(edit flock)
   flock.confirm(35, 1, Choice { kept: [named(first, "May"), named(first, "Tam")] })
+  flock
+}
+
+test "in year 2 of flock 35, Rye gets a ewe, and no bottle goes to the two extra lambs" {
+  var flock = flock_35()
   (shed, given) = follow_every_move_of_a_year(edit flock)
   grown = summer.flock(shed)
   expect grown[named(shed, "Rye")].raised_by is not none
   expect (thriving(shed), grown.size) == (19, 21)
   expect given.all(lamb => grown[lamb].outcome != :bottle_fed)
+}
+
+test "in year 2 of flock 35, the bottles go to Jo, Bean and Zip, and Gus and Nib are left over" {
+  var shed = flock_35().spring().begin()
+  expect moves_until_dawn(edit shed).filter(move => move.contains("bottle"))
+    == ["10:42 pm: give Jo a bottle", "11:48 pm: give Bean a bottle", "12:33 am: give Zip a bottle"]
+
+  grown = summer.flock(shed)
+  left_over = shed.lamb_ids().filter(id => grown[id].outcome == :bottle_fed)
+  expect left_over.map(id => (shed.lambs[id].name, grown[id].kilos)) == [("Gus", 16), ("Nib", 16)]
 }
 
 fn milk(shed: Shed) -> Int { shed.ewes.sum(ewe => Int(ewe.udder.feeds)) }

@@ -1,5 +1,8 @@
-import test_tabs { css }
-import ./playing { first_night, left_alone, pass, pen }
+import test_tabs { css, open_tab }
+import ./journal { Journal }
+import ./nights { Night }
+import ./playing { bring_back, first_night, left_alone, pass, pen }
+import ./shepherds { follow_every_move, make_every_advised_move }
 
 with test_tabs
 
@@ -37,4 +40,30 @@ test "when it's too late to help, she says so, and points at nothing" {
   expect tab.texts(css("#advice"))
     == ["Some lambs still need help, but it looks too late to give any. Leave them be for now."]
   expect tab.count(css(".arrow")) == 0
+}
+
+// What the page says at this minute of the first night, once every advised move so far is made.
+fn said_at(minute: Int) -> List<Text> {
+  var shed = Night.quiet.begin(2)
+  var moves = follow_every_move(edit shed, until: minute)
+  if not shed.is_dawn() { moves.append(make_every_advised_move(edit shed)) }
+  tab = open_tab("/")
+  bring_back(tab, Journal { deal: :single(:quiet, 2), minute, moves })
+  tab.texts(css(".clock, #advice"))
+}
+
+test "between the first night's moves, the old shepherd says what she's waiting for" {
+  (minute, time, line) = each(
+    (0, "12:00 am", "Any minute now. A ewe learns her lambs just after the birth."),
+    (3, "12:03 am", "Nothing to do just now. Click on a ewe or a lamb to get to know them."),
+    (
+      32,
+      "12:32 am",
+      "Peggy's bedding is still taking on her smell. When it's ready, it's for Jet.",
+    ),
+    (45, "12:45 am", "Now let the milk do its work. If the bedding fades too soon, rub again."),
+    (300, "5:00 am", "That's the night done."),
+  )
+
+  expect said_at(minute) == [time, line]
 }

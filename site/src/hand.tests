@@ -245,3 +245,21 @@ test "in any window, a click on the bedding's rim that slips 9 px further out ch
     expect saved_moves(tab).size == 1
   }
 }
+
+test "bedding, a bottle or a ewe that's dropped where it does nothing says why, and stays put" {
+  set_time_limit(120s)
+  moves: List<Move> = [Move { minute: 0, chore: :pen(5, 0) }]
+  tab = still_screen(1280, Journal { deal: :single(:quiet, 2), minute: 50, moves })
+  for (held, over, notice) in [
+    (drawn("Peggy's bedding"), drawn("Pen 3"), "Drop the bedding on a lamb to rub it in."),
+    (drawn("Bottle 1"), drawn("Pen 3"), "Drop the bottle on a lamb to feed it."),
+    (drawn("Peggy", ".mark"), css("#map"), "Lead a ewe into a pen, or out onto the straw."),
+  ] {
+    expect not tab.is_visible(notice)
+    drag_through(tab, [middle(tab, held), middle(tab, drawn("Pen 2")), middle(tab, over)])
+    expect tab.is_visible(notice) and saved_moves(tab).size == 1
+    expect tab.bounding_box(drawn("Peggy", ".mark")).overlaps(tab.bounding_box(drawn("Pen 1")))
+    expect tab.texts(drawn("Peggy's bedding")) == [""]
+    expect (tab.count(css("#shed .straw")), tab.count(css(".bottle"))) == (0, 3)
+  }
+}

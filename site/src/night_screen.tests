@@ -1,7 +1,9 @@
-import test_tabs { BoundingBox, BrowserTab, css, wait }
+import test_tabs { BoundingBox, BrowserTab, css, open_tab, wait }
 import ./nights { Night }
-import ./playing { drawn, left_alone, pass, pen, pick, still_screen }
-import ./sample_journals { flock_night, oldest_of_thirty }
+import ./playing {
+  drawn, first_night, left_alone, pass, pen, pick, reach_dawn, saved_flock, still_screen,
+}
+import ./sample_journals { flock_night, oldest_of_thirty, oldest_under_the_lamp }
 import ./samples { largest_spring }
 
 with test_tabs
@@ -196,4 +198,57 @@ test "with ten lambs under the lamp, each bottle can be dragged to one" {
     expect tab.attribute(drawn(thirty_names[lamb], ".belly"), "width") == "34"
     expect tab.count(css(".bottle")) == number - 1
   }
+}
+
+fn warning_on_leaving(tab: BrowserTab) -> List<Text> {
+  tab.click("Leave the shed")
+  tab.texts(css("dialog :is(h2, p)"))
+}
+
+test "leaving the shed during a single night warns that the night will be lost" {
+  expect warning_on_leaving(first_night()) == ["Leave the shed?", "This night will be lost."]
+}
+
+test "leaving a flock's night says that it will begin again, or after dawn that it's settled" {
+  tab = open_tab("/")
+  tab.click("Your flock")
+  expect warning_on_leaving(tab)
+    == ["Leave the shed?", "This night will begin again when you come back."]
+  tab.click("Stay")
+  reach_dawn(tab, saved_flock(tab).spring())
+  expect warning_on_leaving(tab)
+    == ["Leave the shed?", "This year is settled, and you'll come back to its summer."]
+}
+
+// How many of the oldest lambs stand in each row, from the back. Those in a row are next in age.
+fn rows(tab: BrowserTab, count: Int) -> List<Int> {
+  var lengths = List<Int>(), depth = 0.0
+  for id in 0..count {
+    y = tab.bounding_box(css("#lamb-{id} .track")).y
+    expect y > depth - 1.0
+    if y > depth + 1.0 { lengths.push(1) } else { lengths[lengths.size - 1] += 1 }
+    depth = y
+  }
+
+  lengths
+}
+
+test "seven lambs on a single night, or six on a flock's, stand in one row and aren't huddled" {
+  set_time_limit(120s)
+  journal = each(oldest_under_the_lamp(7), oldest_of_thirty(6, :lamp))
+  tab = still_screen(1280, journal)
+  expect rows(tab, journal.moves.size) == [journal.moves.size]
+  for birth in journal.deal.begin().births[..journal.moves.size] {
+    pick(tab, birth.name)
+    expect tab.texts(css("#card h2")) == [birth.name]
+    expect not tab.has_text(css("#card"), "Huddled with")
+  }
+}
+
+test "seven lambs on a flock's night stand four behind and three in front, and are huddled" {
+  tab = still_screen(1280, oldest_of_thirty(7, :lamp))
+  expect rows(tab, 7) == [4, 3]
+  pick(tab, thirty_names[0])
+  expect tab.has_text(css("#card"), "Huddled with")
+  expect tab.texts(css("#card .huddle button")) == thirty_names[1..7]
 }
