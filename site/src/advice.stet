@@ -4,6 +4,7 @@ import ./lamb { EweId, LambId, Place }
 import ./matching
 import ./reception
 import ./shed { Shed }
+import ./short_milk
 import ./summer { Grown, setback_minutes }
 
 pub type Tip =
@@ -98,15 +99,16 @@ fn flock_by_routine(shed: Shed) -> List<Grown> {
 
 fn tips_by_urgency(shed: Shed) -> List<Tip> {
   homes = matching.homes(shed)
-  extras = likely_extras(shed, homes)
+  outlook = short_milk.outlook(shed, homes)
   var tips = shed.lamb_ids().filter_map(id => next_step(shed, id, try homes[id]))
-  if is_milk_spoken_for(shed) {
-    tips.append(extras.filter(id => shed.lambs[id].place != :lamp).map(id => Tip.set_aside(id)))
+  for id in outlook.lambs_for_the_lamp() {
+    if shed.lambs[id].place != :lamp { tips.push(:set_aside(id)) }
   }
 
   if shed.bottles > 0 {
-    empty = shed.lamb_ids().filter(id => shed.lambs[id].belly < nearly_empty and not extras.has(id))
-    tips.append(empty.map(id => Tip.bottle(id)))
+    for id, lamb in shed.lambs {
+      if lamb.belly < nearly_empty and outlook.may_have_a_bottle(id) { tips.push(:bottle(id)) }
+    }
   }
 
   // With the pens full, a ewe can only go in if another who has no need of hers comes out.
@@ -116,20 +118,6 @@ fn tips_by_urgency(shed: Shed) -> List<Tip> {
   }
 
   tips.sorted_by(urgency)
-}
-
-// Whether this is a flock's night on which no ewe who's still due will have any milk to spare.
-pub fn is_milk_spoken_for(shed: Shed) -> Bool { shed.is_own_flock and places_to_come(shed) == 0 }
-
-fn places_to_come(shed: Shed) -> Int {
-  shed.ewes_due().sum(ewe => max(shed.ewes[ewe].udder.feeds - shed.unborn(ewe), 0))
-}
-
-// The lambs with no ewe, apart from as many of the oldest as there are places to come.
-pub fn likely_extras(shed: Shed, homes: [EweId?]) -> List<LambId> {
-  if not matching.is_short_of_milk(shed) and not is_milk_spoken_for(shed) { return [] }
-  waiting = shed.lamb_ids().filter(id => homes[id] is none)
-  waiting[min(places_to_come(shed), waiting.size)..]
 }
 
 // A lamb in the straw that would end up in a crowd, if the rest of the night were left alone. A

@@ -2,6 +2,7 @@
 import ./advice { Tip }
 import ./matching
 import ./shed { Event, Shed }
+import ./short_milk
 
 pub fn entry(shed: Shed, event: Event) -> Text {
   match event {
@@ -45,19 +46,18 @@ pub fn lull(shed: Shed) -> Str {
     return "Any minute now. A ewe learns her lambs just after the birth."
   }
 
-  homes = matching.homes(shed)
-  if homes.has(none) {
-    if advice.is_milk_spoken_for(shed) {
-      return "There are more lambs than milk this year. Leave the extras under the lamp until dawn."
-    }
-
-    return if shed.bottles > 0 and advice.likely_extras(shed, homes).is_empty() {
+  match short_milk.outlook(shed, matching.homes(shed)) {
+    :nobody_waits => all_placed(shed)
+    :places_for_all if shed.bottles > 0 =>
       "There are more lambs than milk for now. Keep the extras going with the lamp and a bottle."
-    } else {
+    :places_for_all | :likely_extras(_) =>
       "There are more lambs than milk for now. Keep the extras under the lamp."
-    }
+    :sure_extras(_) =>
+      "There are more lambs than milk this year. Leave the extras under the lamp until dawn."
   }
+}
 
+fn all_placed(shed: Shed) -> Str {
   if shed.lambs.any(lamb => lamb.bedding is not none) {
     return "Now let the milk do its work. If the bedding fades too soon, rub again."
   }
