@@ -1,6 +1,10 @@
 import random
+import ./foresight
+import ./lamb { LambId }
+import ./matching
 import ./nights { Night }
 import ./own_flock { Flock }
+import ./routine
 import ./samples { any_spring, dot, largest_spring, nell, pip, two_penned_ewes }
 import ./shepherds {
   blunder, blunder_or_follow_one_move, follow_every_move, follow_one_move_a_minute,
@@ -181,7 +185,7 @@ test "nor is it worse than her routine, and she says that it's too late just for
   set_time_limit(120s)
   var dice = random.new(seed)
   var shed = untended(night, seed, 1 + dice.below(120), is_muddled), by_routine = copy shed
-  _ = follow_every_move(edit by_routine, until: shed.dawn, adviser: routine_tip)
+  _ = follow_every_move(edit by_routine, until: shed.dawn, adviser: routine.tip)
   while shed.minute < shed.dawn - 1 {
     if tip(shed) == :too_late { expect thriving_if_left_alone(shed) < night.lamb_count() }
     _ = follow_every_move(edit shed, until: shed.minute + 1)
@@ -206,8 +210,8 @@ test "five minutes before dawn, she starts no adoption, but still sends a lamb t
 test "she says to leave lambs be when they need no help, and her routine would cost one" {
   var shed = untended(:quiet, 27, 35, true)
   _ = follow_every_move(edit shed, until: 281)
-  expect routine_tip(shed) is not none and tip(shed) == :leave_be
-  expect can_wait_for_dawn(shed)
+  expect routine.tip(shed) is not none and tip(shed) == :leave_be
+  expect foresight.can_wait_for_dawn(shed)
 }
 
 // No ewe raises more lambs than her milk, and those that the flock can't feed are under the lamp.

@@ -3,8 +3,8 @@ import storage
 import widgets/toasts
 import ./advice
 import ./chores { Chore }
+import ./demonstration
 import ./journal { Deal, Journal, Move }
-import ./nights { Night }
 import ./shed { Shed }
 import ./words
 
@@ -15,7 +15,7 @@ pub table Pace | label: Str | minute: Duration {
 }
 
 pub var deal = Deal.single(:rush, 0)
-pub var shed = demonstration()
+pub var shed = demonstration.begin()
 pub var pace = Pace.steady
 pub var wants_advice = false
 
@@ -71,20 +71,9 @@ pub fn pass_a_minute() {
   save()
 }
 
-// Behind the title, the old shepherd works a night by herself, from its busiest hour. Her routine
-// wins it, and looking ahead in each of those minutes would hold up the page.
-fn demonstration() -> Shed {
-  var shown = Night.rush.begin(7)
-  advice.follow_until(edit shown, 130, adviser: advice.routine_tip)
-  shown
-}
-
 pub fn begin_demonstration() {
-  @shed = demonstration()
+  @shed = demonstration.begin()
   @wants_advice = false
 }
 
-pub fn demonstrate_a_minute() {
-  next_minute = @shed.minute + 1
-  advice.follow_until(edit @shed, next_minute, adviser: advice.routine_tip)
-}
+pub fn demonstrate_a_minute() { demonstration.play_a_minute(edit @shed) }

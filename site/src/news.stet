@@ -1,8 +1,9 @@
 // The diary's entries and the old shepherd's advice, in words.
-import ./advice { Tip }
+import ./foresight
 import ./matching
 import ./shed { Event, Shed }
 import ./short_milk
+import ./tips { Tip }
 
 pub fn entry(shed: Shed, event: Event) -> Text {
   match event {
@@ -63,7 +64,7 @@ fn all_placed(shed: Shed) -> Str {
   }
 
   if shed.lambs.size == shed.births.size {
-    return if advice.can_wait_for_dawn(shed) {
+    return if foresight.can_wait_for_dawn(shed) {
       "That's all of them born. You could hurry on to dawn."
     } else {
       "That's all of them born, but keep an eye on them until they've settled."

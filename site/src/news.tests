@@ -1,4 +1,5 @@
 import random
+import ./advice
 import ./chores { Chore }
 import ./ewe { Ewe }
 import ./lamb { LambId }

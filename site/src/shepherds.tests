@@ -1,10 +1,11 @@
 // The ways that a test plays a night: by leaving it alone, by the advice, or by blundering about.
 // Each `until` is a minute, and play stops there or at dawn.
 import random { Rng }
-import ./advice { Tip }
+import ./advice
 import ./chores { Chore }
 import ./journal { Move }
 import ./shed { Shed }
+import ./tips { Tip }
 
 pub fn run_until(edit shed: Shed, minute: Int) {
   while shed.minute < minute and not shed.is_dawn() { shed.tick() }
