@@ -1,6 +1,7 @@
 // Drawings of the sheep. Each stands on the origin and faces right.
 import math { tau }
 import ./ewe { Face }
+import ./measures { ewe_middle, lamb_face, lamb_patch }
 import ./notes
 import ./scent { Scent }
 
@@ -38,7 +39,7 @@ pub view EweFigure(face: Face, scent: Scent, pose: EwePose, fullness: F64) {
       <ellipse class="udder" cx="-9" cy="-15" rx={7.0 + fullness * 5.0} ry={5.0 + fullness * 6.0}/>
       <g class="body">
         <ellipse class="wool" cx="-55" cy="-42" rx="6" ry="11" transform="rotate(20 -55 -42)"/>
-        <path class="wool" d={ewe_fleece} transform="translate(0 -45)"/>
+        <path class="wool" d={ewe_fleece} transform="translate({ewe_middle.x} {ewe_middle.y})"/>
         <path class="curls" d="M -38 -36 q 4 7 11 4 M -4 -26 q 6 5 12 0 M 14 -56 q 7 -3 10 4"/>
         <path class="mark" d={lamb_fleece} transform="translate(-12 -52) rotate(-8) scale(1.15)"/>
         <g transform="translate(48 -60)"><g class="head"><Head/></g></g>
@@ -55,11 +56,17 @@ pub view LambFigure(face: Face, scent: Scent, pose: LambPose, wears_straw: Bool 
         <path class="legs" d="M -12 -13 v 12 M -6 -13 v 13 M 6 -13 v 12 M 12 -13 v 13"/>
         <g transform="translate(-17 -24)"><ellipse class="wool tail" cy="5" rx="3" ry="7"/></g>
         <path class="wool" d={lamb_fleece} transform="translate(0 -21)"/>
-        <path class="mark" d={topknot} transform="translate(-3 -22) scale(1.05 1.2)"/>
+        <path
+          class="mark"
+          d={topknot}
+          transform="translate({lamb_patch.x} {lamb_patch.y}) scale(1.05 1.2)"
+        />
         if wears_straw {
           <path class="straw" d="M -17 -33 l 13 7 M -9 -36 l 3 12 M 3 -35 l -9 8 M -18 -17 l 14 3"/>
         }
-        <g transform="translate(17 -31) scale(0.6 0.54)"><g class="head"><Head/></g></g>
+        <g transform="translate({lamb_face.x} {lamb_face.y}) scale(0.6 0.54)">
+          <g class="head"><Head/></g>
+        </g>
       </g>
     </g>
   </Scented>

@@ -2,6 +2,7 @@
 import ./chores { Chore }
 import ./floor { Floor, Point }
 import ./lamb { EweId, LambId }
+import ./measures { ewe_middle, lamb_patch }
 import ./shed { Shed }
 
 pub view Arrow(shed: Shed, floor: Floor, chore: Chore) {
@@ -50,10 +51,9 @@ fn ends(shed: Shed, floor: Floor, chore: Chore) -> (Point, Point) {
 
 fn on_lamb(shed: Shed, floor: Floor, lamb: LambId) -> Point {
   feet = floor.lamb_spot(shed, lamb)
-  Point { ..feet, y: feet.y - 22.0 }
+  Point { ..feet, y: feet.y + lamb_patch.y }
 }
 
 fn on_ewe(shed: Shed, floor: Floor, ewe: EweId) -> Point {
-  feet = floor.ewe_spot(shed, ewe)
-  Point { ..feet, y: feet.y - 45.0 }
+  floor.ewe_spot(shed, ewe).plus(ewe_middle)
 }

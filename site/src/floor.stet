@@ -19,6 +19,8 @@ pub data Point { x: F64, y: F64 }
 
 pub fn Point.distance(self, other: Point) -> F64 { (@x - other.x).hypot(@y - other.y) }
 
+pub fn Point.plus(self, offset: Point) -> Point { Point { x: @x + offset.x, y: @y + offset.y } }
+
 // A patch of floor with room for a ewe and her lambs.
 pub data Bay { left: F64, top: F64, width: F64 }
 

@@ -23,7 +23,7 @@ fn beside(spot: Point, across: F64, down: F64) -> Point {
 const places: List<Place> = [:lamp, :beside(0), :beside(1), :beside(2)]
 
 // As they're drawn, a sheaf is 22.75 in radius, and a bottle reaches 11 to each side of its spot,
-// 30 above and 24 below.
+// 30 above and 24 below. These tests don't read measures.stet, so that a slip there shows here.
 test "bedding or a bottle that's let go on any part of its own place does nothing, in any crowd" (
   fractions: List<(Fraction, Fraction)>,
   is_tall: Bool,

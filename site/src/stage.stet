@@ -6,6 +6,9 @@ import ./floor { Bay, Point, bay_height }
 import ./game
 import ./hand
 import ./lamb { EweId, Lamb, LambId }
+import ./measures {
+  Extent, bottle_margin, ewe_middle, lamb_margin, lamb_middle, sheaf_margin_radius,
+}
 import ./pens { pen_count }
 import ./pieces { Piece }
 import ./scenery { Scenery }
@@ -52,18 +55,20 @@ view Picture() {
 view Margins(shed: Shed) {
   for id in shed.lamb_ids() {
     <Margin piece={:lamb(id)} spot={hand.floor.lamb_spot(shed, id)}>
-      <rect x="-26" y="-46" width="56" height="72"/>
+      <Rectangle extent={lamb_margin}/>
     </Margin>
   }
   for pen in 0..pen_count {
     ewe = shed.pens.occupant(pen) else continue
     if shed.ewes[ewe].has_lambed() {
-      <Margin piece={:bedding(ewe)} spot={hand.floor.bedding_spot(pen)}><circle r="28"/></Margin>
+      <Margin piece={:bedding(ewe)} spot={hand.floor.bedding_spot(pen)}>
+        <circle r={sheaf_margin_radius}/>
+      </Margin>
     }
   }
   for bottle in 0..shed.bottles {
     <Margin piece={:bottle} spot={hand.floor.bottle_spot(bottle)}>
-      <rect x="-13" y="-32" width="26" height="58"/>
+      <Rectangle extent={bottle_margin}/>
     </Margin>
   }
 }
@@ -72,6 +77,15 @@ view Margin(piece: Piece, spot: Point, children: view()) {
   <g class="margin" data-piece={hand.mark(piece)} style.translate="{spot.x}px {spot.y}px">
     children()
   </g>
+}
+
+view Rectangle(extent: Extent) {
+  <rect
+    x={-extent.left}
+    y={-extent.above}
+    width={extent.left + extent.right}
+    height={extent.above + extent.below}
+  />
 }
 
 // Lights up the place or the lamb that a drag would end on.
@@ -99,10 +113,11 @@ view LitBay(bay: Bay) {
   />
 }
 
-// An animal that stands on its spot, or hangs from the pointer by `grip` while it's carried.
-view Animal(piece: Piece, spot: Point, grip: F64, children: view(), ...g) {
+// An animal that stands on its spot, or hangs from the pointer by its middle while it's carried.
+// `height` is how far that is above its feet.
+view Animal(piece: Piece, spot: Point, height: F64, children: view(), ...g) {
   live carried_at = if hand.piece == piece { hand.point } else { none }
-  live at = @carried_at.map(point => Point { ..point, y: point.y + grip }) else spot
+  live at = @carried_at.map(point => Point { ..point, y: point.y + height }) else spot
 
   <g
     class="piece"
@@ -116,7 +131,7 @@ view Animal(piece: Piece, spot: Point, grip: F64, children: view(), ...g) {
     on.keydown.space.prevent={hand.pick_by_key(piece)}
     ...
   >
-    <ellipse class="ring" cy="-2" rx={grip * 1.55} ry={grip * 0.4}/>
+    <ellipse class="ring" cy="-2" rx={height * 1.55} ry={height * 0.4}/>
     children()
   </g>
 }
@@ -128,7 +143,7 @@ view StandingEwe(shed: Shed, id: EweId) {
   <Animal
     piece={:ewe(id)}
     spot={hand.floor.ewe_spot(shed, id)}
-    grip={45.0}
+    height={-ewe_middle.y}
     id="ewe-{id}"
     class="ewe"
     aria-label={ewe.name}
@@ -146,7 +161,7 @@ view StandingLamb(shed: Shed, id: LambId) {
   <Animal
     piece={:lamb(id)}
     spot={hand.floor.lamb_spot(shed, id)}
-    grip={20.0}
+    height={-lamb_middle.y}
     id="lamb-{id}"
     class="lamb"
     aria-label={lamb.name}

@@ -3,6 +3,7 @@ import ./animals { Scented }
 import ./floor { Point }
 import ./hand
 import ./lamb { EweId }
+import ./measures { sheaf_radius }
 import ./pens { PenId }
 import ./shed { Shed }
 
@@ -54,7 +55,7 @@ pub view Carried(shed: Shed, at: Point) {
 
 view Sheaf(shed: Shed, ewe: EweId) {
   <Scented scent={shed.ewes[ewe].scent}>
-    <circle class="halo" r="21"/>
+    <circle class="halo" r={sheaf_radius}/>
     <path class="stalks" d="M -12 -14 L 10 15 M -5 -17 L 4 17 M 4 -17 L -4 17 M 12 -14 L -10 15"/>
     <path class="twine" d="M -5 1 h 10"/>
   </Scented>
