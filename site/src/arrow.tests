@@ -1,5 +1,6 @@
 import ./nights { Night }
 import ./pieces { Piece }
+import ./samples { long_drag }
 import ./shepherds { make_advised_move }
 
 test "dragging along the arrow does what the advice says" (night: Night, seed: u32, is_tall: Bool) {
@@ -16,7 +17,8 @@ test "dragging along the arrow does what the advice says" (night: Night, seed: u
         :fill_bottle(_) => panic("filling a bottle is never advised")
       }
 
-      expect pieces.drop(before, floor, piece, ends(before, floor, chore).1) == chore
+      (_, tip_of_arrow) = ends(before, floor, chore)
+      expect pieces.drop(before, floor, piece, tip_of_arrow, long_drag) == :chore(chore)
     }
 
     shed.tick()

@@ -3,6 +3,7 @@ import ./floor { Floor, Point }
 import ./nights { Night }
 import ./pieces { Piece }
 import ./playing { drawn, first_night, left_alone, pass, pen, pick, record }
+import ./samples { long_drag }
 import ./shepherds { run_until }
 
 with test_tabs
@@ -108,7 +109,7 @@ test "whatever a drag can do, a card has a button for" {
         y: F64(spot / 20) * floor.height() / 20.0,
       }
 
-      chore = pieces.drop(shed, floor, held, at) else continue
+      :chore(chore) = pieces.drop(shed, floor, held, at, long_drag) else continue
       if chores.snag(shed, chore) is none { buttons.add(button_for(shed, chore)) }
     }
 

@@ -11,15 +11,17 @@ import ./words
 // A press that moves less than this, in the floor's units, is a click.
 const drag_threshold = 8.0
 
-// Bedding or a bottle that's let go within this many pixels of where it was pressed is put back.
-const widest_slip = 10.0
+// A pointer that's down on a piece. `from` is in pixels, and `at` is on the floor.
+data Grip { piece: Piece, pointer: Int, from: Point, pixels_moved: F64 = 0.0, at: Point? = none }
 
-// `from` and `slip` are in pixels, and `at` is on the floor.
-data Grip { piece: Piece, pointer: Int, from: Point, slip: F64 = 0.0, at: Point? = none }
+// What the click at the end of a press is for. The browser may aim it at another animal than the
+// one that was pressed, and sends one after a drag too. A screen reader may send one with no press.
+type Click = for_pressed(Piece) | for_its_target | after_drag
 
+// The browser only sends that click once the pointer has lifted, so it has to outlast the grip.
 var grip: Grip? = none
-var pressed: Piece? = none
-var was_dragged = false
+var next_click = Click.for_its_target
+
 var is_tall = is_window_tall()
 
 pub var picked: Piece? = none
@@ -29,14 +31,9 @@ pub live floor = Floor { ewes: game.shed.ewes.size, is_tall: @is_tall }
 pub live point = @grip?.at
 pub live piece = if @point is none { none } else { @grip?.piece }
 
-live is_put_back = @grip is some(held)
-  and held.piece is :bedding(_) | :bottle
-  and held.at is some(at)
-  and (held.slip <= widest_slip or pieces.is_over_its_place(game.shed, @floor, held.piece, at))
-
 // What letting go would do.
-pub live chore = if not @is_put_back and (@piece, @point) is (some(piece), some(point)) {
-  pieces.drop(game.shed, @floor, piece, point)
+pub live drop = if @grip is some(held) and held.at is some(at) {
+  some(pieces.drop(game.shed, @floor, held.piece, at, held.pixels_moved))
 } else {
   none
 }
@@ -72,9 +69,9 @@ fn target_of(event: PointerEvent) -> Piece? {
 pub fn grab(event: PointerEvent) {
   if event.button != 0 or (@piece is not none and @grip?.pointer != event.id) { return }
   at_middle = piece_of(document.element_from_point(event.client_x, event.client_y))
-  @pressed = at_middle else target_of(event)
-  @was_dragged = false
-  grabbed = @pressed else return
+  @next_click = :for_its_target
+  grabbed = (at_middle else target_of(event)) else return
+  @next_click = :for_pressed(grabbed)
   @grip = Grip { piece: grabbed, pointer: event.id, from: Point { x: event.x, y: event.y } }
 }
 
@@ -85,14 +82,21 @@ pub fn move(event: PointerEvent) {
   here = @floor.point_under(pixel, event.width, event.height)
   from = @floor.point_under(held.from, event.width, event.height)
   is_drag = held.at is not none or from.distance(here) >= drag_threshold
-  @was_dragged = is_drag
-  @grip = Grip { ..held, slip: held.from.distance(pixel), at: if is_drag { here } else { none } }
+  if is_drag { @next_click = :after_drag }
+  @grip = Grip {
+    ..held,
+    pixels_moved: held.from.distance(pixel),
+    at: if is_drag { here } else { none },
+  }
 }
 
 pub fn release(event: PointerEvent) {
-  if @grip?.pointer != event.id { return }
-  if not @is_put_back and @piece is some(piece) {
-    if @chore is some(chore) { game.attempt(chore) } else { toasts.show(words.missed(piece)) }
+  held = @grip else return
+  if held.pointer != event.id { return }
+  match @drop {
+    some(:chore(chore)) => game.attempt(chore)
+    some(:missed) => toasts.show(words.missed(held.piece))
+    some(:put_back) | none => {}
   }
 
   cancel()
@@ -104,17 +108,19 @@ pub fn lose_pointer(event: PointerEvent) {
 
 fn cancel() { @grip = none }
 
-// The browser sends a click at the end of a drag too, which shouldn't open a card. A screen reader
-// may send one with no press.
 pub fn click(event: PointerEvent) {
-  clicked = @pressed else target_of(event)
-  if not @was_dragged and clicked is some(:lamb(_) | :ewe(_)) {
+  clicked: Piece? = match @next_click {
+    :for_pressed(pressed) => pressed
+    :for_its_target => target_of(event)
+    :after_drag => none
+  }
+
+  if clicked is some(:lamb(_) | :ewe(_)) {
     @picked = if @picked == clicked { none } else { clicked }
     if @picked is not none { show_name() }
   }
 
-  @pressed = none
-  @was_dragged = false
+  @next_click = :for_its_target
 }
 
 // Picking by the keyboard takes the focus to the card, and putting that away brings it back.

@@ -10,8 +10,21 @@ import ./shed { Shed }
 pub type Piece = lamb(LambId) | ewe(EweId) | bedding(EweId) | bottle
 pub Piece is Json
 
-pub fn drop(shed: Shed, floor: Floor, piece: Piece, at: Point) -> Chore? {
-  if not floor.has(at) or is_over_its_place(shed, floor, piece, at) { return none }
+// What comes of letting a piece go. The player is told of a miss, but not of putting it back.
+pub type Drop = chore(Chore) | put_back | missed
+
+// This is in pixels and not the floor's units, since a hand slips as far in any size of window.
+const widest_slip = 10.0
+
+// `pixels_moved` is how far the pointer is from where it was pressed.
+pub fn drop(shed: Shed, floor: Floor, piece: Piece, at: Point, pixels_moved: F64) -> Drop {
+  has_slipped = piece is :bedding(_) | :bottle and pixels_moved <= widest_slip
+  if has_slipped or is_over_its_place(shed, floor, piece, at) { return :put_back }
+  if chore_at(shed, floor, piece, at) is some(chore) { :chore(chore) } else { :missed }
+}
+
+fn chore_at(shed: Shed, floor: Floor, piece: Piece, at: Point) -> Chore? {
+  if not floor.has(at) { return none }
   match piece {
     :lamb(lamb) => :carry(lamb, try place_at(shed, floor, at))
     :ewe(ewe) => if pen_at(floor, at) is some(pen) { :pen(ewe, pen) } else { :turn_out(ewe) }
@@ -21,7 +34,7 @@ pub fn drop(shed: Shed, floor: Floor, piece: Piece, at: Point) -> Chore? {
 }
 
 // Whether this is bedding over its own sheaf, or a bottle over the shelf. A lamb may be in reach.
-pub fn is_over_its_place(shed: Shed, floor: Floor, piece: Piece, at: Point) -> Bool {
+fn is_over_its_place(shed: Shed, floor: Floor, piece: Piece, at: Point) -> Bool {
   match piece {
     :bedding(ewe) => shed.pens.pen_of(ewe) is some(pen)
       and floor.bedding_spot(pen).distance(at) <= sheaf_place_radius

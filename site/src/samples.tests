@@ -120,3 +120,6 @@ pub fn largest_spring(seed: Int) -> Spring {
   var dice = random.new(seed)
   spring_of(seed, List.filled_by(10, id => any_member(edit dice, id, 3, 2 + id % 2)))
 }
+
+// In pixels, this is far too long a drag to be taken for a slip.
+pub const long_drag = 200.0

@@ -37,7 +37,7 @@ view Picture() {
     on.pointercancel={hand.lose_pointer(event)}
   >
     <Scenery floor={hand.floor} daylight={@daylight}/>
-    if hand.chore is some(chore) { <Target shed={game.shed} chore={chore}/> }
+    if hand.drop is some(:chore(chore)) { <Target shed={game.shed} chore={chore}/> }
     <Margins shed={game.shed}/>
     for id in game.shed.ewe_ids() { <StandingEwe shed={game.shed} id={id}/> }
     for id in game.shed.lamb_ids() { <StandingLamb shed={game.shed} id={id}/> }
