@@ -14,7 +14,7 @@ import ./summer
 import ./words
 import ./year { Choice }
 
-fn thriving(shed: Shed) -> Int { summer.thriving_count(summer.flock(shed)) }
+fn thriving(shed: Shed) -> Int { summer.thriving_count(summer.grown_lambs(shed)) }
 
 test "following the advice brings every lamb through" (night: Night, seed: u32) {
   set_time_limit(120s)
@@ -195,7 +195,7 @@ test "nor is it worse than her routine, and she says that it's too late just for
   last_word = tip(shed)
   shed.tick()
   expect thriving(shed) >= thriving(by_routine)
-  if summer.flock(shed).any(grown => grown.outcome is :thin | :bottle_fed) {
+  if summer.grown_lambs(shed).any(grown => grown.outcome is :thin | :bottle_fed) {
     expect last_word == :too_late
   }
 }
@@ -216,9 +216,9 @@ test "she says to leave lambs be when they need no help, and her routine would c
 
 // No ewe raises more lambs than her milk, and those that the flock can't feed are under the lamp.
 fn expect_no_crowd(shed: Shed) {
-  flock = summer.flock(shed)
+  lambs = summer.grown_lambs(shed)
   for id, ewe in shed.ewes {
-    expect flock.count(grown => grown.raised_by == id) <= ewe.udder.feeds
+    expect lambs.count(grown => grown.raised_by == id) <= ewe.udder.feeds
   }
 
   extras = shed.lambs.size - shed.ewes.sum(ewe => Int(ewe.udder.feeds))
@@ -286,7 +286,7 @@ fn flock_35() -> Flock {
 test "in year 2 of flock 35, Rye gets a ewe, and no bottle goes to the two extra lambs" {
   var flock = flock_35()
   (shed, given) = follow_every_move_of_a_year(edit flock)
-  grown = summer.flock(shed)
+  grown = summer.grown_lambs(shed)
   expect grown[named(shed, "Rye")].raised_by is not none
   expect (thriving(shed), grown.size) == (19, 21)
   expect given.all(lamb => grown[lamb].outcome != :bottle_fed)
@@ -297,7 +297,7 @@ test "in year 2 of flock 35, the bottles go to Jo, Bean and Zip, and Gus and Nib
   expect moves_until_dawn(edit shed).filter(move => move.contains("bottle"))
     == ["10:42 pm: give Jo a bottle", "11:48 pm: give Bean a bottle", "12:33 am: give Zip a bottle"]
 
-  grown = summer.flock(shed)
+  grown = summer.grown_lambs(shed)
   left_over = shed.lamb_ids().filter(id => grown[id].outcome == :bottle_fed)
   expect left_over.map(id => (shed.lambs[id].name, grown[id].kilos)) == [("Gus", 16), ("Nib", 16)]
 }
@@ -320,7 +320,7 @@ test "over a hundred flocks' nights that are short of milk, a bottle seldom goes
       if flock.summer() is not none { keep_some(edit flock, edit dice) }
       (shed, given) = follow_every_move_of_a_year(edit flock)
       if shed.lambs.size <= milk(shed) { continue }
-      grown = summer.flock(shed)
+      grown = summer.grown_lambs(shed)
       nights += 1
       if given.any(lamb => grown[lamb].outcome == :bottle_fed) { wasteful_nights += 1 }
       places += milk(shed)

@@ -1,5 +1,5 @@
 import test_tabs { BrowserTab, css, open_tab, wait }
-import ./playing { drawn, flock_progress, in_autumn, pick, record, saved_flock }
+import ./playing { card_facts, drawn, flock_progress, in_autumn, pick, saved_flock }
 import ./sample_years { confirm, first_summer, nell, settle, wren }
 
 with test_tabs
@@ -27,11 +27,11 @@ test "Wren is kept and Nell is sold, and next spring Wren's card names both her 
   expect tab.texts(css("h1, .born")) == ["Your flock, year 2", "0 of 15 born"]
   expect tab.count(drawn("Wren", ".face-black")) == 1 and tab.count(drawn("Nell")) == 0
   pick(tab, "Wren")
-  expect record(tab)[1..] == ["easy-going", "3 lambs", "Nell", "Maud"]
+  expect card_facts(tab)[1..] == ["easy-going", "3 lambs", "Nell", "Maud"]
   expect tab.texts(css("#card dt"))[3..] == ["Born to", "Raised by"]
   expect tab.has_text(css("#card"), "with triplets")
   pick(tab, "Maud")
-  expect record(tab)[1..] == ["easy-going", "2 lambs"]
+  expect card_facts(tab)[1..] == ["easy-going", "2 lambs"]
 }
 
 test "each ewe and lamb is pictured with her litter, temper and milk, and why that changes" {

@@ -2,7 +2,7 @@ import test_tabs { BrowserTab, css }
 import ./floor { Floor, Point }
 import ./nights { Night }
 import ./pieces { Piece }
-import ./playing { drawn, first_night, left_alone, pass, pen, pick, record }
+import ./playing { card_facts, drawn, first_night, left_alone, pass, pen, pick }
 import ./samples { long_drag }
 import ./shepherds { run_until }
 
@@ -13,13 +13,13 @@ test "a ewe's card follows her from the scan to the end of her window" {
   pen(tab, "Isla")
   pen(tab, "Peggy")
   expect tab.is_visible("Due at 12:03 am, with a single lamb.")
-  expect record(tab)[1..] == ["fussy", "2 lambs"]
+  expect card_facts(tab)[1..] == ["fussy", "2 lambs"]
 
   // She begins with 120 ml and makes 7 a minute. Ivy has been licked, and has had two mouthfuls.
   pass(tab, 10)
   expect tab.is_visible("She has 23 minutes left to learn any lamb that she can lick.")
   expect tab.texts(drawn("Peggy", ".window")) == ["23"]
-  expect record(tab)[3..] == ["made 176 ml, gave 24 ml", "Ivy", "Ivy"]
+  expect card_facts(tab)[3..] == ["made 176 ml, gave 24 ml", "Ivy", "Ivy"]
   pass(tab, 23)
   expect tab.is_visible("Her window has shut. She takes only the smells that she learned.")
   expect tab.count(drawn("Peggy", ".window")) == 0
@@ -42,11 +42,11 @@ test "a lamb is fostered from its card, which goes on naming its birth mother" {
   tab.click("Rub with Peggy's bedding")
   expect tab.is_visible("Peggy's bedding needs 15 more minutes.")
   pass(tab, 40)
-  expect record(tab)[1].ends_with(", with 40 min of bedding left")
+  expect card_facts(tab)[1].ends_with(", with 40 min of bedding left")
   tab.click("Rub with Peggy's bedding")
   pass(tab, 90)
   expect tab.texts(css(".mothers .verdict"))[..2] == ["accepts", "refuses"]
-  expect record(tab)[0] == "to Isla, 12:32 am"
+  expect card_facts(tab)[0] == "to Isla, 12:32 am"
 }
 
 test "a card says that a ewe accepts a stranger that she licked, and her milk doesn't undo that" {
@@ -124,12 +124,12 @@ test "a card counts a lamb's hunger, and a double click spends one bottle" {
   pick(tab, "Ivy")
   tab.click("Put under the lamp")
   pass(tab, 30)
-  expect record(tab)[2] == "25% full"
+  expect card_facts(tab)[2] == "25% full"
   pass(tab, 35)
-  expect record(tab)[2] == "0% full, 5 min empty tonight"
+  expect card_facts(tab)[2] == "0% full, 5 min empty tonight"
   tab.click("Give a bottle (3 left)")
   tab.click("Give a bottle (2 left)")
-  expect tab.is_visible("Give a bottle (2 left)") and record(tab)[2].starts_with("100% full")
+  expect tab.is_visible("Give a bottle (2 left)") and card_facts(tab)[2].starts_with("100% full")
 }
 
 test "a fourth ewe has to wait for a pen" {
@@ -174,18 +174,20 @@ fn peggy_at_twenty_to_one() -> BrowserTab {
 }
 
 // The milk on the ewe's card that's open, and the bottles on the shelf.
-fn milk_and_bottles(tab: BrowserTab) -> (Text, Int) { (record(tab)[3], tab.count(css(".bottle"))) }
+fn milk_and_bottles(tab: BrowserTab) -> (Text, Int) {
+  (card_facts(tab)[3], tab.count(css(".bottle")))
+}
 
 fn can_fill(tab: BrowserTab) -> Bool {
   tab.count(css("#card .blocked", text: "Fill a bottle")) == 0
 }
 
 fn expect_no_fill(tab: BrowserTab, reason: Str) {
-  before = (record(tab), tab.count(css(".bottle")), tab.stored(:session, "night"))
+  before = (card_facts(tab), tab.count(css(".bottle")), tab.stored(:session, "night"))
   expect not can_fill(tab) and not tab.is_visible(reason)
   tab.click("Fill a bottle")
   expect tab.is_visible(reason)
-  expect (record(tab), tab.count(css(".bottle")), tab.stored(:session, "night")) == before
+  expect (card_facts(tab), tab.count(css(".bottle")), tab.stored(:session, "night")) == before
 }
 
 test "filling a bottle takes 240 ml and no time, and leaves her bedding ready" {
@@ -255,8 +257,8 @@ test "a refilled bottle fills another ewe's lamb, and changes no smell" {
   pick(tab, "Jet")
   expect tab.is_visible("Give a bottle (1 left)")
   pass(tab, 50)
-  smell = (record(tab)[1], tab.attribute(css("#card header .swatch"), "style"))
+  smell = (card_facts(tab)[1], tab.attribute(css("#card header .swatch"), "style"))
   tab.click("Give a bottle (1 left)")
-  expect (record(tab)[1], tab.attribute(css("#card header .swatch"), "style")) == smell
-  expect record(tab)[2] == "100% full" and tab.count(css(".bottle")) == 0
+  expect (card_facts(tab)[1], tab.attribute(css("#card header .swatch"), "style")) == smell
+  expect card_facts(tab)[2] == "100% full" and tab.count(css(".bottle")) == 0
 }

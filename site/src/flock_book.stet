@@ -8,29 +8,29 @@ import ./shed { Shed }
 import ./summer { Grown }
 
 // All that's shown of a lamb in summer. It needs no shed to be read, so it can be kept.
-pub data Record is Json { name: Text, coat: Scent, grown: Grown, story: Text }
+pub data LambSummer is Json { name: Text, coat: Scent, grown: Grown, story: Text }
 
 pub data Line { lamb: Text, born_to: Text, raised_by: Text, kilos: Int, story: Text }
 pub Line is fields.Fields
 
-pub fn records(shed: Shed) -> List<Record> {
+pub fn lamb_summers(shed: Shed) -> List<LambSummer> {
   claim result.size == shed.lambs.size
-  claim every id, record in result {
-    record.name == shed.lambs[id].name
-      and record.grown == summer.flock(shed)[id]
-      and record.grown.birth_mother == shed.births[id].mother
+  claim every id, lamb in result {
+    lamb.name == shed.lambs[id].name
+      and lamb.grown == summer.grown_lambs(shed)[id]
+      and lamb.grown.birth_mother == shed.births[id].mother
   }
 
-  flock = summer.flock(shed)
-  List.filled_by(flock.size, id => Record {
+  all_grown = summer.grown_lambs(shed)
+  List.filled_by(all_grown.size, id => LambSummer {
     name: shed.lambs[id].name,
     coat: shed.lambs[id].coat,
-    grown: flock[id],
-    story: story(shed, id, flock),
+    grown: all_grown[id],
+    story: story(shed, id, all_grown),
   })
 }
 
-pub fn lines(ewes: [Ewe], lambs: [Record]) -> List<Line> {
+pub fn lines(ewes: [Ewe], lambs: [LambSummer]) -> List<Line> {
   // The book names each lamb's birth mother, whoever raised it.
   claim result.size == lambs.size
   claim every id, line in result {
@@ -46,8 +46,12 @@ pub fn lines(ewes: [Ewe], lambs: [Record]) -> List<Line> {
   })
 }
 
-fn story(shed: Shed, id: LambId, flock: [Grown]) -> Text {
-  sentences = [parting(shed, id, flock[id]), growth(shed, id, flock), setback(shed, id, flock[id])]
+fn story(shed: Shed, id: LambId, all_grown: [Grown]) -> Text {
+  sentences = [
+    parting(shed, id, all_grown[id]),
+    growth(shed, id, all_grown),
+    setback(shed, id, all_grown[id]),
+  ]
   sentences.filter(sentence => not sentence.is_empty()).join(" ")
 }
 
@@ -59,10 +63,10 @@ fn parting(shed: Shed, id: LambId, grown: Grown) -> Text {
   if shed.ewes[ewe].udder.feeds == 0 { "{name} had no milk." } else { "{name} wouldn't keep it." }
 }
 
-fn growth(shed: Shed, id: LambId, flock: [Grown]) -> Text {
-  grown = flock[id]
+fn growth(shed: Shed, id: LambId, all_grown: [Grown]) -> Text {
+  grown = all_grown[id]
   ewe = grown.raised_by else return why_bottled(shed, id)
-  mouths = flock.count(other => other.raised_by == ewe)
+  mouths = all_grown.count(other => other.raised_by == ewe)
   match grown.outcome {
     :thin => "Thin, as one of {mouths} lambs on milk for {shed.ewes[ewe].udder.feeds}."
     :set_back => ""  // Its setback is all that there is to tell.
@@ -82,9 +86,9 @@ fn setback(shed: Shed, id: LambId, grown: Grown) -> Text {
   "Set back by {shed.lambs[id].empty_minutes} minutes on an empty belly."
 }
 
-pub fn summary(flock: [Grown]) -> Text {
-  fostered = flock.count(grown => grown.is_fostered())
-  bottled = flock.count(grown => grown.raised_by is none)
-  own = flock.size - fostered - bottled
+pub fn summary(lambs: [Grown]) -> Text {
+  fostered = lambs.count(grown => grown.is_fostered())
+  bottled = lambs.count(grown => grown.raised_by is none)
+  own = lambs.size - fostered - bottled
   "Raised by their own mothers: {own}. By foster mothers: {fostered}. On the bottle: {bottled}."
 }

@@ -5,7 +5,7 @@ import ./shepherds { blunder, run_until }
 
 fn book(take shed: Shed) -> List<Line> {
   run_until(edit shed, 400)
-  lines(shed.ewes, records(shed))
+  lines(shed.ewes, lamb_summers(shed))
 }
 
 test "it says when an adoption came undone, and what that cost" {
@@ -52,7 +52,7 @@ test "a setback is given in minutes" {
 }
 
 fn weights_and_stories(shed: Shed) -> List<(Int, Text)> {
-  lines(shed.ewes, records(shed)).map(line => (line.kilos, line.story))
+  lines(shed.ewes, lamb_summers(shed)).map(line => (line.kilos, line.story))
 }
 
 test "a thin lamb that's lighter for its hunger says so, and the others don't" {
@@ -105,12 +105,12 @@ test "an adoption is only said to have held if the lamb was with that ewe at daw
 test "every line agrees with where the lamb was left, and who raised it" (night: Night, seed: u32) {
   var shed = night.begin(seed), dice = random.new(seed)
   blunder(edit shed, edit dice, until: shed.dawn)
-  flock = summer.flock(shed)
-  for id, line in lines(shed.ewes, records(shed)) {
+  grown = summer.grown_lambs(shed)
+  for id, line in lines(shed.ewes, lamb_summers(shed)) {
     left_with = if shed.lambs[id].place is :beside(ewe) { some(shed.ewes[ewe].name) } else { none }
     has_stayed = left_with == line.raised_by
     is_fostered = line.raised_by != line.born_to
-    expect line.raised_by == (flock[id].raised_by.map(ewe => shed.ewes[ewe].name) else "the bottle")
+    expect line.raised_by == (grown[id].raised_by.map(ewe => shed.ewes[ewe].name) else "the bottle")
     expect line.story.contains("held") == (has_stayed and is_fostered and line.kilos == 32)
     has_parted = line.story.contains("wouldn't keep it") or line.story.contains("had no milk")
     expect has_parted == (left_with is not none and not has_stayed)
@@ -134,7 +134,7 @@ fn weight_by(story: Str) -> Int {
 test "every lamb's story accounts for its weight" (night: Night, seed: u32) {
   var shed = night.begin(seed), dice = random.new(seed)
   blunder(edit shed, edit dice, until: shed.dawn)
-  for id, line in lines(shed.ewes, records(shed)) {
+  for id, line in lines(shed.ewes, lamb_summers(shed)) {
     expect weight_by(line.story) == line.kilos
     minutes = shed.lambs[id].empty_minutes
     ending = "Set back by {minutes} minutes on an empty belly."

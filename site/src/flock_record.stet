@@ -12,11 +12,11 @@ pub view RecordButton(flock: Flock, ...button) {
 
   <button on.click={@is_open = true} ...>"The record"</button>
   if @is_open {
-    <Record flock={flock} key={flock.seed} on.close={@is_open = false}/>
+    <RecordDialog flock={flock} key={flock.seed} on.close={@is_open = false}/>
   }
 }
 
-view Record(flock: Flock, on.close) {
+view RecordDialog(flock: Flock, on.close) {
   var shown = flock.years.size - 1
 
   <dialog.Dialog class="flock-record light" aria-label="The record" on.close={on.close()}>

@@ -11,7 +11,7 @@ const most_chores_a_minute = 300
 pub fn if_left_alone(shed: Shed) -> List<Grown> {
   var ahead = copy shed
   while not ahead.is_dawn() { ahead.tick() }
-  summer.flock(ahead)
+  summer.grown_lambs(ahead)
 }
 
 // The lambs in summer, if her routine is followed with every move that it calls for in each minute.
@@ -26,7 +26,7 @@ pub fn if_routine_is_followed(shed: Shed) -> List<Grown> {
     ahead.tick()
   }
 
-  summer.flock(ahead)
+  summer.grown_lambs(ahead)
 }
 
 // Whether, in that summer, every lamb thrives that hasn't been set back already.

@@ -6,6 +6,7 @@ import ./nights { Night }
 import ./shed { Shed }
 import ./spring { Spring }
 
+// `flock` is one year's night of a flock, and not the whole of it. Saved nights use these names.
 pub type Deal = single(night: Night, seed: Int) | flock(Spring)
 pub Deal is Json
 

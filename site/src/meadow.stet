@@ -1,7 +1,7 @@
 // The flock at grass, with each lamb beside whoever raised it.
 import ./animals { EweFigure, LambFigure }
 import ./ewe { Ewe }
-import ./flock_book { Record }
+import ./flock_book { LambSummer }
 import ./lamb { EweId }
 
 // A lamb of this weight is drawn at the size that it was in the shed.
@@ -24,7 +24,7 @@ view Tree(x: F64, y: F64) {
   </g>
 }
 
-pub view Meadow(ewes: List<Ewe>, lambs: List<Record>) {
+pub view Meadow(ewes: List<Ewe>, lambs: List<LambSummer>) {
   live has_bottle_lambs = lambs.any(lamb => lamb.grown.raised_by is none)
   live families = ewes.size + if @has_bottle_lambs { 1 } else { 0 }
 
@@ -37,7 +37,7 @@ pub view Meadow(ewes: List<Ewe>, lambs: List<Record>) {
 }
 
 // The lambs that have no mother gather at a bucket.
-view Family(ewes: List<Ewe>, lambs: List<Record>, mother: EweId?) {
+view Family(ewes: List<Ewe>, lambs: List<LambSummer>, mother: EweId?) {
   live ids = List.filled_by(lambs.size, id => id).filter(id => lambs[id].grown.raised_by == mother)
   live spacing = min(72.0, widest_row / F64(max(@ids.size, 1)))
 
@@ -65,7 +65,7 @@ view Family(ewes: List<Ewe>, lambs: List<Record>, mother: EweId?) {
   </li>
 }
 
-view GrownLamb(ewes: List<Ewe>, id: Int, lamb: Record) {
+view GrownLamb(ewes: List<Ewe>, id: Int, lamb: LambSummer) {
   live is_thriving = lamb.grown.outcome == :thriving
   live smell = if lamb.grown.raised_by is some(ewe) { ewes[ewe].scent } else { lamb.coat }
 

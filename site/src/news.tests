@@ -84,7 +84,8 @@ fn is_advice_still_needed(shed: Shed) -> Bool {
   var alone = copy shed, advised = copy shed
   run_until(edit alone, shed.dawn)
   _ = follow_one_move_a_minute(edit advised, until: shed.dawn)
-  summer.thriving_count(summer.flock(alone)) < summer.thriving_count(summer.flock(advised))
+  summer.thriving_count(summer.grown_lambs(alone))
+    < summer.thriving_count(summer.grown_lambs(advised))
 }
 
 test "however the night has gone, what she says in a lull is true" (night: Night, seed: u32) {

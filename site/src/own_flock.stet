@@ -9,7 +9,8 @@ pub const last_year = 5
 // Why a dawn or a confirmation doesn't count.
 pub type Refusal = other_flock | already_settled | already_confirmed | not_allowed
 
-// It's known by its seed. `choices[n]` was made in the autumn after `years[n]`.
+// This is "Your flock", with its whole history, and not one year's animals. It's known by its seed.
+// `choices[n]` was made in the autumn after `years[n]`.
 pub type Flock {
   pub readonly seed: Int,
   pub readonly founders: List<Member>,

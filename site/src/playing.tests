@@ -59,7 +59,8 @@ pub fn pen(tab: BrowserTab, ewe: Str) {
   tab.click("Put her in a pen")
 }
 
-pub fn record(tab: BrowserTab) -> List<Text> { tab.texts(css("#card dd")) }
+// What the open card says beside each of its labels.
+pub fn card_facts(tab: BrowserTab) -> List<Text> { tab.texts(css("#card dd")) }
 
 pub fn go_on_to_summer(tab: BrowserTab) {
   tab.click("Hurry")

@@ -1,6 +1,6 @@
 // Settled years for tests, which are written out by hand and not played.
 import json
-import ./flock_book { Record }
+import ./flock_book { LambSummer }
 import ./lamb { EweId }
 import ./own_flock { Flock }
 import ./scent
@@ -55,7 +55,7 @@ pub fn year_of(take ewes: List<Member>, thriving: Int, prefix: Str = "Lamb") -> 
       kilos: if outcome == :thriving { 32 } else if mother is none { 21 } else { 27 },
     }
 
-    Record { name: "{prefix}{id}", coat: scent.plain, grown, story: "A story." }
+    LambSummer { name: "{prefix}{id}", coat: scent.plain, grown, story: "A story." }
   })
 
   Year {

@@ -20,10 +20,10 @@ pub type Screen = title | night | summer | flock_summer(Flock) | autumn(Flock)
 pub type Dawn = counted(Flock) | refused(Refusal)
 
 // The most lambs that have thrived on each night, by the night's name.
-data Records { thriving: Map<Text, Int> = Map() }
-Records is Json
+data BestResults { thriving: Map<Text, Int> = Map() }
+BestResults is Json
 
-fn Records.best(self, night: Night) -> Int? {
+fn BestResults.best(self, night: Night) -> Int? {
   // Whatever was saved, a best result is one that the night could have had.
   claim if result is some(thriving) { 0 <= thriving <= night.lamb_count() }
 
@@ -37,7 +37,8 @@ const lesson_seed = 2
 pub var screen = Screen.title
 pub var flock_dawn: Dawn? = none
 
-live records = storage.slot("records", Records {})
+// Browsers already keep these under "records", so that key has to stay.
+live best_results = storage.slot("records", BestResults {})
 
 task resume {
   if game.resume() {
@@ -65,11 +66,11 @@ fn settle_year(dealt: Spring) {
 }
 
 fn record_best(night: Night) {
-  thriving = summer.thriving_count(summer.flock(game.shed))
-  @records.change(it => it.thriving[night.name] = max(thriving, it.best(night) else 0))
+  thriving = summer.thriving_count(summer.grown_lambs(game.shed))
+  @best_results.change(it => it.thriving[night.name] = max(thriving, it.best(night) else 0))
 }
 
-pub fn best(night: Night) -> Int? { @records.value.best(night) }
+pub fn best(night: Night) -> Int? { @best_results.value.best(night) }
 
 pub fn play(night: Night) {
   begin(:single(night, if night == :quiet { lesson_seed } else { Random.below(1_000_000) }))

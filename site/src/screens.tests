@@ -1,6 +1,6 @@
 import random
 import test_tabs { BrowserTab, css, open_tab, wait }
-import ./playing { drawn, first_night, go_on_to_summer, pass, pen, pick, play_well, record }
+import ./playing { card_facts, drawn, first_night, go_on_to_summer, pass, pen, pick, play_well }
 
 with test_tabs
 
@@ -29,14 +29,14 @@ test "the nights follow one another, and only the first begins with advice" {
   expect tab.texts(css(".clock")) == ["11:00 pm"] and not tab.is_checked("Advice")
   go_on_to_summer(tab)
   tab.click("Next: Full moon")
-  flock = tab.texts(css(".ewe-tag"))
+  ewes = tab.texts(css(".ewe-tag"))
   go_on_to_summer(tab)
   expect tab.count(css("tbody tr")) == 19
   tab.click("Try this flock again")
-  expect tab.texts(css(".ewe-tag")) == flock
+  expect tab.texts(css(".ewe-tag")) == ewes
   go_on_to_summer(tab)
   tab.click("Play a new flock")
-  expect tab.texts(css(".ewe-tag")) != flock
+  expect tab.texts(css(".ewe-tag")) != ewes
 }
 
 test "the night stands still while the player decides whether to leave" {
@@ -85,12 +85,12 @@ test "a night that's under way comes back after a reload, paused" {
   tab.click("Rub with Peggy's bedding")
   pass(tab, 10)
   tab.click("Give a bottle (3 left)")
-  (shown, card) = (tab.texts(css("#shed text")), record(tab))
+  (shown, card) = (tab.texts(css("#shed text")), card_facts(tab))
   tab.reload()
   wait(1m)
   expect tab.texts(css(".clock")) == ["1:00 am"] and tab.texts(css("#shed text")) == shown
   pick(tab, "Jet")
-  expect record(tab) == card
+  expect card_facts(tab) == card
 }
 
 // These texts are written by hand, as older versions of the page saved them. The first is from

@@ -57,10 +57,18 @@ pub fn founders(seed: Int) -> List<Member> {
   })
 }
 
-// All that it takes to deal one year's night. A flock is known by its seed. The ewes are in the
-// order that they lie, and `taken_names` has every ewe that the flock has had.
-pub data Spring is Json { flock: Int, year: Int, ewes: List<Member>, taken_names: List<Text> }
-  where fewest_ewes <= ewes.size <= most_ewes and taken_names.size <= most_taken_names
+// All that it takes to deal one year's night.
+pub data Spring is Json {
+  // This isn't a `Flock`, but its seed, by which it's known. Saved nights have it under this name.
+  flock: Int,
+  year: Int,
+
+  // These are in the order that they lie.
+  ewes: List<Member>,
+
+  // These are the names of every ewe that the flock has had.
+  taken_names: List<Text>,
+} where fewest_ewes <= ewes.size <= most_ewes and taken_names.size <= most_taken_names
 
 pub fn Spring.begin(self) -> Shed {
   seed = random.stream(@flock, @year).below(1_000_000_000)

@@ -1,5 +1,5 @@
 import test_tabs { BrowserTab, css }
-import ./playing { drawn, first_night, pass, pen, pick, record }
+import ./playing { card_facts, drawn, first_night, pass, pen, pick }
 
 with test_tabs
 
@@ -23,9 +23,9 @@ test "a rubbed lamb takes the ewe's color, and keeps its birth mother's face" {
 
   // Both ewes' cards still say who they bore and licked.
   pick(tab, "Peggy")
-  expect record(tab)[4..] == ["Ivy", "Ivy"]
+  expect card_facts(tab)[4..] == ["Ivy", "Ivy"]
   pick(tab, "Isla")
-  expect record(tab)[4..] == ["Gus, Jet", "Gus, Jet"]
+  expect card_facts(tab)[4..] == ["Gus, Jet", "Gus, Jet"]
 }
 
 test "an hourglass shows only on a lamb whose turn to be licked will come" {

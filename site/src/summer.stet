@@ -28,7 +28,7 @@ pub data Grown is Json {
 }
 
 // Every lamb as it is in summer, in the order of their ids.
-pub fn flock(shed: Shed) -> List<Grown> {
+pub fn grown_lambs(shed: Shed) -> List<Grown> {
   claim result.size == shed.lambs.size
   claim every id, grown in result { grown.birth_mother == shed.births[id].mother }
 
@@ -90,8 +90,8 @@ spec fn even_share(feeds: Int, mouths: Int) -> Int {
   if mouths == 0 { 80 } else { min(80 * feeds / mouths, 80) }
 }
 
-spec fn liters_given(flock: [Grown], ewe: Int) -> Int {
-  flock.sum(grown => if grown.raised_by == ewe { grown.liters } else { 0 })
+spec fn liters_given(lambs: [Grown], ewe: Int) -> Int {
+  lambs.sum(grown => if grown.raised_by == ewe { grown.liters } else { 0 })
 }
 
 // Who raises each lamb. Those beside a willing ewe stay with her, and then the strays choose,
@@ -267,7 +267,7 @@ table outcome_of(has_mother: Bool, has_enough: Bool, was_set_back: Bool) -> Outc
   true  | true  | false => :thriving
 }
 
-pub fn thriving_count(flock: [Grown]) -> Int { flock.count(grown => grown.outcome == :thriving) }
+pub fn thriving_count(lambs: [Grown]) -> Int { lambs.count(grown => grown.outcome == :thriving) }
 
 pub fn Grown.is_fostered(self) -> Bool { @raised_by is some(ewe) and ewe != @birth_mother }
 

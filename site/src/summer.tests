@@ -5,7 +5,7 @@ import ./shed { Birth }
 import ./shepherds { run_until }
 
 fn summary(shed: Shed) -> List<(EweId?, Outcome, Int)> {
-  flock(shed).map(grown => (grown.raised_by, grown.outcome, grown.kilos))
+  grown_lambs(shed).map(grown => (grown.raised_by, grown.outcome, grown.kilos))
 }
 
 fn foster_dot_at(minute: Int) -> Shed {
@@ -26,8 +26,8 @@ test "twins left on milk for one are both thin, and the one that went hungry is 
 test "an adoption that took is still there in summer, under the birth mother's name" {
   shed = foster_dot_at(100)
   expect summary(shed) == [(maud, :thriving, 32), (nell, :thriving, 32), (nell, :thriving, 32)]
-  expect flock(shed).map(grown => grown.birth_mother) == [maud, maud, nell]
-  expect flock(shed).map(grown => grown.is_fostered()) == [false, true, false]
+  expect grown_lambs(shed).map(grown => grown.birth_mother) == [maud, maud, nell]
+  expect grown_lambs(shed).map(grown => grown.is_fostered()) == [false, true, false]
 }
 
 test "a lamb that was fostered only after a long hunger is set back" {
@@ -37,7 +37,7 @@ test "a lamb that was fostered only after a long hunger is set back" {
 test "an adoption that rests on bedding alone comes undone" {
   shed = foster_dot_at(398)
   expect shed.lambs[dot].activity == :sucking
-  expect flock(shed)[dot].raised_by == maud
+  expect grown_lambs(shed)[dot].raised_by == maud
 }
 
 test "a lamb that no ewe learned is raised on the bottle" {
@@ -65,7 +65,7 @@ fn midge_at_dawn(standings: [Standing], mother: EweId, place: Place) -> Shed {
 }
 
 fn who_raises_midge(standings: [Standing], mother: EweId, place: Place) -> EweId? {
-  flock(midge_at_dawn(standings, mother, place))[standings.size].raised_by
+  grown_lambs(midge_at_dawn(standings, mother, place))[standings.size].raised_by
 }
 
 test "a dry ewe raises no lamb, even her own that she accepts and has beside her" {
@@ -90,7 +90,7 @@ test who_raises_midge {
 }
 
 test "three lambs on milk for two get a third each, and all are thin" {
-  grown = flock(midge_at_dawn([:dry, :willing], 0, :beside(0)))
+  grown = grown_lambs(midge_at_dawn([:dry, :willing], 0, :beside(0)))
   expect grown.size == 3
   for lamb in grown {
     expect (lamb.raised_by, lamb.liters, lamb.outcome, lamb.kilos) == (1, 53, :thin, 25)
@@ -105,7 +105,7 @@ const dry_ewe = 2
 fn with_a_full(younger: [Left]) -> List<(EweId?, Int)> {
   settled = [a, a, b].map(ewe => Left { mother: ewe, place: :beside(ewe) })
   shed = at_dawn([:willing, :willing, :dry], settled + younger)
-  flock(shed).map(grown => (grown.raised_by, grown.kilos))
+  grown_lambs(shed).map(grown => (grown.raised_by, grown.kilos))
 }
 
 test "a stray goes to the ewe who has room, even if its own mother would have it" {
@@ -139,7 +139,7 @@ fn with_a_third(place: Place, is_own_flock: Bool) -> List<(EweId?, Int)> {
   settled = Left { mother: a, place: :beside(a) }
   lambs = [settled, settled, Left { mother: a, place }]
   shed = at_dawn([:willing, :stranger], lambs, is_own_flock: is_own_flock)
-  flock(shed).map(grown => (grown.raised_by, grown.kilos))
+  grown_lambs(shed).map(grown => (grown.raised_by, grown.kilos))
 }
 
 test "only on a flock's night does a lamb under the lamp take the bottle rather than a full ewe" {
@@ -155,7 +155,7 @@ test "on a flock's night, the oldest lamb under the lamp goes to a willing ewe w
   settled = [a, a, b].map(ewe => Left { mother: ewe, place: :beside(ewe) })
   extra = Left { mother: a, place: :lamp }
   shed = at_dawn([:willing, :willing], settled + [extra, extra], is_own_flock: true)
-  expect flock(shed).map(grown => grown.raised_by) == [a, a, b, b, none]
+  expect grown_lambs(shed).map(grown => grown.raised_by) == [a, a, b, b, none]
 }
 
 expect [0, 6, 7, 8, 9, 10].map(thriving => stars(thriving, 10)) == [0, 0, 1, 1, 2, 3]

@@ -2,7 +2,7 @@
 import icons { Icon }
 import extra/data_table
 import ./ewe { Ewe }
-import ./flock_book { Record }
+import ./flock_book { LambSummer }
 import ./flock_record { RecordButton }
 import ./flock_words
 import ./game
@@ -16,7 +16,11 @@ import ./summer
 pub view SummerScreen() {
   :single(night, _) = game.deal else return
 
-  <Summer when="The following July" ewes={game.shed.ewes} lambs={flock_book.records(game.shed)}>
+  <Summer
+    when="The following July"
+    ewes={game.shed.ewes}
+    lambs={flock_book.lamb_summers(game.shed)}
+  >
     if Night.all.get(Int(night) + 1) is some(next) {
       <button class="primary" on.click={screens.play(next)}>"Next: {next.title}"</button>
     } else {
@@ -46,16 +50,16 @@ pub view FlockSummerScreen(flock: Flock) {
 }
 
 // Its children are the buttons.
-view Summer(when: Str, ewes: List<Ewe>, lambs: List<Record>, children: view()) {
-  live flock = lambs.map(lamb => lamb.grown)
-  live thriving = summer.thriving_count(@flock)
+view Summer(when: Str, ewes: List<Ewe>, lambs: List<LambSummer>, children: view()) {
+  live grown = lambs.map(lamb => lamb.grown)
+  live thriving = summer.thriving_count(@grown)
 
   <div class="summer">
     <header>
       <p class="when">{when}</p>
-      <h1 tabindex="-1" autofocus>"{@thriving} of {@flock.size} lambs thrived"</h1>
-      <Stars count={summer.stars(@thriving, @flock.size)}/>
-      <p id="summary">{flock_book.summary(@flock)}</p>
+      <h1 tabindex="-1" autofocus>"{@thriving} of {@grown.size} lambs thrived"</h1>
+      <Stars count={summer.stars(@thriving, @grown.size)}/>
+      <p id="summary">{flock_book.summary(@grown)}</p>
       <div class="row">children()</div>
     </header>
     <Hills/>

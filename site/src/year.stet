@@ -1,7 +1,7 @@
 // A settled year of a flock, and what can be done with its ewes and lambs in autumn.
 import json { Json }
 import ./ewe { Ewe }
-import ./flock_book { Record }
+import ./flock_book { LambSummer }
 import ./lamb { EweId, LambId }
 import ./scent { Scent }
 import ./shed { Shed }
@@ -12,13 +12,13 @@ pub const most_kept = 2
 
 // The ewes are as they were that spring, with their scents. The results are kept and not the moves,
 // so that no later change to the rules can alter them.
-pub data Year is Json { ewes: List<Member>, scents: List<Scent>, lambs: List<Record> }
+pub data Year is Json { ewes: List<Member>, scents: List<Scent>, lambs: List<LambSummer> }
   where fewest_ewes <= ewes.size <= most_ewes
     and scents.size == ewes.size
     and lambs.size <= 3 * ewes.size
     and lambs.all(lamb => has_mothers_among(ewes, lamb))
 
-fn has_mothers_among(ewes: [Member], lamb: Record) -> Bool {
+fn has_mothers_among(ewes: [Member], lamb: LambSummer) -> Bool {
   lamb.grown.birth_mother < ewes.size and match lamb.grown.raised_by {
     some(ewe) => ewe < ewes.size and ewes[ewe].milk > 0
     none => lamb.grown.outcome == :bottle_fed
@@ -38,7 +38,7 @@ pub fn at_dawn(dealt: Spring, shed: Shed) -> Year {
   Year {
     ewes: dealt.ewes,
     scents: shed.ewes.map(ewe => ewe.scent),
-    lambs: flock_book.records(shed),
+    lambs: flock_book.lamb_summers(shed),
   }
 }
 
@@ -94,7 +94,7 @@ pub fn Year.grown_up(self, id: LambId) -> Member {
 
 // Whether this ewe is that lamb, which thrived in that year, and has what she should of each
 // mother.
-pub spec fn takes_after(ewe: Member, year: Year, lamb: Record) -> Bool {
+pub spec fn takes_after(ewe: Member, year: Year, lamb: LambSummer) -> Bool {
   lamb.grown.outcome == :thriving
     and ewe.name == lamb.name
     and ewe.mothers is some(mothers)
