@@ -23,7 +23,7 @@ test "following the advice brings every lamb through" (night: Night, seed: u32) 
   expect thriving(shed) == night.lamb_count()
 }
 
-test "it walks through an adoption in order: pen, bottle, wait, rub, carry" {
+test "the advice walks through an adoption in order: pen, bottle, wait, rub, carry" {
   var shed = two_penned_ewes()
   run_until(edit shed, 95)
   _ = shed.attempt(:turn_out(nell))
@@ -42,7 +42,7 @@ test "it walks through an adoption in order: pen, bottle, wait, rub, carry" {
   expect tip(shed) is none
 }
 
-test "it pens a ewe whose twin is waiting, and uses an open window before bedding" {
+test "the advice pens a ewe whose twin is waiting, and uses an open window before bedding" {
   var shed = two_penned_ewes()
   run_until(edit shed, 60)
   expect tip(shed) == :introduce(dot, nell)
@@ -54,13 +54,13 @@ test "it pens a ewe whose twin is waiting, and uses an open window before beddin
 
 // In the first four, a foster lamb drifts between a fussy ewe's circles. In the rest, the last
 // adoption has to cross the whole map.
-test "it wins the deals that it once lost" {
+test "the advice wins the deals that it once lost" {
   var shed = Night.rush.begin(each(736467, 3935743, 6897449, 7404265, 41479722, 53128571, 55044969))
   _ = follow_one_move_a_minute(edit shed, until: shed.dawn)
   expect thriving(shed) == 15
 }
 
-test "it doesn't turn a ewe out only to pen her again" {
+test "the advice doesn't turn a ewe out only to pen her again" {
   var shed = Night.rush.begin(55044969)
   while not shed.is_dawn() {
     if make_advised_move(edit shed)?.chore is some(:turn_out(ewe)) {
@@ -131,12 +131,12 @@ fn thriving_if_woken(night: Night, seed: Int, minute: Int) -> Int {
 }
 
 // Left alone, 6 thrive. The minutes are midnight, 2:00, 3:00, 4:05, 4:10 and 4:15.
-test "on the first night, she saves what she can and loses none, however late she's woken" {
+test "on the first night, the advice saves what it can and loses none, however late it's taken" {
   (minute, fewest) = each((0, 10), (120, 10), (180, 9), (245, 6), (250, 6), (255, 7))
   expect thriving_if_woken(:quiet, 2, minute) >= fewest
 }
 
-test "woken at 4:00 under a full moon, she loses none of the lambs that would have thrived" {
+test "taken from 4:00 under a full moon, the advice loses no lamb that would have thrived" {
   (seed, fewest) = each((1, 11), (3, 14), (15, 11))
   expect thriving_if_woken(:moon, seed, 360) >= fewest
 }
@@ -160,7 +160,7 @@ fn thriving_if_left_alone(shed: Shed) -> Int {
   thriving(alone)
 }
 
-test "on a single night, doing all that she says from any minute on is never worse than nothing" (
+test "on a single night, following all the advice from any minute on is never worse than nothing" (
   night: Night,
   seed: u32,
   is_muddled: Bool,
@@ -177,7 +177,7 @@ test "on a single night, doing all that she says from any minute on is never wor
   expect thriving(shed) >= best_alone
 }
 
-test "nor is it worse than her routine, and she says that it's too late just for lambs in need" (
+test "a single night's advice is never worse than the routine, and is too late just for lambs in need" (
   night: Night,
   seed: u32,
   is_muddled: Bool,
@@ -200,14 +200,14 @@ test "nor is it worse than her routine, and she says that it's too late just for
   }
 }
 
-test "five minutes before dawn, she starts no adoption, but still sends a lamb to a willing ewe" {
+test "five minutes before dawn, the advice starts no adoption, but sends a lamb to a willing ewe" {
   var shed = untended(:rush, 46, 5, false)
   expect thriving_if_left_alone(shed) == 6 and tip(shed) == :reunite(10, 7)
   _ = follow_every_move(edit shed, until: shed.dawn)
   expect thriving(shed) == 8
 }
 
-test "she says to leave lambs be when they need no help, and her routine would cost one" {
+test "the advice is to leave lambs be when they need no help, and the routine would cost one" {
   var shed = untended(:quiet, 27, 35, true)
   _ = follow_every_move(edit shed, until: 281)
   expect routine.tip(shed) is not none and tip(shed) == :leave_be
@@ -232,7 +232,7 @@ test "on a flock's night, following the advice leaves the extra lambs under the 
   expect_no_crowd(shed)
 }
 
-test "it does so however late she's woken, for someone who pauses to do all that she says" (
+test "on a flock's night, following all the advice from any minute leaves the extras under the lamp" (
   seed: u32,
 ) {
   set_time_limit(120s)
@@ -243,13 +243,13 @@ test "it does so however late she's woken, for someone who pauses to do all that
   expect_no_crowd(shed)
 }
 
-test "with thirty lambs and milk for 25, it can bring 25 through" {
+test "with thirty lambs and milk for 25, the advice can bring 25 through" {
   var shed = largest_spring(0).begin()
   _ = follow_one_move_a_minute(edit shed, until: shed.dawn)
   expect thriving(shed) == 25 and shed.lambs.count(lamb => lamb.place == :lamp) == 5
 }
 
-test "it keeps the bottles for lambs that may yet thrive" {
+test "on a flock's night, the advice keeps the bottles for lambs that may yet thrive" {
   both = two_penned_ewes()
   var shed = Shed(both.ewes[..1], both.births[..2], 400, 2, 0, is_own_flock: true)
   _ = follow_one_move_a_minute(edit shed, until: shed.dawn)

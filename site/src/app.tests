@@ -78,7 +78,7 @@ test "in a window of any shape, the top bar's buttons and the advice are in plai
   }
 }
 
-test "clicking about at random breaks nothing" {
+test "clicking about at random during a night breaks nothing" {
   set_time_limit(120s)
   tab = open_tab("/")
   tab.click("The rush")
@@ -87,7 +87,7 @@ test "clicking about at random breaks nothing" {
   tab.run_random_steps(60)
 }
 
-test "nor does it in autumn" {
+test "clicking about at random in autumn breaks nothing" {
   set_time_limit(120s)
   in_autumn(first_summer()).run_random_steps(60)
 }

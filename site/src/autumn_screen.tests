@@ -71,7 +71,7 @@ test "a flock of five can't be confirmed, and the screen says why" {
   expect tab.count(css(".piece.ewe")) == 6
 }
 
-test "nor can one of eleven, and a lamb that didn't thrive isn't offered" {
+test "a flock of eleven can't be confirmed, and a lamb that didn't thrive isn't offered" {
   tab = in_autumn(ten_ewes(19))
   expect tab.count(css("#lambs li")) == 19
   expect tab.texts(css("#poorly"))
@@ -135,7 +135,7 @@ test "on a phone, a tap on a picture chooses it, and the tally stays in sight" {
   expect not tab.overflows_horizontally(css("html"))
 }
 
-test "it can all be done by keyboard, and the tally never covers the button that has the focus" {
+test "autumn can be done by keyboard, and the tally never covers the button that has the focus" {
   tab = in_autumn(first_summer())
   tab.resize(390, 800)
   while not tab.is_focused("Confirm") {

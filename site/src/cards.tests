@@ -199,7 +199,7 @@ test "filling a bottle takes 240 ml and no time, and leaves her bedding ready" {
   expect tab.texts(drawn("Peggy's bedding")) == [""]
 }
 
-test "she goes on making milk after filling a bottle, and a reload brings it all back" {
+test "a ewe goes on making milk after filling a bottle, and a reload brings it all back" {
   tab = peggy_at_twenty_to_one()
   tab.click("Fill a bottle")
   pass(tab, 20)
@@ -233,7 +233,7 @@ test "a ewe who's due can't fill a bottle, in a pen or out of one" {
   expect_no_fill(tab, "Olive hasn't lambed yet.")
 }
 
-test "nor can one who has less than 240 ml" {
+test "a ewe who has less than 240 ml can't fill a bottle" {
   tab = one_bottle_used()
   pick(tab, "Peggy")
   expect_no_fill(tab, "Peggy has only 127 ml of milk, and a bottle takes 240 ml.")

@@ -35,7 +35,7 @@ test "advice comes with an arrow, and both can be switched off" {
   expect tab.count(css(".arrow")) == 0 and tab.has_text(css("#advice"), "dozing")
 }
 
-test "when it's too late to help, she says so, and points at nothing" {
+test "when it's too late to help, the old shepherd says so, and points at nothing" {
   tab = left_alone(:quiet, 2, each(245, 290))
   expect tab.texts(css("#advice"))
     == ["Some lambs still need help, but it looks too late to give any. Leave them be for now."]

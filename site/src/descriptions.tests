@@ -12,7 +12,7 @@ test "a lamb that its mother has licked already isn't said to be waiting for tha
   expect lamb_doing(shed, fig) == "Nell doesn't know this smell, and has no lick left for it."
 }
 
-test "nor is one whose turn would come after her window has shut" {
+test "a lamb whose turn would come after the window has shut isn't said to be waiting for a lick" {
   for (arrival, doing) in [
     (77, "Waiting for Nell to lick it."),
     (78, "Nell doesn't know this smell, and has no lick left for it."),

@@ -20,7 +20,7 @@ fn spend_together(edit ewe: Ewe, edit lamb: Lamb, minutes: Int) {
   }
 }
 
-test "she nudges away her own lamb if it smells wrong, and feeds a stranger that smells right" {
+test "a ewe nudges away her own lamb if it smells wrong, and feeds a stranger that smells right" {
   var ewe = new_mother(2), own = lamb_smelling(200, mother: 0), stranger = lamb_smelling(400)
   ewe.meet(edit own)
   ewe.meet(edit stranger)
@@ -53,7 +53,7 @@ test smell_after {
   60 => -360
 }
 
-test "sips don't add up" {
+test "sips of under 3 ml don't add up to any change of smell" {
   var ewe = new_mother(1), lamb = lamb_smelling(400)
   for _ in 0..10 {
     ewe.udder.make_for_a_minute()
@@ -99,7 +99,7 @@ test "a lamb from the far corner of the map is kept after six hours at a fussy e
   expect ewe.would_keep(lamb)
 }
 
-test "six minutes of licking teach her a stranger" {
+test "six minutes of licking teach a ewe a stranger's smell" {
   var ewe = new_mother(2), lamb = lamb_smelling(-400)
   for minute in 0..5 { expect not ewe.lick(7, edit lamb, minute) }
   expect not ewe.accepts(lamb)
@@ -116,7 +116,7 @@ test "licking a lamb in another ewe's bedding teaches her the borrowed smell" {
   expect ewe.accepts(lamb) and not ewe.would_keep(lamb)
 }
 
-test "she starts over when she turns to another lamb" {
+test "a ewe starts her licking over when she turns to another lamb" {
   var ewe = new_mother(2), first = lamb_smelling(0), second = lamb_smelling(0)
   for minute in 0..5 { _ = ewe.lick(1, edit first, minute) }
   expect not ewe.lick(2, edit second, 5)

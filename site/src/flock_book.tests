@@ -8,7 +8,7 @@ fn book(take shed: Shed) -> List<Line> {
   lines(shed.ewes, lamb_summers(shed))
 }
 
-test "it says when an adoption came undone, and what that cost" {
+test "the flock book says when an adoption came undone, and what that cost" {
   var shed = two_penned_ewes()
   run_until(edit shed, 398)
   _ = shed.attempt(:carry(dot, :beside(nell)))
@@ -69,7 +69,7 @@ test "a thin lamb that's lighter for its hunger says so, and the others don't" {
   ]
 }
 
-test "so does a bottle lamb" {
+test "a bottle lamb that's lighter for its hunger says so, and one that isn't doesn't" {
   unwanted = [45, 44].map(empty_minutes => Left { mother: 0, place: :lamp, empty_minutes })
   expect weights_and_stories(at_dawn([:stranger], unwanted)) == [
     (16, "No ewe in milk knew its smell. Set back by 45 minutes on an empty belly."),
@@ -102,7 +102,10 @@ test "an adoption is only said to have held if the lamb was with that ewe at daw
   expect book(shed)[dot].story == "Maud wouldn't keep it. Nell took it in at dawn, and it thrived."
 }
 
-test "every line agrees with where the lamb was left, and who raised it" (night: Night, seed: u32) {
+test "each line of the book agrees with where its lamb was left, and who raised it" (
+  night: Night,
+  seed: u32,
+) {
   var shed = night.begin(seed), dice = random.new(seed)
   blunder(edit shed, edit dice, until: shed.dawn)
   grown = summer.grown_lambs(shed)

@@ -28,7 +28,7 @@ test "there's no record until a year is settled" {
   expect with_flock(first_summer()).is_visible("The record")
 }
 
-test "it can be read from autumn, which keeps its choices meanwhile" {
+test "the record can be read from autumn, which keeps its choices meanwhile" {
   tab = in_autumn(first_summer())
   for button in ["Keep Wren", "The record"] { tab.click(button) }
   expect summary(tab)[2] == "Its autumn hasn't been confirmed yet."
@@ -57,7 +57,7 @@ test "the fifth summer leads to no autumn, but to a record of five books" {
   ]
 }
 
-test "on a phone, every year can be reached by touch or by keyboard" {
+test "on a phone, every year of the record can be reached by touch or by keyboard" {
   tab = with_flock(finished())
   width = each(320, 390)
   tab.resize(width, 640)

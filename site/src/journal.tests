@@ -15,7 +15,7 @@ test "any night comes back from its saved text just as it was" (night: Night, se
   expect json.decode<Journal>(saved).replay() == shed
 }
 
-test "whatever was saved, it gives that minute of the night or nothing" (journal: Journal) {
+test "whatever was saved, a replay gives that minute of the night or nothing" (journal: Journal) {
   if journal.replay() is some(shed) { expect shed.minute == journal.minute }
 }
 

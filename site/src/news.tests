@@ -16,7 +16,7 @@ test "the old shepherd doesn't say that all's well while a lamb has nowhere to g
   expect lull(shed).starts_with("There are more lambs than milk for now.")
 }
 
-test "she doesn't say to hurry on to dawn while a lamb is about to wander off" {
+test "the old shepherd doesn't say to hurry on to dawn while a lamb is about to wander off" {
   var shed = far_lamb_licked()
   expect lull(shed) == "That's all of them born. You could hurry on to dawn."
   for ewe in [maud, nell] { _ = shed.attempt(:turn_out(ewe)) }
@@ -26,7 +26,7 @@ test "she doesn't say to hurry on to dawn while a lamb is about to wander off" {
   expect lull(shed) == "That's all of them born. You could hurry on to dawn."
 }
 
-test "she doesn't send for a bottle when there are none" {
+test "the old shepherd doesn't send for a bottle when there are none" {
   var shed = two_penned_ewes()
   run_until(edit shed, 3)
   for lamb in [pip, dot] {
@@ -37,7 +37,7 @@ test "she doesn't send for a bottle when there are none" {
   expect lull(shed) == "There are more lambs than milk for now. Keep the extras under the lamp."
 }
 
-test "when a flock is short of milk, she names each extra lamb, and then says to leave them be" {
+test "when a flock is short of milk, the advice names each extra lamb, and then leaves them be" {
   var shed = largest_spring(0).begin()
   run_until(edit shed, 419)
   while advice.tip(shed) is some(:set_aside(lamb)) {
@@ -60,7 +60,7 @@ const blunders: List<(Int, Chore)> = [
   (121, :carry(3, :beside(0))), (126, :bottle(4)), (129, :rub(3, 5)), (133, :carry(1, :beside(4))),
 ]
 
-test "she says so when a lamb has to wait for a pen" {
+test "the old shepherd says so when a lamb has to wait for a pen" {
   var shed = Night.quiet.begin(50), said = List<Text>()
   for (minute, chore) in blunders {
     run_until(edit shed, minute)
@@ -88,7 +88,7 @@ fn is_advice_still_needed(shed: Shed) -> Bool {
     < summer.thriving_count(summer.grown_lambs(advised))
 }
 
-test "however the night has gone, what she says in a lull is true" (night: Night, seed: u32) {
+test "however the night has gone, the advice in a lull is true" (night: Night, seed: u32) {
   set_time_limit(120s)
   var shed = night.begin(seed), dice = random.new(seed), last_line = ""
   wakes_at = dice.below(200)
@@ -123,7 +123,7 @@ test "the diary names the right ewe and lamb" {
 }
 
 // Maud is dry, so Pip and Dot both wait, and Nell will have one place to spare.
-test "when milk is short, she speaks of a bottle only while each lamb that waits has a place to come" {
+test "when milk is short, a lull speaks of a bottle only while each waiting lamb has a place to come" {
   both = two_penned_ewes()
   ewes = [Ewe("Maud", :white, both.ewes[maud].scent, :steady, 0), both.ewes[nell]]
   var shed = Shed(ewes, both.births, 400, 2, 0, is_own_flock: true)

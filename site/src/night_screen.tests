@@ -152,12 +152,12 @@ test "on a phone, each of thirty lambs' cards opens at a tap" {
   expect_each_to_open(tab, thirty_names)
 }
 
-test "so does each of twelve under the lamp" {
+test "on a phone, the card of each of twelve lambs under the lamp opens at a tap" {
   set_time_limit(120s)
   expect_each_to_open(still_screen(390, oldest_of_thirty(12, :lamp)), thirty_names[..12])
 }
 
-test "with all thirty in one place, a tap on one leads to each of the others" {
+test "with all thirty lambs in one place, a tap on one leads to each of the others" {
   set_time_limit(120s)
   tab = still_screen(390, oldest_of_thirty(30, each(Place.lamp, Place.beside(9))))
   tab.tap(drawn(thirty_names[29]))

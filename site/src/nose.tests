@@ -7,7 +7,7 @@ fn after_birth(temper: Temper) -> Nose {
   nose
 }
 
-test "she learns from the minute of the birth until her window shuts" {
+test "a ewe learns from the minute of the birth until her window shuts" {
   for (minute, learns) in [(99, false), (100, true), (129, true), (130, false)] {
     var nose = after_birth(:steady)
     nose.learn(heather, minute)
@@ -21,7 +21,7 @@ test "a second birth doesn't open the window again" {
   expect not nose.is_learning(130)
 }
 
-test "any one of the scents that she learned will do, but not a mix of two" {
+test "a ewe accepts any one of the scents that she learned, but not a mix of two" {
   var nose = after_birth(:steady)
   nose.learn(heather, 101)
   nose.learn(clover, 102)

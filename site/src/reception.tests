@@ -37,7 +37,7 @@ test "in bedding, a licked lamb is accepted only for now, until its own smell is
 }
 
 // On this night Olive, who is ewe 4, has triplets at 130, 132 and 134. Her window has five turns.
-test "the turns of lambs that she has yet to bear are counted" {
+test "whether a ewe can learn a lamb allows for the turns of those that she has yet to bear" {
   var shed = Night.quiet.begin(2)
   run_until(edit shed, 130)
   _ = shed.attempt(:pen(4, 0))

@@ -1,4 +1,4 @@
-test "she gives what she has, and then nothing until she has made more" {
+test "a ewe gives what she has, and then nothing until she has made more" {
   var udder = Udder(1)
   udder.come_into_milk()
   expect udder.give(50) == 50
@@ -17,7 +17,7 @@ test "an udder stops filling when it's full, and a dry one never starts" {
   }
 }
 
-test "her first milk, and what she makes in a minute, go by how many lambs she can feed" {
+test "a ewe's first milk, and what she makes in a minute, go by how many lambs she can feed" {
   for (feeds, first, each_minute) in [(0, 0, 0), (1, 60, 4), (2, 120, 7), (3, 180, 10)] {
     var udder = Udder(feeds)
     udder.come_into_milk()
