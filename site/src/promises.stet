@@ -1,10 +1,47 @@
 // What the claims on a chore or a minute of the shed mean. None of this runs. Throughout, `came` is
 // a lamb as it came to be sniffed, and `left` is the same lamb afterwards.
+import ./chores { Chore }
 import ./ewe { Ewe, after_milk }
-import ./lamb { EweId, Lamb, Place }
+import ./lamb { EweId, Lamb, LambId, Place }
+import ./nose { window_minutes }
 import ./pens { Pens }
 import ./scent { Scent, is_mix }
+import ./shed { Shed }
 import ./udder { has_made }
+
+pub spec fn can_fill_bottle(shed: Shed, id: EweId) -> Bool {
+  shed.minute < shed.dawn
+    and shed.bottles < shed.bottles_at_dusk
+    and shed.pens.holds(id)
+    and shed.ewes.get(id) is some(ewe)
+    and ewe.nose.opened_at is not none
+    and ewe.udder.given + 240 <= ewe.udder.made
+}
+
+pub spec fn is_penned_after(chore: Chore, ewe: EweId, pens: Pens) -> Bool {
+  match chore {
+    :pen(led, _) if led == ewe => true
+    :turn_out(led) if led == ewe => false
+    else => pens.holds(ewe)
+  }
+}
+
+// A lamb as it comes to be sniffed in the next minute: with older bedding, or else just born.
+pub spec fn arrival(shed: Shed, id: LambId) -> Lamb {
+  require id < shed.births.size
+
+  if id < shed.lambs.size { return shed.lambs[id].faded() }
+  birth = shed.births[id]
+  Lamb(birth.name, birth.mother, birth.minute, birth.coat)
+}
+
+pub spec fn are_shut_windows_kept(before: [Ewe], after: [Ewe], minute: Int) -> Bool {
+  after.size == before.size and every id, ewe in before {
+    if ewe.nose.opened_at is some(start) and minute >= start + window_minutes {
+      after[id].nose == ewe.nose
+    }
+  }
+}
 
 // The ewe is taken as she is at the minute's end, since she may finish learning a scent during it.
 pub spec fn is_tended(ewes: [Ewe], came: Lamb, left: Lamb, minute: Int) -> Bool {

@@ -2,11 +2,11 @@
 import ./chores { Chore, Snag, bottle_milk }
 import ./ewe { Ewe }
 import ./lamb { Bedding, EweId, Lamb, LambId }
-import ./nose { window_minutes }
 import ./pens { Pens }
 import ./promises {
-  could_stray, has_made_a_minutes_milk, has_only_given, has_received, have_made_milk, is_left_alone,
-  is_received, is_same_but, is_steady, is_tended, learns_by_licking, milk_beside,
+  are_shut_windows_kept, arrival, can_fill_bottle, could_stray, has_made_a_minutes_milk,
+  has_only_given, has_received, have_made_milk, is_left_alone, is_penned_after, is_received,
+  is_same_but, is_steady, is_tended, learns_by_licking, milk_beside,
 }
 import ./scent { Scent }
 import ./wandering
@@ -198,23 +198,6 @@ pub fn Shed.attempt(edit self, chore: Chore) -> Snag? {
   none
 }
 
-spec fn can_fill_bottle(shed: Shed, id: EweId) -> Bool {
-  shed.minute < shed.dawn
-    and shed.bottles < shed.bottles_at_dusk
-    and shed.pens.holds(id)
-    and shed.ewes.get(id) is some(ewe)
-    and ewe.nose.opened_at is not none
-    and ewe.udder.given + 240 <= ewe.udder.made
-}
-
-spec fn is_penned_after(chore: Chore, ewe: EweId, pens: Pens) -> Bool {
-  match chore {
-    :pen(led, _) if led == ewe => true
-    :turn_out(led) if led == ewe => false
-    else => pens.holds(ewe)
-  }
-}
-
 pub fn Shed.tick(edit self) {
   // Once a ewe's window has shut on the shed's own clock, nothing changes what she knows.
   claim are_shut_windows_kept(old @ewes, @ewes, @minute)
@@ -254,23 +237,6 @@ pub fn Shed.tick(edit self) {
   @let_lambs_wander()
   @deliver()
   @tend_lambs()
-}
-
-// A lamb as it comes to be sniffed in the next minute: with older bedding, or else just born.
-spec fn arrival(shed: Shed, id: LambId) -> Lamb {
-  require id < shed.births.size
-
-  if id < shed.lambs.size { return shed.lambs[id].faded() }
-  birth = shed.births[id]
-  Lamb(birth.name, birth.mother, birth.minute, birth.coat)
-}
-
-spec fn are_shut_windows_kept(before: [Ewe], after: [Ewe], minute: Int) -> Bool {
-  after.size == before.size and every id, ewe in before {
-    if ewe.nose.opened_at is some(start) and minute >= start + window_minutes {
-      after[id].nose == ewe.nose
-    }
-  }
 }
 
 fn Shed.note(edit self, event: Event) { @diary.push(Entry { minute: @minute, event }) }
