@@ -2,7 +2,7 @@
 import math { tau }
 import ./ewe { Face }
 import ./measures { ewe_middle, lamb_face, lamb_patch }
-import ./notes
+import ./notes { Scented }
 import ./scent { Scent }
 
 pub type EwePose = standing | lying | licking | nudging | grazing
@@ -23,11 +23,6 @@ pub fn fleece(half_width: F64, half_height: F64, curls: Int) -> Text {
   }
 
   path
-}
-
-// Whatever is drawn inside this can use the scent's color as `currentColor`.
-pub view Scented(scent: Scent, children: view(), ...g) {
-  <g style.color="oklch(0.74 {notes.chroma(scent)} {notes.hue(scent)})" ...>children()</g>
 }
 
 // `fullness` is how full her udder is, from 0 to 1.

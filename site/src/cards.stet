@@ -7,7 +7,7 @@ import ./floor
 import ./game
 import ./hand
 import ./lamb { EweId, LambId }
-import ./notes
+import ./notes { Swatch }
 import ./reception
 import ./scent { Scent }
 import ./scent_map { ScentMap }
@@ -69,7 +69,7 @@ view EweRow(shed: Shed, lamb: LambId, ewe: EweId) {
   live verdict = reception.of(shed, ewe, lamb)
 
   <li>
-    <Swatch scent={shed.ewes[ewe].scent}/>
+    <Swatch scent={shed.ewes[ewe].scent} class="swatch"/>
     <div><b>{@name}</b>" "<small>{words.milk_status(shed, ewe)}</small></div>
     if shed.ewes[ewe].has_lambed() {
       <span class="verdict is-{@verdict.name}">{@verdict.label}</span>
@@ -132,7 +132,7 @@ pub view EweCard(shed: Shed, id: EweId) {
 view Card(name: Str, scent: Scent, doing: Str, children: view()) {
   <section id="card" class="record" tabindex="-1" aria-label="{name}'s record">
     <header id="card-name">
-      <Swatch scent={scent}/>
+      <Swatch scent={scent} class="swatch"/>
       <h2>{name}</h2>
       <button class="ghost icon small" aria-label="Close the record" on.click={hand.put_away()}>
         <Icon name={icons.x}/>
@@ -156,11 +156,4 @@ view ChoreButton(shed: Shed, chore: Chore, children: view(), ...button) {
   >
     children()
   </button>
-}
-
-view Swatch(scent: Scent) {
-  <span
-    class="swatch"
-    style.background-color="oklch(0.74 {notes.chroma(scent)} {notes.hue(scent)})"
-  ></span>
 }

@@ -3,9 +3,9 @@ import icons { Icon }
 import widgets/dialog
 import widgets/tabs
 import ./flock_book
+import ./flock_book_table { FlockBookTable }
 import ./flock_words
 import ./own_flock { Flock }
-import ./summer_screen { FlockBook }
 
 pub view RecordButton(flock: Flock, ...button) {
   var is_open = false
@@ -52,5 +52,5 @@ view Book(flock: Flock, at: Int) {
       <p>"Its autumn hasn't been confirmed yet."</p>
     }
   </div>
-  <FlockBook lines={flock_book.lines(settled.ewes_at_grass(), settled.lambs)}/>
+  <FlockBookTable lines={flock_book.lines(settled.ewes_at_grass(), settled.lambs)}/>
 }

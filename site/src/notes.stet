@@ -11,13 +11,24 @@ pub const names: List<Text> = [
 const faint_reach = 220
 const full_color_reach = 600.0
 const full_chroma = 0.16
+const lightness = 0.74
+
+// Whatever is drawn inside this can use the scent's color as `currentColor`.
+pub view Scented(scent: Scent, children: view(), ...g) {
+  <g style.color="oklch({lightness} {chroma(scent)} {hue(scent)})" ...>children()</g>
+}
+
+// The same color outside a picture. A style has to be written in its attribute, so it's repeated.
+pub view Swatch(scent: Scent, ...span) {
+  <span style.background-color="oklch({lightness} {chroma(scent)} {hue(scent)})" ...></span>
+}
 
 // In degrees, clockwise from the right of the map.
-pub fn hue(scent: Scent) -> Int {
+fn hue(scent: Scent) -> Int {
   (F64(scent.y).atan2(F64(scent.x)) / tau * 360.0).round().to_int_clamped(-180, 180).floor_mod(360)
 }
 
-pub fn chroma(scent: Scent) -> F64 {
+fn chroma(scent: Scent) -> F64 {
   (min(F64(scent.x).hypot(F64(scent.y)) / full_color_reach, 1.0) * full_chroma * 1000.0).round()
     / 1000.0
 }

@@ -1,10 +1,9 @@
 // The map of scents. Each circle is what a ewe will accept, and each dot is a lamb. It's drawn in
 // the scents' own units, so what's inside a circle here is exactly what she accepts.
 import math { tau }
-import ./animals { Scented }
 import ./ewe { Ewe }
 import ./lamb { Lamb }
-import ./notes
+import ./notes { Scented }
 import ./pieces { Piece }
 import ./scent
 import ./shed { Shed }

@@ -5,11 +5,7 @@ header :is(h1, p) { margin: 0 }
 h1 { font-size: clamp(1.9rem, 5vw, 2.8rem); outline: none }
 .row { justify-content: center; margin-top: 6px }
 .when { font-family: var(--font-heading); font-size: 1.15rem; font-style: italic }
-
-.stars { display: inline-flex; gap: 0.15em }
-header .stars { font-size: 2rem }
-.stars :global(svg) { width: 1em; height: 1em; color: #8b8171 }
-.stars .earned { fill: #ffc83d; color: #b97d0a }
+header :global(.stars) { font-size: 2rem }
 
 .book {
   width: min(940px, 100% - 16px);

@@ -1,8 +1,7 @@
 // The screen that shows how the night turned out.
-import icons { Icon }
-import extra/data_table
 import ./ewe { Ewe }
 import ./flock_book { LambSummer }
+import ./flock_book_table { FlockBookTable }
 import ./flock_record { RecordButton }
 import ./flock_words
 import ./game
@@ -10,7 +9,7 @@ import ./meadow { Hills, Meadow }
 import ./nights { Night }
 import ./own_flock { Flock }
 import ./screens
-import ./spring
+import ./stars { Stars }
 import ./summer
 
 pub view SummerScreen() {
@@ -69,29 +68,7 @@ view Summer(when: Str, ewes: List<Ewe>, lambs: List<LambSummer>, children: view(
       <p class="muted">
         "A lamb has its birth mother's face, and the smell of whoever fed it. A ♥ in the meadow marks a foster lamb."
       </p>
-      <FlockBook lines={flock_book.lines(ewes, lambs)}/>
+      <FlockBookTable lines={flock_book.lines(ewes, lambs)}/>
     </section>
   </div>
-}
-
-pub view Stars(count: Int) {
-  <span class="stars" role="img" aria-label="{count} of 3 stars">
-    for star in 0..3 { <Icon name={icons.star} class.earned={star < count}/> }
-  </span>
-}
-
-pub view FlockBook(lines: List<flock_book.Line>) {
-  // The book is one page, even for the largest flock.
-  var query = data_table.Query { page_size: 3 * spring.most_ewes }
-  live columns = [
-    data_table.column("lamb", "Lamb"),
-    data_table.column("born_to", "Birth mother"),
-    data_table.column("raised_by", "Raised by"),
-    data_table.column("kilos", "Weight (kg)", numeric: true),
-    data_table.column("story", "How it went", sortable: false, cell_class: "wrap"),
-  ]
-  live table =
-    data_table.table(lines, line => line.lamb, @columns, query: @query, on.query: @query = value)
-
-  <data_table.Table table={@table} label="The flock book"/>
 }

@@ -1,9 +1,9 @@
 // The bedding and the bottles, which are dragged onto lambs.
-import ./animals { Scented }
 import ./floor { Point }
 import ./hand
 import ./lamb { EweId }
 import ./measures { sheaf_radius }
+import ./notes { Scented }
 import ./pens { PenId }
 import ./shed { Shed }
 

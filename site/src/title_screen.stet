@@ -7,8 +7,8 @@ import ./keeping
 import ./nights { Night }
 import ./screens
 import ./stage { Stage }
+import ./stars { Stars }
 import ./summer
-import ./summer_screen { Stars }
 
 pub view TitleScreen() {
   task demonstrate {

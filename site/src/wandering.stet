@@ -7,6 +7,11 @@ import ./shed { Shed }
 const furthest_stray = 3
 const curious_minutes = 45
 
+// Each lamb has dice of its own in each minute, so that moving one doesn't change another's luck.
+// For that, this only has to cover the thirty lambs of the largest flock. But any other number
+// would make saved nights go differently.
+const streams_a_minute = 100
+
 // The ewe that this lamb wanders to in this minute, if it does. The same night always goes the same
 // way until the shepherd steps in.
 pub fn destination(shed: Shed, id: LambId) -> EweId? {
@@ -20,7 +25,7 @@ pub fn destination(shed: Shed, id: LambId) -> EweId? {
   chance = restlessness(lamb, shed.minute)
   if chance == 0 or shed.pens.holds(from) { return none }
 
-  var dice = random.stream(shed.seed, shed.minute * 100 + id)
+  var dice = random.stream(shed.seed, shed.minute * streams_a_minute + id)
   if dice.below(100) >= chance { return none }
 
   // A lamb that has been turned away may find its way back to a ewe that calls to it.
